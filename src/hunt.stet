@@ -1,0 +1,23 @@
+// A hunt, and the settings that an engineer opens it with.
+import json { Json }
+
+pub const max_builds = 5000
+
+pub type Title = Text where 1 <= it.char_count() <= 200
+
+// Every JSON reader can hold 15 digits exactly.
+pub type Build = Int where 0 <= it <= 999_999_999_999_999
+
+// A probability that is neither impossible nor certain.
+pub type Chance = F64 where 0.000001 <= it <= 0.999999, "must be 0.000001 to 0.999999"
+
+pub data Settings is Json {
+  title: Title,
+  first_build: Build,
+  last_build: Build,
+  crash_rate: Chance,  // A rough guess at how often a trial of a bad build crashes.
+}
+  where first_build <= last_build, "last_build can't be before first_build",
+    last_build - first_build < max_builds, "a hunt can have at most 5000 builds"
+
+pub data Hunt { settings: Settings, opened_at: Moment }

@@ -1,0 +1,21 @@
+// The HTTP routes. Nobody signs in, and a lab's consoles may share one address, so no route has a
+// rate limit.
+import json { Json }
+import server/http { Anyone, Created, NoLimit, Reply, Request, Response }
+import server/rules
+import server/verbs { Verbs }
+import ./hunt { Hunt, Settings }
+import ./state { database }
+
+pub fn add_routes(edit router: http.Router<()>) { router.write("POST /hunts", open_hunt) }
+
+data Opened is Json { id: Text }
+
+// allow(mass-assignment): the engineer chooses every one of the settings.
+fn open_hunt(_: Anyone<NoLimit>, request: Request, settings: Settings) -> Response {
+  database.write(request, rules.no_caller(), (state, tx) => {
+    id = tx.new_id()
+    state.hunts.insert(id, Hunt { settings, opened_at: tx.now })
+    Created(Opened { id }).respond()
+  })
+}
