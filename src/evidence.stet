@@ -1,0 +1,54 @@
+// What the trials of a hunt have shown. Only counts are kept, so the order of the results can't
+// matter.
+//
+// A hunt's evidence is a list with a Tally for each of its builds, oldest first. Here, and in the
+// modules that reason about that list, a build is named by its position in it.
+import json { Json }
+
+pub type Outcome = pass | crash | unusable
+
+// How many of a build's trials ended in each way.
+pub data Tally is Json { passes: Size = 0, crashes: Size = 0, unusable: Size = 0 }
+
+pub fn Tally.with_outcome(self, outcome: Outcome) -> Tally {
+  claim result.passes == @passes + if outcome is :pass { 1 } else { 0 }
+  claim result.crashes == @crashes + if outcome is :crash { 1 } else { 0 }
+  claim result.unusable == @unusable + if outcome is :unusable { 1 } else { 0 }
+
+  match outcome {
+    :pass => Tally { ..self, passes: @passes + 1 }
+    :crash => Tally { ..self, crashes: @crashes + 1 }
+    :unusable => Tally { ..self, unusable: @unusable + 1 }
+  }
+}
+
+pub proof fn order_is_ignored(tally: Tally, a: Outcome, b: Outcome) {
+  require tally.passes + tally.crashes + tally.unusable < 1 << 55  // No count overflows.
+
+  claim tally.with_outcome(a).with_outcome(b) == tally.with_outcome(b).with_outcome(a)
+}
+
+// The majority decides, so one console's bad download doesn't block a build that others have run,
+// and a build that has stopped working isn't handed out forever.
+pub fn Tally.is_usable(self) -> Bool { @unusable <= @passes + @crashes }
+
+pub fn total(tallies: [Tally]) -> Tally {
+  Tally {
+    passes: tallies.sum(tally => tally.passes),
+    crashes: tallies.sum(tally => tally.crashes),
+    unusable: tallies.sum(tally => tally.unusable),
+  }
+}
+
+pub spec fn has_crash_before(tallies: [Tally], build: Int) -> Bool {
+  any earlier in 0..tallies.size { earlier < build and tallies[earlier].crashes > 0 }
+}
+
+// Returns how many builds may still be the origin. They are the first ones in the list.
+pub fn suspect_count(tallies: [Tally]) -> Size {
+  claim result <= tallies.size
+  claim every build in 0..tallies.size { (build >= result) == has_crash_before(tallies, build) }
+
+  earliest_crash = tallies.find_where(tally => tally.crashes > 0) else return tallies.size
+  earliest_crash + 1
+}

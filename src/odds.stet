@@ -1,0 +1,69 @@
+// The probability that each build is the culprit.
+//
+// Builds before the culprit never crash, and the culprit and all later builds crash at one rate.
+// Before any trial, each build is as likely as any other. The engineer's rate is only rough, so the
+// true one has a Beta prior around it, and the probabilities average over every rate. A guess that
+// was too high then doesn't make a few passes look conclusive.
+import ./evidence { Tally, has_crash_before, suspect_count, total }
+import ./hunt { Chance }
+
+// The engineer's guess weighs as much as having seen this many crashes at that rate.
+const guessed_crashes = 2.0
+
+// Enough passes would round a probability down to 0, which has to mean that it's ruled out.
+const least_probability = 1e-300
+
+// Returns a probability for each build in `tallies`.
+pub fn probabilities(guessed_rate: Chance, tallies: [Tally]) -> List<F64> {
+  claim result.size == tallies.size
+  claim every build in 0..tallies.size {
+    if has_crash_before(tallies, build) { result[build] == 0.0 } else { result[build] > 0.0 }
+  }
+
+  suspects = suspect_count(tallies)
+  shares = posterior(rates_by_culprit(guessed_rate, tallies))
+  List.filled_by(tallies.size, build => {
+    if build >= suspects { return 0.0 }
+    if shares[build] > least_probability { shares[build] } else { least_probability }
+  })
+}
+
+// Returns the best estimate of how often a trial of a bad build crashes.
+pub fn estimated_rate(guessed_rate: Chance, tallies: [Tally]) -> F64 {
+  rates = rates_by_culprit(guessed_rate, tallies)
+  var estimate = 0.0
+  for culprit, share in posterior(rates) { estimate += share * rates[culprit].mean() }
+  estimate
+}
+
+// A Beta distribution of the crash rate. Its counts include the engineer's guess.
+data Rate { crashes: F64, passes: F64 }
+
+fn Rate.mean(self) -> F64 { @crashes / (@crashes + @passes) }
+
+// The log of the chance of seeing these counts, less a term that only depends on the crashes.
+fn Rate.log_likelihood(self) -> F64 { @passes.ln_gamma() - (@crashes + @passes).ln_gamma() }
+
+// Returns, for each suspect, what the trials would say about the rate if it were the culprit. Every
+// crash is then a trial of a bad build, and so is each pass of that build or a later one.
+fn rates_by_culprit(guessed_rate: Chance, tallies: [Tally]) -> List<Rate> {
+  guessed_passes = guessed_crashes * (1.0 - guessed_rate) / guessed_rate
+  seen = total(tallies)
+  crashes = guessed_crashes + F64(seen.crashes)
+  var rates = List<Rate>(), passes_from_here: Int = seen.passes
+  for tally in tallies[..suspect_count(tallies)] {
+    rates.push(Rate { crashes, passes: guessed_passes + F64(passes_from_here) })
+    passes_from_here -= tally.passes
+  }
+
+  rates
+}
+
+// Applies Bayes' rule. It works in logs, since a long hunt's likelihoods are too small for a float.
+fn posterior(rates: [Rate]) -> List<F64> {
+  logs = rates.map(rate => rate.log_likelihood())
+  largest = logs.max_by(log => log) else return []
+  weights = logs.map(log => (log - largest).exp())
+  sum = weights.sum()
+  weights.map(weight => weight / sum)
+}
