@@ -15,7 +15,8 @@ pub data Settings is Json {
   title: Title,
   first_build: Build,
   last_build: Build,
-  crash_rate: Chance,  // A rough guess at how often a trial of a bad build crashes.
+  crash_rate: Chance,         // A rough guess at how often a trial of a bad build crashes.
+  confidence: Chance = 0.95,  // How likely a suspect has to be for the hunt to name it.
 }
   where first_build <= last_build, "last_build can't be before first_build",
     last_build - first_build < max_builds, "a hunt can have at most 5000 builds"

@@ -1,0 +1,96 @@
+// Who the suspects are, and whether the evidence is enough to name one.
+import ./evidence { Tally, has_crash_before, suspect_count }
+import ./hunt { Chance, Settings }
+import ./odds
+
+// One build, or a run of builds that no trial can tell apart. Only a trial of a build itself can
+// tell it from the next one, so every build of a run but the last is unusable.
+pub data Suspect { first: Size, last: Size, probability: F64 }
+
+// - `searching`: no suspect is likely enough yet.
+// - `confirming`: one is, but it has yet to crash.
+// - `stuck`: one is, but it can't be confirmed, since all of its builds are unusable.
+// - `found`: one is, and it has crashed.
+pub type Status = searching | confirming | stuck | found
+
+pub data Outlook {
+  probabilities: List<F64>,  // by build
+  suspects: List<Suspect>,   // the likeliest first
+  status: Status,
+}
+
+// Whether the builds from `first` to `last` are all suspects, can't be told apart, and can be told
+// from the suspects on either side.
+pub spec fn is_group(tallies: [Tally], first: Int, last: Int) -> Bool {
+  0 <= first <= last < tallies.size
+    and not has_crash_before(tallies, last)
+    and (every build in first..last { not tallies[build].is_usable() })
+    and (first == 0 or tallies[first - 1].is_usable())
+    and (tallies[last].is_usable() or tallies[last].crashes > 0 or last == tallies.size - 1)
+}
+
+// Whether each build is in exactly one of the suspects, or in none if a crash has ruled it out.
+pub spec fn lists_each_once(suspects: [Suspect], tallies: [Tally]) -> Bool {
+  every build in 0..tallies.size {
+    times_listed(suspects, build) == if has_crash_before(tallies, build) { 0 } else { 1 }
+  }
+}
+
+spec fn times_listed(suspects: [Suspect], build: Int) -> Int {
+  suspects.count(suspect => suspect.first <= build <= suspect.last)
+}
+
+pub fn outlook(settings: Settings, tallies: [Tally]) -> Outlook {
+  require not tallies.is_empty()
+
+  claim result.probabilities.size == tallies.size and not result.suspects.is_empty()
+  claim every suspect in result.suspects { is_group(tallies, suspect.first, suspect.last) }
+  claim lists_each_once(result.suspects, tallies)
+  claim if result.status is :confirming { tallies[result.suspects[0].last].is_usable() }
+  claim if result.status is :found {
+    tallies[result.suspects[0].last].crashes > 0
+      and result.suspects[0].probability >= settings.confidence
+  }
+
+  probabilities = odds.probabilities(settings.crash_rate, tallies)
+
+  // Of two that tie, the later is first, since it's nearer to a crash.
+  suspects =
+    grouped(tallies, probabilities).sorted_by(suspect => (-suspect.probability, -suspect.last))
+  leader = suspects[0]
+  status = status_of(leader.probability, tallies[leader.last], settings.confidence)
+  Outlook { probabilities, suspects, status }
+}
+
+// Returns the suspects in the order of their builds.
+fn grouped(tallies: [Tally], probabilities: [F64]) -> List<Suspect> {
+  claim every suspect in result { is_group(tallies, suspect.first, suspect.last) }
+  claim lists_each_once(result, tallies)
+
+  count = suspect_count(tallies)
+  var suspects = List<Suspect>(), first = 0
+  for last in 0..count {
+    invariant every build in 0..tallies.size {
+      times_listed(suspects, build) == if build < first { 1 } else { 0 }
+    }
+
+    if not tallies[last].is_usable() and last < count - 1 { continue }
+
+    // Rounding can take a sum just past 1.
+    probability = min(probabilities[first..last + 1].sum(), 1.0)
+    suspects.push(Suspect { first, last, probability })
+    first = last + 1
+  }
+
+  suspects
+}
+
+// Passes alone can make a suspect likely, but they do that too if the consoles can't reproduce the
+// crash at all. So the leader's last build, whose trials are in `tally`, has to crash as well.
+fn status_of(probability: F64, tally: Tally, confidence: Chance) -> Status {
+  if probability >= confidence {
+    if tally.crashes > 0 { :found } else if tally.is_usable() { :confirming } else { :stuck }
+  } else {
+    :searching
+  }
+}

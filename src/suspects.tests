@@ -1,0 +1,57 @@
+const untried = Tally {}
+const broken = Tally { unusable: 1 }
+const crashed = Tally { crashes: 1 }
+const well_tried = Tally { passes: 100 }
+
+fn outlook_of(tallies: [Tally]) -> Outlook {
+  last_build = tallies.size
+  outlook(Settings { title: "Wake", first_build: 1, last_build, crash_rate: 0.5 }, tallies)
+}
+
+fn runs(tallies: [Tally]) -> List<(Int, Int)> {
+  outlook_of(tallies).suspects.map(suspect => (Int(suspect.first), Int(suspect.last)))
+}
+
+test "an unusable build is reported with the next one" {
+  expect runs([untried, broken, broken, untried, untried]) == [(1, 3), (4, 4), (0, 0)]
+  expect outlook_of([untried, broken, broken, untried, untried]).suspects[0].probability
+    .is_near(0.6, 1e-12)
+}
+
+test "a run ends at the earliest crash, or at the end of the range" {
+  expect runs([broken, Tally { crashes: 1, unusable: 2 }, untried]) == [(0, 1)]
+  expect runs([untried, broken, broken]) == [(1, 2), (0, 0)]
+}
+
+test "a build is unusable only while most of its trials say so" {
+  expect runs([Tally { passes: 1, unusable: 1 }, crashed]) == [(1, 1), (0, 0)]
+  expect runs([Tally { passes: 1, unusable: 2 }, crashed]) == [(0, 1)]
+}
+
+test "a suspect is found once it is likely enough and has crashed" {
+  expect outlook_of([Tally { passes: 1 }, crashed]).status is :searching
+  expect outlook_of([well_tried, untried]).status is :confirming
+  expect outlook_of([well_tried, crashed]).status is :found
+  expect outlook_of([well_tried, broken, crashed]).status is :found
+  expect outlook_of([crashed, untried]).status is :found
+}
+
+test "a long run isn't blamed for a later build's crash" {
+  expect outlook_of(List.filled(98, broken) + [untried, crashed]).status is :confirming
+}
+
+test "a hunt is stuck if its likeliest builds can't be run" {
+  expect outlook_of([broken, broken]).status is :stuck
+  expect outlook_of([well_tried, broken]).status is :stuck
+}
+
+test "the suspects are ranked, and share all of the probability" (counts: [(u8, Bool, u8)]) {
+  tallies = counts.map(((passes, has_crashed, unusable)) => {
+    Tally { passes, crashes: if has_crashed { 1 } else { 0 }, unusable }
+  })
+
+  chances = outlook_of(tallies + [untried]).suspects.map(suspect => suspect.probability)
+  expect chances.sum().is_near(1.0, 1e-9)
+  expect chances.all(chance => 0.0 < chance <= 1.0)
+  for at in 1..chances.size { expect chances[at - 1] >= chances[at] }
+}
