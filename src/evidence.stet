@@ -28,9 +28,12 @@ pub proof fn order_is_ignored(tally: Tally, a: Outcome, b: Outcome) {
   claim tally.with_outcome(a).with_outcome(b) == tally.with_outcome(b).with_outcome(a)
 }
 
+// How many trials ran the build, and so are evidence.
+pub fn Tally.runs(self) -> Int { @passes + @crashes }
+
 // The majority decides, so one console's bad download doesn't block a build that others have run,
 // and a build that has stopped working isn't handed out forever.
-pub fn Tally.is_usable(self) -> Bool { @unusable <= @passes + @crashes }
+pub fn Tally.is_usable(self) -> Bool { @unusable <= @runs() }
 
 pub fn total(tallies: [Tally]) -> Tally {
   Tally {

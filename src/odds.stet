@@ -8,7 +8,7 @@ import ./evidence { Tally, has_crash_before, suspect_count, total }
 import ./hunt { Chance }
 
 // The engineer's guess weighs as much as having seen this many crashes at that rate.
-const guessed_crashes = 2.0
+const guessed_crashes = 1.0
 
 // Enough passes would round a probability down to 0, which has to mean that it's ruled out.
 const least_probability = 1e-300

@@ -15,7 +15,7 @@ fn tallied(results: [(Position, Outcome)]) -> List<Tally> {
 // next result from the earlier trials of bad builds, and multiplies the predictions together.
 fn plain_probabilities(rate: F64, results: [(Position, Outcome)]) -> List<F64> {
   weights = List.filled_by(builds, culprit => {
-    var weight = 1.0, crashes = 2.0, trials = 2.0 / rate
+    var weight = 1.0, crashes = 1.0, trials = 1.0 / rate
     for (build, outcome) in results {
       if outcome is :unusable { continue }
       crash_chance = if build >= culprit { crashes / trials } else { 0.0 }
@@ -57,5 +57,5 @@ test "a crash rules out the later builds, and a billion passes rule out nothing"
 
 test "the estimated rate starts at the guess, and follows the trials" {
   expect estimated_rate(0.2, [Tally {}, Tally {}]).is_near(0.2, 1e-12)
-  expect estimated_rate(0.5, [Tally { passes: 990, crashes: 10 }]).is_near(12.0 / 1004.0, 1e-12)
+  expect estimated_rate(0.5, [Tally { passes: 990, crashes: 10 }]).is_near(11.0 / 1002.0, 1e-12)
 }

@@ -1,0 +1,134 @@
+import random
+import ./evidence { Outcome }
+import ./hunt { Chance }
+import ./suspects { Outlook }
+
+fn settings_for(builds: Size, crash_rate: Chance) -> Settings {
+  Settings { title: "Wake", first_build: 1, last_build: builds, crash_rate }
+}
+
+// Returns the builds that some consoles get if they all ask before any has reported.
+fn handed_out(tallies: [Tally], rate: Chance, consoles: Int) -> List<Size> {
+  var running = List.filled(tallies.size, Size(0)), builds = List<Size>()
+  for _ in 0..consoles {
+    build = next_build(settings_for(tallies.size, rate), tallies, running) else break
+    running[build] += 1
+    builds.push(build)
+  }
+
+  builds
+}
+
+test "a crash that nearly always happens is bisected, around the running trials" {
+  builds = handed_out(List.filled(400, Tally {}), 0.999999, 7)
+  expect builds[0] == 199
+  expect builds.sorted() == [49, 99, 149, 199, 249, 299, 349]
+}
+
+test "a rare crash is first looked for 1/e of the way along" {
+  expect handed_out(List.filled(1000, Tally {}), 0.0001, 1) == [367]
+}
+
+test "an unusable build is passed over for its neighbor" {
+  var tallies = List.filled(400, Tally {})
+  for build in 199..210 { tallies[build] = Tally { unusable: 1 } }
+  expect handed_out(tallies, 0.999999, 1) == [198]
+}
+
+test "a build that keeps passing is compared with the last, until the rate is known" {
+  expect handed_out([Tally {}, Tally {}], 0.01, 6) == [0, 0, 1, 0, 0, 1]
+  expect handed_out([Tally {}, Tally { crashes: 1 }, Tally { crashes: 5 }], 0.01, 6) == [0; 6]
+}
+
+test "a likely suspect is tried until it crashes, and then nothing is" {
+  expect handed_out([Tally { passes: 100 }, Tally {}], 0.5, 2) == [1, 1]
+  expect handed_out([Tally { passes: 100 }, Tally { crashes: 1 }], 0.5, 2) == []
+  expect handed_out([Tally { passes: 100 }, Tally { unusable: 1 }], 0.5, 2) == []
+}
+
+type Few = Int where 0 <= it <= 3
+type Percent = Int where 1 <= it <= 99
+
+test "every hunt that isn't found or stuck has a trial" (counts: [(Few, Bool, Few)], rate: Chance) {
+  tallies = [Tally { unusable: each(0, 1) }] + counts.map(((passes, has_crashed, unusable)) => {
+    Tally { passes, crashes: if has_crashed { 1 } else { 0 }, unusable }
+  })
+
+  status = suspects.outlook(settings_for(tallies.size, rate), tallies).status
+  expect handed_out(tallies, rate, 3).size == if status is :found | :stuck { 0 } else { 3 }
+}
+
+// A plain model of the doubt that will be left once these trials have ended. It goes through every
+// way that they can end.
+fn doubt_after(probabilities: [F64], trials: [Int], rate: F64) -> F64 {
+  var doubt = 0.0
+  for crashed in 0..1 << trials.size {
+    joint = List.filled_by(probabilities.size, culprit => {
+      var chance = probabilities[culprit]
+      for trial, build in trials {
+        crash_chance = if build >= culprit { rate } else { 0.0 }
+        chance *= if ((crashed >> trial) & 1) == 1 { crash_chance } else { 1.0 - crash_chance }
+      }
+
+      chance
+    })
+
+    for chance in joint.filter(chance => chance > 0.0) {
+      doubt -= chance * (chance / joint.sum()).ln()
+    }
+  }
+
+  doubt
+}
+
+test "the gains match a plain model" (weights: [Percent; 4], builds: [Few], percent: Percent) {
+  rate = F64(percent) / 100.0
+  probabilities = weights.map(weight => F64(weight) / F64(weights.sum(other => Int(other))))
+  trials = builds.first_items(6).map(build => Int(build))
+  running = List.filled_by(4, build => Size(trials.count(trial => trial == build)))
+  for build, gain in expected_gains(probabilities, running, rate) {
+    expected =
+      doubt_after(probabilities, trials, rate) - doubt_after(probabilities, trials + [build], rate)
+    expect gain.is_near(expected, 1e-9)
+  }
+}
+
+// Plays a hunt of 100 builds to its end, with four consoles that finish in a random order. Every
+// seventh build is unusable. Returns the outlook and the number of trials.
+fn play(edit rng: random.Rng, culprit: Int, guessed_rate: Chance, rate: F64) -> (Outlook, Int) {
+  settings = settings_for(100, guessed_rate)
+  var tallies = List.filled(100, Tally {}), running = List.filled(100, Size(0))
+  var busy = List<Size>(), trials = 0
+  loop {
+    while busy.size < 4 {
+      build = next_build(settings, tallies, running) else break
+      running[build] += 1
+      busy.push(build)
+    }
+
+    if busy.is_empty() { return (suspects.outlook(settings, tallies), trials) }
+    done = busy.swap_remove(rng.below(busy.size))
+    crashes = done >= culprit and rng.float() < rate
+    outcome: Outcome = if done % 7 == 3 { :unusable } else if crashes { :crash } else { :pass }
+    running[done] -= 1
+    tallies[done] = tallies[done].with_outcome(outcome)
+    trials += 1
+  }
+}
+
+// The guess is right, three times too high or three times too low.
+test "hunts find their culprits without wasting trials" {
+  set_time_limit(120s)
+  (guessed_rate, rate) = each((0.3, 0.3), (0.3, 0.1), (0.1, 0.3))
+  var rng = random.new(1), right = 0, all_trials = 0
+  for culprit in 0..100 {
+    (outlook, trials) = play(edit rng, culprit, guessed_rate, rate)
+    expect outlook.status is :found
+    expect F64(trials) * rate <= 100.0
+    if outlook.suspects[0].first <= culprit <= outlook.suspects[0].last { right += 1 }
+    all_trials += trials
+  }
+
+  expect right >= 95
+  expect F64(all_trials) / 100.0 * rate <= 35.0
+}
