@@ -1,5 +1,6 @@
 // These tests run the real server on a simulated network, disk and clock.
-import server/scenarios { Reply, anonymous, kill, start, stored_rows }
+import tasks
+import server/scenarios { Reply, anonymous, kill, move_clock, start, stored_rows }
 
 with scenarios
 
@@ -9,6 +10,14 @@ fn with_server(scenario: fn()) { scenarios.run(main, scenario) }
 fn post_hunt(fields: Str) -> Reply {
   anonymous().post("/hunts", "\{\"title\":\"Crash on waking\",{fields}}")
 }
+
+// Builds 101 to 500, with a crash that nearly always happens, so the best trials halve the range.
+const easy_hunt = `"first_build":101,"last_build":500,"crash_rate":0.999999`
+
+// Returns the new hunt's path.
+fn open(fields: Str) -> Text { "/hunts/{post_hunt(fields).text_at("id")}" }
+
+fn claim_from(hunt: Str) -> Reply { anonymous().post("{hunt}/trials", `{"console":"bench-1"}`) }
 
 test "a hunt survives a restart" {
   with_server(() => {
@@ -34,5 +43,53 @@ test "a hunt needs a range in order and a rate that is neither 0 nor 1" {
 
     expect post_hunt(`"first_build":4,"last_build":4,"crash_rate":0.999999`).status() == 201
     expect post_hunt(`"first_build":1,"last_build":5000,"crash_rate":0.000001`).status() == 201
+  })
+}
+
+test "a console is told which build to try" {
+  with_server(() => {
+    hunt = open(easy_hunt)
+    trial = claim_from(hunt)
+    expect trial.status() == 201
+    expect trial.int_at("build") == 300 and trial.text_at("console") == "bench-1"
+    expect claim_from("/hunts/unknown").status() == 404
+    expect anonymous().post("{hunt}/trials", `{"console":""}`).status() == 400
+  })
+}
+
+test "consoles that ask at the same time are spread over the range" {
+  with_server(() => {
+    hunt = open(easy_hunt)
+    builds = simulate(only: [], () => tasks.map_index(3, _ => claim_from(hunt).int_at("build")))
+    expect builds.sorted() == [200, 300, 400]
+  })
+}
+
+test "one hunt's trials don't steer another's" {
+  with_server(() => {
+    (earlier, later) = (open(easy_hunt), open(easy_hunt))
+    expect claim_from(later).int_at("build") == 300
+    expect claim_from(earlier).int_at("build") == 300
+  })
+}
+
+test "a silent console's build is handed out again once its time is up" {
+  with_server(() => {
+    hunt = open(easy_hunt + `,"trial_seconds":60`)
+    expect claim_from(hunt).int_at("build") == 300
+    move_clock(59s)
+    expect claim_from(hunt).int_at("build") != 300
+    move_clock(61s)
+    expect claim_from(hunt).int_at("build") == 300
+  })
+}
+
+test "a claim that is sent again with its idempotency key gets the same trial" {
+  with_server(() => {
+    hunt = open(easy_hunt)
+    console = anonymous().with_header("idempotency-key", "claim-1")
+    first = console.post("{hunt}/trials", `{"console":"bench-1"}`)
+    expect console.post("{hunt}/trials", `{"console":"bench-1"}`).body == first.body
+    expect stored_rows("trials").size == 1
   })
 }

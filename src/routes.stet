@@ -5,9 +5,15 @@ import server/http { Anyone, Created, NoLimit, Reply, Request, Response }
 import server/rules
 import server/verbs { Verbs }
 import ./hunt { Hunt, Settings }
+import ./lab
 import ./state { database }
+import ./trial { ConsoleName }
+import ./views
 
-pub fn add_routes(edit router: http.Router<()>) { router.write("POST /hunts", open_hunt) }
+pub fn add_routes(edit router: http.Router<()>) {
+  router.write("POST /hunts", open_hunt)
+  router.write("POST /hunts/:hunt_id/trials", claim_trial)
+}
 
 data Opened is Json { id: Text }
 
@@ -17,5 +23,16 @@ fn open_hunt(_: Anyone<NoLimit>, request: Request, settings: Settings) -> Respon
     id = tx.new_id()
     state.hunts.insert(id, Hunt { settings, opened_at: tx.now })
     Created(Opened { id }).respond()
+  })
+}
+
+data Claim is Json { console: ConsoleName }
+
+// The build is chosen inside the change, so consoles that ask together see each other's trials.
+fn claim_trial(_: Anyone<NoLimit>, request: Request, hunt_id: Str, sent: Claim) -> Response {
+  database.write(request, rules.no_caller(), (state, tx) => {
+    id = tx.new_id()
+    trial = lab.claim_trial(edit state, id, hunt_id, sent.console, tx.now)
+    Created(views.trial_view(id, trial)).respond()
   })
 }

@@ -1,17 +1,58 @@
 // The stored data, and the rules that every change to it follows.
 import server/saved_state { Tx }
 import server/store
-import ./hunt { Hunt }
+import ./evidence { Tally }
+import ./hunt { Hunt, Settings }
+import ./trial { Trial }
 
-pub type State { pub hunts: store.Table<Text, Hunt> = store.Table() }
+pub type State {
+  pub hunts: store.Table<Text, Hunt> = store.Table(),
+  pub trials: store.Table<Text, Trial, store.InMemory, TrialIndexes> = store.Table(),
+  pub tallies: store.Table<(Text, Int), Tally> = store.Table(),  // by hunt and build
+}
 
 pub State is store.Tables
 
 pub const database = saved_state.Database<State>.new()
 
+pub data TrialIndexes {
+  pub awaited: store.Index<(Text, Moment)>,  // by hunt and expiry
+}
+
+TrialIndexes is store.Indexes<Text, Trial> {
+  fn add_keys(edit self, _id: Text, trial: Trial) { @awaited.add((trial.hunt, trial.expires_at)) }
+}
+
+// A build has no row until its first result.
+pub spec fn State.stored_tally(self, hunt_id: Str, build: Int) -> Tally {
+  @tallies.row((hunt_id, build)) else Tally {}
+}
+
+// Returns a tally for each of the hunt's builds, oldest first.
+pub fn State.tallies_of(self, hunt_id: Str, settings: Settings) -> List<Tally> {
+  claim result.size == settings.build_count()
+  claim every build in settings.first_build..=settings.last_build {
+    result[build - settings.first_build] == @stored_tally(hunt_id, build)
+  }
+
+  List.filled_by(settings.build_count(), position => {
+    @tallies.get((hunt_id, settings.first_build + position)) else Tally {}
+  })
+}
+
+// Returns how many trials are running on each of the hunt's builds, oldest first.
+pub fn State.running_by_build(self, hunt_id: Str, settings: Settings, now: Moment) -> List<Size> {
+  var running = List.filled(settings.build_count(), Size(0))
+  for row in @trials.all_by(it => it.awaited).under(hunt_id).after((hunt_id, now)) {
+    running[row.value().build - settings.first_build] += 1
+  }
+
+  running
+}
+
 pub State is saved_state.Stored {
   fn rules(before: State, after: State, edit tx: Tx) {
-    State { hunts } = after
+    State { hunts, trials: _, tallies: _ } = after
 
     hunts_are_fixed = hunts.all_old_rows(before.hunts, _ => false)
     kept_hunts = tx.keeps_rule("a hunt is never changed or removed", hunts_are_fixed)

@@ -1,0 +1,57 @@
+// What consoles do to the stored data.
+import error
+import ./planner
+import ./state { State }
+import ./suspects
+import ./trial { ConsoleName, Trial }
+
+// Planning takes longer with each running trial, and other writes wait for it.
+pub const max_running = 500
+
+// Saves a new trial under `id`, of the build that the hunt most needs tried.
+pub fn claim_trial(
+  edit state: State,
+  id: Str,
+  hunt_id: Str,
+  console: ConsoleName,
+  now: Moment,
+) -> Trial {
+  claim if succeeds { is_worth_trying(state, hunt_id, result.build) }
+
+  hunt = error.found(state.hunts.get(hunt_id))
+  settings = hunt.settings
+  tallies = state.tallies_of(hunt_id, settings)
+  running = state.running_by_build(hunt_id, settings, now)
+  position = planner.next_build(settings, tallies, running) else {
+    if suspects.outlook(settings, tallies).status is :found {
+      fail error.conflict("This hunt has found its culprit.", code: "found")
+    }
+
+    fail error.conflict("This hunt's likeliest builds are all unusable.", code: "stuck")
+  }
+
+  if running.sum() >= max_running {
+    fail error.new(429, "This hunt has all the running trials that it can.", code: "busy")
+  }
+
+  trial = Trial {
+    hunt: hunt_id,
+    build: settings.first_build + position,
+    console,
+    claimed_at: now,
+    expires_at: now + Duration.from_seconds(settings.trial_seconds),
+  }
+
+  state.trials.insert(id, trial)
+  trial
+}
+
+// Whether the build is in the hunt's range, is usable, and has no crash before it.
+spec fn is_worth_trying(state: State, hunt_id: Str, build: Int) -> Bool {
+  hunt = state.hunts.row(hunt_id) else return false
+  hunt.settings.first_build <= build <= hunt.settings.last_build
+    and state.stored_tally(hunt_id, build).is_usable()
+    and every earlier in hunt.settings.first_build..build {
+      state.stored_tally(hunt_id, earlier).crashes == 0
+    }
+}

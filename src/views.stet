@@ -1,0 +1,25 @@
+// The bodies of the replies.
+import json { Json }
+import ./trial { Trial }
+
+pub data TrialView {
+  id: Text,
+  hunt: Text,
+  build: Int,
+  console: Text,
+  claimed_at: Moment,
+  expires_at: Moment,
+}
+
+pub TrialView is Json
+
+pub fn trial_view(id: Str, trial: Trial) -> TrialView {
+  TrialView {
+    id,
+    hunt: trial.hunt,
+    build: trial.build,
+    console: trial.console,
+    claimed_at: trial.claimed_at,
+    expires_at: trial.expires_at,
+  }
+}
