@@ -1,9 +1,10 @@
 // What consoles do to the stored data.
 import error
+import ./evidence { Outcome, Tally }
 import ./planner
 import ./state { State }
 import ./suspects
-import ./trial { ConsoleName, Trial }
+import ./trial { ConsoleName, Report, Trial }
 
 // Planning takes longer with each running trial, and other writes wait for it.
 pub const max_running = 500
@@ -54,4 +55,25 @@ spec fn is_worth_trying(state: State, hunt_id: Str, build: Int) -> Bool {
     and every earlier in hunt.settings.first_build..build {
       state.stored_tally(hunt_id, earlier).crashes == 0
     }
+}
+
+// Counts a trial's result, however late it is. Sending the same result again changes nothing.
+pub fn record_result(edit state: State, id: Str, outcome: Outcome, now: Moment) -> Trial {
+  claim succeeds
+    == ((old state).trials.row(id) is some(was) and (was.report?.outcome else outcome) == outcome)
+  claim if succeeds {
+    state.trials.row(id) == result and result.report?.outcome == outcome
+  }
+
+  var trial = error.found(state.trials.get(id))
+  if trial.report is some(report) {
+    if report.outcome == outcome { return trial }
+    fail error.conflict("This trial already has another result.", code: "already_reported")
+  }
+
+  trial.report = Report { outcome, reported_at: now }
+  state.trials.put(id, trial)
+  tally = state.tallies.get((trial.hunt, trial.build)) else Tally {}
+  state.tallies.put((trial.hunt, trial.build), tally.with_outcome(outcome))
+  trial
 }

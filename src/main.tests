@@ -1,4 +1,5 @@
 // These tests run the real server on a simulated network, disk and clock.
+import json
 import tasks
 import server/scenarios { Reply, anonymous, kill, move_clock, start, stored_rows }
 
@@ -18,6 +19,11 @@ const easy_hunt = `"first_build":101,"last_build":500,"crash_rate":0.999999`
 fn open(fields: Str) -> Text { "/hunts/{post_hunt(fields).text_at("id")}" }
 
 fn claim_from(hunt: Str) -> Reply { anonymous().post("{hunt}/trials", `{"console":"bench-1"}`) }
+
+fn report(trial: Reply, outcome: Str) -> Reply {
+  body = json.object().put("outcome", outcome).finish()
+  anonymous().put("/trials/{trial.text_at("id")}/result", body)
+}
 
 test "a hunt survives a restart" {
   with_server(() => {
@@ -91,5 +97,37 @@ test "a claim that is sent again with its idempotency key gets the same trial" {
     first = console.post("{hunt}/trials", `{"console":"bench-1"}`)
     expect console.post("{hunt}/trials", `{"console":"bench-1"}`).body == first.body
     expect stored_rows("trials").size == 1
+  })
+}
+
+test "each kind of result steers the next trial" {
+  with_server(() => {
+    hunt = open(easy_hunt)
+    (outcome, next_build) = each(("crash", 200), ("pass", 400), ("unusable", 299))
+    reply = report(claim_from(hunt), outcome)
+    expect reply.status() == 200 and reply.text_at("outcome") == outcome
+    expect claim_from(hunt).int_at("build") == next_build
+  })
+}
+
+test "a result can be sent again, but not changed" {
+  with_server(() => {
+    trial = claim_from(open(easy_hunt))
+    expect report(trial, "maybe").status() == 400
+    first = report(trial, "pass")
+    move_clock(1m)
+    expect report(trial, "pass").body == first.body
+    expect report(trial, "crash").text_at("error") == "already_reported"
+    expect anonymous().put("/trials/unknown/result", `{"outcome":"pass"}`).status() == 404
+  })
+}
+
+test "a hunt that is found or stuck hands out no more trials" {
+  with_server(() => {
+    hunt = open(`"first_build":7,"last_build":7,"crash_rate":0.5`)
+    (outcome, code) = each(("crash", "found"), ("unusable", "stuck"))
+    _ = report(claim_from(hunt), outcome)
+    refusal = claim_from(hunt)
+    expect refusal.status() == 409 and refusal.text_at("error") == code
   })
 }

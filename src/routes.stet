@@ -4,6 +4,7 @@ import json { Json }
 import server/http { Anyone, Created, NoLimit, Reply, Request, Response }
 import server/rules
 import server/verbs { Verbs }
+import ./evidence { Outcome }
 import ./hunt { Hunt, Settings }
 import ./lab
 import ./state { database }
@@ -13,6 +14,7 @@ import ./views
 pub fn add_routes(edit router: http.Router<()>) {
   router.write("POST /hunts", open_hunt)
   router.write("POST /hunts/:hunt_id/trials", claim_trial)
+  router.write("PUT /trials/:id/result", report_result)
 }
 
 data Opened is Json { id: Text }
@@ -34,5 +36,14 @@ fn claim_trial(_: Anyone<NoLimit>, request: Request, hunt_id: Str, sent: Claim) 
     id = tx.new_id()
     trial = lab.claim_trial(edit state, id, hunt_id, sent.console, tx.now)
     Created(views.trial_view(id, trial)).respond()
+  })
+}
+
+data SentResult is Json { outcome: Outcome }
+
+fn report_result(_: Anyone<NoLimit>, request: Request, id: Str, sent: SentResult) -> Response {
+  database.write(request, rules.no_caller(), (state, tx) => {
+    trial = lab.record_result(edit state, id, sent.outcome, tx.now)
+    http.json_of(200, views.trial_view(id, trial))
   })
 }

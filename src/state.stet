@@ -1,7 +1,7 @@
 // The stored data, and the rules that every change to it follows.
 import server/saved_state { Tx }
 import server/store
-import ./evidence { Tally }
+import ./evidence { Outcome, Tally }
 import ./hunt { Hunt, Settings }
 import ./trial { Trial }
 
@@ -16,11 +16,13 @@ pub State is store.Tables
 pub const database = saved_state.Database<State>.new()
 
 pub data TrialIndexes {
-  pub awaited: store.Index<(Text, Moment)>,  // by hunt and expiry
+  pub awaited: store.Index<(Text, Moment)>,  // those with no report, by hunt and expiry
 }
 
 TrialIndexes is store.Indexes<Text, Trial> {
-  fn add_keys(edit self, _id: Text, trial: Trial) { @awaited.add((trial.hunt, trial.expires_at)) }
+  fn add_keys(edit self, _id: Text, trial: Trial) {
+    if trial.report is none { @awaited.add((trial.hunt, trial.expires_at)) }
+  }
 }
 
 // A build has no row until its first result.
@@ -52,10 +54,43 @@ pub fn State.running_by_build(self, hunt_id: Str, settings: Settings, now: Momen
 
 pub State is saved_state.Stored {
   fn rules(before: State, after: State, edit tx: Tx) {
-    State { hunts, trials: _, tallies: _ } = after
+    State { hunts, trials, tallies: _ } = after
 
     hunts_are_fixed = hunts.all_old_rows(before.hunts, _ => false)
     kept_hunts = tx.keeps_rule("a hunt is never changed or removed", hunts_are_fixed)
     proved require kept_hunts
+
+    results_are_final = trials.all_changes(before.trials, (_, old_trial, new_trial) => {
+      was = old_trial else return true
+      now = new_trial else return false
+      now == was or Trial { ..now, report: none } == was
+    })
+
+    kept_results =
+      tx.keeps_rule("a trial only changes by getting its one result", results_are_final)
+    proved require kept_results
+
+    counted_once = counts_match(before, after, :pass, tally => tally.passes)
+      and counts_match(before, after, :crash, tally => tally.crashes)
+      and counts_match(before, after, :unusable, tally => tally.unusable)
+    kept_counts = tx.keeps_rule("each result is counted once, for its own build", counted_once)
+    proved require kept_counts
   }
+}
+
+// Whether each build's `count` has moved by as much as its number of trials with this outcome.
+inline fn counts_match(
+  before: State,
+  after: State,
+  outcome: Outcome,
+  count: fn(Tally) -> Int,
+) -> Bool {
+  after.trials.totals_match(
+    before.trials,
+    key: trial => (copy trial.hunt, Int(trial.build)),
+    amount: trial => if trial.report?.outcome == outcome { 1 } else { 0 },
+    totals: after.tallies,
+    totals_before: before.tallies,
+    total: count,
+  )
 }

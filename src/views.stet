@@ -1,5 +1,6 @@
 // The bodies of the replies.
 import json { Json }
+import ./evidence { Outcome }
 import ./trial { Trial }
 
 pub data TrialView {
@@ -9,9 +10,11 @@ pub data TrialView {
   console: Text,
   claimed_at: Moment,
   expires_at: Moment,
+  outcome: Outcome?,
+  reported_at: Moment?,
 }
 
-pub TrialView is Json
+pub TrialView is Json { writes_null = true }
 
 pub fn trial_view(id: Str, trial: Trial) -> TrialView {
   TrialView {
@@ -21,5 +24,7 @@ pub fn trial_view(id: Str, trial: Trial) -> TrialView {
     console: trial.console,
     claimed_at: trial.claimed_at,
     expires_at: trial.expires_at,
+    outcome: trial.report?.outcome,
+    reported_at: trial.report?.reported_at,
   }
 }
