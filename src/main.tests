@@ -1,7 +1,8 @@
 // These tests run the real server on a simulated network, disk and clock.
 import json
 import tasks
-import server/scenarios { Reply, anonymous, kill, move_clock, start, stored_rows }
+import server/scenarios { Reply, anonymous, power_loss, move_clock, start, stored_rows }
+import ./evidence { Outcome, Tally }
 
 with scenarios
 
@@ -27,10 +28,14 @@ fn report(trial: Reply, outcome: Str) -> Reply {
 
 test "a hunt survives a restart" {
   with_server(() => {
-    expect post_hunt(`"first_build":100,"last_build":499,"crash_rate":0.2`).status() == 201
-    kill()
+    hunt = open(easy_hunt)
+    _ = report(claim_from(hunt), "crash")
+    _ = claim_from(hunt)
+    before = anonymous().get(hunt)
+    expect before.int_at("earliest_crash") == 300 and before.int_at("running") == 1
+    power_loss()
     start([])
-    expect stored_rows("hunts").size == 1
+    expect anonymous().get(hunt).body == before.body
   })
 }
 
@@ -129,5 +134,93 @@ test "a hunt that is found or stuck hands out no more trials" {
     _ = report(claim_from(hunt), outcome)
     refusal = claim_from(hunt)
     expect refusal.status() == 409 and refusal.text_at("error") == code
+  })
+}
+
+test "a new hunt suspects every build equally" {
+  with_server(() => {
+    hunt = open(easy_hunt)
+    shown = anonymous().get(hunt)
+    expect shown.text_at("title") == "Crash on waking" and shown.text_at("status") == "searching"
+    expect shown.int_at("suspect_count") == 400 and shown.int_at("suspects.size") == 10
+    expect shown.json_at("suspects.9.probability") == "0.0025"
+    expect shown.json_at("earliest_crash") == "null"
+    expect anonymous().get("{hunt}?suspects=5000").int_at("suspects.size") == 400
+    expect anonymous().get("/hunts/unknown").status() == 404
+  })
+}
+
+test "a hunt ends by naming the culprit together with the unusable builds before it" {
+  with_server(() => {
+    hunt = open(`"first_build":101,"last_build":140,"crash_rate":0.9`)
+    var previous = Tally {}, own = Tally {}, later = Tally {}, trials = 0
+    loop {
+      trial = claim_from(hunt)
+      if trial.status() != 201 { break }
+      build = trial.int_at("build")
+      outcome: Outcome = match build {
+        0..=120 => :pass
+        121..=122 => :unusable
+        else => :crash
+      }
+
+      _ = report(trial, outcome.name)
+      if build == 120 { previous = previous.with_outcome(outcome) }
+      if 121 <= build <= 123 { own = own.with_outcome(outcome) }
+      if build > 123 { later = later.with_outcome(outcome) }
+      trials += 1
+      expect trials < 20
+    }
+
+    shown = anonymous().get(hunt)
+    expect shown.text_at("status") == "found" and shown.int_at("earliest_crash") == 123
+    expect shown.int_at("suspects.0.first_build") == 121
+    expect shown.int_at("suspects.0.last_build") == 123
+    expect shown.json_at("suspects.0.evidence.previous_build") == json.encode(previous)
+    expect shown.json_at("suspects.0.evidence.own_builds") == json.encode(own)
+    expect shown.json_at("suspects.0.evidence.later_builds") == json.encode(later)
+  })
+}
+
+test "a late crash overturns a verdict" {
+  with_server(() => {
+    hunt = open(easy_hunt + `,"trial_seconds":60`)
+    slow = claim_from(hunt)
+    move_clock(1h)
+    for _ in 0..20 {
+      trial = claim_from(hunt)
+      if trial.status() != 201 { break }
+      _ = report(trial, if trial.int_at("build") >= 450 { "crash" } else { "pass" })
+    }
+
+    expect anonymous().get(hunt).text_at("status") == "found"
+    expect report(slow, "crash").status() == 200
+    shown = anonymous().get(hunt)
+    expect shown.text_at("status") == "searching" and shown.int_at("suspect_count") == 200
+    expect claim_from(hunt).int_at("build") < 300
+  })
+}
+
+test "of two results that race for one trial, just one is counted" {
+  with_server(() => {
+    hunt = open(easy_hunt)
+    trial = claim_from(hunt)
+    sent = ["pass", "crash", "pass"]
+    statuses = simulate(only: [], () => tasks.map_index(3, i => report(trial, sent[i]).status()))
+    results = json.decode<Tally>(anonymous().get(hunt).json_at("results"))
+    expect (statuses == [200, 409, 200] and results == Tally { passes: 1 })
+      or (statuses == [409, 200, 409] and results == Tally { crashes: 1 })
+  })
+}
+
+// The server is killed, loses power or finds its disk full, at each write in turn.
+test "whatever fails, a result that was accepted is kept, and a retry isn't counted twice" {
+  with_server(() => {
+    hunt = open(easy_hunt)
+    trial = claim_from(hunt)
+    reply = simulate(() => report(trial, "crash"))
+    if reply.end is :status(200) { expect anonymous().get(hunt).int_at("results.crashes") == 1 }
+    expect report(trial, "crash").status() == 200
+    expect anonymous().get(hunt).int_at("results.crashes") == 1
   })
 }

@@ -5,7 +5,7 @@ import server/http { Anyone, Created, NoLimit, Reply, Request, Response }
 import server/rules
 import server/verbs { Verbs }
 import ./evidence { Outcome }
-import ./hunt { Hunt, Settings }
+import ./hunt { Hunt, Settings, max_builds }
 import ./lab
 import ./state { database }
 import ./trial { ConsoleName }
@@ -13,19 +13,27 @@ import ./views
 
 pub fn add_routes(edit router: http.Router<()>) {
   router.write("POST /hunts", open_hunt)
+  router.read("GET /hunts/:id", show_hunt)
   router.write("POST /hunts/:hunt_id/trials", claim_trial)
   router.write("PUT /trials/:id/result", report_result)
 }
-
-data Opened is Json { id: Text }
 
 // allow(mass-assignment): the engineer chooses every one of the settings.
 fn open_hunt(_: Anyone<NoLimit>, request: Request, settings: Settings) -> Response {
   database.write(request, rules.no_caller(), (state, tx) => {
     id = tx.new_id()
-    state.hunts.insert(id, Hunt { settings, opened_at: tx.now })
-    Created(Opened { id }).respond()
+    hunt = Hunt { settings, opened_at: tx.now }
+    state.hunts.insert(id, hunt)
+    Created(views.hunt_view(state, id, hunt)).respond()
   })
+}
+
+type SuspectLimit = Int where 1 <= it <= max_builds
+data ReportQuery is http.Query { suspects: SuspectLimit = 10 }
+
+fn show_hunt(_: Anyone, request: Request, id: Str, query: ReportQuery) -> views.HuntReport {
+  now = Clock.now()
+  database.read(request, state => views.hunt_report(state, id, query.suspects, now))
 }
 
 data Claim is Json { console: ConsoleName }
