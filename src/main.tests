@@ -3,6 +3,7 @@ import json
 import tasks
 import server/scenarios { Reply, anonymous, power_loss, move_clock, start, stored_rows }
 import ./evidence { Outcome, Tally }
+import ./views
 
 with scenarios
 
@@ -222,5 +223,46 @@ test "whatever fails, a result that was accepted is kept, and a retry isn't coun
     if reply.end is :status(200) { expect anonymous().get(hunt).int_at("results.crashes") == 1 }
     expect report(trial, "crash").status() == 200
     expect anonymous().get(hunt).int_at("results.crashes") == 1
+  })
+}
+
+test "hunts are listed in pages, newest first" {
+  with_server(() => {
+    (older, newer) = (open(easy_hunt), open(easy_hunt))
+    first = anonymous().get("/hunts?limit=1")
+    second = anonymous().get("/hunts?limit=1&from={first.text_at("next")}")
+    expect "/hunts/{first.text_at("hunts.0.id")}" == newer
+    expect "/hunts/{second.text_at("hunts.0.id")}" == older
+    expect second.json_at("next") == "null"
+  })
+}
+
+test "every build is listed with its probability and its trials" {
+  with_server(() => {
+    hunt = open(`"first_build":1,"last_build":4,"crash_rate":0.999999`)
+    _ = report(claim_from(hunt), "crash")
+    expect claim_from(hunt).int_at("build") == 1
+    builds = json.decode<views.BuildList>(anonymous().get("{hunt}/builds").body).builds
+    expect builds.map(
+      it => (it.build, it.probability, it.ruled_out, it.results.crashes, it.running)
+    ) == [(1, 0.5, false, 0, 1), (2, 0.5, false, 1, 0), (3, 0.0, true, 0, 0), (4, 0.0, true, 0, 0)]
+
+    _ = report(claim_from(hunt), "unusable")
+    expect anonymous().get("{hunt}/builds").json_at("builds.0.usable") == "false"
+    expect anonymous().get("/hunts/unknown/builds").status() == 404
+  })
+}
+
+test "a hunt's trials are listed in the order that they were claimed, or by build" {
+  with_server(() => {
+    hunt = open(easy_hunt)
+    _ = claim_from(open(easy_hunt))
+    reported = report(claim_from(hunt), "pass")
+    running = claim_from(hunt)
+    expect anonymous().get("{hunt}/trials").json_at("trials") == "[{reported.body},{running.body}]"
+    expect anonymous().get("{hunt}/trials?build=300").json_at("trials") == "[{reported.body}]"
+    cursor = anonymous().get("{hunt}/trials?limit=1").text_at("next")
+    expect anonymous().get("{hunt}/trials?from={cursor}").json_at("trials") == "[{running.body}]"
+    expect anonymous().get("/hunts/unknown/trials").status() == 404
   })
 }

@@ -1,11 +1,12 @@
 // The HTTP routes. Nobody signs in, and a lab's consoles may share one address, so no route has a
 // rate limit.
+import error
 import json { Json }
 import server/http { Anyone, Created, NoLimit, Reply, Request, Response }
 import server/rules
 import server/verbs { Verbs }
 import ./evidence { Outcome }
-import ./hunt { Hunt, Settings, max_builds }
+import ./hunt { Build, Hunt, Settings, max_builds }
 import ./lab
 import ./state { database }
 import ./trial { ConsoleName }
@@ -13,7 +14,10 @@ import ./views
 
 pub fn add_routes(edit router: http.Router<()>) {
   router.write("POST /hunts", open_hunt)
+  router.read("GET /hunts", list_hunts)
   router.read("GET /hunts/:id", show_hunt)
+  router.read("GET /hunts/:id/builds", list_builds)
+  router.read("GET /hunts/:hunt_id/trials", list_trials)
   router.write("POST /hunts/:hunt_id/trials", claim_trial)
   router.write("PUT /trials/:id/result", report_result)
 }
@@ -28,12 +32,53 @@ fn open_hunt(_: Anyone<NoLimit>, request: Request, settings: Settings) -> Respon
   })
 }
 
+type PageSize = Int where 1 <= it <= 100
+data HuntsQuery is http.Query { from: Text = "", limit: PageSize = 50 }
+
+data HuntPage { hunts: List<views.HuntView>, next: Text? }
+HuntPage is Json { writes_null = true }
+
+fn list_hunts(_: Anyone, request: Request, query: HuntsQuery) -> HuntPage {
+  database.read(request, state => {
+    newest_first = state.hunts.all().reversed()
+    page = newest_first.page(
+      query.from,
+      query.limit,
+      (id, hunt) => some(views.hunt_view(state, id, hunt)),
+    )
+    HuntPage { hunts: page.items, next: page.next }
+  })
+}
+
 type SuspectLimit = Int where 1 <= it <= max_builds
 data ReportQuery is http.Query { suspects: SuspectLimit = 10 }
 
 fn show_hunt(_: Anyone, request: Request, id: Str, query: ReportQuery) -> views.HuntReport {
   now = Clock.now()
   database.read(request, state => views.hunt_report(state, id, query.suspects, now))
+}
+
+fn list_builds(_: Anyone, request: Request, id: Str) -> views.BuildList {
+  now = Clock.now()
+  database.read(request, state => views.build_list(state, id, now))
+}
+
+data TrialsQuery is http.Query { build: Build?, from: Text = "", limit: PageSize = 50 }
+
+data TrialPage { trials: List<views.TrialView>, next: Text? }
+TrialPage is Json { writes_null = true }
+
+fn list_trials(_: Anyone, request: Request, hunt_id: Str, query: TrialsQuery) -> TrialPage {
+  database.read(request, state => {
+    if not state.hunts.has(hunt_id) { fail error.not_found() }
+    trials = match query.build {
+      some(build) => state.trials.all_with_key(it => it.build, (hunt_id, build))
+      none => state.trials.all_with_key(it => it.hunt, hunt_id)
+    }
+
+    page = trials.page(query.from, query.limit, (id, trial) => some(views.trial_view(id, trial)))
+    TrialPage { trials: page.items, next: page.next }
+  })
 }
 
 data Claim is Json { console: ConsoleName }

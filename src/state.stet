@@ -16,11 +16,15 @@ pub State is store.Tables
 pub const database = saved_state.Database<State>.new()
 
 pub data TrialIndexes {
+  pub hunt: store.Index<Text>,
+  pub build: store.Index<(Text, Int)>,       // by hunt and build
   pub awaited: store.Index<(Text, Moment)>,  // those with no report, by hunt and expiry
 }
 
 TrialIndexes is store.Indexes<Text, Trial> {
   fn add_keys(edit self, _id: Text, trial: Trial) {
+    @hunt.add(trial.hunt)
+    @build.add((trial.hunt, trial.build))
     if trial.report is none { @awaited.add((trial.hunt, trial.expires_at)) }
   }
 }

@@ -2,7 +2,7 @@
 import error
 import format { Flat }
 import json { Json }
-import ./evidence { Outcome, Tally, total }
+import ./evidence { Outcome, Tally, suspect_count, total }
 import ./hunt { Hunt, Settings }
 import ./odds
 import ./state { State }
@@ -94,4 +94,33 @@ fn suspect_view(settings: Settings, tallies: [Tally], suspect: Suspect) -> Suspe
       later_builds: total(tallies[suspect.last + 1..]),
     },
   }
+}
+
+pub data BuildList is Json { builds: List<BuildView> }
+
+pub data BuildView {
+  build: Int,
+  probability: F64,
+  ruled_out: Bool,
+  usable: Bool,
+  results: Tally,
+  running: Int,
+}
+
+pub fn build_list(state: State, id: Str, now: Moment) -> BuildList {
+  settings = error.found(state.hunts.get(id)).settings
+  tallies = state.tallies_of(id, settings)
+  probabilities = odds.probabilities(settings.crash_rate, tallies)
+  running = state.running_by_build(id, settings, now)
+  remaining = suspect_count(tallies)
+  builds = List.filled_by(tallies.size, position => BuildView {
+    build: settings.first_build + position,
+    probability: probabilities[position],
+    ruled_out: position >= remaining,
+    usable: tallies[position].is_usable(),
+    results: tallies[position],
+    running: running[position],
+  })
+
+  BuildList { builds }
 }
