@@ -26,4 +26,4 @@ pub data Settings is Json {
 
 pub fn Settings.build_count(self) -> Size { @last_build - @first_build + 1 }
 
-pub data Hunt { settings: Settings, opened_at: Moment }
+pub data Hunt { settings: Settings, opened_at: Moment, closed_at: Moment? = none }

@@ -1,6 +1,7 @@
-// What consoles do to the stored data.
+// What consoles and engineers do to the stored data.
 import error
 import ./evidence { Outcome, Tally }
+import ./hunt { Hunt }
 import ./planner
 import ./state { State }
 import ./suspects
@@ -18,8 +19,10 @@ pub fn claim_trial(
   now: Moment,
 ) -> Trial {
   claim if succeeds { is_worth_trying(state, hunt_id, result.build) }
+  claim if succeeds { state.hunts.row(hunt_id)?.closed_at is none }
 
   hunt = error.found(state.hunts.get(hunt_id))
+  if hunt.closed_at is not none { fail error.conflict("This hunt is closed.", code: "closed") }
   settings = hunt.settings
   tallies = state.tallies_of(hunt_id, settings)
   running = state.running_by_build(hunt_id, settings, now)
@@ -76,4 +79,15 @@ pub fn record_result(edit state: State, id: Str, outcome: Outcome, now: Moment) 
   tally = state.tallies.get((trial.hunt, trial.build)) else Tally {}
   state.tallies.put((trial.hunt, trial.build), tally.with_outcome(outcome))
   trial
+}
+
+// Stops the hunt from handing out trials. The results of those it has handed out still count.
+pub fn close_hunt(edit state: State, id: Str, now: Moment) -> Hunt {
+  var hunt = error.found(state.hunts.get(id))
+  if hunt.closed_at is none {
+    hunt.closed_at = now
+    state.hunts.put(id, hunt)
+  }
+
+  hunt
 }

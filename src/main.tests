@@ -266,3 +266,18 @@ test "a hunt's trials are listed in the order that they were claimed, or by buil
     expect anonymous().get("/hunts/unknown/trials").status() == 404
   })
 }
+
+test "a closed hunt hands out no trials, but still counts those that were running" {
+  with_server(() => {
+    hunt = open(easy_hunt)
+    trial = claim_from(hunt)
+    expect anonymous().get(hunt).json_at("closed_at") == "null"
+    closed_at = anonymous().post("{hunt}/close", "").text_at("closed_at")
+    move_clock(1m)
+    expect anonymous().post("{hunt}/close", "").text_at("closed_at") == closed_at
+    expect claim_from(hunt).text_at("error") == "closed"
+    expect report(trial, "crash").status() == 200
+    expect anonymous().get(hunt).int_at("suspect_count") == 200
+    expect anonymous().post("/hunts/unknown/close", "").status() == 404
+  })
+}

@@ -18,6 +18,7 @@ pub fn add_routes(edit router: http.Router<()>) {
   router.read("GET /hunts/:id", show_hunt)
   router.read("GET /hunts/:id/builds", list_builds)
   router.read("GET /hunts/:hunt_id/trials", list_trials)
+  router.write("POST /hunts/:id/close", close_hunt)
   router.write("POST /hunts/:hunt_id/trials", claim_trial)
   router.write("PUT /trials/:id/result", report_result)
 }
@@ -78,6 +79,13 @@ fn list_trials(_: Anyone, request: Request, hunt_id: Str, query: TrialsQuery) ->
 
     page = trials.page(query.from, query.limit, (id, trial) => some(views.trial_view(id, trial)))
     TrialPage { trials: page.items, next: page.next }
+  })
+}
+
+fn close_hunt(_: Anyone<NoLimit>, request: Request, id: Str) -> Response {
+  database.write(request, rules.no_caller(), (state, tx) => {
+    hunt = lab.close_hunt(edit state, id, tx.now)
+    http.json_of(200, views.hunt_view(state, id, hunt))
   })
 }
 

@@ -60,8 +60,13 @@ pub State is saved_state.Stored {
   fn rules(before: State, after: State, edit tx: Tx) {
     State { hunts, trials, tallies: _ } = after
 
-    hunts_are_fixed = hunts.all_old_rows(before.hunts, _ => false)
-    kept_hunts = tx.keeps_rule("a hunt is never changed or removed", hunts_are_fixed)
+    hunts_are_fixed = hunts.all_changes(before.hunts, (_, old_hunt, new_hunt) => {
+      was = old_hunt else return true
+      now = new_hunt else return false
+      now == was or Hunt { ..now, closed_at: none } == was
+    })
+
+    kept_hunts = tx.keeps_rule("a hunt only changes by being closed", hunts_are_fixed)
     proved require kept_hunts
 
     results_are_final = trials.all_changes(before.trials, (_, old_trial, new_trial) => {

@@ -50,3 +50,9 @@ test "a hunt keeps its settings" {
 
   expect not allows(state => state.hunts.remove("h"))
 }
+
+test "a hunt can be closed" {
+  expect allows(state => {
+    _ = state.hunts.update("h", hunt => hunt.closed_at = Moment.epoch())
+  })
+}

@@ -35,13 +35,25 @@ pub fn trial_view(id: Str, trial: Trial) -> TrialView {
   }
 }
 
-pub data HuntView { id: Text, settings: Flat<Settings>, opened_at: Moment, status: Status }
+pub data HuntView {
+  id: Text,
+  settings: Flat<Settings>,
+  opened_at: Moment,
+  closed_at: Moment?,
+  status: Status,
+}
 
-pub HuntView is Json
+pub HuntView is Json { writes_null = true }
 
 pub fn hunt_view(state: State, id: Str, hunt: Hunt) -> HuntView {
   outlook = suspects.outlook(hunt.settings, state.tallies_of(id, hunt.settings))
-  HuntView { id, settings: Flat(hunt.settings), opened_at: hunt.opened_at, status: outlook.status }
+  HuntView {
+    id,
+    settings: Flat(hunt.settings),
+    opened_at: hunt.opened_at,
+    closed_at: hunt.closed_at,
+    status: outlook.status,
+  }
 }
 
 pub data HuntReport {
