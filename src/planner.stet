@@ -43,11 +43,15 @@ fn control_for(build: Size, tallies: [Tally], running: [Size]) -> Size? {
       and not has_crash_before(tallies, control)
   }
 
-  if total(tallies).crashes >= crashes_to_know_rate { return none }
+  seen = total(tallies)
+  if seen.crashes >= crashes_to_know_rate { return none }
   control = try tallies[..suspect_count(tallies)].find_last_where(tally => tally.is_usable())
   build_trials = tallies[build].runs() + running[build]
   control_trials = tallies[control].runs() + running[control]
-  if build_trials >= 2 * (control_trials + 1) { control } else { none }
+
+  // Until the first crash, the search drifts from build to build, so all of their passes count.
+  passes_elsewhere = if seen.crashes == 0 { seen.passes - tallies[control].passes } else { 0 }
+  if max(build_trials, passes_elsewhere) >= 2 * (control_trials + 1) { control } else { none }
 }
 
 // Of two builds that tie, this takes the later, which is likelier to crash.

@@ -40,6 +40,14 @@ test "a build that keeps passing is compared with the last, until the rate is kn
   expect handed_out([Tally {}, Tally { crashes: 1 }, Tally { crashes: 5 }], 0.01, 6) == [0; 6]
 }
 
+test "a hunt that has only seen passes turns to the newest usable build" {
+  var tallies = List.filled(100, Tally {})
+  tallies[99] = Tally { unusable: 1 }
+  for build in 40..44 { tallies[build] = Tally { passes: 1 } }
+  builds = handed_out(tallies, 0.1, 3)
+  expect builds[0] == 98 and builds[1] == 98 and builds[2] < 98
+}
+
 test "a likely suspect is tried until it crashes, and then nothing is" {
   expect handed_out([Tally { passes: 100 }, Tally {}], 0.5, 2) == [1, 1]
   expect handed_out([Tally { passes: 100 }, Tally { crashes: 1 }], 0.5, 2) == []
