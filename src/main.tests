@@ -146,7 +146,9 @@ test "a new hunt suspects every build equally" {
     expect shown.int_at("suspect_count") == 400 and shown.int_at("suspects.size") == 10
     expect shown.json_at("suspects.9.probability") == "0.0025"
     expect shown.json_at("earliest_crash") == "null"
-    expect anonymous().get("{hunt}?suspects=5000").int_at("suspects.size") == 400
+    in_full = anonymous().get("{hunt}?suspects=5000")
+    expect in_full.int_at("suspects.size") == 400
+    expect in_full.json_at("suspects.399.evidence.previous_build") == "null"
     expect anonymous().get("/hunts/unknown").status() == 404
   })
 }

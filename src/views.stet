@@ -74,6 +74,7 @@ pub data Evidence {
   later_builds: Tally,     // These show how often a bad build crashes.
 }
 
+pub Evidence is Json { writes_null = true }
 pub HuntReport is Json { writes_null = true }
 
 pub fn hunt_report(state: State, id: Str, max_suspects: Size, now: Moment) -> HuntReport {
