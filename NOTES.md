@@ -20,3 +20,17 @@
 5. The order in which results arrive makes no difference to the report.
 6. No console is sent to a build that is unusable or ruled out.
 7. A hunt never says that it has found the culprit unless it has seen that suspect crash.
+
+## Other rules that a user would notice
+- Every whole number in the range is a build. If one was never built, consoles report it unusable.
+- `crash_rate` and `confidence` are from 0.000001 to 0.999999. A rate of 1 is refused, since a pass
+  would then rule builds out.
+- Every claim is a new trial, even from a console that has one running. Its name is only a label.
+- After `trial_seconds` (at most 30 days), a trial no longer counts as running, and its build may be
+  handed out again. Its result still counts whenever it comes, even if the hunt is found or closed.
+- The status follows the evidence, so a late result can take a hunt from `found` back to
+  `searching`. Closing is final, and sets `closed_at` without changing the status.
+- A hunt whose crash never shows up goes on until it's closed, unless it gets stuck.
+- Of two suspects that are equally likely, the later is listed first.
+- A probability that is too small for a float is shown as 1e-300, since 0 means ruled out.
+- Hunts and trials are kept for good.
