@@ -33,7 +33,28 @@ pub fn Tally.runs(self) -> Int { @passes + @crashes }
 
 // The majority decides, so one console's bad download doesn't block a build that others have run,
 // and a build that has stopped working isn't handed out forever.
-pub fn Tally.is_usable(self) -> Bool { @unusable <= @runs() }
+pub fn Tally.is_usable(self) -> Bool {
+  claim result == not (2 * @unusable > @passes + @crashes + @unusable)  // over half of its trials
+
+  @unusable <= @runs()
+}
+
+// What the vote must never do, wherever its threshold is.
+pub proof fn vote_is_fair(tally: Tally, outcome: Outcome) {
+  require tally.passes + tally.crashes + tally.unusable < 1 << 55  // No count overflows.
+
+  // A build isn't blocked if nobody complained, or if it has run and just one trial did.
+  claim if tally.unusable == 0 { tally.is_usable() }
+  claim if tally.unusable == 1 and tally.passes + tally.crashes > 0 { tally.is_usable() }
+
+  // A build that has only been found unusable isn't handed out again.
+  claim if tally.unusable > 0 and tally.passes + tally.crashes == 0 { not tally.is_usable() }
+
+  // Running a build never blocks it, and failing to run it never clears it.
+  claim if tally.with_outcome(outcome).is_usable() != tally.is_usable() {
+    tally.is_usable() == (outcome is :unusable)
+  }
+}
 
 pub fn total(tallies: [Tally]) -> Tally {
   Tally {

@@ -138,6 +138,17 @@ test "a hunt that is found or stuck hands out no more trials" {
   })
 }
 
+test "a late pass clears a build that another console found unusable" {
+  with_server(() => {
+    hunt = open(`"first_build":7,"last_build":7,"crash_rate":0.5`)
+    (quick, slow) = (claim_from(hunt), claim_from(hunt))
+    _ = report(quick, "unusable")
+    expect claim_from(hunt).text_at("error") == "stuck"
+    _ = report(slow, "pass")
+    expect claim_from(hunt).int_at("build") == 7
+  })
+}
+
 test "a new hunt suspects every build equally" {
   with_server(() => {
     hunt = open(easy_hunt)
