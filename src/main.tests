@@ -40,7 +40,7 @@ test "a hunt survives a restart" {
   })
 }
 
-test "a hunt needs a range in order and a rate that is neither 0 nor 1" {
+test "a hunt needs a range in order, and a rate and a confidence that are neither 0 nor 1" {
   with_server(() => {
     for fields in [
       `"first_build":5,"last_build":4,"crash_rate":0.2`,
@@ -49,6 +49,8 @@ test "a hunt needs a range in order and a rate that is neither 0 nor 1" {
       `"first_build":1,"last_build":4,"crash_rate":0`,
       `"first_build":1,"last_build":4,"crash_rate":1`,
       `"first_build":1,"last_build":4`,
+      `"first_build":1,"last_build":4,"crash_rate":0.2,"confidence":0`,
+      `"first_build":1,"last_build":4,"crash_rate":0.2,"confidence":1`,
     ] {
       expect post_hunt(fields).status() == 400
     }
@@ -156,7 +158,7 @@ test "a new hunt suspects every build equally" {
     expect shown.text_at("title") == "Crash on waking" and shown.text_at("status") == "searching"
     expect shown.int_at("suspect_count") == 400 and shown.int_at("suspects.size") == 10
     expect shown.json_at("suspects.9.probability") == "0.0025"
-    expect shown.json_at("earliest_crash") == "null"
+    expect shown.json_at("earliest_crash") == "null" and shown.json_at("confidence") == "0.95"
     in_full = anonymous().get("{hunt}?suspects=5000")
     expect in_full.int_at("suspects.size") == 400
     expect in_full.json_at("suspects.399.evidence.previous_build") == "null"
@@ -193,6 +195,18 @@ test "a hunt ends by naming the culprit together with the unusable builds before
     expect shown.json_at("suspects.0.evidence.previous_build") == json.encode(previous)
     expect shown.json_at("suspects.0.evidence.own_builds") == json.encode(own)
     expect shown.json_at("suspects.0.evidence.later_builds") == json.encode(later)
+  })
+}
+
+test "a hunt names a suspect at its own confidence" {
+  with_server(() => {
+    // One crash leaves builds 1 and 2, each with a probability of 0.5.
+    (confidence, status) = each(("0.5", "found"), ("0.51", "searching"))
+    hunt = open(`"first_build":1,"last_build":4,"crash_rate":0.999999,"confidence":` + confidence)
+    _ = report(claim_from(hunt), "crash")
+    shown = anonymous().get(hunt)
+    expect shown.json_at("confidence") == confidence and shown.text_at("status") == status
+    expect claim_from(hunt).status() == if status == "found" { 409 } else { 201 }
   })
 }
 

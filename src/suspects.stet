@@ -40,12 +40,51 @@ spec fn times_listed(suspects: [Suspect], build: Int) -> Int {
   suspects.count(suspect => suspect.first <= build <= suspect.last)
 }
 
+// Whether the suspect's probability is the sum of its builds', which rounding can take just past 1.
+pub spec fn adds_up(suspect: Suspect, probabilities: [F64]) -> Bool {
+  opaque
+  suspect.first <= suspect.last < probabilities.size
+    and suspect.probability == min(probabilities[suspect.first..suspect.last + 1].sum(), 1.0)
+}
+
+// Whether the likeliest come first, and the later of two that tie.
+pub spec fn is_ranked(suspects: [Suspect]) -> Bool {
+  every behind in 0..suspects.size {
+    every ahead in 0..behind {
+      suspects[ahead].probability > suspects[behind].probability
+        or (suspects[ahead].probability == suspects[behind].probability
+          and suspects[ahead].last > suspects[behind].last)
+    }
+  }
+}
+
+// Whether `status` is the one for a hunt whose likeliest suspect is `leader`.
+pub spec fn is_status(status: Status, leader: Suspect, tallies: [Tally], confidence: F64) -> Bool {
+  if leader.last >= tallies.size { return false }
+  is_likely = leader.probability >= confidence
+  has_crashed = any build in leader.first..=leader.last { tallies[build].crashes > 0 }
+  can_be_run = any build in leader.first..=leader.last { tallies[build].is_usable() }
+  match status {
+    :searching => not is_likely
+    :confirming => is_likely and not has_crashed and can_be_run
+    :stuck => is_likely and not can_be_run and every tally in tallies { tally.crashes == 0 }
+    :found => is_likely and has_crashed
+  }
+}
+
 pub fn outlook(settings: Settings, tallies: [Tally]) -> Outlook {
   require not tallies.is_empty()
 
   claim result.probabilities.size == tallies.size and not result.suspects.is_empty()
   claim every suspect in result.suspects { is_group(tallies, suspect.first, suspect.last) }
   claim lists_each_once(result.suspects, tallies)
+  claim result.probabilities == odds.probabilities(settings.crash_rate, tallies)
+  claim every suspect in result.suspects {
+    adds_up(suspect, result.probabilities) and 0.0 < suspect.probability <= 1.0
+  }
+
+  claim is_ranked(result.suspects)
+  claim is_status(result.status, result.suspects[0], tallies, settings.confidence)
   claim if result.status is :confirming { tallies[result.suspects[0].last].is_usable() }
   claim if result.status is :found {
     tallies[result.suspects[0].last].crashes > 0
@@ -64,8 +103,20 @@ pub fn outlook(settings: Settings, tallies: [Tally]) -> Outlook {
 
 // Returns the suspects in the order of their builds.
 fn grouped(tallies: [Tally], probabilities: [F64]) -> List<Suspect> {
+  proved require probabilities.size == tallies.size
+  proved require every build in 0..tallies.size {
+    has_crash_before(tallies, build) or probabilities[build] > 0.0
+  }
+
   claim every suspect in result { is_group(tallies, suspect.first, suspect.last) }
   claim lists_each_once(result, tallies)
+  claim every suspect in result {
+    adds_up(suspect, probabilities) and 0.0 < suspect.probability <= 1.0
+  }
+
+  claim every later in 0..result.size {
+    every earlier in 0..later { result[earlier].last < result[later].last }
+  }
 
   count = suspect_count(tallies)
   var suspects = List<Suspect>(), first = 0
@@ -74,15 +125,33 @@ fn grouped(tallies: [Tally], probabilities: [F64]) -> List<Suspect> {
       times_listed(suspects, build) == if build < first { 1 } else { 0 }
     }
 
+    invariant first <= last and (first == 0 or first == count or tallies[first - 1].is_usable())
+    invariant every build in first..last { not tallies[build].is_usable() }
+    invariant every suspect in suspects { is_group(tallies, suspect.first, suspect.last) }
+    invariant every suspect in suspects {
+      adds_up(suspect, probabilities) and 0.0 < suspect.probability <= 1.0
+    }
+
     if not tallies[last].is_usable() and last < count - 1 { continue }
 
     // Rounding can take a sum just past 1.
     probability = min(probabilities[first..last + 1].sum(), 1.0)
+    proof sum_is_positive(probabilities[first..last + 1])
+    prove 0.0 < probability <= 1.0
+    prove adds_up(Suspect { first, last, probability }, probabilities)
     suspects.push(Suspect { first, last, probability })
     first = last + 1
   }
 
   suspects
+}
+
+proof fn sum_is_positive(terms: [F64]) {
+  require terms.size > 0, every term in terms { term > 0.0 }
+
+  claim terms.sum() > 0.0
+
+  if terms.size > 1 { sum_is_positive(terms[..terms.size - 1]) }
 }
 
 // Passes alone can make a suspect likely, but they do that too if the consoles can't reproduce the

@@ -3,9 +3,12 @@ const broken = Tally { unusable: 1 }
 const crashed = Tally { crashes: 1 }
 const well_tried = Tally { passes: 100 }
 
-fn outlook_of(tallies: [Tally]) -> Outlook {
+fn outlook_of(tallies: [Tally], confidence: Chance = 0.95) -> Outlook {
   last_build = tallies.size
-  outlook(Settings { title: "Wake", first_build: 1, last_build, crash_rate: 0.5 }, tallies)
+  outlook(
+    Settings { title: "Wake", first_build: 1, last_build, crash_rate: 0.5, confidence },
+    tallies,
+  )
 }
 
 fn runs(tallies: [Tally]) -> List<(Int, Int)> {
@@ -34,6 +37,16 @@ test "a suspect is found once it is likely enough and has crashed" {
   expect outlook_of([well_tried, crashed]).status is :found
   expect outlook_of([well_tried, broken, crashed]).status is :found
   expect outlook_of([crashed, untried]).status is :found
+}
+
+test "a suspect that just meets the hunt's confidence is likely enough" {
+  expect outlook_of([untried, crashed], confidence: 0.5).status is :found
+  expect outlook_of([untried, crashed], confidence: 0.500001).status is :searching
+  expect outlook_of([untried, untried], confidence: 0.5).status is :confirming
+}
+
+test "if a low confidence is met by two suspects, the likelier decides the status" {
+  expect outlook_of([broken, untried, crashed], confidence: 0.25).status is :confirming
 }
 
 test "a long run isn't blamed for a later build's crash" {
