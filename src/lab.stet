@@ -18,8 +18,7 @@ pub fn claim_trial(
   console: ConsoleName,
   now: Moment,
 ) -> Trial {
-  claim if succeeds { is_worth_trying(state, hunt_id, result.build) }
-  claim if succeeds { state.hunts.row(hunt_id)?.closed_at is none }
+  claim if succeeds { state.is_worth_trying(hunt_id, result.build) }
 
   hunt = error.found(state.hunts.get(hunt_id))
   if hunt.closed_at is not none { fail error.conflict("This hunt is closed.", code: "closed") }
@@ -48,16 +47,6 @@ pub fn claim_trial(
 
   state.trials.insert(id, trial)
   trial
-}
-
-// Whether the build is in the hunt's range, is usable, and has no crash before it.
-spec fn is_worth_trying(state: State, hunt_id: Str, build: Int) -> Bool {
-  hunt = state.hunts.row(hunt_id) else return false
-  hunt.settings.first_build <= build <= hunt.settings.last_build
-    and state.stored_tally(hunt_id, build).is_usable()
-    and every earlier in hunt.settings.first_build..build {
-      state.stored_tally(hunt_id, earlier).crashes == 0
-    }
 }
 
 // Counts a trial's result, however late it is. Sending the same result again changes nothing.

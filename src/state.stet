@@ -56,6 +56,37 @@ pub fn State.running_by_build(self, hunt_id: Str, settings: Settings, now: Momen
   running
 }
 
+// Whether the hunt is open, and the build is in its range, is usable and has no crash before it.
+pub spec fn State.is_worth_trying(self, hunt_id: Str, build: Int) -> Bool {
+  hunt = @hunts.row(hunt_id) else return false
+  hunt.closed_at is none
+    and hunt.settings.first_build <= build <= hunt.settings.last_build
+    and @stored_tally(hunt_id, build).is_usable()
+    and every earlier in hunt.settings.first_build..build {
+      @stored_tally(hunt_id, earlier).crashes == 0
+    }
+}
+
+// The same test, for the rules to run on each new trial.
+fn State.may_hand_out(self, hunt_id: Str, build: Int) -> Bool {
+  claim result == @is_worth_trying(hunt_id, build)
+
+  hunt = @hunts.get(hunt_id) else return false
+  settings = hunt.settings
+  if hunt.closed_at is not none or not settings.first_build <= build <= settings.last_build {
+    return false
+  }
+
+  for row in @tallies.all().from((hunt_id, settings.first_build)).before((hunt_id, build)) {
+    if row.value().crashes > 0 {
+      prove @stored_tally(hunt_id, row.key().1).crashes > 0
+      return false
+    }
+  }
+
+  (@tallies.get((hunt_id, build)) else Tally {}).is_usable()
+}
+
 pub State is saved_state.Stored {
   fn rules(before: State, after: State, edit tx: Tx) {
     State { hunts, trials, tallies: _ } = after
@@ -78,6 +109,16 @@ pub State is saved_state.Stored {
     kept_results =
       tx.keeps_rule("a trial only changes by getting its one result", results_are_final)
     proved require kept_results
+
+    // This looks at the state after the change, so it allows for a result that came with it.
+    are_worth_trying = trials.all_changes(before.trials, (_, old_trial, new_trial) => {
+      trial = new_trial else return true
+      old_trial is not none or after.may_hand_out(trial.hunt, trial.build)
+    })
+
+    kept_builds =
+      tx.keeps_rule("a new trial is of a usable suspect in an open hunt", are_worth_trying)
+    proved require kept_builds
 
     counted_once = counts_match(before, after, :pass, tally => tally.passes)
       and counts_match(before, after, :crash, tally => tally.crashes)

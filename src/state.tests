@@ -7,18 +7,33 @@ fn trial_with(outcome: Outcome?, build: Int = 1) -> Trial {
   Trial { hunt: "h", build, console: "bench", claimed_at: at, expires_at: at, report }
 }
 
-// Returns whether the rules allow this change to a hunt with a trial that passed and one that runs.
-fn allows(change: fn(edit State)) -> Bool {
-  var before = State {}
-  settings = Settings { title: "Wake", first_build: 1, last_build: 2, crash_rate: 0.5 }
-  before.hunts.insert("h", Hunt { settings, opened_at: Moment.epoch() })
-  before.trials.insert("passed", trial_with(:pass))
-  before.trials.insert("running", trial_with(none))
-  before.tallies.insert(("h", 1), Tally { passes: 1 })
-  var after = copy before, tx = saved_state.fake_tx("", Moment.epoch())
+// Has one hunt, "h", of builds 1 to 4. Build 1 has a trial that passed and one that runs.
+fn sample_state() -> State {
+  var state = State {}
+  settings = Settings { title: "Wake", first_build: 1, last_build: 4, crash_rate: 0.5 }
+  state.hunts.insert("h", Hunt { settings, opened_at: Moment.epoch() })
+  state.trials.insert("passed", trial_with(:pass))
+  state.trials.insert("running", trial_with(none))
+  state.tallies.insert(("h", 1), Tally { passes: 1 })
+  state
+}
+
+// Returns whether the rules allow this change.
+fn State.allows(self, change: fn(edit State)) -> Bool {
+  var after = copy self, tx = saved_state.fake_tx("", Moment.epoch())
   change(edit after)
-  saved_state.run_rules(before, after, edit tx)
+  saved_state.run_rules(self, after, edit tx)
   tx.broken_rule is none
+}
+
+fn allows(change: fn(edit State)) -> Bool { sample_state().allows(change) }
+
+fn State.allows_trial(self, build: Int, hunt: Str = "h") -> Bool {
+  @allows(state => state.trials.insert("new", Trial { ..trial_with(none, build), hunt }))
+}
+
+fn State.set_closed_at(edit self, closed_at: Moment?) {
+  _ = @hunts.update("h", hunt => hunt.closed_at = closed_at)
 }
 
 fn allows_result(id: Str, trial: Trial, counted_for: Int, tally: Tally) -> Bool {
@@ -51,8 +66,34 @@ test "a hunt keeps its settings" {
   expect not allows(state => state.hunts.remove("h"))
 }
 
-test "a hunt can be closed" {
-  expect allows(state => {
-    _ = state.hunts.update("h", hunt => hunt.closed_at = Moment.epoch())
+test "a hunt can be closed, but not reopened or closed anew" {
+  expect allows(state => state.set_closed_at(Moment.epoch()))
+  var closed = sample_state()
+  closed.set_closed_at(Moment.epoch())
+  expect not closed.allows(state => state.set_closed_at(none))
+  expect not closed.allows(state => state.set_closed_at(Moment.epoch() + 1s))
+}
+
+test "a new trial is of a build in an open hunt's range" {
+  var state = sample_state()
+  expect [0, 1, 2, 3, 4, 5].filter(build => state.allows_trial(build)) == [1, 2, 3, 4]
+  expect not state.allows_trial(1, hunt: "unknown")
+  state.set_closed_at(Moment.epoch())
+  expect not state.allows_trial(1)
+}
+
+test "a new trial isn't of a build that is unusable or ruled out" {
+  var state = sample_state()
+  state.tallies.insert(("h", 2), Tally { unusable: 1 })
+  state.tallies.insert(("h", 3), Tally { crashes: 1 })
+  state.tallies.insert(("g", 1), Tally { crashes: 1 })  // Another hunt's crash rules nothing out.
+  expect [1, 2, 3, 4].filter(build => state.allows_trial(build)) == [1, 3]
+}
+
+test "a crash rules out a trial that is added in the same change" {
+  expect not allows(state => {
+    state.trials.put("running", trial_with(:crash))
+    state.tallies.put(("h", 1), Tally { passes: 1, crashes: 1 })
+    state.trials.insert("new", trial_with(none, build: 2))
   })
 }
