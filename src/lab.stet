@@ -18,7 +18,37 @@ pub fn claim_trial(
   console: ConsoleName,
   now: Moment,
 ) -> Trial {
+  // These are the only reasons to refuse, so any other claim is accepted.
+  claim match (old state).hunts.row(hunt_id) {
+    none => fails error.Error { status: 404, .. }
+    some(hunt) => {
+      status =
+        suspects.outlook(hunt.settings, (old state).tallies_of(hunt_id, hunt.settings)).status
+      if hunt.closed_at is not none or status is :found | :stuck {
+        fails error.Error { status: 409, .. }
+      } else if (old state).running_by_build(hunt_id, hunt.settings, now).sum() >= max_running {
+        fails error.Error { status: 429, .. }
+      } else {
+        succeeds
+      }
+    }
+  }
+
   claim if succeeds { state.is_worth_trying(hunt_id, result.build) }
+
+  // The console is told of the trial that was saved, and nothing else changes.
+  claim if succeeds {
+    state.trials.row(id) == result
+      and result.hunt == hunt_id
+      and result.console == console
+      and result.report is none
+      and result.claimed_at == now
+      and state.hunts.row(hunt_id) is some(hunt)
+      and result.expires_at == now + Duration.from_seconds(hunt.settings.trial_seconds)
+  }
+
+  claim state.trials.differs_only_at((old state).trials, id)
+  claim identical(state, State { ..old state, trials: state.trials })
 
   hunt = error.found(state.hunts.get(hunt_id))
   if hunt.closed_at is not none { fail error.conflict("This hunt is closed.", code: "closed") }
@@ -57,6 +87,8 @@ pub fn record_result(edit state: State, id: Str, outcome: Outcome, now: Moment) 
     state.trials.row(id) == result and result.report?.outcome == outcome
   }
 
+  claim state.trials.differs_only_at((old state).trials, id)
+
   var trial = error.found(state.trials.get(id))
   if trial.report is some(report) {
     if report.outcome == outcome { return trial }
@@ -72,6 +104,13 @@ pub fn record_result(edit state: State, id: Str, outcome: Outcome, now: Moment) 
 
 // Stops the hunt from handing out trials. The results of those it has handed out still count.
 pub fn close_hunt(edit state: State, id: Str, now: Moment) -> Hunt {
+  claim succeeds == ((old state).hunts.row(id) is not none)
+  claim if succeeds {
+    state.hunts.row(id) == result and result.closed_at is not none
+  }
+
+  claim state.hunts.differs_only_at((old state).hunts, id)
+
   var hunt = error.found(state.hunts.get(id))
   if hunt.closed_at is none {
     hunt.closed_at = now

@@ -12,6 +12,7 @@ const crashes_to_know_rate = 6
 pub fn next_build(settings: Settings, tallies: [Tally], running: [Size]) -> Size? {
   require not tallies.is_empty(), running.size == tallies.size
 
+  claim (result is none) == (suspects.outlook(settings, tallies).status is :found | :stuck)
   claim if result is some(build) {
     build < tallies.size and tallies[build].is_usable() and not has_crash_before(tallies, build)
   }
@@ -26,8 +27,12 @@ pub fn next_build(settings: Settings, tallies: [Tally], running: [Size]) -> Size
       gains = expected_gains(outlook.probabilities[..count], running[..count], rate)
 
       // The last suspect is bad whichever is the culprit, so there's nothing to learn from it.
-      best = best_usable(tallies[..count - 1], gains)
-        else panic("a search has two suspects, so it has a build that tells them apart")
+      best = best_usable(tallies[..count - 1], gains) else {
+        // Only a lone suspect could get here. Tests show that one meets any confidence.
+        prove outlook.suspects[0].first == 0 and outlook.suspects[0].last == count - 1
+        panic("a search has two suspects, so it has a build that tells them apart")
+      }
+
       control_for(best, tallies, running) else best
     }
   }
@@ -56,6 +61,7 @@ fn control_for(build: Size, tallies: [Tally], running: [Size]) -> Size? {
 
 // Of two builds that tie, this takes the later, which is likelier to crash.
 fn best_usable(tallies: [Tally], gains: [F64]) -> Size? {
+  claim (result is none) == every tally in tallies { not tally.is_usable() }
   claim if result is some(build) { build < tallies.size and tallies[build].is_usable() }
 
   var best: Size? = none

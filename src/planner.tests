@@ -1,6 +1,6 @@
 import random
 import ./evidence { Outcome }
-import ./hunt { Chance }
+import ./hunt { Chance, max_builds }
 import ./suspects { Outlook }
 
 fn settings_for(builds: Size, crash_rate: Chance) -> Settings {
@@ -52,6 +52,18 @@ test "a likely suspect is tried until it crashes, and then nothing is" {
   expect handed_out([Tally { passes: 100 }, Tally {}], 0.5, 2) == [1, 1]
   expect handed_out([Tally { passes: 100 }, Tally { crashes: 1 }], 0.5, 2) == []
   expect handed_out([Tally { passes: 100 }, Tally { unusable: 1 }], 0.5, 2) == []
+}
+
+test "a lone suspect meets the highest confidence, however its builds' probabilities round" {
+  settings = Settings {
+    ..settings_for(max_builds, each(0.000001, 0.3, 0.999999)),
+    confidence: 0.999999,
+  }
+
+  passes = each(0, 1, 1_000_000_000)
+  var tallies = List.filled(max_builds, Tally { passes, unusable: passes + 1 })
+  tallies[max_builds - 1] = Tally {}
+  expect next_build(settings, tallies, List.filled(max_builds, Size(0))) == max_builds - 1
 }
 
 type Few = Int where 0 <= it <= 3
