@@ -26,7 +26,7 @@ pub fn claim_trial(
         suspects.outlook(hunt.settings, (old state).tallies_of(hunt_id, hunt.settings)).status
       if hunt.closed_at is not none or status is :found | :stuck {
         fails error.Error { status: 409, .. }
-      } else if (old state).running_by_build(hunt_id, hunt.settings, now).sum() >= max_running {
+      } else if (old state).running_ids(hunt_id, now).size >= max_running {
         fails error.Error { status: 429, .. }
       } else {
         succeeds
