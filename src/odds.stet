@@ -36,6 +36,32 @@ pub fn estimated_rate(guessed_rate: Chance, tallies: [Tally]) -> F64 {
   estimate
 }
 
+// Unusable reports are no evidence: the answers only depend on the passes and the crashes.
+pub proof fn unusable_is_ignored(guessed_rate: Chance, a: [Tally], b: [Tally]) {
+  require a.size == b.size
+  require every build in 0..a.size {
+    a[build].passes == b[build].passes and a[build].crashes == b[build].crashes
+  }
+
+  claim if probabilities(guessed_rate, a) returns given_a {
+    if probabilities(guessed_rate, b) returns given_b { given_a == given_b }
+  }
+
+  claim if estimated_rate(guessed_rate, a) returns given_a {
+    if estimated_rate(guessed_rate, b) returns given_b { identical(given_a, given_b) }
+  }
+
+  prove suspect_count(a) == suspect_count(b)
+  prove a.sum(tally => tally.crashes) == b.sum(tally => tally.crashes)
+  prove every build in 0..a.size {
+    a[build..].sum(tally => tally.passes) == b[build..].sum(tally => tally.passes)
+  }
+
+  prove if rates_by_culprit(guessed_rate, a) returns rates {
+    if rates_by_culprit(guessed_rate, b) returns others { identical(rates, others) }
+  }
+}
+
 // A Beta distribution of the crash rate. Its counts include the engineer's guess.
 data Rate { crashes: F64, passes: F64 }
 
@@ -47,11 +73,27 @@ fn Rate.log_likelihood(self) -> F64 { @passes.ln_gamma() - (@crashes + @passes).
 // Returns, for each suspect, what the trials would say about the rate if it were the culprit. Every
 // crash is then a trial of a bad build, and so is each pass of that build or a later one.
 fn rates_by_culprit(guessed_rate: Chance, tallies: [Tally]) -> List<Rate> {
+  claim result.size == suspect_count(tallies)
+  claim every culprit, rate in result {
+    identical(rate.crashes, guessed_crashes + F64(tallies.sum(tally => tally.crashes)))
+      and identical(
+        rate.passes,
+        guessed_crashes * (1.0 - guessed_rate) / guessed_rate
+          + F64(tallies[culprit..].sum(tally => tally.passes)),
+      )
+  }
+
   guessed_passes = guessed_crashes * (1.0 - guessed_rate) / guessed_rate
   seen = total(tallies)
   crashes = guessed_crashes + F64(seen.crashes)
   var rates = List<Rate>(), passes_from_here: Int = seen.passes
-  for tally in tallies[..suspect_count(tallies)] {
+  for culprit, tally in tallies[..suspect_count(tallies)] {
+    invariant rates.size == culprit and passes_from_here == tallies[culprit..].sum(it => it.passes)
+    invariant every earlier, rate in rates {
+      identical(rate.crashes, crashes)
+        and identical(rate.passes, guessed_passes + F64(tallies[earlier..].sum(it => it.passes)))
+    }
+
     rates.push(Rate { crashes, passes: guessed_passes + F64(passes_from_here) })
     passes_from_here -= tally.passes
   }
