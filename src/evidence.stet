@@ -56,7 +56,15 @@ pub proof fn vote_is_fair(tally: Tally, outcome: Outcome) {
   }
 }
 
+pub spec fn Tally.is_total_of(self, tallies: [Tally]) -> Bool {
+  @passes == tallies.sum(tally => tally.passes)
+    and @crashes == tallies.sum(tally => tally.crashes)
+    and @unusable == tallies.sum(tally => tally.unusable)
+}
+
 pub fn total(tallies: [Tally]) -> Tally {
+  claim result.is_total_of(tallies)
+
   Tally {
     passes: tallies.sum(tally => tally.passes),
     crashes: tallies.sum(tally => tally.crashes),

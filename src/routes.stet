@@ -55,11 +55,21 @@ type SuspectLimit = Int where 1 <= it <= max_builds
 data ReportQuery is http.Query { suspects: SuspectLimit = 10 }
 
 fn show_hunt(_: Anyone, request: Request, id: Str, query: ReportQuery) -> views.HuntReport {
+  claim if succeeds {
+    any views.hunt_report(_, hunt_id, limit, _) returned report {
+      hunt_id == id and limit == query.suspects and identical(result, report)
+    }
+  }
+
   now = Clock.now()
   database.read(request, state => views.hunt_report(state, id, query.suspects, now))
 }
 
 fn list_builds(_: Anyone, request: Request, id: Str) -> views.BuildList {
+  claim if succeeds {
+    any views.build_list(_, hunt_id, _) returned list { hunt_id == id and identical(result, list) }
+  }
+
   now = Clock.now()
   database.read(request, state => views.build_list(state, id, now))
 }

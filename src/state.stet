@@ -34,6 +34,11 @@ pub spec fn State.stored_tally(self, hunt_id: Str, build: Int) -> Tally {
   @tallies.row((hunt_id, build)) else Tally {}
 }
 
+// Whether an earlier build of the hunt has crashed.
+pub spec fn State.is_ruled_out(self, hunt_id: Str, settings: Settings, build: Int) -> Bool {
+  any earlier in settings.first_build..build { @stored_tally(hunt_id, earlier).crashes > 0 }
+}
+
 // Returns a tally for each of the hunt's builds, oldest first.
 pub fn State.tallies_of(self, hunt_id: Str, settings: Settings) -> List<Tally> {
   claim result.size == settings.build_count()
@@ -102,9 +107,7 @@ pub spec fn State.is_worth_trying(self, hunt_id: Str, build: Int) -> Bool {
   hunt.closed_at is none
     and hunt.settings.first_build <= build <= hunt.settings.last_build
     and @stored_tally(hunt_id, build).is_usable()
-    and every earlier in hunt.settings.first_build..build {
-      @stored_tally(hunt_id, earlier).crashes == 0
-    }
+    and not @is_ruled_out(hunt_id, hunt.settings, build)
 }
 
 // The same test, for the rules to run on each new trial.

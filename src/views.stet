@@ -23,6 +23,9 @@ pub data TrialView {
 pub TrialView is Json { writes_null = true }
 
 pub fn trial_view(id: Str, trial: Trial) -> TrialView {
+  // A console tries this build, and sends its result under this id.
+  claim result.id == id and result.build == trial.build and result.outcome == trial.report?.outcome
+
   TrialView {
     id,
     hunt: trial.hunt,
@@ -46,6 +49,11 @@ pub data HuntView {
 pub HuntView is Json { writes_null = true }
 
 pub fn hunt_view(state: State, id: Str, hunt: Hunt) -> HuntView {
+  claim result.id == id
+    and result.settings.value == hunt.settings
+    and result.closed_at == hunt.closed_at
+  claim result.status == suspects.outlook(hunt.settings, state.tallies_of(id, hunt.settings)).status
+
   outlook = suspects.outlook(hunt.settings, state.tallies_of(id, hunt.settings))
   HuntView {
     id,
@@ -78,6 +86,46 @@ pub Evidence is Json { writes_null = true }
 pub HuntReport is Json { writes_null = true }
 
 pub fn hunt_report(state: State, id: Str, max_suspects: Size, now: Moment) -> HuntReport {
+  claim succeeds == (state.hunts.row(id) is not none)
+  claim if succeeds and state.hunts.row(id) is some(hunt) {
+    settings = hunt.settings
+    tallies = state.tallies_of(id, settings)
+    outlook = suspects.outlook(settings, tallies)
+    result.hunt.value.status == outlook.status
+      and result.suspect_count == outlook.suspects.size
+      and result.suspects.size == min(outlook.suspects.size, max_suspects)
+      and every rank, shown in result.suspects {
+        shown.shows(outlook.suspects[rank], settings, tallies)
+      }
+  }
+
+  claim if succeeds and state.hunts.row(id) is some(hunt) {
+    tallies = state.tallies_of(id, hunt.settings)
+    result.results.is_total_of(tallies)
+      and result.running == state.running_ids(id, now).size
+      and identical(
+        result.estimated_crash_rate,
+        odds.estimated_rate(hunt.settings.crash_rate, tallies),
+      )
+  }
+
+  claim if succeeds and state.hunts.row(id) is some(hunt) {
+    (result.earliest_crash is none) == (result.results.crashes == 0)
+      and every build in hunt.settings.first_build..=hunt.settings.last_build {
+        (result.earliest_crash == build)
+          == (state.stored_tally(id, build).crashes > 0
+            and not state.is_ruled_out(id, hunt.settings, build))
+      }
+  }
+
+  // An engineer is never shown a culprit with no crash in its evidence, or below their confidence.
+  claim if succeeds
+      and result.hunt.value.status is :found
+      and result.suspects.first() is some(culprit) {
+    culprit.evidence.own_builds.crashes > 0
+      and culprit.probability >= result.hunt.value.settings.value.confidence
+  }
+
   hunt = error.found(state.hunts.get(id))
   settings = hunt.settings
   tallies = state.tallies_of(id, settings)
@@ -96,7 +144,22 @@ pub fn hunt_report(state: State, id: Str, max_suspects: Size, now: Moment) -> Hu
   }
 }
 
+// Whether this gives the suspect's builds by their numbers, with its probability and its evidence.
+spec fn SuspectView.shows(self, suspect: Suspect, settings: Settings, tallies: [Tally]) -> Bool {
+  first = @first_build - settings.first_build
+  last = @last_build - settings.first_build
+  0 <= first <= last < tallies.size
+    and first == suspect.first
+    and last == suspect.last
+    and identical(@probability, suspect.probability)
+    and @evidence.previous_build == (if first == 0 { none } else { some(tallies[first - 1]) })
+    and @evidence.own_builds.is_total_of(tallies[first..last + 1])
+    and @evidence.later_builds.is_total_of(tallies[last + 1..])
+}
+
 fn suspect_view(settings: Settings, tallies: [Tally], suspect: Suspect) -> SuspectView {
+  claim if suspect.first <= suspect.last { result.shows(suspect, settings, tallies) }
+
   SuspectView {
     first_build: settings.first_build + suspect.first,
     last_build: settings.first_build + suspect.last,
@@ -121,6 +184,28 @@ pub data BuildView {
 }
 
 pub fn build_list(state: State, id: Str, now: Moment) -> BuildList {
+  claim succeeds == (state.hunts.row(id) is not none)
+  claim if succeeds and state.hunts.row(id) is some(hunt) {
+    result.builds.size == hunt.settings.last_build - hunt.settings.first_build + 1
+      and every position, shown in result.builds {
+        shown.build == hunt.settings.first_build + position
+          and shown.results == state.stored_tally(id, shown.build)
+          and shown.usable == shown.results.is_usable()
+          and shown.ruled_out == state.is_ruled_out(id, hunt.settings, shown.build)
+          and if shown.ruled_out { shown.probability == 0.0 } else { shown.probability > 0.0 }
+      }
+  }
+
+  claim if succeeds and state.hunts.row(id) is some(hunt) {
+    probabilities =
+      odds.probabilities(hunt.settings.crash_rate, state.tallies_of(id, hunt.settings))
+    running = state.running_ids(id, now)
+    every position, shown in result.builds {
+      shown.probability == probabilities[position]
+        and shown.running == running.count(trial => state.trials.row(trial)?.build == shown.build)
+    }
+  }
+
   settings = error.found(state.hunts.get(id)).settings
   tallies = state.tallies_of(id, settings)
   probabilities = odds.probabilities(settings.crash_rate, tallies)
