@@ -3,6 +3,7 @@ import json
 import tasks
 import server/scenarios { Reply, anonymous, power_loss, move_clock, start, stored_rows }
 import ./evidence { Outcome, Tally }
+import ./plain_hunt { Counts, PlainHunt, PlainTrial }
 import ./views
 
 with scenarios
@@ -210,6 +211,20 @@ test "a hunt names a suspect at its own confidence" {
   })
 }
 
+test "the estimated crash rate starts at the guess, and follows the passes and crashes" {
+  with_server(() => {
+    hunt = open(`"first_build":7,"last_build":7,"crash_rate":0.25`)
+    trials = List.filled_by(5, _ => claim_from(hunt))
+    expect anonymous().get(hunt).json_at("estimated_crash_rate") == "0.25"
+    for n, outcome in ["crash", "pass", "unusable", "crash", "crash"] {
+      _ = report(trials[n], outcome)
+    }
+
+    // The guess counts as one crash in four trials, and the results add three in four.
+    expect anonymous().get(hunt).json_at("estimated_crash_rate") == "0.5"
+  })
+}
+
 test "a late crash overturns a verdict" {
   with_server(() => {
     hunt = open(easy_hunt + `,"trial_seconds":60`)
@@ -306,5 +321,126 @@ test "a closed hunt hands out no trials, but still counts those that were runnin
     expect report(trial, "crash").status() == 200
     expect anonymous().get(hunt).int_at("suspect_count") == 200
     expect anonymous().post("/hunts/unknown/close", "").status() == 404
+  })
+}
+
+fn float_at(reply: Reply, path: Str) -> F64 { json.decode<F64>(reply.json_at(path)) }
+
+fn counts_at(reply: Reply, path: Str) -> Counts? { json.decode<Counts?>(reply.json_at(path)) }
+
+fn expect_same_builds(hunt: Str, model: PlainHunt) {
+  shown = anonymous().get("{hunt}/builds")
+  expect shown.int_at("builds.size") == model.builds.size
+  for n, build in model.builds {
+    at = "builds.{n}"
+    expect shown.int_at("{at}.build") == build
+    expect float_at(shown, "{at}.probability").is_near(model.probability(build, build), 1e-9)
+    expect shown.json_at("{at}.ruled_out") == "{model.is_ruled_out(build)}"
+    expect shown.json_at("{at}.usable") == "{model.is_usable(build)}"
+    expect counts_at(shown, "{at}.results") == model.counts(build, build)
+    expect shown.int_at("{at}.running") == model.running(build)
+  }
+}
+
+// Returns the hunt's status.
+fn expect_same_report(hunt: Str, model: PlainHunt) -> Text {
+  shown = anonymous().get(hunt)
+  newest = model.builds[model.builds.size - 1]
+  expect counts_at(shown, "results") == model.counts(0, newest)
+  expect shown.int_at("running") == model.builds.sum(build => model.running(build))
+  expect float_at(shown, "estimated_crash_rate").is_near(model.estimated_rate(), 1e-9)
+  expect (shown.json_at("closed_at") != "null") == model.is_closed
+  expect json.decode<Int?>(shown.json_at("earliest_crash"))
+    == model.builds.filter(build => model.counts(build, build).crashes > 0).min()
+
+  var ranked = List<(Int, Int)>(), ahead = 1.0
+  for rank in 0..shown.int_at("suspects.size") {
+    at = "suspects.{rank}"
+    (first, last) = (shown.int_at("{at}.first_build"), shown.int_at("{at}.last_build"))
+    probability = float_at(shown, "{at}.probability")
+    expect probability.is_near(model.probability(first, last), 1e-9) and probability <= ahead
+    expect counts_at(shown, "{at}.evidence.own_builds") == model.counts(first, last)
+    expect counts_at(shown, "{at}.evidence.later_builds") == model.counts(last + 1, newest)
+    expect counts_at(shown, "{at}.evidence.previous_build")
+      == if first == model.builds[0] { none } else { some(model.counts(first - 1, first - 1)) }
+    ranked.push((first, last))
+    ahead = probability
+  }
+
+  expect ranked.sorted() == model.suspects() and shown.int_at("suspect_count") == ranked.size
+  status = shown.text_at("status")
+  expect status == model.status(ranked[0].0, ranked[0].1)
+  expect anonymous().get("/hunts").text_at("hunts.0.status") == status
+  status
+}
+
+fn claim_in_both(hunt: Str, edit model: PlainHunt, status: Str) {
+  reply = claim_from(hunt)
+  if model.is_closed or status == "found" or status == "stuck" {
+    expect reply.status() == 409
+    expect reply.text_at("error") == if model.is_closed { "closed" } else { status }
+    return
+  }
+
+  expect reply.status() == 201
+  build = reply.int_at("build")
+  expect model.builds.has(build) and model.is_usable(build) and not model.is_ruled_out(build)
+  model.trials.push(PlainTrial { id: reply.text_at("id"), build })
+}
+
+// `back` counts from the newest trial, and wraps around.
+fn report_in_both(edit model: PlainHunt, back: Int, outcome: Str) {
+  if model.trials.is_empty() { return }
+  edit trial = model.trials[(-1 - back).floor_mod(model.trials.size)]
+  body = json.object().put("outcome", outcome).finish()
+  reply = anonymous().put("/trials/{trial.id}/result", body)
+  if trial.outcome is none { trial.outcome = outcome }
+  expect reply.status() == if trial.outcome == outcome { 200 } else { 409 }
+}
+
+// A console that runs a trial claims it and reports at once.
+type Step = claim_one | run_one(Outcome) | send(u8, Outcome) | wait_40_minutes | restart
+type Steps = List<Step> where it.size <= 24
+
+// The hunt is closed before the step at `close_at`, if it gets that far.
+test "the replies agree with a plain model" (steps: Steps, close_at: u8, is_cautious: Bool) {
+  set_time_limit(120s)
+  with_server(() => {
+    // Another hunt has the same builds, and mustn't leak into this one.
+    other = open(`"first_build":11,"last_build":15,"crash_rate":0.5`)
+    _ = claim_from(other)
+    _ = report(claim_from(other), "crash")
+
+    // No probability here lands on either confidence, where rounding would decide the status.
+    confidence = if is_cautious { 0.912345 } else { 0.412345 }
+    var model = PlainHunt { builds: [11, 12, 13, 14, 15], crash_rate: 0.6, confidence }
+    hunt = open(`"first_build":11,"last_build":15,"crash_rate":0.6,"confidence":` + "{confidence}")
+    var status = expect_same_report(hunt, model)
+    for n, step in steps {
+      if n == close_at {
+        expect anonymous().post("{hunt}/close", "").status() == 200
+        model.is_closed = true
+      }
+
+      match step {
+        :claim_one => claim_in_both(hunt, edit model, status)
+        :run_one(outcome) => {
+          claim_in_both(hunt, edit model, status)
+          report_in_both(edit model, 0, outcome.name)
+        }
+        :send(back, outcome) => report_in_both(edit model, back, outcome.name)
+        :wait_40_minutes => {
+          move_clock(40m)
+          for edit trial in model.trials { trial.minutes_old += 40 }
+        }
+        :restart => {
+          power_loss()
+          start([])
+        }
+      }
+
+      expect_same_builds(hunt, model)
+      status = expect_same_report(hunt, model)
+    }
   })
 }
