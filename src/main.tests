@@ -268,6 +268,43 @@ test "whatever fails, a result that was accepted is kept, and a retry isn't coun
   })
 }
 
+test "whatever fails, a trial that was handed out is kept, and a retry doesn't add another" {
+  with_server(() => {
+    hunt = open(easy_hunt)
+    console = anonymous().with_header("idempotency-key", "claim-1")
+    first = simulate(() => console.post("{hunt}/trials", `{"console":"bench-1"}`))
+    retry = console.post("{hunt}/trials", `{"console":"bench-1"}`)
+    if first.end is :status(201) { expect retry.body == first.body }
+    expect report(retry, "pass").status() == 200
+    expect anonymous().get("{hunt}/trials").int_at("trials.size") == 1
+  })
+}
+
+test "results for one build that arrive together are all counted" {
+  with_server(() => {
+    hunt = open(`"first_build":7,"last_build":7,"crash_rate":0.5`)
+    sent = ["pass", "crash", "pass", "unusable"]
+    trials = sent.map(_ => claim_from(hunt))
+    statuses =
+      simulate(only: [], () => tasks.map_index(4, i => report(trials[i], sent[i]).status()))
+    expect statuses == [200; 4]
+    expect anonymous().get(hunt).json_at("results") == `{"passes":2,"crashes":1,"unusable":1}`
+  })
+}
+
+test "a trial shows when it was claimed, expires and was reported" {
+  with_server(() => {
+    hunt = open(easy_hunt + `,"trial_seconds":60`)
+    trial = claim_from(hunt)
+    expect "/hunts/{trial.text_at("hunt")}" == hunt
+    expect trial.json_at("outcome") == "null" and trial.json_at("reported_at") == "null"
+    move_clock(10s)
+    reported = report(trial, "pass")
+    expect reported.is_time_near("claimed_at", -10s) and reported.is_time_near("expires_at", 50s)
+    expect reported.is_time_near("reported_at", 0s)
+  })
+}
+
 test "hunts are listed in pages, newest first" {
   with_server(() => {
     (older, newer) = (open(easy_hunt), open(easy_hunt))
