@@ -57,6 +57,7 @@ pub proof fn unusable_is_ignored(guessed_rate: Chance, a: [Tally], b: [Tally]) {
     a[build..].sum(tally => tally.passes) == b[build..].sum(tally => tally.passes)
   }
 
+  // So the same numbers go into `exp` and `ln_gamma`, which the prover can't follow.
   prove if rates_by_culprit(guessed_rate, a) returns rates {
     if rates_by_culprit(guessed_rate, b) returns others { identical(rates, others) }
   }

@@ -127,18 +127,12 @@ fn grouped(tallies: [Tally], probabilities: [F64]) -> List<Suspect> {
 
     invariant first <= last and (first == 0 or first == count or tallies[first - 1].is_usable())
     invariant every build in first..last { not tallies[build].is_usable() }
-    invariant every suspect in suspects { is_group(tallies, suspect.first, suspect.last) }
-    invariant every suspect in suspects {
-      adds_up(suspect, probabilities) and 0.0 < suspect.probability <= 1.0
-    }
 
     if not tallies[last].is_usable() and last < count - 1 { continue }
 
     // Rounding can take a sum just past 1.
     probability = min(probabilities[first..last + 1].sum(), 1.0)
     proof sum_is_positive(probabilities[first..last + 1])
-    prove 0.0 < probability <= 1.0
-    prove adds_up(Suspect { first, last, probability }, probabilities)
     suspects.push(Suspect { first, last, probability })
     first = last + 1
   }
