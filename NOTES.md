@@ -18,8 +18,10 @@
    together.
 4. Every trial is counted once. A result is never lost, changed or counted again.
 5. The order in which results arrive makes no difference to the report.
-6. No console is sent to a build that is unusable or ruled out.
+6. No console is sent to a build that is out of range, unusable or ruled out, or for a hunt that is
+   closed.
 7. A hunt never says that it has found the culprit unless it has seen that suspect crash.
+8. A hunt keeps its settings, and once it's closed, it stays closed.
 
 ## Other rules that a user would notice
 - Every whole number in the range is a build. If one was never built, consoles report it unusable.
@@ -31,6 +33,8 @@
 - The status follows the evidence, so a late result can take a hunt from `found` back to
   `searching`. Closing is final, and sets `closed_at` without changing the status.
 - A hunt whose crash never shows up goes on until it's closed, unless it gets stuck.
+- A `confidence` of 0.5 or less can be met by several suspects. Only the first decides the status,
+  so the hunt goes on confirming it even if another of them has crashed.
 - Of two suspects that are equally likely, the later is listed first.
 - A probability that is too small for a float is shown as 1e-300, since 0 means ruled out.
 - Hunts and trials are kept for good.

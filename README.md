@@ -60,23 +60,54 @@ and 185 if it was 0.1.
 
 ## What's proved, and what's only tested
 
-Proved:
-- A build's probability is 0 if an earlier build has crashed, and otherwise it's above 0.
+The numbers are those of the rules in NOTES.md.
+
+Proved for every route, including any that's added later, and also checked on every write:
+- No route adds a trial of a build that is out of range, unusable or ruled out, or for a hunt that
+  is closed or doesn't exist (6).
+- No route changes a result, removes a trial, or leaves a build's counts different from its trials'
+  results (4).
+- No route removes a hunt, changes its settings or reopens it (8).
+
+Proved of the reasoning:
+- A build's probability is 0 if an earlier build has crashed, and otherwise it's above 0 (1, 2).
+- Unusable reports move no build's probability, and don't move the estimated rate (3).
+- A build is unusable just when over half of its results say so. One such report can't block a build
+  that has run, and running a build never blocks it.
 - Each build that isn't ruled out is in exactly one suspect. Neighbors share a suspect just when the
-  earlier one is unusable.
-- A hunt is only `found` if its first suspect has crashed and its probability meets the confidence.
-- No new trial is of a build that is out of range, unusable or ruled out, or is for a closed hunt.
-- A trial's first result is accepted however late it is, unless it can't be saved. No route can
-  change it, remove the trial, or leave a build's counts different from its trials' results. Those
-  rules are also checked on every write.
-- Two results give a build the same counts in either order, and an unusable report adds no pass or
-  crash.
+  earlier one is unusable (3).
+- A suspect's probability is the sum of its builds', capped at 1. The likeliest suspect is first,
+  and the later of two that tie.
+- The status is the one that's defined above. So a hunt is `found` just when its first suspect has
+  crashed and meets the confidence (7).
+- Two results give a build the same counts in either order (5).
+
+Proved of the requests:
+- A claim is accepted unless its hunt is unknown, closed, found, stuck or at its limit of running
+  trials. It saves the trial that it returns, and changes nothing else.
+- A trial's first result is accepted however late it is, and so is a repeat of it. Any hunt can be
+  closed.
+- A trial counts as running just when it has no result and hasn't expired.
+- `GET /hunts/:id` and `GET /hunts/:id/builds` give the status, suspects, evidence, probabilities,
+  estimated rate and counts that follow from the saved results, under the right build numbers. A
+  `found` report's first suspect shows a crash of its own, and meets the confidence (7).
+
+Where the proofs stop:
+- They cover calls that return, and take the store's word for its tables. So a request can still
+  fail if it can't be saved, or if the code panics.
+- For the two reports, they end at the record that is written as JSON. For a claim, a result and a
+  close, what's accepted is proved of the function in src/lab.stet, and not of the route that calls
+  it.
+- They don't say that a probability, the estimated rate or the choice of a build is a good one.
 
 Only tested:
-- The values of the probabilities and of the planner's gains, against plain models. That includes
-  that an unusable report moves no probability.
-- The vote on whether a build is usable, the ranking of the suspects, and that a hunt that is
-  searching or confirming has a trial to give.
-- That the replies show what was worked out, and are the same for any order of the results.
-- Expiry, consoles that act at the same time, and recovery from crashes and disk faults.
-- The largest hunt, on the built program. A claim took up to 30 ms there.
+- The values of the probabilities, of the estimated rate and of the planner's gains, against plain
+  models, and that the probabilities add up to 1.
+- That a lone suspect meets any confidence. If it didn't, a claim would panic.
+- That no running trial is counted twice.
+- The JSON, the error codes and the routes that write, against a plain model of a hunt
+  (src/plain_hunt.tests). The lists of hunts and trials, and the checks on input, have examples.
+- That the whole report is the same for any order of the results (5).
+- That the rules on the saved data refuse bad changes.
+- Consoles that act at the same time, and recovery from crashes and disk faults (4).
+- The largest hunt, on the built program. A claim took up to 40 ms there.
