@@ -54,6 +54,31 @@ fn run_trial(api: web.Client, trial: Trial) {
   _ = api.request("/trials/{trial.id}/result", web.Request { method: "PUT", body: :json(body) })
 }
 
+// The best of many tries, so that other work on the machine doesn't count.
+fn least_time<E>(call: fn() fails E) -> Duration {
+  var least = forever
+  for _ in 0..30 {
+    started = Clock.monotonic()
+    call()
+    least = min(least, Clock.monotonic() - started)
+  }
+
+  least
+}
+
+// Every write waits for a claim, and consoles that are refused keep asking.
+fn check_refusals_are_quick(api: web.Client, full_hunt: Str) {
+  refusal = least_time(() => {
+    if claim_trial(api, full_hunt, 429) is not none { panic("a full hunt took a claim") }
+  })
+
+  report = least_time(() => { _ = api.get_json<Report>("/hunts/{full_hunt}") })
+
+  if refusal > report * 3 {
+    panic("a refusal takes {refusal}, and a whole report only {report}")
+  }
+}
+
 fn main() {
   url = settings.url("URL") else panic("URL isn't set")
   api = web.Client { site: web.site(url) }
@@ -71,6 +96,7 @@ fn main() {
   })
 
   if claimed.sum(trials => trials.size) != max_running { panic("the limit on trials is wrong") }
+  check_refusals_are_quick(api, hunt)
   if api.get_json<Builds>("/hunts/{hunt}/builds").builds.size != builds {
     panic("a build is missing")
   }
