@@ -34,6 +34,9 @@ pub fn claim_trial(
     }
   }
 
+  // Consoles that are refused keep asking, so they mustn't hold up the other writes by planning.
+  claim if fails { planner.next_build never called }
+
   claim if succeeds { state.is_worth_trying(hunt_id, result.build) }
 
   // The console is told of the trial that was saved, and nothing else changes.
