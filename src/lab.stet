@@ -57,19 +57,19 @@ pub fn claim_trial(
   if hunt.closed_at is not none { fail error.conflict("This hunt is closed.", code: "closed") }
   settings = hunt.settings
   tallies = state.tallies_of(hunt_id, settings)
-  running = state.running_by_build(hunt_id, settings, now)
-  position = planner.next_build(settings, tallies, running) else {
-    if suspects.outlook(settings, tallies).status is :found {
-      fail error.conflict("This hunt has found its culprit.", code: "found")
-    }
-
-    fail error.conflict("This hunt's likeliest builds are all unusable.", code: "stuck")
+  match suspects.outlook(settings, tallies).status {
+    :found => fail error.conflict("This hunt has found its culprit.", code: "found")
+    :stuck => fail error.conflict("This hunt's likeliest builds are all unusable.", code: "stuck")
+    :searching | :confirming => {}
   }
 
+  running = state.running_by_build(hunt_id, settings, now)
   if running.sum() >= max_running {
     fail error.new(429, "This hunt has all the running trials that it can.", code: "busy")
   }
 
+  position = planner.next_build(settings, tallies, running)
+    else panic("a hunt that isn't found or stuck has a build to try")
   trial = Trial {
     hunt: hunt_id,
     build: settings.first_build + position,
