@@ -39,6 +39,13 @@ pub fn claim_trial(
 
   claim if succeeds { state.is_worth_trying(hunt_id, result.build) }
 
+  // The build is the planner's choice, given this hunt's results and its running trials.
+  claim if succeeds and state.hunts.row(hunt_id) is some(hunt) {
+    tallies = (old state).tallies_of(hunt_id, hunt.settings)
+    running = (old state).running_by_build(hunt_id, hunt.settings, now)
+    planner.next_build(hunt.settings, tallies, running) == result.build - hunt.settings.first_build
+  }
+
   // The console is told of the trial that was saved, and nothing else changes.
   claim if succeeds {
     state.trials.row(id) == result

@@ -17,6 +17,12 @@ pub fn next_build(settings: Settings, tallies: [Tally], running: [Size]) -> Size
     build < tallies.size and tallies[build].is_usable() and not has_crash_before(tallies, build)
   }
 
+  // Only a crash of the likeliest suspect's own can confirm it.
+  claim {
+    outlook = suspects.outlook(settings, tallies)
+    if outlook.status is :confirming { result == outlook.suspects[0].last }
+  }
+
   outlook = suspects.outlook(settings, tallies)
   match outlook.status {
     :found | :stuck => none

@@ -56,8 +56,11 @@ data ReportQuery is http.Query { suspects: SuspectLimit = 10 }
 
 fn show_hunt(_: Anyone, request: Request, id: Str, query: ReportQuery) -> views.HuntReport {
   claim if succeeds {
-    any views.hunt_report(_, hunt_id, limit, _) returned report {
-      hunt_id == id and limit == query.suspects and identical(result, report)
+    any views.hunt_report(_, hunt_id, limit, at) returned report {
+      hunt_id == id
+        and limit == query.suspects
+        and identical(result, report)
+        and any Clock.now() returned time { at == time }
     }
   }
 
@@ -67,7 +70,9 @@ fn show_hunt(_: Anyone, request: Request, id: Str, query: ReportQuery) -> views.
 
 fn list_builds(_: Anyone, request: Request, id: Str) -> views.BuildList {
   claim if succeeds {
-    any views.build_list(_, hunt_id, _) returned list { hunt_id == id and identical(result, list) }
+    any views.build_list(_, hunt_id, at) returned list {
+      hunt_id == id and identical(result, list) and any Clock.now() returned time { at == time }
+    }
   }
 
   now = Clock.now()
