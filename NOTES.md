@@ -1,13 +1,17 @@
 # Notes
 
 ## Open questions about the spec
+- **Should one console be able to make builds unusable?** It can today. A build counts as unusable
+  while more of its trials said so than ran it, whichever consoles they were on, and it's then not
+  handed out again. Its passes and crashes still count. So a console with a bad download is sent
+  back to that build until it outvotes the others, and one that can't run anything blocks each
+  untried build that it's given. The hunt then ends as `stuck`, or as `found` with a needlessly
+  wide run of builds. The alternatives are to need a second console's word, which makes a console's
+  name more than a label, or to let an engineer clear a build's unusable reports.
 - **Who may call the service?** The spec names no sign-in, so there is none, and anyone who can
   reach the service can open a hunt or report a result. It is meant for a lab's own network.
 - **Can a result be taken back?** The spec lets one crash rule out every later build, so a crash
   that had some other cause misleads its hunt for good. For now, the engineer opens a new hunt.
-- **What if consoles disagree on whether a build is usable?** A build counts as unusable while more
-  of its trials said so than ran it. One console's bad download then can't block a build that
-  others have run, and the order of the reports doesn't matter. Its passes and crashes still count.
 - **What if the crash began outside the range?** The probabilities assume that it began inside. If
   a hunt names the first build of its range, read that as "this build or an earlier one".
 

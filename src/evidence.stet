@@ -31,8 +31,8 @@ pub proof fn order_is_ignored(tally: Tally, a: Outcome, b: Outcome) {
 // How many trials ran the build, and so are evidence.
 pub fn Tally.runs(self) -> Int { @passes + @crashes }
 
-// The majority decides, so one console's bad download doesn't block a build that others have run,
-// and a build that has stopped working isn't handed out forever.
+// The majority of the trials decides, whichever consoles ran them. So one report doesn't block a
+// build that has run, and a build that has stopped working isn't handed out forever.
 pub fn Tally.is_usable(self) -> Bool {
   claim result == not (2 * @unusable > @passes + @crashes + @unusable)  // over half of its trials
 

@@ -152,6 +152,18 @@ test "a late pass clears a build that another console found unusable" {
   })
 }
 
+// NOTES.md asks the owner whether this should change.
+test "the vote counts reports, so one console can block a build that another has run" {
+  with_server(() => {
+    hunt = open(`"first_build":7,"last_build":7,"crash_rate":0.5`)
+    _ = report(anonymous().post("{hunt}/trials", `{"console":"bench-2"}`), "pass")
+    _ = report(claim_from(hunt), "unusable")
+    expect anonymous().get(hunt).text_at("status") == "confirming"
+    _ = report(claim_from(hunt), "unusable")
+    expect claim_from(hunt).text_at("error") == "stuck"
+  })
+}
+
 test "a new hunt suspects every build equally" {
   with_server(() => {
     hunt = open(easy_hunt)
