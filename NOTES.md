@@ -8,12 +8,21 @@
   untried build that it's given. The hunt then ends as `stuck`, or as `found` with a needlessly
   wide run of builds. The alternatives are to need a second console's word, which makes a console's
   name more than a label, or to let an engineer clear a build's unusable reports.
+- **Should a hunt be `stuck` while some suspects can still be run?** It is today, once an unusable
+  run at the end of the range meets the confidence and nothing has crashed. A run that is most of
+  the range needs few passes for that, or none, so the culprit may be a usable build that was hardly
+  tried. The alternative is to keep trying the usable suspects until the hunt is closed.
+- **How rough can the crash rate be?** A guess weighs as one crash in 1/`crash_rate` trials, so one
+  that is far too low takes very many trials to wear off (README.md has figures). The alternative is
+  a looser prior, which would have to be tuned again for guesses that are about right.
 - **Who may call the service?** The spec names no sign-in, so there is none, and anyone who can
   reach the service can open a hunt or report a result. It is meant for a lab's own network.
 - **Can a result be taken back?** The spec lets one crash rule out every later build, so a crash
-  that had some other cause misleads its hunt for good. For now, the engineer opens a new hunt.
+  that had some other cause misleads its hunt for good. If it was before the real culprit, the hunt
+  can search for thousands of trials, or name the wrong build. For now, open a new hunt.
 - **What if the crash began outside the range?** The probabilities assume that it began inside. If
-  a hunt names the first build of its range, read that as "this build or an earlier one".
+  it began earlier, the hunt is `found` at the first build of its range, with a probability of 1
+  and no warning. Read that as "this build or an earlier one".
 
 ## Rules that must always hold
 1. A crash rules out every later build as the origin.

@@ -33,8 +33,11 @@ called by a name, list that in `HOSTS`. **Nobody signs in,** so keep it on a net
 | `GET /healthz` | Says that the service is up |
 
 The lists of hunts and trials take `limit` (up to 100) and `from`, which is the last page's `next`.
-To retry a `POST` safely, send it with an `idempotency-key` header. A hunt can have 5,000 builds and
-500 running trials.
+A hunt can have 5,000 builds and 500 running trials.
+
+To retry a `POST` safely within a day, send it with an `idempotency-key` header. All consoles share
+one set of keys, so use a random one, such as a UUID. A key that another request has used gets a 409
+`key_reused`, which doesn't mean that the hunt is over.
 
 A suspect is one build, or a run from `first_build` to `last_build` that unusable builds make
 indistinguishable. Its `evidence` counts the results of its `own_builds`, of the `previous_build`
@@ -45,6 +48,8 @@ and of all `later_builds`. A hunt's `status` is one of these:
 - `stuck`: the first suspect has, but nothing has crashed and all of its builds are unusable.
 - `found`: the first suspect has, and it has crashed.
 
+If a hunt names the first build of its range, the crash may have begun earlier still.
+
 ## How it chooses
 
 Every build starts equally likely. Builds before the culprit are taken never to crash, and the rest
@@ -54,9 +59,12 @@ beyond what the running trials will say, except that some early trials go to the
 measure the rate (src/planner.stet).
 
 In simulated hunts of 100 builds with four consoles, 99% named the right suspect when the guess was
-right or three times too low, 95% when it was three times too high, and about 90% at ten times. So
-if in doubt, guess low. With a guess of 0.3, they took about 70 trials if that was the true rate,
-and 185 if it was 0.1.
+right or three times too low, 95% when it was three times too high, and about 90% at ten times. With
+a guess of 0.3, they took about 70 trials if that was the true rate, and 185 if it was 0.1.
+
+A low guess costs trials instead of accuracy. With a true rate of 0.3, hunts took about 85 trials
+for a guess of 0.1, 145 for 0.03, 280 for 0.01 and 1,800 for 0.001. So if in doubt, guess a little
+low, but don't give a tiny rate to mean that you don't know.
 
 ## What's proved, and what's only tested
 
