@@ -79,20 +79,23 @@ Proved for every route, including any that's added later, and also checked on ev
 
 Proved of the reasoning:
 - A build's probability is 0 if an earlier build has crashed, and otherwise it's above 0 (1, 2).
-- Unusable reports move no build's probability, and don't move the estimated rate (3).
+- Unusable reports move no build's probability, and don't move the estimated rate (3). They can
+  still change the status, by joining builds into one suspect.
 - A build is unusable just when over half of its results say so. One such report can't block a build
-  that has run, and running a build never blocks it.
+  that has run, though several from one console can. Running a build never blocks it.
 - Each build that isn't ruled out is in exactly one suspect. Neighbors share a suspect just when the
   earlier one is unusable (3).
 - A suspect's probability is the sum of its builds', capped at 1. The likeliest suspect is first,
   and the later of two that tie.
 - The status is the one that's defined above. So a hunt is `found` just when its first suspect has
-  crashed and meets the confidence (7).
+  crashed and meets the confidence (7). While it's `confirming`, consoles get that suspect.
 - Two results give a build the same counts in either order (5).
 
 Proved of the requests:
 - A claim is accepted unless its hunt is unknown, closed, found, stuck or at its limit of running
   trials. It saves the trial that it returns, and changes nothing else.
+- The trial's build is the planner's choice, given the hunt's results and running trials. A claim
+  that is refused does no planning, which is the slow part that other writes wait for.
 - A trial's first result is accepted however late it is, and so is a repeat of it. Any hunt can be
   closed.
 - A trial counts as running just when it has no result and hasn't expired.
@@ -103,9 +106,9 @@ Proved of the requests:
 Where the proofs stop:
 - They cover calls that return, and take the store's word for its tables. So a request can still
   fail if it can't be saved, or if the code panics.
-- For the two reports, they end at the record that is written as JSON. For a claim, a result and a
-  close, what's accepted is proved of the function in src/lab.stet, and not of the route that calls
-  it.
+- For the two reports, they start at the data that the route passes in, and end at the record that
+  is written as JSON. For a claim, a result and a close, what's accepted is proved of the function
+  in src/lab.stet, and not of the route that calls it.
 - They don't say that a probability, the estimated rate or the choice of a build is a good one.
 
 Only tested:
@@ -118,4 +121,4 @@ Only tested:
 - That the whole report is the same for any order of the results (5).
 - That the rules on the saved data refuse bad changes.
 - Consoles that act at the same time, and recovery from crashes and disk faults (4).
-- The largest hunt, on the built program. A claim took up to 40 ms there.
+- The largest hunt, on the built program. A claim took up to 40 ms there, and a refusal about 2 ms.
