@@ -3,7 +3,7 @@ import error
 import ./evidence { Outcome, Tally }
 import ./hunt { Hunt }
 import ./planner
-import ./state { State }
+import ./state { State, ballot_key }
 import ./suspects
 import ./trial { ConsoleName, Report, Trial }
 
@@ -109,6 +109,8 @@ pub fn record_result(edit state: State, id: Str, outcome: Outcome, now: Moment) 
   state.trials.put(id, trial)
   tally = state.tallies.get((trial.hunt, trial.build)) else Tally {}
   state.tallies.put((trial.hunt, trial.build), tally.with_outcome(outcome))
+  ballot = state.ballots.get(ballot_key(trial)) else Tally {}
+  state.put_ballot(ballot_key(trial), ballot.with_outcome(outcome))
   trial
 }
 

@@ -4,11 +4,16 @@ import server/store
 import ./evidence { Outcome, Tally }
 import ./hunt { Hunt, Settings }
 import ./trial { Trial }
+import ./vote { Vote, is_rejection }
 
 pub type State {
   pub hunts: store.Table<Text, Hunt> = store.Table(),
   pub trials: store.Table<Text, Trial, store.InMemory, TrialIndexes> = store.Table(),
   pub tallies: store.Table<(Text, Int), Tally> = store.Table(),  // by hunt and build
+  pub ballots: store.Table<BallotKey, Tally, store.InMemory, BallotIndexes> = store.Table(),
+
+  // By hunt and build. Counting the ballots of every build would be too slow for each request.
+  pub votes: store.Table<(Text, Int), Vote> = store.Table(),
 }
 
 pub State is store.Tables
@@ -26,6 +31,20 @@ TrialIndexes is store.Indexes<Text, Trial> {
     @hunt.add(trial.hunt)
     @build.add((trial.hunt, trial.build))
     if trial.report is none { @awaited.add((trial.hunt, trial.expires_at)) }
+  }
+}
+
+pub type BallotKey = (Text, Int, Text)  // a hunt, a build and a console
+
+pub fn ballot_key(trial: Trial) -> BallotKey { (trial.hunt, trial.build, trial.console) }
+
+pub data BallotIndexes {
+  pub rejected: store.Index<(Text, Int)>,  // those that reject their build, by hunt and build
+}
+
+BallotIndexes is store.Indexes<BallotKey, Tally> {
+  fn add_keys(edit self, key: BallotKey, ballot: Tally) {
+    if is_rejection(ballot) { @rejected.add((key.0, key.1)) }
   }
 }
 
@@ -49,6 +68,24 @@ pub fn State.tallies_of(self, hunt_id: Str, settings: Settings) -> List<Tally> {
   List.filled_by(settings.build_count(), position => {
     @tallies.get((hunt_id, settings.first_build + position)) else Tally {}
   })
+}
+
+// Saves a console's ballot, and brings its build's vote up to date.
+pub fn State.put_ballot(edit self, key: BallotKey, ballot: Tally) {
+  (hunt_id, build, _) = key
+  @ballots.put(key, ballot)
+  @votes.put((hunt_id, build), @count_vote(hunt_id, build))
+}
+
+fn State.count_vote(self, hunt_id: Str, build: Int) -> Vote {
+  Vote {
+    consoles: @ballots.count_under((hunt_id, build)),
+    rejections: @ballots.count_by(it => it.rejected, (hunt_id, build)),
+  }
+}
+
+fn State.is_vote_current(self, hunt_id: Str, build: Int) -> Bool {
+  (@votes.get((hunt_id, build)) else Vote {}) == @count_vote(hunt_id, build)
 }
 
 // Whether the trial is one of this hunt's, has no result and hasn't expired.
@@ -132,7 +169,7 @@ fn State.may_hand_out(self, hunt_id: Str, build: Int) -> Bool {
 
 pub State is saved_state.Stored {
   fn rules(before: State, after: State, edit tx: Tx) {
-    State { hunts, trials, tallies: _ } = after
+    State { hunts, trials, tallies: _, ballots, votes } = after
 
     hunts_are_fixed = hunts.all_changes(before.hunts, (_, old_hunt, new_hunt) => {
       was = old_hunt else return true
@@ -168,6 +205,19 @@ pub State is saved_state.Stored {
       and counts_match(before, after, :unusable, tally => tally.unusable)
     kept_counts = tx.keeps_rule("each result is counted once, for its own build", counted_once)
     proved require kept_counts
+
+    cast_once = ballots_match(before, after, :pass, ballot => ballot.passes)
+      and ballots_match(before, after, :crash, ballot => ballot.crashes)
+      and ballots_match(before, after, :unusable, ballot => ballot.unusable)
+    kept_ballots = tx.keeps_rule("each result is counted once, for its own console", cast_once)
+    proved require kept_ballots
+
+    votes_are_current = ballots.all_changes(
+      before.ballots,
+      (key, _, _) => after.is_vote_current(key.0, key.1),
+    ) and votes.all_changes(before.votes, (key, _, _) => after.is_vote_current(key.0, key.1))
+    kept_votes = tx.keeps_rule("a build's vote is the count of its ballots", votes_are_current)
+    proved require kept_votes
   }
 }
 
@@ -184,6 +234,23 @@ inline fn counts_match(
     amount: trial => if trial.report?.outcome == outcome { 1 } else { 0 },
     totals: after.tallies,
     totals_before: before.tallies,
+    total: count,
+  )
+}
+
+// The same for each console's ballots.
+inline fn ballots_match(
+  before: State,
+  after: State,
+  outcome: Outcome,
+  count: fn(Tally) -> Int,
+) -> Bool {
+  after.trials.totals_match(
+    before.trials,
+    key: trial => ballot_key(trial),
+    amount: trial => if trial.report?.outcome == outcome { 1 } else { 0 },
+    totals: after.ballots,
+    totals_before: before.ballots,
     total: count,
   )
 }

@@ -15,6 +15,7 @@ fn sample_state() -> State {
   state.trials.insert("passed", trial_with(:pass))
   state.trials.insert("running", trial_with(none))
   state.tallies.insert(("h", 1), Tally { passes: 1 })
+  state.put_ballot(("h", 1, "bench"), Tally { passes: 1 })
   state
 }
 
@@ -36,10 +37,19 @@ fn State.set_closed_at(edit self, closed_at: Moment?) {
   _ = @hunts.update("h", hunt => hunt.closed_at = closed_at)
 }
 
+// The ballots are kept right, so that they're never the reason for a refusal.
 fn allows_result(id: Str, trial: Trial, counted_for: Int, tally: Tally) -> Bool {
   allows(state => {
     state.trials.put(id, trial)
     state.tallies.put(("h", counted_for), tally)
+    for build in [1, 2] {
+      var ballot = Tally {}
+      for saved in state.trials.all().values().filter(it => it.build == build) {
+        if saved.report is some(report) { ballot = ballot.with_outcome(report.outcome) }
+      }
+
+      state.put_ballot(("h", build, "bench"), ballot)
+    }
   })
 }
 
@@ -49,6 +59,44 @@ test "a result is counted once, as what it is, and for its own build" {
   expect not allows_result("running", trial_with(:crash), 2, Tally { crashes: 1 })
   expect not allows_result("running", trial_with(:unusable), 1, Tally { passes: 2 })
   expect not allows_result("running", trial_with(each(Outcome.all)), 1, Tally { passes: 1 })
+}
+
+// Returns whether the running trial may end as unusable, with this ballot for a console.
+fn allows_ballot(console: Str, ballot: Tally) -> Bool {
+  allows(state => {
+    state.trials.put("running", trial_with(:unusable))
+    state.tallies.put(("h", 1), Tally { passes: 1, unusable: 1 })
+    state.put_ballot(("h", 1, console), ballot)
+  })
+}
+
+test "a result is counted once, as what it is, and for its own console" {
+  expect allows_ballot("bench", Tally { passes: 1, unusable: 1 })
+  expect not allows_ballot("bench", Tally { passes: 1 })
+  expect not allows_ballot("bench", Tally { passes: 1, unusable: 2 })
+  expect not allows_ballot("bench", Tally { passes: 2, unusable: 1 })
+  expect not allows_ballot("bench", Tally { passes: 1, crashes: 1, unusable: 1 })
+  expect not allows_ballot("other", Tally { unusable: 1 })
+}
+
+test "a ballot is counted with those for the same build of the same hunt" {
+  var state = sample_state()
+  state.put_ballot(("g", 1, "bench"), Tally { unusable: 1 })
+  state.put_ballot(("h", 2, "bench"), Tally { unusable: 1 })
+  state.put_ballot(("h", 1, "other"), Tally { unusable: 9 })
+  expect state.votes.get(("h", 1)) == Vote { consoles: 2, rejections: 1 }
+  state.put_ballot(("h", 1, "other"), Tally { passes: 9, unusable: 9 })
+  expect state.votes.get(("h", 1)) == Vote { consoles: 2, rejections: 0 }
+}
+
+test "a vote never differs from its ballots" {
+  expect not allows(state => state.votes.put(("h", 1), Vote { consoles: 1, rejections: 1 }))
+  expect not allows(state => state.votes.remove(("h", 1)))
+  expect not allows(state => {
+    state.trials.insert("new", Trial { ..trial_with(:pass), console: "other" })
+    state.tallies.put(("h", 1), Tally { passes: 2 })
+    state.ballots.put(("h", 1, "other"), Tally { passes: 1 })
+  })
 }
 
 test "a trial is never changed or removed" {
@@ -94,6 +142,7 @@ test "a crash rules out a trial that is added in the same change" {
   expect not allows(state => {
     state.trials.put("running", trial_with(:crash))
     state.tallies.put(("h", 1), Tally { passes: 1, crashes: 1 })
+    state.put_ballot(("h", 1, "bench"), Tally { passes: 1, crashes: 1 })
     state.trials.insert("new", trial_with(none, build: 2))
   })
 }

@@ -1,0 +1,14 @@
+test "a console rejects a build while more of its trials found it unusable than ran it" {
+  (passes, crashes, unusable, expected) = each(
+    (0, 0, 0, false),
+    (0, 0, 1, true),
+    (1, 0, 1, false),
+    (0, 1, 1, false),  // A crash is a run too.
+    (1, 1, 2, false),
+    (1, 1, 3, true),
+    (500, 0, 500, false),
+    (500, 0, 501, true),
+  )
+
+  expect is_rejection(Tally { passes, crashes, unusable }) == expected
+}
