@@ -10,6 +10,7 @@ import server/http
 import server/saved_state
 import ./routes
 import ./state { database }
+import ./upgrade
 
 fn add_routes(edit router: http.Router<()>) {
   routes.add_routes(edit router)
@@ -26,6 +27,8 @@ fn main() {
   // Check the settings first, since opening the data may upgrade it, and that can't be undone.
   http_config.validate(host)
   with saved_state.Store = database.open() {
+    upgrade.add_missing_ballots()
+
     // Up to four cores serve requests. They share what's provided above, and each has its own
     // copy of anything that's created inside this call.
     cores.each(config.core_count(port), _ => {

@@ -22,14 +22,16 @@ pub const database = saved_state.Database<State>.new()
 
 pub data TrialIndexes {
   pub hunt: store.Index<Text>,
-  pub build: store.Index<(Text, Int)>,       // by hunt and build
-  pub awaited: store.Index<(Text, Moment)>,  // those with no report, by hunt and expiry
+  pub build: store.Index<(Text, Int)>,          // by hunt and build
+  pub awaited: store.Index<(Text, Moment)>,     // those with no report, by hunt and expiry
+  pub console: store.Index<(Text, Text, Int)>,  // by hunt, console and build
 }
 
 TrialIndexes is store.Indexes<Text, Trial> {
   fn add_keys(edit self, _id: Text, trial: Trial) {
     @hunt.add(trial.hunt)
     @build.add((trial.hunt, trial.build))
+    @console.add((trial.hunt, trial.console, trial.build))
     if trial.report is none { @awaited.add((trial.hunt, trial.expires_at)) }
   }
 }
@@ -75,6 +77,17 @@ pub fn State.put_ballot(edit self, key: BallotKey, ballot: Tally) {
   (hunt_id, build, _) = key
   @ballots.put(key, ballot)
   @votes.put((hunt_id, build), @count_vote(hunt_id, build))
+}
+
+// Works out a ballot from its console's trials.
+pub fn State.count_ballot(self, key: BallotKey) -> Tally {
+  (hunt_id, build, console) = key
+  var ballot = Tally {}
+  for row in @trials.all_with_key(it => it.console, (hunt_id, console, build)) {
+    if row.value().report is some(report) { ballot = ballot.with_outcome(report.outcome) }
+  }
+
+  ballot
 }
 
 fn State.count_vote(self, hunt_id: Str, build: Int) -> Vote {
@@ -209,7 +222,11 @@ pub State is saved_state.Stored {
     cast_once = ballots_match(before, after, :pass, ballot => ballot.passes)
       and ballots_match(before, after, :crash, ballot => ballot.crashes)
       and ballots_match(before, after, :unusable, ballot => ballot.unusable)
-    kept_ballots = tx.keeps_rule("each result is counted once, for its own console", cast_once)
+
+    // Results that were saved before there were ballots get theirs later (src/upgrade.stet).
+    are_ballots_right = cast_once or is_recount(before, after)
+    kept_ballots =
+      tx.keeps_rule("each result is counted once, for its own console", are_ballots_right)
     proved require kept_ballots
 
     votes_are_current = ballots.all_changes(
@@ -253,4 +270,13 @@ inline fn ballots_match(
     totals_before: before.ballots,
     total: count,
   )
+}
+
+// Whether no trial has changed, and each ballot that has is just what the trials say.
+inline fn is_recount(before: State, after: State) -> Bool {
+  after.trials.all_changes(before.trials, (_, _, _) => false)
+    and after.ballots.all_changes(
+      before.ballots,
+      (key, _, ballot) => ballot == after.count_ballot(key),
+    )
 }

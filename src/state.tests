@@ -43,12 +43,7 @@ fn allows_result(id: Str, trial: Trial, counted_for: Int, tally: Tally) -> Bool 
     state.trials.put(id, trial)
     state.tallies.put(("h", counted_for), tally)
     for build in [1, 2] {
-      var ballot = Tally {}
-      for saved in state.trials.all().values().filter(it => it.build == build) {
-        if saved.report is some(report) { ballot = ballot.with_outcome(report.outcome) }
-      }
-
-      state.put_ballot(("h", build, "bench"), ballot)
+      state.put_ballot(("h", build, "bench"), state.count_ballot(("h", build, "bench")))
     }
   })
 }
@@ -77,6 +72,15 @@ test "a result is counted once, as what it is, and for its own console" {
   expect not allows_ballot("bench", Tally { passes: 2, unusable: 1 })
   expect not allows_ballot("bench", Tally { passes: 1, crashes: 1, unusable: 1 })
   expect not allows_ballot("other", Tally { unusable: 1 })
+}
+
+test "an old result can be given its ballot, but no other" {
+  var state = sample_state()
+  state.ballots.clear()
+  state.votes.clear()
+  expect state.allows(it => it.put_ballot(("h", 1, "bench"), Tally { passes: 1 }))
+  expect not state.allows(it => it.put_ballot(("h", 1, "bench"), Tally { unusable: 1 }))
+  expect not state.allows(it => it.put_ballot(("h", 1, "other"), Tally { passes: 1 }))
 }
 
 test "a ballot is counted with those for the same build of the same hunt" {

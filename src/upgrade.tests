@@ -1,0 +1,77 @@
+// These tests start the real server on data that has no ballots.
+import system
+import server/saved_state
+import server/scenarios { anonymous, becomes_true, run_command, start, stored_rows }
+import server/store
+import ./evidence { Outcome, Tally }
+import ./hunt { Hunt, Settings }
+import ./main
+import ./trial { Report, Trial }
+
+with scenarios
+
+// The tables of the first release.
+type OldState {
+  hunts: store.Table<Text, Hunt> = store.Table(),
+  trials: store.Table<Text, Trial> = store.Table(),
+  tallies: store.Table<(Text, Int), Tally> = store.Table(),
+}
+
+OldState is store.Tables
+
+OldState is saved_state.Stored {
+  fn rules(_before: OldState, _after: OldState, edit _tx: saved_state.Tx) {}
+}
+
+const old_trials: List<(Int, Text, Outcome?)> = [
+  (1, "a", :pass),
+  (1, "b", :unusable),
+  (1, "b", :unusable),
+  (2, "a", :unusable),
+  (2, "b", :unusable),
+  (3, "b", :unusable),
+  (3, "c", none),
+  (4, "a", :crash),
+]
+
+// Saves the hunt "h", of builds 1 to 4, as the first release would have.
+fn save_old_hunt() {
+  old_database = saved_state.Database<OldState>.new()
+  with saved_state.Store = old_database.open() {
+    old_database.change(rules.no_caller(), (state, tx) => {
+      settings = Settings { title: "Wake", first_build: 1, last_build: 4, crash_rate: 0.999999 }
+      state.hunts.insert("h", Hunt { settings, opened_at: tx.now })
+      for n, (build, console, outcome) in old_trials {
+        report = outcome.map(it => Report { outcome: it, reported_at: tx.now })
+        trial = Trial { hunt: "h", build, console, claimed_at: tx.now, expires_at: tx.now, report }
+        state.trials.insert("t{n}", trial)
+        tally = state.tallies.get(("h", build)) else Tally {}
+        state.tallies.put(("h", build), tally.with_outcome(outcome else continue))
+      }
+    })
+  }
+}
+
+fn old_or_new_release() -> u8 {
+  if Env.get("RELEASE") != "old" { return main.main() }
+  save_old_hunt() catch e { panic("the old data wasn't saved: {e}") }
+  0
+}
+
+fn with_old_data(scene: fn()) {
+  scenarios.run(old_or_new_release, autostart: false, () => {
+    expect run_command("RELEASE=old").exit_code == 0
+    scene()
+  })
+}
+
+test "whatever fails as the server starts, old results get their ballots" {
+  with_old_data(() => {
+    simulate(() => start([]))
+
+    // In a simulation, `start` may return before the server listens.
+    expect becomes_true(1m, () => anonymous().get("/healthz").end is :status(200))
+    expect anonymous().get("/hunts/h").int_at("results.unusable") == 5
+    expect stored_rows("ballots").size == 6 and stored_rows("votes").size == 4
+  })
+}
