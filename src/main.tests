@@ -21,7 +21,9 @@ const easy_hunt = `"first_build":101,"last_build":500,"crash_rate":0.999999`
 // Returns the new hunt's path.
 fn open(fields: Str) -> Text { "/hunts/{post_hunt(fields).text_at("id")}" }
 
-fn claim_from(hunt: Str) -> Reply { anonymous().post("{hunt}/trials", `{"console":"bench-1"}`) }
+fn claim_from(hunt: Str, console: Str = "bench-1") -> Reply {
+  anonymous().post("{hunt}/trials", json.object().put("console", console).finish())
+}
 
 fn report(trial: Reply, outcome: Str) -> Reply {
   body = json.object().put("outcome", outcome).finish()
@@ -161,6 +163,37 @@ test "the vote counts reports, so one console can block a build that another has
     expect anonymous().get(hunt).text_at("status") == "confirming"
     _ = report(claim_from(hunt), "unusable")
     expect claim_from(hunt).text_at("error") == "stuck"
+  })
+}
+
+fn status_of(hunt: Str) -> Text { anonymous().get(hunt).text_at("status") }
+
+// Answers `unusable` to everything until the console is refused. Returns the builds that it got.
+fn fail_every_trial(hunt: Str, console: Str) -> List<Int> {
+  var builds = List<Int>()
+  loop {
+    trial = claim_from(hunt, console)
+    if trial.status() != 201 { return builds }
+    builds.push(trial.int_at("build"))
+    expect report(trial, "unusable").status() == 200
+  }
+}
+
+test "a console that can run nothing doesn't block a build that another has run" {
+  with_server(() => {
+    hunt = open(`"first_build":1,"last_build":2,"crash_rate":0.1`)
+    var passes = 0
+    while passes < 4 {
+      trial = claim_from(hunt, "a")
+      if trial.int_at("build") == 2 { continue }
+      _ = report(trial, "pass")
+      passes += 1
+    }
+
+    expect fail_every_trial(hunt, "b").count(build => build == 1) == 1
+    expect anonymous().get("{hunt}/builds").json_at("builds.0.usable") == "true"
+    expect status_of(hunt) == "searching"
+    expect claim_from(hunt, "b").text_at("error") == "nothing_to_run"
   })
 }
 
