@@ -43,3 +43,39 @@ test "the report is the same however the results are shuffled or repeated" (
   rng.shuffle(edit shuffled)
   expect report_after(outcomes, shuffled) == report_after(outcomes, in_order)
 }
+
+type Bench = a | b | c
+
+// The console runs a trial for each of these outcomes, or stops when it is refused.
+data Shift { console: Bench, outcomes: [Outcome; 3] }
+
+// The console's results for the build, read from the trials.
+fn results_of(state: State, console: Bench, build: Int) -> List<Outcome> {
+  state.trials.all()
+    .values()
+    .filter(trial => trial.console == console.name and trial.build == build)
+    .filter_map(trial => trial.report?.outcome)
+}
+
+fn mostly_fails(results: [Outcome]) -> Bool {
+  2 * results.count(outcome => outcome is :unusable) > results.size
+}
+
+test "a console that fails a build isn't sent back, and counts just once" (shifts: [Shift]) {
+  var state = new_state()
+  for n, shift in shifts.first_items(20) {
+    for turn, outcome in shift.outcomes {
+      id = "t{n}-{turn}"
+      trial = claim_trial(edit state, id, "h", shift.console.name, start) catch _ { break }
+      expect not mostly_fails(results_of(state, shift.console, trial.build))
+      _ = record_result(edit state, id, outcome, start)
+
+      for shown in views.build_list(state, "h", start).builds {
+        ballots = Bench.all.map(console => results_of(state, console, shown.build))
+        failing = ballots.count(results => mostly_fails(results))
+        working = ballots.count(results => not results.is_empty()) - failing
+        expect shown.usable == (working >= failing)
+      }
+    }
+  }
+}
