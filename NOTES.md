@@ -31,8 +31,8 @@
    together.
 4. Every trial is counted once. A result is never lost, changed or counted again.
 5. The order in which results arrive makes no difference to the report.
-6. No console is sent to a build that is out of range, unusable or ruled out, or for a hunt that is
-   closed.
+6. No console is sent to a build that is out of range, unusable or ruled out, to one that it
+   rejects, or for a hunt that is closed.
 7. A hunt never says that it has found the culprit unless it has seen that suspect crash.
 8. A hunt keeps its settings, and once it's closed, it stays closed.
 
@@ -40,7 +40,7 @@
 - Every whole number in the range is a build. If one was never built, consoles report it unusable.
 - `crash_rate` and `confidence` are from 0.000001 to 0.999999. A rate of 1 is refused, since a pass
   would then rule builds out.
-- Every claim is a new trial, even from a console that has one running. Its name is only a label.
+- Every claim is a new trial, even from a console that has one running.
 - After `trial_seconds` (at most 30 days), a trial no longer counts as running, and its build may be
   handed out again. Its result still counts whenever it comes, even if the hunt is found or closed.
 - The status follows the evidence, so a late result can take a hunt from `found` back to

@@ -27,7 +27,7 @@ called by a name, list that in `HOSTS`. **Nobody signs in,** so keep it on a net
 | `GET /hunts/:id?suspects=10` | Reports the status, the totals and the likeliest suspects |
 | `GET /hunts/:id/builds` | Gives each build's probability and results |
 | `GET /hunts/:id/trials?build=N` | Lists the trials, or just one build's |
-| `POST /hunts/:id/trials` | Takes a `console` name, and returns a new trial with its `id` and `build`. If there's nothing to try, it's a 409 whose `error` is `found`, `stuck` or `closed`, or a 429 `busy` |
+| `POST /hunts/:id/trials` | Takes a `console` name, and returns a new trial with its `id` and `build`. If there's nothing to try, it's a 409 whose `error` is `found`, `stuck`, `closed` or `nothing_to_run`, or a 429 `busy` |
 | `PUT /trials/:id/result` | Takes an `outcome` of `pass`, `crash` or `unusable`. It's safe to send again, and a different outcome gets 409 |
 | `POST /hunts/:id/close` | Stops handing out trials |
 | `GET /healthz` | Says that the service is up |
@@ -49,6 +49,15 @@ and of all `later_builds`. A hunt's `status` is one of these:
 - `found`: the first suspect has, and it has crashed.
 
 If a hunt names the first build of its range, the crash may have begun earlier still.
+
+## Unusable builds
+
+A console's name identifies it within a hunt, and names are compared exactly. A console *rejects* a
+build while over half of its own results for it are `unusable`, and it's never handed a build that
+it rejects. A build is *unusable* while over half of the consoles with a result for it reject it.
+
+If a hunt is `searching` or `confirming`, and a console rejects every build that would help, its
+claim gets 409 `nothing_to_run`. It may ask again later. `closed` and `busy` come first.
 
 ## How it chooses
 

@@ -31,31 +31,6 @@ pub proof fn order_is_ignored(tally: Tally, a: Outcome, b: Outcome) {
 // How many trials ran the build, and so are evidence.
 pub fn Tally.runs(self) -> Int { @passes + @crashes }
 
-// The majority of the trials decides, whichever consoles ran them. So one report doesn't block a
-// build that has run, and a build that has stopped working isn't handed out forever.
-pub fn Tally.is_usable(self) -> Bool {
-  claim result == not (2 * @unusable > @passes + @crashes + @unusable)  // over half of its trials
-
-  @unusable <= @runs()
-}
-
-// What the vote must never do, wherever its threshold is.
-pub proof fn vote_is_fair(tally: Tally, outcome: Outcome) {
-  require tally.passes + tally.crashes + tally.unusable < 1 << 55  // No count overflows.
-
-  // A build isn't blocked if nobody complained, or if it has run and just one trial did.
-  claim if tally.unusable == 0 { tally.is_usable() }
-  claim if tally.unusable == 1 and tally.passes + tally.crashes > 0 { tally.is_usable() }
-
-  // A build that has only been found unusable isn't handed out again.
-  claim if tally.unusable > 0 and tally.passes + tally.crashes == 0 { not tally.is_usable() }
-
-  // Running a build never blocks it, and failing to run it never clears it.
-  claim if tally.with_outcome(outcome).is_usable() != tally.is_usable() {
-    tally.is_usable() == (outcome is :unusable)
-  }
-}
-
 pub spec fn Tally.is_total_of(self, tallies: [Tally]) -> Bool {
   @passes == tallies.sum(tally => tally.passes)
     and @crashes == tallies.sum(tally => tally.crashes)

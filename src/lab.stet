@@ -22,12 +22,16 @@ pub fn claim_trial(
   claim match (old state).hunts.row(hunt_id) {
     none => fails error.Error { status: 404, .. }
     some(hunt) => {
-      status =
-        suspects.outlook(hunt.settings, (old state).tallies_of(hunt_id, hunt.settings)).status
-      if hunt.closed_at is not none or status is :found | :stuck {
+      findings = (old state).findings_of(hunt_id, hunt.settings)
+      outlook = suspects.outlook(hunt.settings, findings)
+      rejected = (old state).rejected_by(hunt_id, hunt.settings, console)
+      can_help = not planner.choices(outlook, findings, rejected).is_empty()
+      if hunt.closed_at is not none or outlook.status is :found | :stuck {
         fails error.Error { status: 409, .. }
       } else if (old state).running_ids(hunt_id, now).size >= max_running {
         fails error.Error { status: 429, .. }
+      } else if not can_help {
+        fails error.Error { status: 409, .. }
       } else {
         succeeds
       }
@@ -37,13 +41,15 @@ pub fn claim_trial(
   // Consoles that are refused keep asking, so they mustn't hold up the other writes by planning.
   claim if fails { planner.next_build never called }
 
-  claim if succeeds { state.is_worth_trying(hunt_id, result.build) }
+  claim if succeeds { state.is_worth_trying(hunt_id, result.build, console) }
 
   // The build is the planner's choice, given this hunt's results and its running trials.
   claim if succeeds and state.hunts.row(hunt_id) is some(hunt) {
-    tallies = (old state).tallies_of(hunt_id, hunt.settings)
+    findings = (old state).findings_of(hunt_id, hunt.settings)
+    rejected = (old state).rejected_by(hunt_id, hunt.settings, console)
     running = (old state).running_by_build(hunt_id, hunt.settings, now)
-    planner.next_build(hunt.settings, tallies, running) == result.build - hunt.settings.first_build
+    planner.next_build(hunt.settings, findings, rejected, running)
+      == result.build - hunt.settings.first_build
   }
 
   // The console is told of the trial that was saved, and nothing else changes.
@@ -63,8 +69,9 @@ pub fn claim_trial(
   hunt = error.found(state.hunts.get(hunt_id))
   if hunt.closed_at is not none { fail error.conflict("This hunt is closed.", code: "closed") }
   settings = hunt.settings
-  tallies = state.tallies_of(hunt_id, settings)
-  match suspects.outlook(settings, tallies).status {
+  findings = state.findings_of(hunt_id, settings)
+  outlook = suspects.outlook(settings, findings)
+  match outlook.status {
     :found => fail error.conflict("This hunt has found its culprit.", code: "found")
     :stuck => fail error.conflict("This hunt's likeliest builds are all unusable.", code: "stuck")
     :searching | :confirming => {}
@@ -75,8 +82,13 @@ pub fn claim_trial(
     fail error.new(429, "This hunt has all the running trials that it can.", code: "busy")
   }
 
-  position = planner.next_build(settings, tallies, running)
-    else panic("a hunt that isn't found or stuck has a build to try")
+  rejected = state.rejected_by(hunt_id, settings, console)
+  if planner.choices(outlook, findings, rejected).is_empty() {
+    fail error.conflict("This console rejects every build that would help.", code: "nothing_to_run")
+  }
+
+  position = planner.next_build(settings, findings, rejected, running)
+    else panic("a console that has choices gets a build")
   trial = Trial {
     hunt: hunt_id,
     build: settings.first_build + position,

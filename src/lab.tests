@@ -79,3 +79,25 @@ test "a console that fails a build isn't sent back, and counts just once" (shift
     }
   }
 }
+
+test "a console with nothing to run is told first that the hunt is busy or closed" {
+  var state = new_state()
+  _ = state.hunts.update("h", hunt => hunt.settings.last_build = 11)
+  for (console, outcome) in [("a", Outcome.pass), ("b", Outcome.unusable)] {
+    _ = claim_trial(edit state, console, "h", console, start)
+    _ = record_result(edit state, console, outcome, start)
+  }
+
+  expect refusal_of(state, "b") == "nothing_to_run"
+  for n in 0..max_running { _ = claim_trial(edit state, "t{n}", "h", "a", start) }
+  expect refusal_of(state, "b") == "busy"
+  _ = close_hunt(edit state, "h", start)
+  expect refusal_of(state, "b") == "closed"
+}
+
+// Returns the code that the console's claim would be refused with.
+fn refusal_of(state: State, console: ConsoleName) -> Text? {
+  var after = copy state
+  _ = claim_trial(edit after, "new", "h", console, start) catch e { return e.code }
+  none
+}

@@ -18,6 +18,8 @@ fn post_hunt(fields: Str) -> Reply {
 // Builds 101 to 500, with a crash that nearly always happens, so the best trials halve the range.
 const easy_hunt = `"first_build":101,"last_build":500,"crash_rate":0.999999`
 
+const one_build = `"first_build":7,"last_build":7,"crash_rate":0.5`
+
 // Returns the new hunt's path.
 fn open(fields: Str) -> Text { "/hunts/{post_hunt(fields).text_at("id")}" }
 
@@ -28,6 +30,15 @@ fn claim_from(hunt: Str, console: Str = "bench-1") -> Reply {
 fn report(trial: Reply, outcome: Str) -> Reply {
   body = json.object().put("outcome", outcome).finish()
   anonymous().put("/trials/{trial.text_at("id")}/result", body)
+}
+
+fn status_of(hunt: Str) -> Text { anonymous().get(hunt).text_at("status") }
+
+// Returns the code of the 409 that the console's claim gets.
+fn refusal(hunt: Str, console: Str) -> Text {
+  reply = claim_from(hunt, console)
+  expect reply.status() == 409
+  reply.text_at("error")
 }
 
 test "a hunt survives a restart" {
@@ -138,8 +149,7 @@ test "a hunt that is found or stuck hands out no more trials" {
     hunt = open(`"first_build":7,"last_build":7,"crash_rate":0.5`)
     (outcome, code) = each(("crash", "found"), ("unusable", "stuck"))
     _ = report(claim_from(hunt), outcome)
-    refusal = claim_from(hunt)
-    expect refusal.status() == 409 and refusal.text_at("error") == code
+    expect refusal(hunt, "bench-1") == code
   })
 }
 
@@ -154,19 +164,61 @@ test "a late pass clears a build that another console found unusable" {
   })
 }
 
-// NOTES.md asks the owner whether this should change.
-test "the vote counts reports, so one console can block a build that another has run" {
+test "a console is one vote, however many of its trials fail" {
   with_server(() => {
-    hunt = open(`"first_build":7,"last_build":7,"crash_rate":0.5`)
-    _ = report(anonymous().post("{hunt}/trials", `{"console":"bench-2"}`), "pass")
-    _ = report(claim_from(hunt), "unusable")
-    expect anonymous().get(hunt).text_at("status") == "confirming"
-    _ = report(claim_from(hunt), "unusable")
-    expect claim_from(hunt).text_at("error") == "stuck"
+    hunt = open(one_build)
+    _ = report(claim_from(hunt, "a"), "pass")
+    for trial in List.filled_by(3, _ => claim_from(hunt, "b")) { _ = report(trial, "unusable") }
+    shown = anonymous().get("{hunt}/builds")
+    expect shown.json_at("builds.0.usable") == "true"
+    expect counts_at(shown, "builds.0.results") == Counts { passes: 1, crashes: 0, unusable: 3 }
+    expect status_of(hunt) == "confirming"
+    expect refusal(hunt, "b") == "nothing_to_run"
+    expect claim_from(hunt, "a").int_at("build") == 7
   })
 }
 
-fn status_of(hunt: Str) -> Text { anonymous().get(hunt).text_at("status") }
+test "names that differ at all are different consoles, and a name only counts in its own hunt" {
+  with_server(() => {
+    (hunt, other) = (open(one_build), open(one_build))
+    _ = report(claim_from(hunt, "runner"), "pass")
+    _ = report(claim_from(hunt, "é"), "unusable")
+    for name in ["É", "é ", "e\u{301}", "é\u{0}"] { expect claim_from(hunt, name).status() == 201 }
+    expect refusal(hunt, "é") == "nothing_to_run"
+    expect claim_from(other, "é").status() == 201
+  })
+}
+
+test "a lone console is sent back to a build until most of its results are unusable" {
+  with_server(() => {
+    hunt = open(one_build)
+    for outcome in ["pass", "pass", "unusable", "unusable"] {
+      _ = report(claim_from(hunt), outcome)
+    }
+
+    expect status_of(hunt) == "confirming"
+    expect report(claim_from(hunt), "unusable").int_at("build") == 7
+    expect status_of(hunt) == "stuck"
+  })
+}
+
+test "two consoles outvote a third, in any order and after a restart" {
+  with_server(() => {
+    hunt = open(one_build)
+    trials = ["a", "b", "c"].map(console => claim_from(hunt, console))
+    for n in each([0, 1, 2], [0, 2, 1], [1, 0, 2], [1, 2, 0], [2, 0, 1], [2, 1, 0]) {
+      _ = report(trials[n], if n == 0 { "pass" } else { "unusable" })
+    }
+
+    if each(false, true) {
+      power_loss()
+      start([])
+    }
+
+    expect anonymous().get("{hunt}/builds").json_at("builds.0.usable") == "false"
+    expect status_of(hunt) == "stuck"
+  })
+}
 
 // Answers `unusable` to everything until the console is refused. Returns the builds that it got.
 fn fail_every_trial(hunt: Str, console: Str) -> List<Int> {
@@ -193,7 +245,7 @@ test "a console that can run nothing doesn't block a build that another has run"
     expect fail_every_trial(hunt, "b").count(build => build == 1) == 1
     expect anonymous().get("{hunt}/builds").json_at("builds.0.usable") == "true"
     expect status_of(hunt) == "searching"
-    expect claim_from(hunt, "b").text_at("error") == "nothing_to_run"
+    expect refusal(hunt, "b") == "nothing_to_run"
   })
 }
 

@@ -1,62 +1,105 @@
 // Which build the next console should try.
-import ./evidence { Tally, has_crash_before, suspect_count, total }
+import ./evidence { has_crash_before, suspect_count, total }
+import ./findings { Findings }
 import ./hunt { Settings }
 import ./odds
-import ./suspects
+import ./suspects { Outlook }
+import ./vote { Vote }
 
 // In simulated hunts, fewer than this made a poor guess at the rate cost more trials and mistakes.
 const crashes_to_know_rate = 6
 
-// Returns the build to try, or none if the hunt needs no more trials. `running` says how many
-// trials of each build are under way.
-pub fn next_build(settings: Settings, tallies: [Tally], running: [Size]) -> Size? {
-  require not tallies.is_empty(), running.size == tallies.size
-
-  claim (result is none) == (suspects.outlook(settings, tallies).status is :found | :stuck)
-  claim if result is some(build) {
-    build < tallies.size and tallies[build].is_usable() and not has_crash_before(tallies, build)
-  }
-
-  // Only a crash of the likeliest suspect's own can confirm it.
-  claim {
-    outlook = suspects.outlook(settings, tallies)
-    if outlook.status is :confirming { result == outlook.suspects[0].last }
-  }
-
-  outlook = suspects.outlook(settings, tallies)
+// Whether the hunt wants a trial of this build, from any console that doesn't reject it.
+pub spec fn would_help(outlook: Outlook, findings: Findings, build: Int) -> Bool {
+  if not 0 <= build < findings.votes.size { return false }
+  leader = outlook.suspects.first() else return false
   match outlook.status {
-    :found | :stuck => none
-    :confirming => outlook.suspects[0].last
-    :searching => {
-      count = suspect_count(tallies)
-      rate = odds.estimated_rate(settings.crash_rate, tallies)
-      gains = expected_gains(outlook.probabilities[..count], running[..count], rate)
+    // The last suspect is bad whichever is the culprit, so it doesn't tell them apart.
+    :searching => findings.votes[build].is_usable() and build < suspect_count(findings.tallies) - 1
 
-      // The last suspect is bad whichever is the culprit, so there's nothing to learn from it.
-      best = best_usable(tallies[..count - 1], gains) else {
-        // Only a lone suspect could get here. Tests show that one meets any confidence.
-        prove outlook.suspects[0].first == 0 and outlook.suspects[0].last == count - 1
-        panic("a search has two suspects, so it has a build that tells them apart")
-      }
-
-      control_for(best, tallies, running) else best
-    }
+    // Only a crash of the likeliest suspect's own can confirm it.
+    :confirming => build == leader.last
+    :found | :stuck => false
   }
+}
+
+// Returns the builds that the console could help by trying. `rejected` says which builds it
+// rejects. This does no planning, so it's quick.
+pub fn choices(outlook: Outlook, findings: Findings, rejected: [Bool]) -> List<Size> {
+  require rejected.size == findings.votes.size
+  require outlook.suspects.first() is some(leader) and leader.last < rejected.size
+
+  claim result.is_empty() == every build in 0..rejected.size {
+    rejected[build] or not would_help(outlook, findings, build)
+  }
+
+  claim every build in result { would_help(outlook, findings, build) and not rejected[build] }
+
+  last = outlook.suspects[0].last
+  match outlook.status {
+    :searching => builds_in(0, suspect_count(findings.tallies) - 1)
+      .filter(build => may_take(findings.votes[build], rejected[build]))
+    :confirming => if rejected[last] { [] } else { [last] }
+    :found | :stuck => []
+  }
+}
+
+// Returns the build that a console should try, or none if it can't help. `rejected` says which
+// builds it rejects, and `running` how many trials of each build are under way.
+pub fn next_build(
+  settings: Settings,
+  findings: Findings,
+  rejected: [Bool],
+  running: [Size],
+) -> Size? {
+  require rejected.size == findings.votes.size, running.size == findings.votes.size
+
+  claim (result is none)
+    == choices(suspects.outlook(settings, findings), findings, rejected).is_empty()
+  claim if result is some(build) {
+    build < rejected.size
+      and not rejected[build]
+      and findings.votes[build].is_usable()
+      and not has_crash_before(findings.tallies, build)
+  }
+
+  // Only a search may leave its choices, for a trial that measures the rate.
+  claim if result is some(build) {
+    outlook = suspects.outlook(settings, findings)
+    outlook.status is :searching or would_help(outlook, findings, build)
+  }
+
+  outlook = suspects.outlook(settings, findings)
+  builds = choices(outlook, findings, rejected)
+  if outlook.status is not :searching { return builds.first() }
+
+  count = suspect_count(findings.tallies)
+  rate = odds.estimated_rate(settings.crash_rate, findings.tallies)
+  gains = expected_gains(outlook.probabilities[..count], running[..count], rate)
+
+  // Of two builds that tie, this takes the later, which is likelier to crash.
+  best = try builds.max_by(build => (gains[build], build))
+  control_for(best, findings, rejected, running) else best
 }
 
 // Passes say little until a few crashes have shown what the rate is, as the crash may just be rarer
 // than was guessed. So until then, a build that is tried again and again shares its trials two to
-// one with the newest usable suspect, which is the likeliest to crash. Returns that, if it's due.
-fn control_for(build: Size, tallies: [Tally], running: [Size]) -> Size? {
+// one with the newest suspect that the console may take, which is the likeliest to crash. Returns
+// that, if it's due.
+fn control_for(build: Size, findings: Findings, rejected: [Bool], running: [Size]) -> Size? {
+  require rejected.size == findings.votes.size
+
   claim if result is some(control) {
-    control < tallies.size
-      and tallies[control].is_usable()
-      and not has_crash_before(tallies, control)
+    control < rejected.size
+      and may_take(findings.votes[control], rejected[control])
+      and not has_crash_before(findings.tallies, control)
   }
 
+  Findings { tallies, votes } = findings
   seen = total(tallies)
   if seen.crashes >= crashes_to_know_rate { return none }
-  control = try tallies[..suspect_count(tallies)].find_last_where(tally => tally.is_usable())
+  control = try builds_in(0, suspect_count(tallies))
+    .last_where(other => may_take(votes[other], rejected[other]))
   build_trials = tallies[build].runs() + running[build]
   control_trials = tallies[control].runs() + running[control]
 
@@ -65,19 +108,10 @@ fn control_for(build: Size, tallies: [Tally], running: [Size]) -> Size? {
   if max(build_trials, passes_elsewhere) >= 2 * (control_trials + 1) { control } else { none }
 }
 
-// Of two builds that tie, this takes the later, which is likelier to crash.
-fn best_usable(tallies: [Tally], gains: [F64]) -> Size? {
-  claim (result is none) == every tally in tallies { not tally.is_usable() }
-  claim if result is some(build) { build < tallies.size and tallies[build].is_usable() }
+fn may_take(vote: Vote, is_rejected: Bool) -> Bool { vote.is_usable() and not is_rejected }
 
-  var best: Size? = none
-  for build, tally in tallies {
-    if not tally.is_usable() { continue }
-    if best is some(earlier) and gains[earlier] > gains[build] { continue }
-    best = build
-  }
-
-  best
+fn builds_in(first: Size, end: Size) -> List<Size> {
+  List.filled_by(end - first, offset => Size(first + offset))
 }
 
 // Returns, for each suspect build, how much a trial of it is expected to say about the culprit

@@ -1,17 +1,27 @@
 import random
-import ./evidence { Outcome }
+import ./evidence { Outcome, Tally }
 import ./hunt { Chance, max_builds }
-import ./suspects { Outlook }
+import ./samples { one_console }
 
 fn settings_for(builds: Size, crash_rate: Chance) -> Settings {
   Settings { title: "Wake", first_build: 1, last_build: builds, crash_rate }
+}
+
+// The next build for the console that had all of these results.
+fn next_alone(settings: Settings, tallies: [Tally], running: [Size]) -> Size? {
+  next_build(
+    settings,
+    one_console(tallies),
+    tallies.map(tally => vote.is_rejection(tally)),
+    running,
+  )
 }
 
 // Returns the builds that some consoles get if they all ask before any has reported.
 fn handed_out(tallies: [Tally], rate: Chance, consoles: Int) -> List<Size> {
   var running = List.filled(tallies.size, Size(0)), builds = List<Size>()
   for _ in 0..consoles {
-    build = next_build(settings_for(tallies.size, rate), tallies, running) else break
+    build = next_alone(settings_for(tallies.size, rate), tallies, running) else break
     running[build] += 1
     builds.push(build)
   }
@@ -48,6 +58,18 @@ test "a hunt that has only seen passes turns to the newest usable build" {
   expect builds[0] == 98 and builds[1] == 98 and builds[2] < 98
 }
 
+test "a console isn't given a usable build that it rejects, even to measure the rate" {
+  findings = one_console([Tally { passes: 2 }, Tally {}, Tally {}])
+  (rejected, expected) = each<([Bool; 3], Size?)>(
+    ([false, false, false], 2),
+    ([false, false, true], 1),
+    ([false, true, true], 0),
+    ([true, true, false], none),
+  )
+
+  expect next_build(settings_for(3, 0.1), findings, rejected, [0, 0, 0]) == expected
+}
+
 test "a likely suspect is tried until it crashes, and then nothing is" {
   expect handed_out([Tally { passes: 100 }, Tally {}], 0.5, 2) == [1, 1]
   expect handed_out([Tally { passes: 100 }, Tally { crashes: 1 }], 0.5, 2) == []
@@ -63,7 +85,7 @@ test "a lone suspect meets the highest confidence, however its builds' probabili
   passes = each(0, 1, 1_000_000_000)
   var tallies = List.filled(max_builds, Tally { passes, unusable: passes + 1 })
   tallies[max_builds - 1] = Tally {}
-  expect next_build(settings, tallies, List.filled(max_builds, Size(0))) == max_builds - 1
+  expect next_alone(settings, tallies, List.filled(max_builds, Size(0))) == max_builds - 1
 }
 
 type Few = Int where 0 <= it <= 3
@@ -74,7 +96,7 @@ test "every hunt that isn't found or stuck has a trial" (counts: [(Few, Bool, Fe
     Tally { passes, crashes: if has_crashed { 1 } else { 0 }, unusable }
   })
 
-  status = suspects.outlook(settings_for(tallies.size, rate), tallies).status
+  status = suspects.outlook(settings_for(tallies.size, rate), one_console(tallies)).status
   expect handed_out(tallies, rate, 3).size == if status is :found | :stuck { 0 } else { 3 }
 }
 
@@ -121,12 +143,15 @@ fn play(edit rng: random.Rng, culprit: Int, guessed_rate: Chance, rate: F64) -> 
   var busy = List<Size>(), trials = 0
   loop {
     while busy.size < 4 {
-      build = next_build(settings, tallies, running) else break
+      build = next_alone(settings, tallies, running) else break
       running[build] += 1
       busy.push(build)
     }
 
-    if busy.is_empty() { return (suspects.outlook(settings, tallies), trials) }
+    if busy.is_empty() {
+      return (suspects.outlook(settings, one_console(tallies)), trials)
+    }
+
     done = busy.swap_remove(rng.below(busy.size))
     crashes = done >= culprit and rng.float() < rate
     outcome: Outcome = if done % 7 == 3 { :unusable } else if crashes { :crash } else { :pass }

@@ -2,6 +2,7 @@
 import server/saved_state { Tx }
 import server/store
 import ./evidence { Outcome, Tally }
+import ./findings { Findings }
 import ./hunt { Hunt, Settings }
 import ./trial { Trial }
 import ./vote { Vote, is_rejection }
@@ -55,6 +56,14 @@ pub spec fn State.stored_tally(self, hunt_id: Str, build: Int) -> Tally {
   @tallies.row((hunt_id, build)) else Tally {}
 }
 
+pub spec fn State.stored_vote(self, hunt_id: Str, build: Int) -> Vote {
+  @votes.row((hunt_id, build)) else Vote {}
+}
+
+pub spec fn State.is_rejected(self, hunt_id: Str, build: Int, console: Str) -> Bool {
+  @ballots.row((hunt_id, build, console)) is some(ballot) and is_rejection(ballot)
+}
+
 // Whether an earlier build of the hunt has crashed.
 pub spec fn State.is_ruled_out(self, hunt_id: Str, settings: Settings, build: Int) -> Bool {
   any earlier in settings.first_build..build { @stored_tally(hunt_id, earlier).crashes > 0 }
@@ -69,6 +78,31 @@ pub fn State.tallies_of(self, hunt_id: Str, settings: Settings) -> List<Tally> {
 
   List.filled_by(settings.build_count(), position => {
     @tallies.get((hunt_id, settings.first_build + position)) else Tally {}
+  })
+}
+
+pub fn State.findings_of(self, hunt_id: Str, settings: Settings) -> Findings {
+  claim result.tallies == @tallies_of(hunt_id, settings)
+  claim every build in settings.first_build..=settings.last_build {
+    result.votes[build - settings.first_build] == @stored_vote(hunt_id, build)
+  }
+
+  votes = List.filled_by(settings.build_count(), position => {
+    @votes.get((hunt_id, settings.first_build + position)) else Vote {}
+  })
+
+  Findings { tallies: @tallies_of(hunt_id, settings), votes }
+}
+
+// Returns whether the console rejects each of the hunt's builds, oldest first.
+pub fn State.rejected_by(self, hunt_id: Str, settings: Settings, console: Str) -> List<Bool> {
+  claim result.size == settings.build_count()
+  claim every build in settings.first_build..=settings.last_build {
+    result[build - settings.first_build] == @is_rejected(hunt_id, build, console)
+  }
+
+  List.filled_by(settings.build_count(), position => {
+    is_rejection(@ballots.get((hunt_id, settings.first_build + position, console)) else Tally {})
   })
 }
 
@@ -151,18 +185,20 @@ pub fn State.running_by_build(self, hunt_id: Str, settings: Settings, now: Momen
   running
 }
 
-// Whether the hunt is open, and the build is in its range, is usable and has no crash before it.
-pub spec fn State.is_worth_trying(self, hunt_id: Str, build: Int) -> Bool {
+// Whether the hunt is open, the build is in its range, is usable and has no crash before it, and
+// the console doesn't reject it.
+pub spec fn State.is_worth_trying(self, hunt_id: Str, build: Int, console: Str) -> Bool {
   hunt = @hunts.row(hunt_id) else return false
   hunt.closed_at is none
     and hunt.settings.first_build <= build <= hunt.settings.last_build
-    and @stored_tally(hunt_id, build).is_usable()
+    and @stored_vote(hunt_id, build).is_usable()
+    and not @is_rejected(hunt_id, build, console)
     and not @is_ruled_out(hunt_id, hunt.settings, build)
 }
 
 // The same test, for the rules to run on each new trial.
-fn State.may_hand_out(self, hunt_id: Str, build: Int) -> Bool {
-  claim result == @is_worth_trying(hunt_id, build)
+fn State.may_hand_out(self, hunt_id: Str, build: Int, console: Str) -> Bool {
+  claim result == @is_worth_trying(hunt_id, build, console)
 
   hunt = @hunts.get(hunt_id) else return false
   settings = hunt.settings
@@ -177,7 +213,8 @@ fn State.may_hand_out(self, hunt_id: Str, build: Int) -> Bool {
     }
   }
 
-  (@tallies.get((hunt_id, build)) else Tally {}).is_usable()
+  vote = @votes.get((hunt_id, build)) else Vote {}
+  vote.is_usable() and not is_rejection(@ballots.get((hunt_id, build, console)) else Tally {})
 }
 
 pub State is saved_state.Stored {
@@ -206,11 +243,11 @@ pub State is saved_state.Stored {
     // This looks at the state after the change, so it allows for a result that came with it.
     are_worth_trying = trials.all_changes(before.trials, (_, old_trial, new_trial) => {
       trial = new_trial else return true
-      old_trial is not none or after.may_hand_out(trial.hunt, trial.build)
+      old_trial is not none or after.may_hand_out(trial.hunt, trial.build, trial.console)
     })
 
     kept_builds =
-      tx.keeps_rule("a new trial is of a usable suspect in an open hunt", are_worth_trying)
+      tx.keeps_rule("a new trial is of a suspect that its console may run", are_worth_trying)
     proved require kept_builds
 
     counted_once = counts_match(before, after, :pass, tally => tally.passes)

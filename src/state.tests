@@ -136,10 +136,20 @@ test "a new trial is of a build in an open hunt's range" {
 
 test "a new trial isn't of a build that is unusable or ruled out" {
   var state = sample_state()
-  state.tallies.insert(("h", 2), Tally { unusable: 1 })
+  state.put_ballot(("h", 2, "other"), Tally { unusable: 1 })
   state.tallies.insert(("h", 3), Tally { crashes: 1 })
   state.tallies.insert(("g", 1), Tally { crashes: 1 })  // Another hunt's crash rules nothing out.
   expect [1, 2, 3, 4].filter(build => state.allows_trial(build)) == [1, 3]
+}
+
+test "a new trial isn't of a usable build that its own console rejects" {
+  var state = sample_state()
+  for (build, rejecter, runner) in [(2, "bench", "other"), (3, "other", "bench")] {
+    state.put_ballot(("h", build, rejecter), Tally { unusable: 1 })
+    state.put_ballot(("h", build, runner), Tally { passes: 1 })
+  }
+
+  expect [1, 2, 3, 4].filter(build => state.allows_trial(build)) == [1, 3, 4]
 }
 
 test "a crash rules out a trial that is added in the same change" {

@@ -1,5 +1,6 @@
 // Who the suspects are, and whether the evidence is enough to name one.
 import ./evidence { Tally, has_crash_before, suspect_count }
+import ./findings { Findings }
 import ./hunt { Chance, Settings }
 import ./odds
 
@@ -21,12 +22,13 @@ pub data Outlook {
 
 // Whether the builds from `first` to `last` are all suspects, can't be told apart, and can be told
 // from the suspects on either side.
-pub spec fn is_group(tallies: [Tally], first: Int, last: Int) -> Bool {
+pub spec fn is_group(findings: Findings, first: Int, last: Int) -> Bool {
+  Findings { tallies, votes } = findings
   0 <= first <= last < tallies.size
     and not has_crash_before(tallies, last)
-    and (every build in first..last { not tallies[build].is_usable() })
-    and (first == 0 or tallies[first - 1].is_usable())
-    and (tallies[last].is_usable() or tallies[last].crashes > 0 or last == tallies.size - 1)
+    and (every build in first..last { not votes[build].is_usable() })
+    and (first == 0 or votes[first - 1].is_usable())
+    and (votes[last].is_usable() or tallies[last].crashes > 0 or last == tallies.size - 1)
 }
 
 // Whether each build is in exactly one of the suspects, or in none if a crash has ruled it out.
@@ -59,11 +61,17 @@ pub spec fn is_ranked(suspects: [Suspect]) -> Bool {
 }
 
 // Whether `status` is the one for a hunt whose likeliest suspect is `leader`.
-pub spec fn is_status(status: Status, leader: Suspect, tallies: [Tally], confidence: F64) -> Bool {
+pub spec fn is_status(
+  status: Status,
+  leader: Suspect,
+  findings: Findings,
+  confidence: F64,
+) -> Bool {
+  Findings { tallies, votes } = findings
   if leader.last >= tallies.size { return false }
   is_likely = leader.probability >= confidence
   has_crashed = any build in leader.first..=leader.last { tallies[build].crashes > 0 }
-  can_be_run = any build in leader.first..=leader.last { tallies[build].is_usable() }
+  can_be_run = any build in leader.first..=leader.last { votes[build].is_usable() }
   match status {
     :searching => not is_likely
     :confirming => is_likely and not has_crashed and can_be_run
@@ -72,44 +80,41 @@ pub spec fn is_status(status: Status, leader: Suspect, tallies: [Tally], confide
   }
 }
 
-pub fn outlook(settings: Settings, tallies: [Tally]) -> Outlook {
-  require not tallies.is_empty()
-
-  claim result.probabilities.size == tallies.size and not result.suspects.is_empty()
-  claim every suspect in result.suspects { is_group(tallies, suspect.first, suspect.last) }
-  claim lists_each_once(result.suspects, tallies)
-  claim result.probabilities == odds.probabilities(settings.crash_rate, tallies)
+pub fn outlook(settings: Settings, findings: Findings) -> Outlook {
+  claim result.probabilities.size == findings.tallies.size and not result.suspects.is_empty()
+  claim every suspect in result.suspects { is_group(findings, suspect.first, suspect.last) }
+  claim lists_each_once(result.suspects, findings.tallies)
+  claim result.probabilities == odds.probabilities(settings.crash_rate, findings.tallies)
   claim every suspect in result.suspects {
     adds_up(suspect, result.probabilities) and 0.0 < suspect.probability <= 1.0
   }
 
   claim is_ranked(result.suspects)
-  claim is_status(result.status, result.suspects[0], tallies, settings.confidence)
-  claim if result.status is :confirming { tallies[result.suspects[0].last].is_usable() }
+  claim is_status(result.status, result.suspects[0], findings, settings.confidence)
+  claim if result.status is :confirming { findings.votes[result.suspects[0].last].is_usable() }
   claim if result.status is :found {
-    tallies[result.suspects[0].last].crashes > 0
+    findings.tallies[result.suspects[0].last].crashes > 0
       and result.suspects[0].probability >= settings.confidence
   }
 
-  probabilities = odds.probabilities(settings.crash_rate, tallies)
+  probabilities = odds.probabilities(settings.crash_rate, findings.tallies)
 
   // Of two that tie, the later is first, since it's nearer to a crash.
   suspects =
-    grouped(tallies, probabilities).sorted_by(suspect => (-suspect.probability, -suspect.last))
-  leader = suspects[0]
-  status = status_of(leader.probability, tallies[leader.last], settings.confidence)
+    grouped(findings, probabilities).sorted_by(suspect => (-suspect.probability, -suspect.last))
+  status = status_of(suspects[0], findings, settings.confidence)
   Outlook { probabilities, suspects, status }
 }
 
 // Returns the suspects in the order of their builds.
-fn grouped(tallies: [Tally], probabilities: [F64]) -> List<Suspect> {
-  proved require probabilities.size == tallies.size
-  proved require every build in 0..tallies.size {
-    has_crash_before(tallies, build) or probabilities[build] > 0.0
+fn grouped(findings: Findings, probabilities: [F64]) -> List<Suspect> {
+  proved require probabilities.size == findings.tallies.size
+  proved require every build in 0..probabilities.size {
+    has_crash_before(findings.tallies, build) or probabilities[build] > 0.0
   }
 
-  claim every suspect in result { is_group(tallies, suspect.first, suspect.last) }
-  claim lists_each_once(result, tallies)
+  claim every suspect in result { is_group(findings, suspect.first, suspect.last) }
+  claim lists_each_once(result, findings.tallies)
   claim every suspect in result {
     adds_up(suspect, probabilities) and 0.0 < suspect.probability <= 1.0
   }
@@ -118,6 +123,7 @@ fn grouped(tallies: [Tally], probabilities: [F64]) -> List<Suspect> {
     every earlier in 0..later { result[earlier].last < result[later].last }
   }
 
+  Findings { tallies, votes } = findings
   count = suspect_count(tallies)
   var suspects = List<Suspect>(), first = 0
   for last in 0..count {
@@ -125,10 +131,10 @@ fn grouped(tallies: [Tally], probabilities: [F64]) -> List<Suspect> {
       times_listed(suspects, build) == if build < first { 1 } else { 0 }
     }
 
-    invariant first <= last and (first == 0 or first == count or tallies[first - 1].is_usable())
-    invariant every build in first..last { not tallies[build].is_usable() }
+    invariant first <= last and (first == 0 or first == count or votes[first - 1].is_usable())
+    invariant every build in first..last { not votes[build].is_usable() }
 
-    if not tallies[last].is_usable() and last < count - 1 { continue }
+    if not votes[last].is_usable() and last < count - 1 { continue }
 
     // Rounding can take a sum just past 1.
     probability = min(probabilities[first..last + 1].sum(), 1.0)
@@ -149,11 +155,9 @@ proof fn sum_is_positive(terms: [F64]) {
 }
 
 // Passes alone can make a suspect likely, but they do that too if the consoles can't reproduce the
-// crash at all. So the leader's last build, whose trials are in `tally`, has to crash as well.
-fn status_of(probability: F64, tally: Tally, confidence: Chance) -> Status {
-  if probability >= confidence {
-    if tally.crashes > 0 { :found } else if tally.is_usable() { :confirming } else { :stuck }
-  } else {
-    :searching
-  }
+// crash at all. So the leader's last build has to crash as well.
+fn status_of(leader: Suspect, findings: Findings, confidence: Chance) -> Status {
+  if leader.probability < confidence { return :searching }
+  if findings.tallies[leader.last].crashes > 0 { return :found }
+  if findings.votes[leader.last].is_usable() { :confirming } else { :stuck }
 }

@@ -1,3 +1,5 @@
+import ./samples { one_console }
+
 const untried = Tally {}
 const broken = Tally { unusable: 1 }
 const crashed = Tally { crashes: 1 }
@@ -7,7 +9,7 @@ fn outlook_of(tallies: [Tally], confidence: Chance = 0.95) -> Outlook {
   last_build = tallies.size
   outlook(
     Settings { title: "Wake", first_build: 1, last_build, crash_rate: 0.5, confidence },
-    tallies,
+    one_console(tallies),
   )
 }
 
@@ -26,7 +28,7 @@ test "a run ends at the earliest crash, or at the end of the range" {
   expect runs([untried, broken, broken]) == [(1, 2), (0, 0)]
 }
 
-test "a build is unusable only while most of its trials say so" {
+test "with one console, a build is unusable only while most of its trials say so" {
   expect runs([Tally { passes: 1, unusable: 1 }, crashed]) == [(1, 1), (0, 0)]
   expect runs([Tally { passes: 1, unusable: 2 }, crashed]) == [(0, 1)]
 }

@@ -1,12 +1,14 @@
 // These tests start the real server on data that has no ballots.
+import json
 import system
 import server/saved_state
-import server/scenarios { anonymous, becomes_true, run_command, start, stored_rows }
+import server/scenarios { anonymous, becomes_true, run_command, start }
 import server/store
 import ./evidence { Outcome, Tally }
 import ./hunt { Hunt, Settings }
 import ./main
 import ./trial { Report, Trial }
+import ./views
 
 with scenarios
 
@@ -72,6 +74,7 @@ test "whatever fails as the server starts, old results get their ballots" {
     // In a simulation, `start` may return before the server listens.
     expect becomes_true(1m, () => anonymous().get("/healthz").end is :status(200))
     expect anonymous().get("/hunts/h").int_at("results.unusable") == 5
-    expect stored_rows("ballots").size == 6 and stored_rows("votes").size == 4
+    builds = json.decode<views.BuildList>(anonymous().get("/hunts/h/builds").body).builds
+    expect builds.map(it => it.usable) == [true, false, false, true]
   })
 }

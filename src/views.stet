@@ -3,6 +3,7 @@ import error
 import format { Flat }
 import json { Json }
 import ./evidence { Outcome, Tally, suspect_count, total }
+import ./findings { Findings }
 import ./hunt { Hunt, Settings }
 import ./odds
 import ./state { State }
@@ -52,9 +53,10 @@ pub fn hunt_view(state: State, id: Str, hunt: Hunt) -> HuntView {
   claim result.id == id
     and result.settings.value == hunt.settings
     and result.closed_at == hunt.closed_at
-  claim result.status == suspects.outlook(hunt.settings, state.tallies_of(id, hunt.settings)).status
+  claim result.status
+    == suspects.outlook(hunt.settings, state.findings_of(id, hunt.settings)).status
 
-  outlook = suspects.outlook(hunt.settings, state.tallies_of(id, hunt.settings))
+  outlook = suspects.outlook(hunt.settings, state.findings_of(id, hunt.settings))
   HuntView {
     id,
     settings: Flat(hunt.settings),
@@ -90,7 +92,7 @@ pub fn hunt_report(state: State, id: Str, max_suspects: Size, now: Moment) -> Hu
   claim if succeeds and state.hunts.row(id) is some(hunt) {
     settings = hunt.settings
     tallies = state.tallies_of(id, settings)
-    outlook = suspects.outlook(settings, tallies)
+    outlook = suspects.outlook(settings, state.findings_of(id, settings))
     result.hunt.value.status == outlook.status
       and result.suspect_count == outlook.suspects.size
       and result.suspects.size == min(outlook.suspects.size, max_suspects)
@@ -128,8 +130,9 @@ pub fn hunt_report(state: State, id: Str, max_suspects: Size, now: Moment) -> Hu
 
   hunt = error.found(state.hunts.get(id))
   settings = hunt.settings
-  tallies = state.tallies_of(id, settings)
-  ranked = suspects.outlook(settings, tallies).suspects
+  findings = state.findings_of(id, settings)
+  tallies = findings.tallies
+  ranked = suspects.outlook(settings, findings).suspects
   HuntReport {
     hunt: Flat(hunt_view(state, id, hunt)),
     results: total(tallies),
@@ -190,7 +193,7 @@ pub fn build_list(state: State, id: Str, now: Moment) -> BuildList {
       and every position, shown in result.builds {
         shown.build == hunt.settings.first_build + position
           and shown.results == state.stored_tally(id, shown.build)
-          and shown.usable == shown.results.is_usable()
+          and shown.usable == state.stored_vote(id, shown.build).is_usable()
           and shown.ruled_out == state.is_ruled_out(id, hunt.settings, shown.build)
           and if shown.ruled_out { shown.probability == 0.0 } else { shown.probability > 0.0 }
       }
@@ -207,7 +210,7 @@ pub fn build_list(state: State, id: Str, now: Moment) -> BuildList {
   }
 
   settings = error.found(state.hunts.get(id)).settings
-  tallies = state.tallies_of(id, settings)
+  Findings { tallies, votes } = state.findings_of(id, settings)
   probabilities = odds.probabilities(settings.crash_rate, tallies)
   running = state.running_by_build(id, settings, now)
   remaining = suspect_count(tallies)
@@ -215,7 +218,7 @@ pub fn build_list(state: State, id: Str, now: Moment) -> BuildList {
     build: settings.first_build + position,
     probability: probabilities[position],
     ruled_out: position >= remaining,
-    usable: tallies[position].is_usable(),
+    usable: votes[position].is_usable(),
     results: tallies[position],
     running: running[position],
   })

@@ -1,7 +1,7 @@
 // Which builds the consoles can run. Each console has one vote on a build, however often it tried.
 //
 // A console's ballot for a build is the Tally of its own results for it.
-import ./evidence { Tally }
+import ./evidence { Outcome, Tally }
 
 // Whether the console whose ballot this is rejects the build.
 pub fn is_rejection(ballot: Tally) -> Bool {
@@ -12,3 +12,36 @@ pub fn is_rejection(ballot: Tally) -> Bool {
 
 // How many consoles have a result for a build, and how many of those reject it.
 pub data Vote { consoles: Size = 0, rejections: Size = 0 }
+
+pub fn Vote.is_usable(self) -> Bool {
+  claim result == not (2 * @rejections > @consoles)  // over half of its consoles
+
+  @rejections <= @consoles - @rejections
+}
+
+// What a ballot must never do, wherever its threshold is.
+pub proof fn ballot_is_fair(ballot: Tally, outcome: Outcome) {
+  require ballot.passes + ballot.crashes + ballot.unusable < 1 << 55  // No count overflows.
+
+  // A console doesn't reject a build if it never complained, or has run it and complained once.
+  claim if ballot.unusable == 0 { not is_rejection(ballot) }
+  claim if ballot.unusable == 1 and ballot.passes + ballot.crashes > 0 { not is_rejection(ballot) }
+
+  // A console that has only found a build unusable isn't sent to it again.
+  claim if ballot.unusable > 0 and ballot.passes + ballot.crashes == 0 { is_rejection(ballot) }
+
+  // Running a build never rejects it, and failing to run it never takes a rejection back.
+  claim if is_rejection(ballot.with_outcome(outcome)) != is_rejection(ballot) {
+    is_rejection(ballot) == (outcome is not :unusable)
+  }
+}
+
+// The same for a vote.
+pub proof fn vote_is_fair(vote: Vote) {
+  // A build isn't blocked if no console rejects it, or if just one does and another can run it.
+  claim if vote.rejections == 0 { vote.is_usable() }
+  claim if vote.rejections == 1 and vote.consoles > 1 { vote.is_usable() }
+
+  // A build is blocked if every console that tried it rejects it.
+  claim if vote.rejections == vote.consoles > 0 { not vote.is_usable() }
+}

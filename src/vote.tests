@@ -12,3 +12,17 @@ test "a console rejects a build while more of its trials found it unusable than 
 
   expect is_rejection(Tally { passes, crashes, unusable }) == expected
 }
+
+test "a build is unusable while over half of its consoles reject it" {
+  (consoles, rejections, expected) = each(
+    (0, 0, true),
+    (1, 0, true),
+    (1, 1, false),
+    (2, 1, true),
+    (2, 2, false),
+    (3, 2, false),
+    (4, 2, true),
+  )
+
+  expect Vote { consoles, rejections }.is_usable() == expected
+}
