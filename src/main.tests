@@ -249,6 +249,34 @@ test "a console that can run nothing doesn't block a build that another has run"
   })
 }
 
+test "a console that can run nothing doesn't end a hunt that another could narrow down" {
+  set_time_limit(120s)
+  with_server(() => {
+    hunt = open(`"first_build":1,"last_build":400,"crash_rate":0.2`)
+    _ = report(claim_from(hunt, "a"), "crash")
+    var failed = Set<Int>()
+    loop {
+      trial = claim_from(hunt, "b")
+      if trial.status() != 201 { break }
+      expect failed.add(trial.int_at("build"))
+      _ = report(trial, "unusable")
+      expect status_of(hunt) != "found"
+    }
+
+    expect refusal(hunt, "b") == "nothing_to_run"
+    loop {
+      trial = claim_from(hunt, "a")
+      if trial.status() != 201 { break }
+      _ = report(trial, if trial.int_at("build") >= 100 { "crash" } else { "pass" })
+    }
+
+    shown = anonymous().get(hunt)
+    expect shown.text_at("status") == "found"
+    expect shown.int_at("suspects.0.first_build") == 100
+    expect shown.int_at("suspects.0.last_build") == 100
+  })
+}
+
 test "a new hunt suspects every build equally" {
   with_server(() => {
     hunt = open(easy_hunt)
