@@ -101,3 +101,47 @@ fn refusal_of(state: State, console: ConsoleName) -> Text? {
   _ = claim_trial(edit after, "new", "h", console, start) catch e { return e.code }
   none
 }
+
+type Position = Int where 0 <= it < 8
+
+// A lab in which every trial of a bad build crashes, and nothing can run the broken builds.
+data Lab { culprit: Position, is_broken: [Bool; 8] }
+
+// Returns false if the console is refused.
+fn Lab.run_trial(self, edit state: State, console: Bench, has_bad_disk: Bool = false) -> Bool {
+  id = "t{state.trials.size()}"
+  build = claim_trial(edit state, id, "h", console.name, start).build catch _ { return false }
+  outcome: Outcome = if has_bad_disk or @is_broken[build] {
+    :unusable
+  } else if build >= @culprit {
+    :crash
+  } else {
+    :pass
+  }
+
+  _ = record_result(edit state, id, outcome, start)
+  true
+}
+
+// Console b's disk only works on some of its turns. The other two then finish the hunt.
+test "a bad disk never widens the suspect that a hunt ends with" (
+  lab: Lab,
+  turns: [(Bench, Bool)],
+) {
+  var state = State {}
+  settings = Settings { title: "Wake", first_build: 0, last_build: 7, crash_rate: 0.999999 }
+  state.hunts.insert("h", Hunt { settings, opened_at: start })
+  for (console, works) in turns.first_items(40) {
+    _ = lab.run_trial(edit state, console, has_bad_disk: console is :b and not works)
+  }
+
+  while lab.run_trial(edit state, :a) or lab.run_trial(edit state, :c) {
+    expect state.trials.size() < 80
+  }
+
+  report = views.hunt_report(state, "h", 1, start)
+  (first, last) = (report.suspects[0].first_build, report.suspects[0].last_build)
+  expect first <= lab.culprit <= last
+  expect lab.is_broken[first..last].all(is_broken => is_broken)
+  expect report.hunt.value.status == if lab.is_broken[last] { :stuck } else { :found }
+}
