@@ -31,10 +31,12 @@
    together.
 4. Every trial is counted once. A result is never lost, changed or counted again.
 5. The order in which results arrive makes no difference to the report.
-6. No console is sent to a build that is out of range, unusable or ruled out, to one that it
-   rejects, or for a hunt that is closed.
+6. No console is sent to a build that is out of range or ruled out, to one that it rejects, to an
+   unusable one that isn't in doubt, or for a hunt that is closed.
 7. A hunt never says that it has found the culprit unless it has seen that suspect crash.
 8. A hunt keeps its settings, and once it's closed, it stays closed.
+9. Once two consoles have claimed trials, a hunt is never `found` or `stuck` while its first suspect
+   needs a second word.
 
 ## Other rules that a user would notice
 - Every whole number in the range is a build. If one was never built, consoles report it unusable.

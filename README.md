@@ -48,6 +48,9 @@ and of all `later_builds`. A hunt's `status` is one of these:
 - `stuck`: the first suspect has, but nothing has crashed and all of its builds are unusable.
 - `found`: the first suspect has, and it has crashed.
 
+Once two consoles have claimed trials, a hunt is also `confirming`, instead of `stuck` or `found`,
+while its first suspect needs a second word (see below).
+
 If a hunt names the first build of its range, the crash may have begun earlier still.
 
 ## Unusable builds
@@ -55,6 +58,12 @@ If a hunt names the first build of its range, the crash may have begun earlier s
 A console's name identifies it within a hunt, and names are compared exactly. A console *rejects* a
 build while over half of its own results for it are `unusable`, and it's never handed a build that
 it rejects. A build is *unusable* while over half of the consoles with a result for it reject it.
+
+An unusable build that only one console rejects is *in doubt*. While a hunt is `searching`, other
+consoles are handed it as readily as a usable build. A first suspect that meets the confidence
+*needs a second word* while it holds a build in doubt that hasn't crashed. A console that doesn't
+reject all of those builds then gets one of them, even if the hunt says `found` or `stuck`. It only
+says that while a single console has claimed trials, so that a lab with one console still finishes.
 
 If a hunt is `searching` or `confirming`, and a console rejects every build that would help, its
 claim gets 409 `nothing_to_run`. It may ask again later. `closed` and `busy` come first.

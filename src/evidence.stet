@@ -47,6 +47,11 @@ pub fn total(tallies: [Tally]) -> Tally {
   }
 }
 
+// Returns the builds from `first` up to, but not including, `end`.
+pub fn builds_in(first: Size, end: Size) -> List<Size> {
+  List.filled_by(end - first, offset => Size(first + offset))
+}
+
 pub spec fn has_crash_before(tallies: [Tally], build: Int) -> Bool {
   any earlier in 0..tallies.size { earlier < build and tallies[earlier].crashes > 0 }
 }

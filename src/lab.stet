@@ -26,7 +26,7 @@ pub fn claim_trial(
       outlook = suspects.outlook(hunt.settings, findings)
       rejected = (old state).rejected_by(hunt_id, hunt.settings, console)
       can_help = not planner.choices(outlook, findings, rejected).is_empty()
-      if hunt.closed_at is not none or outlook.status is :found | :stuck {
+      if hunt.closed_at is not none or (outlook.status is :found | :stuck and not can_help) {
         fails error.Error { status: 409, .. }
       } else if (old state).running_ids(hunt_id, now).size >= max_running {
         fails error.Error { status: 429, .. }
@@ -71,10 +71,16 @@ pub fn claim_trial(
   settings = hunt.settings
   findings = state.findings_of(hunt_id, settings)
   outlook = suspects.outlook(settings, findings)
-  match outlook.status {
-    :found => fail error.conflict("This hunt has found its culprit.", code: "found")
-    :stuck => fail error.conflict("This hunt's likeliest builds are all unusable.", code: "stuck")
-    :searching | :confirming => {}
+  rejected = state.rejected_by(hunt_id, settings, console)
+  can_help = not planner.choices(outlook, findings, rejected).is_empty()
+
+  // A hunt that one console has ended may still want another's word.
+  if not can_help {
+    match outlook.status {
+      :found => fail error.conflict("This hunt has found its culprit.", code: "found")
+      :stuck => fail error.conflict("This hunt's likeliest builds are all unusable.", code: "stuck")
+      :searching | :confirming => {}
+    }
   }
 
   running = state.running_by_build(hunt_id, settings, now)
@@ -82,8 +88,7 @@ pub fn claim_trial(
     fail error.new(429, "This hunt has all the running trials that it can.", code: "busy")
   }
 
-  rejected = state.rejected_by(hunt_id, settings, console)
-  if planner.choices(outlook, findings, rejected).is_empty() {
+  if not can_help {
     fail error.conflict("This console rejects every build that would help.", code: "nothing_to_run")
   }
 

@@ -95,6 +95,17 @@ test "a console with nothing to run is told first that the hunt is busy or close
   expect refusal_of(state, "b") == "closed"
 }
 
+test "a second word waits while the hunt is busy, and the first console is still told why it ended" {
+  var state = new_state()
+  _ = state.hunts.update("h", hunt => hunt.settings.last_build = 11)
+  for n in 0..max_running { _ = claim_trial(edit state, "t{n}", "h", "a", start) }
+  _ = claim_trial(edit state, "late", "h", "a", start + 1h)
+  _ = record_result(edit state, "late", :unusable, start + 1h)
+
+  // These are asked at the start again, as if the clock had been set back.
+  expect refusal_of(state, "a") == "stuck" and refusal_of(state, "b") == "busy"
+}
+
 // Returns the code that the console's claim would be refused with.
 fn refusal_of(state: State, console: ConsoleName) -> Text? {
   var after = copy state

@@ -270,10 +270,64 @@ test "a console that can run nothing doesn't end a hunt that another could narro
       _ = report(trial, if trial.int_at("build") >= 100 { "crash" } else { "pass" })
     }
 
-    shown = anonymous().get(hunt)
-    expect shown.text_at("status") == "found"
-    expect shown.int_at("suspects.0.first_build") == 100
-    expect shown.int_at("suspects.0.last_build") == 100
+    expect status_of(hunt) == "found" and leader_of(hunt) == (100, 100)
+  })
+}
+
+test "a hunt that one console left stuck takes a second console's word, and no third" {
+  with_server(() => {
+    hunt = open(one_build)
+    _ = report(claim_from(hunt, "a"), "unusable")
+    expect status_of(hunt) == "stuck" and refusal(hunt, "a") == "stuck"
+    second = claim_from(hunt, "b")
+    expect second.int_at("build") == 7 and status_of(hunt) == "confirming"
+    expect refusal(hunt, "a") == "nothing_to_run"
+    _ = report(second, "unusable")
+    expect status_of(hunt) == "stuck" and refusal(hunt, "c") == "stuck"
+  })
+}
+
+// Returns a hunt that console a has found to be builds 1 to 2, as it couldn't run build 1.
+fn found_by_one_console() -> Text {
+  hunt = open(`"first_build":1,"last_build":2,"crash_rate":0.5`)
+  expect report(claim_from(hunt, "a"), "unusable").int_at("build") == 1
+  expect report(claim_from(hunt, "a"), "crash").int_at("build") == 2
+  expect leader_of(hunt) == (1, 2)
+  expect status_of(hunt) == "found" and refusal(hunt, "a") == "found"
+  hunt
+}
+
+// Returns the first suspect's first and last builds.
+fn leader_of(hunt: Str) -> (Int, Int) {
+  shown = anonymous().get(hunt)
+  (shown.int_at("suspects.0.first_build"), shown.int_at("suspects.0.last_build"))
+}
+
+test "a second console narrows down what one console found" {
+  with_server(() => {
+    hunt = found_by_one_console()
+    second = claim_from(hunt, "b")
+    expect second.int_at("build") == 1 and status_of(hunt) == "confirming"
+    _ = report(second, "crash")
+    expect status_of(hunt) == "found" and leader_of(hunt) == (1, 1)
+  })
+}
+
+test "a closed hunt takes no second word" {
+  with_server(() => {
+    hunt = found_by_one_console()
+    _ = anonymous().post("{hunt}/close", "")
+    expect refusal(hunt, "b") == "closed" and status_of(hunt) == "found"
+  })
+}
+
+test "consoles that ask at the same time each get another build in doubt" {
+  with_server(() => {
+    hunt = open(`"first_build":1,"last_build":3,"crash_rate":0.01`)
+    expect fail_every_trial(hunt, "a").sorted() == [1, 2, 3]
+    builds =
+      simulate(only: [], () => tasks.map_index(3, n => claim_from(hunt, "b{n}").int_at("build")))
+    expect builds.sorted() == [1, 2, 3]
   })
 }
 

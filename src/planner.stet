@@ -1,5 +1,5 @@
 // Which build the next console should try.
-import ./evidence { has_crash_before, suspect_count, total }
+import ./evidence { builds_in, has_crash_before, suspect_count, total }
 import ./findings { Findings }
 import ./hunt { Settings }
 import ./odds
@@ -13,21 +13,24 @@ const crashes_to_know_rate = 6
 pub spec fn would_help(outlook: Outlook, findings: Findings, build: Int) -> Bool {
   if not 0 <= build < findings.votes.size { return false }
   leader = outlook.suspects.first() else return false
-  match outlook.status {
+  Findings { tallies, votes, .. } = findings
+  if outlook.status is :searching {
     // The last suspect is bad whichever is the culprit, so it doesn't tell them apart.
-    :searching => findings.votes[build].is_usable() and build < suspect_count(findings.tallies) - 1
-
-    // Only a crash of the likeliest suspect's own can confirm it.
-    :confirming => build == leader.last
-    :found | :stuck => false
+    return build < suspect_count(tallies) - 1
+      and (votes[build].is_usable() or votes[build].is_in_doubt())
   }
+
+  // The likeliest suspect needs a second word on each build in doubt, and a crash of its own.
+  leader.first <= build <= leader.last
+    and tallies[build].crashes == 0
+    and (votes[build].is_in_doubt() or (build == leader.last and votes[build].is_usable()))
 }
 
-// Returns the builds that the console could help by trying. `rejected` says which builds it
-// rejects. This does no planning, so it's quick.
+// Returns the builds to choose a console's trial from, which are none if it can't help. `rejected`
+// says which builds it rejects. This does no planning, so it's quick.
 pub fn choices(outlook: Outlook, findings: Findings, rejected: [Bool]) -> List<Size> {
   require rejected.size == findings.votes.size
-  require outlook.suspects.first() is some(leader) and leader.last < rejected.size
+  require outlook.suspects.first() is some(leader) and leader.first <= leader.last < rejected.size
 
   claim result.is_empty() == every build in 0..rejected.size {
     rejected[build] or not would_help(outlook, findings, build)
@@ -35,13 +38,18 @@ pub fn choices(outlook: Outlook, findings: Findings, rejected: [Bool]) -> List<S
 
   claim every build in result { would_help(outlook, findings, build) and not rejected[build] }
 
-  last = outlook.suspects[0].last
-  match outlook.status {
-    :searching => builds_in(0, suspect_count(findings.tallies) - 1)
-      .filter(build => may_take(findings.votes[build], rejected[build]))
-    :confirming => if rejected[last] { [] } else { [last] }
-    :found | :stuck => []
+  Findings { tallies, votes, .. } = findings
+  if outlook.status is :searching {
+    return builds_in(0, suspect_count(tallies) - 1)
+      .filter(build => may_take(votes[build], rejected[build]))
   }
+
+  // A second word takes one trial and may split the suspect, so it comes before a crash.
+  leader = outlook.suspects[0]
+  doubts = leader.doubts(findings).filter(build => not rejected[build])
+  if not doubts.is_empty() { return doubts }
+  last = leader.last
+  if tallies[last].crashes == 0 and may_take(votes[last], rejected[last]) { [last] } else { [] }
 }
 
 // Returns the build that a console should try, or none if it can't help. `rejected` says which
@@ -59,7 +67,7 @@ pub fn next_build(
   claim if result is some(build) {
     build < rejected.size
       and not rejected[build]
-      and findings.votes[build].is_usable()
+      and findings.votes[build].allows_trials()
       and not has_crash_before(findings.tallies, build)
   }
 
@@ -71,11 +79,17 @@ pub fn next_build(
 
   outlook = suspects.outlook(settings, findings)
   builds = choices(outlook, findings, rejected)
-  if outlook.status is not :searching { return builds.first() }
+  is_searching = outlook.status is :searching
+  if not is_searching and builds.size <= 1 { return builds.first() }
 
   count = suspect_count(findings.tallies)
   rate = odds.estimated_rate(settings.crash_rate, findings.tallies)
   gains = expected_gains(outlook.probabilities[..count], running[..count], rate)
+
+  // One trial settles a doubt, so consoles spread out over those.
+  if not is_searching {
+    return builds.max_by(build => (-running[build], gains[build], build))
+  }
 
   // Of two builds that tie, this takes the later, which is likelier to crash.
   best = try builds.max_by(build => (gains[build], build))
@@ -95,7 +109,7 @@ fn control_for(build: Size, findings: Findings, rejected: [Bool], running: [Size
       and not has_crash_before(findings.tallies, control)
   }
 
-  Findings { tallies, votes } = findings
+  Findings { tallies, votes, .. } = findings
   seen = total(tallies)
   if seen.crashes >= crashes_to_know_rate { return none }
   control = try builds_in(0, suspect_count(tallies))
@@ -108,11 +122,7 @@ fn control_for(build: Size, findings: Findings, rejected: [Bool], running: [Size
   if max(build_trials, passes_elsewhere) >= 2 * (control_trials + 1) { control } else { none }
 }
 
-fn may_take(vote: Vote, is_rejected: Bool) -> Bool { vote.is_usable() and not is_rejected }
-
-fn builds_in(first: Size, end: Size) -> List<Size> {
-  List.filled_by(end - first, offset => Size(first + offset))
-}
+fn may_take(vote: Vote, is_rejected: Bool) -> Bool { vote.allows_trials() and not is_rejected }
 
 // Returns, for each suspect build, how much a trial of it is expected to say about the culprit
 // beyond what the running trials will say. That's the conditional mutual information, in nats.

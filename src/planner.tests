@@ -70,6 +70,19 @@ test "a console isn't given a usable build that it rejects, even to measure the 
   expect next_build(settings_for(3, 0.1), findings, rejected, [0, 0, 0]) == expected
 }
 
+test "a search hands out a build in doubt as it would a usable one" {
+  var tallies = List.filled(400, Tally {})
+  for build in 199..210 { tallies[build] = Tally { unusable: 1 } }
+  (rejected, running) = (List.filled(400, false), List.filled(400, Size(0)))
+  expect next_build(settings_for(400, 0.999999), one_console(tallies), rejected, running) == 199
+}
+
+test "a second word is first asked on the build that best splits the suspect" {
+  findings = one_console(List.filled(99, Tally { unusable: 1 }) + [Tally {}])
+  (rejected, running) = (List.filled(100, false), List.filled(100, Size(0)))
+  expect next_build(settings_for(100, 0.999999), findings, rejected, running) == 49
+}
+
 test "a likely suspect is tried until it crashes, and then nothing is" {
   expect handed_out([Tally { passes: 100 }, Tally {}], 0.5, 2) == [1, 1]
   expect handed_out([Tally { passes: 100 }, Tally { crashes: 1 }], 0.5, 2) == []

@@ -10,5 +10,5 @@ pub fn one_console(tallies: [Tally]) -> Findings {
     rejections: if is_rejection(tally) { 1 } else { 0 },
   })
 
-  Findings { tallies, votes }
+  Findings { tallies, votes, has_several_consoles: false }
 }

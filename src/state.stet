@@ -83,6 +83,7 @@ pub fn State.tallies_of(self, hunt_id: Str, settings: Settings) -> List<Tally> {
 
 pub fn State.findings_of(self, hunt_id: Str, settings: Settings) -> Findings {
   claim result.tallies == @tallies_of(hunt_id, settings)
+  claim result.has_several_consoles == @is_shared(hunt_id)
   claim every build in settings.first_build..=settings.last_build {
     result.votes[build - settings.first_build] == @stored_vote(hunt_id, build)
   }
@@ -91,7 +92,29 @@ pub fn State.findings_of(self, hunt_id: Str, settings: Settings) -> Findings {
     @votes.get((hunt_id, settings.first_build + position)) else Vote {}
   })
 
-  Findings { tallies: @tallies_of(hunt_id, settings), votes }
+  Findings {
+    tallies: @tallies_of(hunt_id, settings),
+    votes,
+    has_several_consoles: @has_several_consoles(hunt_id),
+  }
+}
+
+// Whether two consoles have claimed trials in the hunt.
+pub spec fn State.is_shared(self, hunt_id: Str) -> Bool {
+  any id: Text, other_id: Text {
+    @trials.row(id) is some(trial)
+      and @trials.row(other_id) is some(other)
+      and trial.hunt == hunt_id
+      and other.hunt == hunt_id
+      and trial.console != other.console
+  }
+}
+
+fn State.has_several_consoles(self, hunt_id: Str) -> Bool {
+  claim result == @is_shared(hunt_id)
+
+  [first] = @trials.all_by(it => it.console).under(hunt_id).limit(1).values() else return false
+  @trials.all_by(it => it.console).under(hunt_id).after((hunt_id, first.console)).count() > 0
 }
 
 // Returns whether the console rejects each of the hunt's builds, oldest first.
@@ -185,13 +208,14 @@ pub fn State.running_by_build(self, hunt_id: Str, settings: Settings, now: Momen
   running
 }
 
-// Whether the hunt is open, the build is in its range, is usable and has no crash before it, and
-// the console doesn't reject it.
+// Whether the hunt is open, the build is in its range, is usable or in doubt and has no crash
+// before it, and the console doesn't reject it.
 pub spec fn State.is_worth_trying(self, hunt_id: Str, build: Int, console: Str) -> Bool {
   hunt = @hunts.row(hunt_id) else return false
+  vote = @stored_vote(hunt_id, build)
   hunt.closed_at is none
     and hunt.settings.first_build <= build <= hunt.settings.last_build
-    and @stored_vote(hunt_id, build).is_usable()
+    and (vote.is_usable() or vote.is_in_doubt())
     and not @is_rejected(hunt_id, build, console)
     and not @is_ruled_out(hunt_id, hunt.settings, build)
 }
@@ -214,7 +238,7 @@ fn State.may_hand_out(self, hunt_id: Str, build: Int, console: Str) -> Bool {
   }
 
   vote = @votes.get((hunt_id, build)) else Vote {}
-  vote.is_usable() and not is_rejection(@ballots.get((hunt_id, build, console)) else Tally {})
+  vote.allows_trials() and not is_rejection(@ballots.get((hunt_id, build, console)) else Tally {})
 }
 
 pub State is saved_state.Stored {

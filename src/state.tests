@@ -137,6 +137,8 @@ test "a new trial is of a build in an open hunt's range" {
 test "a new trial isn't of a build that is unusable or ruled out" {
   var state = sample_state()
   state.put_ballot(("h", 2, "other"), Tally { unusable: 1 })
+  expect state.allows_trial(2)  // It's in doubt.
+  state.put_ballot(("h", 2, "third"), Tally { unusable: 1 })
   state.tallies.insert(("h", 3), Tally { crashes: 1 })
   state.tallies.insert(("g", 1), Tally { crashes: 1 })  // Another hunt's crash rules nothing out.
   expect [1, 2, 3, 4].filter(build => state.allows_trial(build)) == [1, 3]

@@ -1,5 +1,5 @@
 // Who the suspects are, and whether the evidence is enough to name one.
-import ./evidence { Tally, has_crash_before, suspect_count }
+import ./evidence { Tally, builds_in, has_crash_before, suspect_count }
 import ./findings { Findings }
 import ./hunt { Chance, Settings }
 import ./odds
@@ -8,8 +8,16 @@ import ./odds
 // tell it from the next one, so every build of a run but the last is unusable.
 pub data Suspect { first: Size, last: Size, probability: F64 }
 
+// Returns the suspect's builds that lack a second word.
+pub fn Suspect.doubts(self, findings: Findings) -> List<Size> {
+  require @first <= @last < findings.votes.size
+
+  builds_in(@first, @last + 1).filter(build => findings.lacks_second_word(build))
+}
+
 // - `searching`: no suspect is likely enough yet.
-// - `confirming`: one is, but it has yet to crash.
+// - `confirming`: one is, but it has yet to crash, or it needs a second word and another console
+//   has claimed a trial.
 // - `stuck`: one is, but it can't be confirmed, since all of its builds are unusable.
 // - `found`: one is, and it has crashed.
 pub type Status = searching | confirming | stuck | found
@@ -23,7 +31,7 @@ pub data Outlook {
 // Whether the builds from `first` to `last` are all suspects, can't be told apart, and can be told
 // from the suspects on either side.
 pub spec fn is_group(findings: Findings, first: Int, last: Int) -> Bool {
-  Findings { tallies, votes } = findings
+  Findings { tallies, votes, .. } = findings
   0 <= first <= last < tallies.size
     and not has_crash_before(tallies, last)
     and (every build in first..last { not votes[build].is_usable() })
@@ -67,16 +75,23 @@ pub spec fn is_status(
   findings: Findings,
   confidence: F64,
 ) -> Bool {
-  Findings { tallies, votes } = findings
+  Findings { tallies, votes, .. } = findings
   if leader.last >= tallies.size { return false }
   is_likely = leader.probability >= confidence
   has_crashed = any build in leader.first..=leader.last { tallies[build].crashes > 0 }
   can_be_run = any build in leader.first..=leader.last { votes[build].is_usable() }
+  is_waiting = findings.has_several_consoles and any build in leader.first..=leader.last {
+    votes[build].is_in_doubt() and tallies[build].crashes == 0
+  }
+
   match status {
     :searching => not is_likely
-    :confirming => is_likely and not has_crashed and can_be_run
-    :stuck => is_likely and not can_be_run and every tally in tallies { tally.crashes == 0 }
-    :found => is_likely and has_crashed
+    :confirming => is_likely and (is_waiting or (not has_crashed and can_be_run))
+    :stuck => is_likely
+      and not is_waiting
+      and not can_be_run
+      and every tally in tallies { tally.crashes == 0 }
+    :found => is_likely and not is_waiting and has_crashed
   }
 }
 
@@ -91,7 +106,6 @@ pub fn outlook(settings: Settings, findings: Findings) -> Outlook {
 
   claim is_ranked(result.suspects)
   claim is_status(result.status, result.suspects[0], findings, settings.confidence)
-  claim if result.status is :confirming { findings.votes[result.suspects[0].last].is_usable() }
   claim if result.status is :found {
     findings.tallies[result.suspects[0].last].crashes > 0
       and result.suspects[0].probability >= settings.confidence
@@ -123,7 +137,7 @@ fn grouped(findings: Findings, probabilities: [F64]) -> List<Suspect> {
     every earlier in 0..later { result[earlier].last < result[later].last }
   }
 
-  Findings { tallies, votes } = findings
+  Findings { tallies, votes, .. } = findings
   count = suspect_count(tallies)
   var suspects = List<Suspect>(), first = 0
   for last in 0..count {
@@ -158,6 +172,9 @@ proof fn sum_is_positive(terms: [F64]) {
 // crash at all. So the leader's last build has to crash as well.
 fn status_of(leader: Suspect, findings: Findings, confidence: Chance) -> Status {
   if leader.probability < confidence { return :searching }
+
+  // A lab with one console has nobody to wait for.
+  if findings.has_several_consoles and not leader.doubts(findings).is_empty() { return :confirming }
   if findings.tallies[leader.last].crashes > 0 { return :found }
   if findings.votes[leader.last].is_usable() { :confirming } else { :stuck }
 }

@@ -76,5 +76,10 @@ test "whatever fails as the server starts, old results get their ballots" {
     expect anonymous().get("/hunts/h").int_at("results.unusable") == 5
     builds = json.decode<views.BuildList>(anonymous().get("/hunts/h/builds").body).builds
     expect builds.map(it => it.usable) == [true, false, false, true]
+
+    // Build 3 is in doubt, and it was console b that rejected it.
+    expect anonymous().get("/hunts/h").text_at("status") == "confirming"
+    expect anonymous().post("/hunts/h/trials", `{"console":"b"}`).status() == 409
+    expect anonymous().post("/hunts/h/trials", `{"console":"a"}`).int_at("build") == 3
   })
 }

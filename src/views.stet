@@ -210,7 +210,7 @@ pub fn build_list(state: State, id: Str, now: Moment) -> BuildList {
   }
 
   settings = error.found(state.hunts.get(id)).settings
-  Findings { tallies, votes } = state.findings_of(id, settings)
+  Findings { tallies, votes, .. } = state.findings_of(id, settings)
   probabilities = odds.probabilities(settings.crash_rate, tallies)
   running = state.running_by_build(id, settings, now)
   remaining = suspect_count(tallies)

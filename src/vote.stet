@@ -19,6 +19,16 @@ pub fn Vote.is_usable(self) -> Bool {
   @rejections <= @consoles - @rejections
 }
 
+// Whether the build is unusable on just one console's word.
+pub fn Vote.is_in_doubt(self) -> Bool {
+  claim result == (2 * @rejections > @consoles and @rejections == 1)
+
+  not @is_usable() and @rejections == 1
+}
+
+// Whether the build may go to a console that doesn't reject it.
+pub fn Vote.allows_trials(self) -> Bool { @is_usable() or @is_in_doubt() }
+
 // What a ballot must never do, wherever its threshold is.
 pub proof fn ballot_is_fair(ballot: Tally, outcome: Outcome) {
   require ballot.passes + ballot.crashes + ballot.unusable < 1 << 55  // No count overflows.
@@ -42,6 +52,10 @@ pub proof fn vote_is_fair(vote: Vote) {
   claim if vote.rejections == 0 { vote.is_usable() }
   claim if vote.rejections == 1 and vote.consoles > 1 { vote.is_usable() }
 
-  // A build is blocked if every console that tried it rejects it.
+  // One console alone never keeps the others from a build.
+  claim if vote.rejections <= 1 { vote.allows_trials() }
+
+  // A build is blocked if every console that tried it rejects it, and for all once two have.
   claim if vote.rejections == vote.consoles > 0 { not vote.is_usable() }
+  claim if vote.rejections == vote.consoles > 1 { not vote.allows_trials() }
 }

@@ -13,16 +13,17 @@ test "a console rejects a build while more of its trials found it unusable than 
   expect is_rejection(Tally { passes, crashes, unusable }) == expected
 }
 
-test "a build is unusable while over half of its consoles reject it" {
-  (consoles, rejections, expected) = each(
-    (0, 0, true),
-    (1, 0, true),
-    (1, 1, false),
-    (2, 1, true),
-    (2, 2, false),
-    (3, 2, false),
-    (4, 2, true),
+test "a build is unusable while over half of its consoles reject it, and in doubt if just one does" {
+  (consoles, rejections, is_usable, is_in_doubt) = each(
+    (0, 0, true, false),
+    (1, 0, true, false),
+    (1, 1, false, true),
+    (2, 1, true, false),
+    (2, 2, false, false),
+    (3, 2, false, false),
+    (4, 2, true, false),
   )
 
-  expect Vote { consoles, rejections }.is_usable() == expected
+  vote = Vote { consoles, rejections }
+  expect vote.is_usable() == is_usable and vote.is_in_doubt() == is_in_doubt
 }
