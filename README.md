@@ -25,7 +25,7 @@ called by a name, list that in `HOSTS`. **Nobody signs in,** so keep it on a net
 | `POST /hunts` | Opens a hunt. It takes `title`, `first_build`, `last_build` (both may be the culprit) and `crash_rate`, and optionally `confidence` (0.95) and `trial_seconds` (3600) |
 | `GET /hunts` | Lists the hunts, newest first |
 | `GET /hunts/:id?suspects=10` | Reports the status, the totals and the likeliest suspects |
-| `GET /hunts/:id/builds` | Gives each build's probability and results |
+| `GET /hunts/:id/builds` | Gives each build's probability and results, and whether it's `usable` or `in_doubt` |
 | `GET /hunts/:id/trials?build=N` | Lists the trials, or just one build's |
 | `POST /hunts/:id/trials` | Takes a `console` name, and returns a new trial with its `id` and `build`. If there's nothing to try, it's a 409 whose `error` is `found`, `stuck`, `closed` or `nothing_to_run`, or a 429 `busy` |
 | `PUT /trials/:id/result` | Takes an `outcome` of `pass`, `crash` or `unusable`. It's safe to send again, and a different outcome gets 409 |
@@ -41,7 +41,8 @@ one set of keys, so use a random one, such as a UUID. A key that another request
 
 A suspect is one build, or a run from `first_build` to `last_build` that unusable builds make
 indistinguishable. Its `evidence` counts the results of its `own_builds`, of the `previous_build`
-and of all `later_builds`. A hunt's `status` is one of these:
+and of all `later_builds`, and `builds_in_doubt` counts those of its builds that are in doubt. A
+hunt's `status` is one of these:
 
 - `searching`: no suspect has reached the hunt's `confidence`.
 - `confirming`: the first suspect has, but it has yet to crash, so consoles are sent to it.

@@ -34,6 +34,12 @@ fn report(trial: Reply, outcome: Str) -> Reply {
 
 fn status_of(hunt: Str) -> Text { anonymous().get(hunt).text_at("status") }
 
+// Returns whether the hunt's first build is usable, and whether it's in doubt.
+fn standing_of(hunt: Str) -> (Bool, Bool) {
+  first = json.decode<views.BuildList>(anonymous().get("{hunt}/builds").body).builds[0]
+  (first.usable, first.in_doubt)
+}
+
 // Returns the code of the 409 that the console's claim gets.
 fn refusal(hunt: Str, console: Str) -> Text {
   reply = claim_from(hunt, console)
@@ -169,8 +175,8 @@ test "a console is one vote, however many of its trials fail" {
     hunt = open(one_build)
     _ = report(claim_from(hunt, "a"), "pass")
     for trial in List.filled_by(3, _ => claim_from(hunt, "b")) { _ = report(trial, "unusable") }
+    expect standing_of(hunt) == (true, false)
     shown = anonymous().get("{hunt}/builds")
-    expect shown.json_at("builds.0.usable") == "true"
     expect counts_at(shown, "builds.0.results") == Counts { passes: 1, crashes: 0, unusable: 3 }
     expect status_of(hunt) == "confirming"
     expect refusal(hunt, "b") == "nothing_to_run"
@@ -215,8 +221,7 @@ test "two consoles outvote a third, in any order and after a restart" {
       start([])
     }
 
-    expect anonymous().get("{hunt}/builds").json_at("builds.0.usable") == "false"
-    expect status_of(hunt) == "stuck"
+    expect standing_of(hunt) == (false, false) and status_of(hunt) == "stuck"
   })
 }
 
@@ -278,11 +283,13 @@ test "a hunt that one console left stuck takes a second console's word, and no t
   with_server(() => {
     hunt = open(one_build)
     _ = report(claim_from(hunt, "a"), "unusable")
+    expect standing_of(hunt) == (false, true)
     expect status_of(hunt) == "stuck" and refusal(hunt, "a") == "stuck"
     second = claim_from(hunt, "b")
     expect second.int_at("build") == 7 and status_of(hunt) == "confirming"
     expect refusal(hunt, "a") == "nothing_to_run"
     _ = report(second, "unusable")
+    expect standing_of(hunt) == (false, false)
     expect status_of(hunt) == "stuck" and refusal(hunt, "c") == "stuck"
   })
 }
@@ -293,6 +300,7 @@ fn found_by_one_console() -> Text {
   expect report(claim_from(hunt, "a"), "unusable").int_at("build") == 1
   expect report(claim_from(hunt, "a"), "crash").int_at("build") == 2
   expect leader_of(hunt) == (1, 2)
+    and anonymous().get(hunt).int_at("suspects.0.builds_in_doubt") == 1
   expect status_of(hunt) == "found" and refusal(hunt, "a") == "found"
   hunt
 }
@@ -310,6 +318,18 @@ test "a second console narrows down what one console found" {
     expect second.int_at("build") == 1 and status_of(hunt) == "confirming"
     _ = report(second, "crash")
     expect status_of(hunt) == "found" and leader_of(hunt) == (1, 1)
+    expect anonymous().get(hunt).int_at("suspects.0.builds_in_doubt") == 0
+  })
+}
+
+test "a build in doubt that has crashed is counted, but needs no second word" {
+  with_server(() => {
+    hunt = open(one_build)
+    trials = List.filled_by(3, _ => claim_from(hunt, "a"))
+    _ = claim_from(hunt, "b")
+    for n, outcome in ["crash", "unusable", "unusable"] { _ = report(trials[n], outcome) }
+    expect anonymous().get(hunt).int_at("suspects.0.builds_in_doubt") == 1
+    expect status_of(hunt) == "found" and refusal(hunt, "b") == "found"
   })
 }
 

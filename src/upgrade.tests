@@ -75,7 +75,8 @@ test "whatever fails as the server starts, old results get their ballots" {
     expect becomes_true(1m, () => anonymous().get("/healthz").end is :status(200))
     expect anonymous().get("/hunts/h").int_at("results.unusable") == 5
     builds = json.decode<views.BuildList>(anonymous().get("/hunts/h/builds").body).builds
-    expect builds.map(it => it.usable) == [true, false, false, true]
+    expect builds.map(it => (it.usable, it.in_doubt))
+      == [(true, false), (false, false), (false, true), (true, false)]
 
     // Build 3 is in doubt, and it was console b that rejected it.
     expect anonymous().get("/hunts/h").text_at("status") == "confirming"

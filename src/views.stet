@@ -76,7 +76,13 @@ pub data HuntReport {
   suspects: List<SuspectView>,  // the likeliest first
 }
 
-pub data SuspectView { first_build: Int, last_build: Int, probability: F64, evidence: Evidence }
+pub data SuspectView {
+  first_build: Int,
+  last_build: Int,
+  probability: F64,
+  builds_in_doubt: Int,
+  evidence: Evidence,
+}
 
 pub data Evidence {
   previous_build: Tally?,  // Its passes suggest that the crash began no earlier.
@@ -91,13 +97,13 @@ pub fn hunt_report(state: State, id: Str, max_suspects: Size, now: Moment) -> Hu
   claim succeeds == (state.hunts.row(id) is not none)
   claim if succeeds and state.hunts.row(id) is some(hunt) {
     settings = hunt.settings
-    tallies = state.tallies_of(id, settings)
-    outlook = suspects.outlook(settings, state.findings_of(id, settings))
+    findings = state.findings_of(id, settings)
+    outlook = suspects.outlook(settings, findings)
     result.hunt.value.status == outlook.status
       and result.suspect_count == outlook.suspects.size
       and result.suspects.size == min(outlook.suspects.size, max_suspects)
       and every rank, shown in result.suspects {
-        shown.shows(outlook.suspects[rank], settings, tallies)
+        shown.shows(outlook.suspects[rank], settings, findings)
       }
   }
 
@@ -143,30 +149,34 @@ pub fn hunt_report(state: State, id: Str, max_suspects: Size, now: Moment) -> Hu
     estimated_crash_rate: odds.estimated_rate(settings.crash_rate, tallies),
     suspect_count: ranked.size,
     suspects: ranked.first_items(max_suspects)
-      .map(suspect => suspect_view(settings, tallies, suspect)),
+      .map(suspect => suspect_view(settings, findings, suspect)),
   }
 }
 
 // Whether this gives the suspect's builds by their numbers, with its probability and its evidence.
-spec fn SuspectView.shows(self, suspect: Suspect, settings: Settings, tallies: [Tally]) -> Bool {
+spec fn SuspectView.shows(self, suspect: Suspect, settings: Settings, findings: Findings) -> Bool {
+  Findings { tallies, votes, .. } = findings
   first = @first_build - settings.first_build
   last = @last_build - settings.first_build
   0 <= first <= last < tallies.size
     and first == suspect.first
     and last == suspect.last
     and identical(@probability, suspect.probability)
+    and @builds_in_doubt == votes[first..last + 1].count(vote => vote.is_in_doubt())
     and @evidence.previous_build == (if first == 0 { none } else { some(tallies[first - 1]) })
     and @evidence.own_builds.is_total_of(tallies[first..last + 1])
     and @evidence.later_builds.is_total_of(tallies[last + 1..])
 }
 
-fn suspect_view(settings: Settings, tallies: [Tally], suspect: Suspect) -> SuspectView {
-  claim if suspect.first <= suspect.last { result.shows(suspect, settings, tallies) }
+fn suspect_view(settings: Settings, findings: Findings, suspect: Suspect) -> SuspectView {
+  claim if suspect.first <= suspect.last { result.shows(suspect, settings, findings) }
 
+  Findings { tallies, votes, .. } = findings
   SuspectView {
     first_build: settings.first_build + suspect.first,
     last_build: settings.first_build + suspect.last,
     probability: suspect.probability,
+    builds_in_doubt: votes[suspect.first..suspect.last + 1].count(vote => vote.is_in_doubt()),
     evidence: Evidence {
       previous_build: tallies[..suspect.first].last(),
       own_builds: total(tallies[suspect.first..suspect.last + 1]),
@@ -182,6 +192,7 @@ pub data BuildView {
   probability: F64,
   ruled_out: Bool,
   usable: Bool,
+  in_doubt: Bool,
   results: Tally,
   running: Int,
 }
@@ -194,6 +205,7 @@ pub fn build_list(state: State, id: Str, now: Moment) -> BuildList {
         shown.build == hunt.settings.first_build + position
           and shown.results == state.stored_tally(id, shown.build)
           and shown.usable == state.stored_vote(id, shown.build).is_usable()
+          and shown.in_doubt == state.stored_vote(id, shown.build).is_in_doubt()
           and shown.ruled_out == state.is_ruled_out(id, hunt.settings, shown.build)
           and if shown.ruled_out { shown.probability == 0.0 } else { shown.probability > 0.0 }
       }
@@ -219,6 +231,7 @@ pub fn build_list(state: State, id: Str, now: Moment) -> BuildList {
     probability: probabilities[position],
     ruled_out: position >= remaining,
     usable: votes[position].is_usable(),
+    in_doubt: votes[position].is_in_doubt(),
     results: tallies[position],
     running: running[position],
   })
