@@ -24,27 +24,31 @@ test "a hunt that is full of running trials takes more once they expire" {
   expect claim_trial(edit state, "t", "h", "bench", start + 1h).expires_at == start + 2h
 }
 
-// Returns the hunt's report once trials that were all running at once have these outcomes, which
-// arrive in the given order.
-fn report_after(outcomes: [Outcome], order: [Int]) -> Text {
+type Bench = a | b | c
+
+// Returns the hunt's report and its builds, once trials that were all running at once on these
+// consoles have these outcomes, which arrive in the given order.
+fn report_after(results: [(Bench, Outcome)], order: [Int]) -> Text {
   var state = new_state()
-  for n in 0..outcomes.size { _ = claim_trial(edit state, "t{n}", "h", "bench", start) }
-  for n in order { _ = record_result(edit state, "t{n}", outcomes[n], start) }
+  for n, (console, _) in results {
+    _ = claim_trial(edit state, "t{n}", "h", console.name, start)
+  }
+
+  for n in order { _ = record_result(edit state, "t{n}", results[n].1, start) }
   json.encode(views.hunt_report(state, "h", 4, start))
+    + json.encode(views.build_list(state, "h", start))
 }
 
 test "the report is the same however the results are shuffled or repeated" (
-  given: [Outcome],
+  given: [(Bench, Outcome)],
   seed: u64,
 ) {
-  outcomes = given.first_items(30)
-  in_order = List.filled_by(outcomes.size, n => n)
+  results = given.first_items(30)
+  in_order = List.filled_by(results.size, n => n)
   var shuffled = in_order + in_order, rng = random.new(seed)
   rng.shuffle(edit shuffled)
-  expect report_after(outcomes, shuffled) == report_after(outcomes, in_order)
+  expect report_after(results, shuffled) == report_after(results, in_order)
 }
-
-type Bench = a | b | c
 
 // The console runs a trial for each of these outcomes, or stops when it is refused.
 data Shift { console: Bench, outcomes: [Outcome; 3] }

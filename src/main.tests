@@ -573,13 +573,13 @@ fn expect_same_builds(hunt: Str, model: PlainHunt) {
     expect float_at(shown, "{at}.probability").is_near(model.probability(build, build), 1e-9)
     expect shown.json_at("{at}.ruled_out") == "{model.is_ruled_out(build)}"
     expect shown.json_at("{at}.usable") == "{model.is_usable(build)}"
+    expect shown.json_at("{at}.in_doubt") == "{model.is_in_doubt(build)}"
     expect counts_at(shown, "{at}.results") == model.counts(build, build)
     expect shown.int_at("{at}.running") == model.running(build)
   }
 }
 
-// Returns the hunt's status.
-fn expect_same_report(hunt: Str, model: PlainHunt) -> Text {
+fn expect_same_report(hunt: Str, model: PlainHunt) {
   shown = anonymous().get(hunt)
   newest = model.builds[model.builds.size - 1]
   expect counts_at(shown, "results") == model.counts(0, newest)
@@ -595,6 +595,8 @@ fn expect_same_report(hunt: Str, model: PlainHunt) -> Text {
     (first, last) = (shown.int_at("{at}.first_build"), shown.int_at("{at}.last_build"))
     probability = float_at(shown, "{at}.probability")
     expect probability.is_near(model.probability(first, last), 1e-9) and probability <= ahead
+    expect shown.int_at("{at}.builds_in_doubt")
+      == model.builds.count(build => first <= build <= last and model.is_in_doubt(build))
     expect counts_at(shown, "{at}.evidence.own_builds") == model.counts(first, last)
     expect counts_at(shown, "{at}.evidence.later_builds") == model.counts(last + 1, newest)
     expect counts_at(shown, "{at}.evidence.previous_build")
@@ -607,21 +609,22 @@ fn expect_same_report(hunt: Str, model: PlainHunt) -> Text {
   status = shown.text_at("status")
   expect status == model.status(ranked[0].0, ranked[0].1)
   expect anonymous().get("/hunts").text_at("hunts.0.status") == status
-  status
 }
 
-fn claim_in_both(hunt: Str, edit model: PlainHunt, status: Str) {
-  reply = claim_from(hunt)
-  if model.is_closed or status == "found" or status == "stuck" {
-    expect reply.status() == 409
-    expect reply.text_at("error") == if model.is_closed { "closed" } else { status }
-    return
+fn claim_in_both(hunt: Str, edit model: PlainHunt, console: Str) {
+  (first, last) = leader_of(hunt)
+  status = model.status(first, last)
+  allowed = model.allowed_builds(console, first, last)
+  if model.is_closed {
+    expect refusal(hunt, console) == "closed"
+  } else if allowed.is_empty() {
+    has_ended = status == "found" or status == "stuck"
+    expect refusal(hunt, console) == if has_ended { status } else { "nothing_to_run" }
+  } else {
+    reply = claim_from(hunt, console)
+    expect reply.status() == 201 and allowed.has(reply.int_at("build"))
+    model.trials.push(PlainTrial { id: reply.text_at("id"), build: reply.int_at("build"), console })
   }
-
-  expect reply.status() == 201
-  build = reply.int_at("build")
-  expect model.builds.has(build) and model.is_usable(build) and not model.is_ruled_out(build)
-  model.trials.push(PlainTrial { id: reply.text_at("id"), build })
 }
 
 // `back` counts from the newest trial, and wraps around.
@@ -634,8 +637,16 @@ fn report_in_both(edit model: PlainHunt, back: Int, outcome: Str) {
   expect reply.status() == if trial.outcome == outcome { 200 } else { 409 }
 }
 
+type Bench = a | b | c
+
 // A console that runs a trial claims it and reports at once.
-type Step = claim_one | run_one(Outcome) | send(u8, Outcome) | wait_40_minutes | restart
+type Step =
+  | claim_one(Bench)
+  | run_one(Bench, Outcome)
+  | send(u8, Outcome)
+  | wait_40_minutes
+  | restart
+
 type Steps = List<Step> where it.size <= 24
 
 // The hunt is closed before the step at `close_at`, if it gets that far.
@@ -645,13 +656,14 @@ test "the replies agree with a plain model" (steps: Steps, close_at: u8, is_caut
     // Another hunt has the same builds, and mustn't leak into this one.
     other = open(`"first_build":11,"last_build":15,"crash_rate":0.5`)
     _ = claim_from(other)
+    _ = report(claim_from(other, "a"), "unusable")
     _ = report(claim_from(other), "crash")
 
     // No probability here lands on either confidence, where rounding would decide the status.
     confidence = if is_cautious { 0.912345 } else { 0.412345 }
     var model = PlainHunt { builds: [11, 12, 13, 14, 15], crash_rate: 0.6, confidence }
     hunt = open(`"first_build":11,"last_build":15,"crash_rate":0.6,"confidence":` + "{confidence}")
-    var status = expect_same_report(hunt, model)
+    expect_same_report(hunt, model)
     for n, step in steps {
       if n == close_at {
         expect anonymous().post("{hunt}/close", "").status() == 200
@@ -659,9 +671,9 @@ test "the replies agree with a plain model" (steps: Steps, close_at: u8, is_caut
       }
 
       match step {
-        :claim_one => claim_in_both(hunt, edit model, status)
-        :run_one(outcome) => {
-          claim_in_both(hunt, edit model, status)
+        :claim_one(console) => claim_in_both(hunt, edit model, console.name)
+        :run_one(console, outcome) => {
+          claim_in_both(hunt, edit model, console.name)
           report_in_both(edit model, 0, outcome.name)
         }
         :send(back, outcome) => report_in_both(edit model, back, outcome.name)
@@ -676,7 +688,7 @@ test "the replies agree with a plain model" (steps: Steps, close_at: u8, is_caut
       }
 
       expect_same_builds(hunt, model)
-      status = expect_same_report(hunt, model)
+      expect_same_report(hunt, model)
     }
   })
 }

@@ -2,7 +2,13 @@
 // and NOTES.md, and shares no code or types with the server.
 import json { Json }
 
-pub data PlainTrial { id: Text, build: Int, outcome: Text? = none, minutes_old: Int = 0 }
+pub data PlainTrial {
+  id: Text,
+  build: Int,
+  console: Text,
+  outcome: Text? = none,
+  minutes_old: Int = 0,
+}
 
 pub data PlainHunt {
   builds: List<Int>,
@@ -25,9 +31,38 @@ pub fn PlainHunt.counts(self, first: Int, last: Int) -> Counts {
   }
 }
 
+// Those that have claimed trials.
+fn PlainHunt.consoles(self) -> List<Text> { Set.of(@trials.map(trial => trial.console)).keys() }
+
+fn PlainHunt.own_results(self, console: Str, build: Int) -> List<Text> {
+  @trials
+    .filter(trial => trial.console == console and trial.build == build)
+    .filter_map(trial => trial.outcome)
+}
+
+fn PlainHunt.rejects(self, console: Str, build: Int) -> Bool {
+  results = @own_results(console, build)
+  2 * results.count(outcome => outcome == "unusable") > results.size
+}
+
+fn PlainHunt.rejecters(self, build: Int) -> Int {
+  @consoles().count(console => @rejects(console, build))
+}
+
 pub fn PlainHunt.is_usable(self, build: Int) -> Bool {
-  counts = @counts(build, build)
-  not counts.unusable > counts.passes + counts.crashes
+  voters = @consoles().count(console => not @own_results(console, build).is_empty())
+  not 2 * @rejecters(build) > voters
+}
+
+pub fn PlainHunt.is_in_doubt(self, build: Int) -> Bool {
+  not @is_usable(build) and @rejecters(build) == 1
+}
+
+// The builds from `first` to `last` that are in doubt and haven't crashed.
+fn PlainHunt.unsettled(self, first: Int, last: Int) -> List<Int> {
+  @builds
+    .filter(build => first <= build <= last)
+    .filter(build => @is_in_doubt(build) and @counts(build, build).crashes == 0)
 }
 
 pub fn PlainHunt.is_ruled_out(self, build: Int) -> Bool { @counts(0, build - 1).crashes > 0 }
@@ -74,7 +109,25 @@ pub fn PlainHunt.suspects(self) -> List<(Int, Int)> {
 // The status, if the likeliest suspect is the builds from `first` to `last`.
 pub fn PlainHunt.status(self, first: Int, last: Int) -> Str {
   if @probability(first, last) < @confidence { return "searching" }
+  if @consoles().size >= 2 and not @unsettled(first, last).is_empty() { return "confirming" }
   if @counts(first, last).crashes > 0 { return "found" }
   can_be_run = @builds.any(build => first <= build <= last and @is_usable(build))
   if can_be_run { "confirming" } else { "stuck" }
+}
+
+// The builds that the console may be given, for the same suspect. With none, it has to be refused.
+pub fn PlainHunt.allowed_builds(self, console: Str, first: Int, last: Int) -> List<Int> {
+  if @status(first, last) == "searching" {
+    possible = @builds.filter(build => not @is_ruled_out(build))
+    open = possible.filter(build => {
+      (@is_usable(build) or @is_in_doubt(build)) and not @rejects(console, build)
+    })
+
+    // The newest of them can't tell any suspects apart.
+    return if open.all(build => build == possible.last()) { [] } else { open }
+  }
+
+  var wanted = @unsettled(first, last)
+  if @is_usable(last) and @counts(last, last).crashes == 0 { wanted.push(last) }
+  wanted.filter(build => not @rejects(console, build))
 }
