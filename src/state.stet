@@ -42,12 +42,16 @@ pub type BallotKey = (Text, Int, Text)  // a hunt, a build and a console
 pub fn ballot_key(trial: Trial) -> BallotKey { (trial.hunt, trial.build, trial.console) }
 
 pub data BallotIndexes {
-  pub rejected: store.Index<(Text, Int)>,  // those that reject their build, by hunt and build
+  pub rejected: store.Index<(Text, Int)>,   // those that reject their build, by hunt and build
+  pub rejecter: store.Index<(Text, Text)>,  // the same, by hunt and console
 }
 
 BallotIndexes is store.Indexes<BallotKey, Tally> {
   fn add_keys(edit self, key: BallotKey, ballot: Tally) {
-    if is_rejection(ballot) { @rejected.add((key.0, key.1)) }
+    if is_rejection(ballot) {
+      @rejected.add((key.0, key.1))
+      @rejecter.add((key.0, key.2))
+    }
   }
 }
 
@@ -76,9 +80,14 @@ pub fn State.tallies_of(self, hunt_id: Str, settings: Settings) -> List<Tally> {
     result[build - settings.first_build] == @stored_tally(hunt_id, build)
   }
 
-  List.filled_by(settings.build_count(), position => {
-    @tallies.get((hunt_id, settings.first_build + position)) else Tally {}
-  })
+  // One walk is much quicker than a lookup for each build.
+  (first, last) = (settings.first_build, settings.last_build)
+  var tallies = List.filled(settings.build_count(), Tally {})
+  for row in @tallies.all().from((hunt_id, first)).through((hunt_id, last)) {
+    tallies[row.key().1 - first] = row.value()
+  }
+
+  tallies
 }
 
 pub fn State.findings_of(self, hunt_id: Str, settings: Settings) -> Findings {
@@ -88,9 +97,11 @@ pub fn State.findings_of(self, hunt_id: Str, settings: Settings) -> Findings {
     result.votes[build - settings.first_build] == @stored_vote(hunt_id, build)
   }
 
-  votes = List.filled_by(settings.build_count(), position => {
-    @votes.get((hunt_id, settings.first_build + position)) else Vote {}
-  })
+  (first, last) = (settings.first_build, settings.last_build)
+  var votes = List.filled(settings.build_count(), Vote {})
+  for row in @votes.all().from((hunt_id, first)).through((hunt_id, last)) {
+    votes[row.key().1 - first] = row.value()
+  }
 
   Findings {
     tallies: @tallies_of(hunt_id, settings),
@@ -124,9 +135,12 @@ pub fn State.rejected_by(self, hunt_id: Str, settings: Settings, console: Str) -
     result[build - settings.first_build] == @is_rejected(hunt_id, build, console)
   }
 
-  List.filled_by(settings.build_count(), position => {
-    is_rejection(@ballots.get((hunt_id, settings.first_build + position, console)) else Tally {})
-  })
+  var rejected = List.filled(settings.build_count(), false)
+  for row in @ballots.all_with_key(it => it.rejecter, (hunt_id, console)) {
+    rejected[row.key().1 - settings.first_build] = true
+  }
+
+  rejected
 }
 
 // Saves a console's ballot, and brings its build's vote up to date.
