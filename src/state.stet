@@ -9,9 +9,9 @@ import ./vote { Vote, is_rejection }
 
 pub type State {
   pub hunts: store.Table<Text, Hunt> = store.Table(),
-  pub trials: store.Table<Text, Trial, store.InMemory, TrialIndexes> = store.Table(),
+  pub trials: Trials = store.Table(),
   pub tallies: store.Table<(Text, Int), Tally> = store.Table(),  // by hunt and build
-  pub ballots: store.Table<BallotKey, Tally, store.InMemory, BallotIndexes> = store.Table(),
+  pub ballots: Ballots = store.Table(),
 
   // By hunt and build. Counting the ballots of every build would be too slow for each request.
   pub votes: store.Table<(Text, Int), Vote> = store.Table(),
@@ -21,18 +21,22 @@ pub State is store.Tables
 
 pub const database = saved_state.Database<State>.new()
 
+pub type Trials = store.Table<Text, Trial, store.InMemory, TrialIndexes>
+
 pub data TrialIndexes {
   pub hunt: store.Index<Text>,
-  pub build: store.Index<(Text, Int)>,          // by hunt and build
-  pub awaited: store.Index<(Text, Moment)>,     // those with no report, by hunt and expiry
-  pub console: store.Index<(Text, Text, Int)>,  // by hunt, console and build
+  pub build: store.Index<(Text, Int)>,       // by hunt and build
+  pub awaited: store.Index<(Text, Moment)>,  // those with no report, by hunt and expiry
+  pub console: store.Index<(Text, Text)>,    // by hunt and console
+  pub ballot: store.Index<BallotKey>,
 }
 
 TrialIndexes is store.Indexes<Text, Trial> {
   fn add_keys(edit self, _id: Text, trial: Trial) {
     @hunt.add(trial.hunt)
     @build.add((trial.hunt, trial.build))
-    @console.add((trial.hunt, trial.console, trial.build))
+    @console.add((trial.hunt, trial.console))
+    @ballot.add(ballot_key(trial))
     if trial.report is none { @awaited.add((trial.hunt, trial.expires_at)) }
   }
 }
@@ -40,6 +44,8 @@ TrialIndexes is store.Indexes<Text, Trial> {
 pub type BallotKey = (Text, Int, Text)  // a hunt, a build and a console
 
 pub fn ballot_key(trial: Trial) -> BallotKey { (trial.hunt, trial.build, trial.console) }
+
+pub type Ballots = store.Table<BallotKey, Tally, store.InMemory, BallotIndexes>
 
 pub data BallotIndexes {
   pub rejected: store.Index<(Text, Int)>,   // those that reject their build, by hunt and build
@@ -84,6 +90,11 @@ pub fn State.tallies_of(self, hunt_id: Str, settings: Settings) -> List<Tally> {
   (first, last) = (settings.first_build, settings.last_build)
   var tallies = List.filled(settings.build_count(), Tally {})
   for row in @tallies.all().from((hunt_id, first)).through((hunt_id, last)) {
+    invariant every build in first..=last {
+      _rest.rows_left().get((hunt_id, build)) is not none
+        or tallies[build - first] == @stored_tally(hunt_id, build)
+    }
+
     tallies[row.key().1 - first] = row.value()
   }
 
@@ -100,6 +111,11 @@ pub fn State.findings_of(self, hunt_id: Str, settings: Settings) -> Findings {
   (first, last) = (settings.first_build, settings.last_build)
   var votes = List.filled(settings.build_count(), Vote {})
   for row in @votes.all().from((hunt_id, first)).through((hunt_id, last)) {
+    invariant every build in first..=last {
+      _rest.rows_left().get((hunt_id, build)) is not none
+        or votes[build - first] == @stored_vote(hunt_id, build)
+    }
+
     votes[row.key().1 - first] = row.value()
   }
 
@@ -124,8 +140,31 @@ pub spec fn State.is_shared(self, hunt_id: Str) -> Bool {
 fn State.has_several_consoles(self, hunt_id: Str) -> Bool {
   claim result == @is_shared(hunt_id)
 
-  [first] = @trials.all_by(it => it.console).under(hunt_id).limit(1).values() else return false
-  @trials.all_by(it => it.console).under(hunt_id).after((hunt_id, first.console)).count() > 0
+  for row in @trials.all_with_key(it => it.hunt, hunt_id) {
+    return @has_other_console(hunt_id, row.value().console)
+  }
+
+  false
+}
+
+fn State.has_other_console(self, hunt_id: Str, console: Str) -> Bool {
+  claim result == any id: Text { @is_by_other(id, hunt_id, console) }
+
+  for row in @trials.all_by(it => it.console).under(hunt_id).before((hunt_id, console)) {
+    prove @is_by_other(row.key(), hunt_id, console)
+    return true
+  }
+
+  for row in @trials.all_by(it => it.console).under(hunt_id).after((hunt_id, console)) {
+    prove @is_by_other(row.key(), hunt_id, console)
+    return true
+  }
+
+  false
+}
+
+spec fn State.is_by_other(self, id: Str, hunt_id: Str, console: Str) -> Bool {
+  @trials.row(id) is some(trial) and trial.hunt == hunt_id and trial.console != console
 }
 
 // Returns whether the console rejects each of the hunt's builds, oldest first.
@@ -137,6 +176,12 @@ pub fn State.rejected_by(self, hunt_id: Str, settings: Settings, console: Str) -
 
   var rejected = List.filled(settings.build_count(), false)
   for row in @ballots.all_with_key(it => it.rejecter, (hunt_id, console)) {
+    invariant every build in settings.first_build..=settings.last_build {
+      rejected[build - settings.first_build]
+        == (@is_rejected(hunt_id, build, console)
+          and _rest.rows_left().get((hunt_id, build, console)) is none)
+    }
+
     rejected[row.key().1 - settings.first_build] = true
   }
 
@@ -147,29 +192,43 @@ pub fn State.rejected_by(self, hunt_id: Str, settings: Settings, console: Str) -
 pub fn State.put_ballot(edit self, key: BallotKey, ballot: Tally) {
   (hunt_id, build, _) = key
   @ballots.put(key, ballot)
-  @votes.put((hunt_id, build), @count_vote(hunt_id, build))
+  @votes.put((hunt_id, build), count_vote(@ballots, hunt_id, build))
 }
 
-// Works out a ballot from its console's trials.
-pub fn State.count_ballot(self, key: BallotKey) -> Tally {
-  (hunt_id, build, console) = key
+// Sets these ballots to what their trials say, and then brings their builds' votes up to date.
+pub fn State.recount(edit self, keys: [BallotKey]) {
+  claim every key: BallotKey {
+    @ballots.row(key) == (old @ballots).row(key) or keys.has(key)
+  }
+
+  claim every key in keys { @is_vote_current(key.0, key.1) }
+
+  for key in keys { @ballots.put(key, count_ballot(@trials, key)) }
+  for done, (hunt_id, build, _) in keys {
+    invariant every i in 0..done { @is_vote_current(keys[i].0, keys[i].1) }
+
+    @votes.put((hunt_id, build), count_vote(@ballots, hunt_id, build))
+  }
+}
+
+fn count_ballot(trials: Trials, key: BallotKey) -> Tally {
   var ballot = Tally {}
-  for row in @trials.all_with_key(it => it.console, (hunt_id, console, build)) {
+  for row in trials.all_with_key(it => it.ballot, key) {
     if row.value().report is some(report) { ballot = ballot.with_outcome(report.outcome) }
   }
 
   ballot
 }
 
-fn State.count_vote(self, hunt_id: Str, build: Int) -> Vote {
+fn count_vote(ballots: Ballots, hunt_id: Str, build: Int) -> Vote {
   Vote {
-    consoles: @ballots.count_under((hunt_id, build)),
-    rejections: @ballots.count_by(it => it.rejected, (hunt_id, build)),
+    consoles: ballots.count_under((hunt_id, build)),
+    rejections: ballots.count_by(it => it.rejected, (hunt_id, build)),
   }
 }
 
 fn State.is_vote_current(self, hunt_id: Str, build: Int) -> Bool {
-  (@votes.get((hunt_id, build)) else Vote {}) == @count_vote(hunt_id, build)
+  (@votes.get((hunt_id, build)) else Vote {}) == count_vote(@ballots, hunt_id, build)
 }
 
 // Whether the trial is one of this hunt's, has no result and hasn't expired.
@@ -352,6 +411,6 @@ inline fn is_recount(before: State, after: State) -> Bool {
   after.trials.all_changes(before.trials, (_, _, _) => false)
     and after.ballots.all_changes(
       before.ballots,
-      (key, _, ballot) => ballot == after.count_ballot(key),
+      (key, _, ballot) => ballot == count_ballot(after.trials, key),
     )
 }

@@ -42,9 +42,7 @@ fn allows_result(id: Str, trial: Trial, counted_for: Int, tally: Tally) -> Bool 
   allows(state => {
     state.trials.put(id, trial)
     state.tallies.put(("h", counted_for), tally)
-    for build in [1, 2] {
-      state.put_ballot(("h", build, "bench"), state.count_ballot(("h", build, "bench")))
-    }
+    state.recount([("h", 1, "bench"), ("h", 2, "bench")])
   })
 }
 

@@ -12,6 +12,12 @@ pub data Suspect { first: Size, last: Size, probability: F64 }
 pub fn Suspect.doubts(self, findings: Findings) -> List<Size> {
   require @first <= @last < findings.votes.size
 
+  claim every build in result {
+    @first <= build <= @last and findings.lacks_second_word(build)
+  }
+
+  claim every build in @first..=@last { result.has(build) == findings.lacks_second_word(build) }
+
   builds_in(@first, @last + 1).filter(build => findings.lacks_second_word(build))
 }
 

@@ -10,9 +10,7 @@ const ballots_per_change = 1000
 // start does the rest.
 pub fn add_missing_ballots() {
   for keys in missing_ballots(database.state()).chunks(ballots_per_change) {
-    database.change(rules.no_caller(), (state, _) => {
-      for key in keys { state.put_ballot(key, state.count_ballot(key)) }
-    })
+    database.change(rules.no_caller(), (state, _) => state.recount(keys))
   }
 }
 

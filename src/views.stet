@@ -134,6 +134,17 @@ pub fn hunt_report(state: State, id: Str, max_suspects: Size, now: Moment) -> Hu
       and culprit.probability >= result.hunt.value.settings.value.confidence
   }
 
+  // Once a second console has come, no hunt ends on one console's word that a build can't be run.
+  claim if succeeds
+      and state.is_shared(id)
+      and result.hunt.value.status is :found | :stuck
+      and result.suspects.first() is some(leader) {
+    every build in leader.first_build..=leader.last_build {
+      vote = state.stored_vote(id, build)
+      vote.is_usable() or vote.rejections >= 2 or state.stored_tally(id, build).crashes > 0
+    }
+  }
+
   hunt = error.found(state.hunts.get(id))
   settings = hunt.settings
   findings = state.findings_of(id, settings)
