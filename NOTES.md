@@ -1,28 +1,10 @@
 # Notes
 
 ## Open questions about the spec
-- **Should one console be able to make builds unusable?** It can today. A build counts as unusable
-  while more of its trials said so than ran it, whichever consoles they were on, and it's then not
-  handed out again. Its passes and crashes still count. So a console with a bad download is sent
-  back to that build until it outvotes the others, and one that can't run anything blocks each
-  untried build that it's given. The hunt then ends as `stuck`, or as `found` with a needlessly
-  wide run of builds. The alternatives are to need a second console's word, which makes a console's
-  name more than a label, or to let an engineer clear a build's unusable reports.
-- **Should a hunt be `stuck` while some suspects can still be run?** It is today, once an unusable
-  run at the end of the range meets the confidence and nothing has crashed. A run that is most of
-  the range needs few passes for that, or none, so the culprit may be a usable build that was hardly
-  tried. The alternative is to keep trying the usable suspects until the hunt is closed.
-- **How rough can the crash rate be?** A guess weighs as one crash in 1/`crash_rate` trials, so one
-  that is far too low takes very many trials to wear off (README.md has figures). The alternative is
-  a looser prior, which would have to be tuned again for guesses that are about right.
-- **Who may call the service?** The spec names no sign-in, so there is none, and anyone who can
-  reach the service can open a hunt or report a result. It is meant for a lab's own network.
-- **Can a result be taken back?** The spec lets one crash rule out every later build, so a crash
-  that had some other cause misleads its hunt for good. If it was before the real culprit, the hunt
-  can search for thousands of trials, or name the wrong build. For now, open a new hunt.
-- **What if the crash began outside the range?** The probabilities assume that it began inside. If
-  it began earlier, the hunt is `found` at the first build of its range, with a probability of 1
-  and no warning. Read that as "this build or an earlier one".
+- **Does a trial of the newest suspect "help" a search?** It's taken not to, since that build is bad
+  whichever is the culprit. So a console that rejects all the other suspects that can be run gets
+  `nothing_to_run`, though a trial of the newest would say a little about the crash rate. The
+  alternative is to hand it that build until the rate is known.
 
 ## Rules that must always hold
 1. A crash rules out every later build as the origin.
@@ -39,6 +21,18 @@
    needs a second word.
 
 ## Other rules that a user would notice
+The owner has decided these:
+- A hunt can be `stuck` while unlikely suspects could still be run. A higher confidence makes it try
+  longer.
+- The guessed rate weighs as one crash in 1/`crash_rate` trials, however slowly a poor guess then
+  wears off.
+- A `confidence` of 0.5 or less can be met by several suspects. Only the first decides the status,
+  so the hunt goes on confirming it even if another of them has crashed.
+- Nobody signs in.
+- A result can't be taken back. If a crash had some other cause, open a new hunt.
+- The culprit is taken to be inside the range. If it was earlier, the hunt names its first build.
+
+And the rest:
 - Every whole number in the range is a build. If one was never built, consoles report it unusable.
 - `crash_rate` and `confidence` are from 0.000001 to 0.999999. A rate of 1 is refused, since a pass
   would then rule builds out.
@@ -48,8 +42,11 @@
 - The status follows the evidence, so a late result can take a hunt from `found` back to
   `searching`. Closing is final, and sets `closed_at` without changing the status.
 - A hunt whose crash never shows up goes on until it's closed, unless it gets stuck.
-- A `confidence` of 0.5 or less can be met by several suspects. Only the first decides the status,
-  so the hunt goes on confirming it even if another of them has crashed.
+- A console counts as having claimed a trial even if it never reports. A refused claim doesn't count.
+- A suspect's builds in doubt are handed out before its last build, and first those with the fewest
+  running trials.
+- `in_doubt` and `builds_in_doubt` include a build that has crashed, though it needs no second word.
+- A console that can't help a hunt that is `found` or `stuck` is told that, even if the hunt is busy.
 - Of two suspects that are equally likely, the later is listed first.
 - A probability that is too small for a float is shown as 1e-300, since 0 means ruled out.
 - Hunts and trials are kept for good.

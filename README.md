@@ -18,6 +18,9 @@ called by a name, list that in `HOSTS`. **Nobody signs in,** so keep it on a net
     curl -X PUT 127.0.0.1:8080/trials/$trial/result --json '{"outcome": "crash"}'
     curl "127.0.0.1:8080/hunts/$hunt?suspects=1"
 
+Data from before consoles voted is upgraded at the first start, and its hunts then follow the rules
+below, so one that had ended may be `confirming` again. The earlier release can't open it after that.
+
 ## Routes
 
 | Route | What it does |
@@ -69,6 +72,9 @@ says that while a single console has claimed trials, so that a lab with one cons
 If a hunt is `searching` or `confirming`, and a console rejects every build that would help, its
 claim gets 409 `nothing_to_run`. It may ask again later. `closed` and `busy` come first.
 
+This has limits. Two faulty consoles, or one under two names, can still block a build. And a hunt
+waits in `confirming` if no other console comes.
+
 ## How it chooses
 
 Every build starts equally likely. Builds before the culprit are taken never to crash, and the rest
@@ -90,37 +96,48 @@ low, but don't give a tiny rate to mean that you don't know.
 The numbers are those of the rules in NOTES.md.
 
 Proved for every route, including any that's added later, and also checked on every write:
-- No route adds a trial of a build that is out of range, unusable or ruled out, or for a hunt that
-  is closed or doesn't exist (6).
+- No route adds a trial of a build that is out of range, ruled out, rejected by its console, or
+  unusable and not in doubt, or for a hunt that is closed or doesn't exist (6).
 - No route changes a result, removes a trial, or leaves a build's counts different from its trials'
   results (4).
+- Each new result is counted once for its own console, and a build's vote is the count of its
+  consoles and of those that reject it. Counting an earlier release's results is only tested.
 - No route removes a hunt, changes its settings or reopens it (8).
 
 Proved of the reasoning:
 - A build's probability is 0 if an earlier build has crashed, and otherwise it's above 0 (1, 2).
 - Unusable reports move no build's probability, and don't move the estimated rate (3). They can
   still change the status, by joining builds into one suspect.
-- A build is unusable just when over half of its results say so. One such report can't block a build
-  that has run, though several from one console can. Running a build never blocks it.
+- Rejected, unusable and in doubt mean just what they do above. One console can't make a build
+  unusable if another has a result for it and doesn't reject it. Running a build never makes a
+  console reject it.
 - Each build that isn't ruled out is in exactly one suspect. Neighbors share a suspect just when the
   earlier one is unusable (3).
 - A suspect's probability is the sum of its builds', capped at 1. The likeliest suspect is first,
   and the later of two that tie.
-- The status is the one that's defined above. So a hunt is `found` just when its first suspect has
-  crashed and meets the confidence (7). While it's `confirming`, consoles get that suspect.
+- The status is the one that's defined above. So a hunt is only `found` if its first suspect has
+  crashed and meets the confidence (7).
+- Once a suspect meets the confidence, a console only gets one of its builds in doubt, or its last
+  build if that is usable, and never one that has crashed.
 - Two results give a build the same counts in either order (5).
 
 Proved of the requests:
-- A claim is accepted unless its hunt is unknown, closed, found, stuck or at its limit of running
-  trials. It saves the trial that it returns, and changes nothing else.
-- The trial's build is the planner's choice, given the hunt's results and running trials. A claim
-  that is refused does no planning, which is the slow part that other writes wait for.
+- A claim is accepted unless its hunt is unknown, closed or at its limit of running trials, or every
+  build that would help is one that the console rejects. In a search, those are the builds that are
+  usable or in doubt, and earlier than the newest that isn't ruled out. After one, they're the first
+  suspect's builds that are named above. It saves the trial that it returns, and changes nothing
+  else.
+- The trial's build is the planner's choice, given the hunt's results, its running trials and what
+  the console rejects. A claim that is refused does no planning, which is the slow part that other
+  writes wait for.
 - A trial's first result is accepted however late it is, and so is a repeat of it. Any hunt can be
   closed.
 - A trial counts as running just when it has no result and hasn't expired.
 - `GET /hunts/:id` and `GET /hunts/:id/builds` give the status, suspects, evidence, probabilities,
-  estimated rate and counts that follow from the saved results, under the right build numbers. A
-  `found` report's first suspect shows a crash of its own, and meets the confidence (7).
+  estimated rate, doubts and counts that follow from the saved results, under the right build
+  numbers. A `found` report's first suspect shows a crash of its own, and meets the confidence (7).
+- Once two consoles have claimed trials, a report never says `found` or `stuck` while its first
+  suspect needs a second word (9).
 
 Where the proofs stop:
 - They cover calls that return, and take the store's word for its tables. So a request can still
@@ -133,11 +150,14 @@ Where the proofs stop:
 Only tested:
 - The values of the probabilities, of the estimated rate and of the planner's gains, against plain
   models, and that the probabilities add up to 1.
-- That a lone suspect meets any confidence. If it didn't, a claim would panic.
+- That a lone suspect meets any confidence. If it didn't, a claim would get `nothing_to_run`.
+- That a console with a bad disk doesn't widen the suspect that a hunt ends with.
 - That no running trial is counted twice.
 - The JSON, the error codes and the routes that write, against a plain model of a hunt
   (src/plain_hunt.tests). The lists of hunts and trials, and the checks on input, have examples.
 - That the whole report is the same for any order of the results (5).
 - That the rules on the saved data refuse bad changes.
 - Consoles that act at the same time, and recovery from crashes and disk faults (4).
-- The largest hunt, on the built program. A claim took up to 40 ms there, and a refusal about 2 ms.
+- That an earlier release's results get their votes, even if the first start is cut short.
+- The largest hunt, on the built program. A claim took up to 40 ms there, and a refusal about 2 ms,
+  or 7 ms for a console that rejects all 5,000 builds (slow/bad_disk.stet, which is run by hand).

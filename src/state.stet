@@ -140,6 +140,7 @@ pub spec fn State.is_shared(self, hunt_id: Str) -> Bool {
 fn State.has_several_consoles(self, hunt_id: Str) -> Bool {
   claim result == @is_shared(hunt_id)
 
+  // Any one of the hunt's trials will do to compare the rest with.
   for row in @trials.all_with_key(it => it.hunt, hunt_id) {
     return @has_other_console(hunt_id, row.value().console)
   }
