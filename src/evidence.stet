@@ -50,7 +50,7 @@ pub fn total(tallies: [Tally]) -> Tally {
 // Returns the builds from `first` up to, but not including, `end`.
 pub fn builds_in(first: Size, end: Size) -> List<Size> {
   claim every build in result { first <= build < end }
-  claim every build in first..end { result.has(build) } by { prove result[build - first] == build }
+  claim every build in first..end { result.has(build) }
 
   List.filled_by(end - first, offset => Size(first + offset))
 }

@@ -51,6 +51,7 @@ pub proof fn unusable_is_ignored(guessed_rate: Chance, a: [Tally], b: [Tally]) {
     if estimated_rate(guessed_rate, b) returns given_b { identical(given_a, given_b) }
   }
 
+  // These three are all that the rates take from the tallies.
   prove suspect_count(a) == suspect_count(b)
   prove a.sum(tally => tally.crashes) == b.sum(tally => tally.crashes)
   prove every build in 0..a.size {

@@ -152,6 +152,8 @@ fn grouped(findings: Findings, probabilities: [F64]) -> List<Suspect> {
     }
 
     invariant first <= last and (first == 0 or first == count or votes[first - 1].is_usable())
+
+    // The run so far is all unusable, so `last` can't be told from it.
     invariant every build in first..last { not votes[build].is_usable() }
 
     if not votes[last].is_usable() and last < count - 1 { continue }
