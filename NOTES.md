@@ -42,11 +42,11 @@ And the rest:
 - The status follows the evidence, so a late result can take a hunt from `found` back to
   `searching`. Closing is final, and sets `closed_at` without changing the status.
 - A hunt whose crash never shows up goes on until it's closed, unless it gets stuck.
-- A console counts as having claimed a trial even if it never reports. A refused claim doesn't count.
+- A console counts as having claimed a trial even if it never reports, but not if it was refused.
 - A suspect's builds in doubt are handed out before its last build, and first those with the fewest
   running trials.
 - `in_doubt` and `builds_in_doubt` include a build that has crashed, though it needs no second word.
-- A console that can't help a hunt that is `found` or `stuck` is told that, even if the hunt is busy.
+- A console that can't help a `found` or `stuck` hunt is told that, even if the hunt is busy.
 - Of two suspects that are equally likely, the later is listed first.
 - A probability that is too small for a float is shown as 1e-300, since 0 means ruled out.
 - Hunts and trials are kept for good.

@@ -19,7 +19,7 @@ called by a name, list that in `HOSTS`. **Nobody signs in,** so keep it on a net
     curl "127.0.0.1:8080/hunts/$hunt?suspects=1"
 
 Data from before consoles voted is upgraded at the first start, and its hunts then follow the rules
-below, so one that had ended may be `confirming` again. The earlier release can't open it after that.
+below, so one that had ended may go on again. The earlier release can't open the data after that.
 
 ## Routes
 
@@ -124,9 +124,9 @@ Proved of the reasoning:
 Proved of the requests:
 - A claim is accepted unless its hunt is unknown, closed or at its limit of running trials, or every
   build that would help is one that the console rejects. In a search, those are the builds that are
-  usable or in doubt, and earlier than the newest that isn't ruled out. After one, they're the first
-  suspect's builds that are named above. It saves the trial that it returns, and changes nothing
-  else.
+  usable or in doubt, and earlier than the newest that isn't ruled out. Once a suspect meets the
+  confidence, they're those of its builds that are named above. A claim saves the trial that it
+  returns, and changes nothing else.
 - The trial's build is the planner's choice, given the hunt's results, its running trials and what
   the console rejects. A claim that is refused does no planning, which is the slow part that other
   writes wait for.
