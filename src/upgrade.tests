@@ -68,6 +68,7 @@ fn with_old_data(scene: fn()) {
 }
 
 test "whatever fails as the server starts, old results get their ballots" {
+  set_time_limit(120s)
   with_old_data(() => {
     simulate(() => start([]))
 

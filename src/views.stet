@@ -181,6 +181,9 @@ spec fn SuspectView.shows(self, suspect: Suspect, settings: Settings, findings: 
 
 fn suspect_view(settings: Settings, findings: Findings, suspect: Suspect) -> SuspectView {
   claim if suspect.first <= suspect.last { result.shows(suspect, settings, findings) }
+  claim if suspect.first <= suspect.last < findings.tallies.size {
+    result.evidence.own_builds.crashes >= findings.tallies[suspect.last].crashes
+  }
 
   Findings { tallies, votes, .. } = findings
   SuspectView {
