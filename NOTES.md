@@ -1,12 +1,14 @@
 # Notes
 
 ## Open questions about the spec
-- **Does a trial of the newest suspect "help" a search?** It's taken not to, since that build is bad
-  whichever is the culprit. So a console that rejects all the other suspects that can be run gets
-  `nothing_to_run`, though a trial of the newest would say a little about the crash rate. The
-  alternative is to hand it that build until the rate is known.
+- **May an excluded console get a repeat of an earlier claim?** It's taken that it may. A claim that
+  is sent again with its `idempotency-key` gets its first reply, even if the console has been
+  excluded since. No trial is added, and the one in that reply is set aside, whatever the reply
+  says. The alternative is 409 `excluded`, which would save the console one wasted run.
 
 ## Rules that must always hold
+Rules 1 to 9 speak of trials that aren't set aside, except that no result is ever lost or changed.
+
 1. A crash rules out every later build as the origin.
 2. Nothing else rules a build out: however many passes there are, it keeps some probability.
 3. An unusable build adds no evidence, and suspects that it leaves indistinguishable are reported
@@ -19,6 +21,11 @@
 8. A hunt keeps its settings, and once it's closed, it stays closed.
 9. Once two consoles have claimed trials, a hunt is never `found` or `stuck` while its first suspect
    needs a second word.
+10. Apart from `results_set_aside`, a hunt's report and its list of builds are just what the trials
+    that aren't set aside would give alone, whatever the order of results, exclusions and lifts.
+11. Nothing is erased. Every result and exclusion stays on record, and an exclusion only changes by
+    being lifted once.
+12. An excluded console is never handed a trial.
 
 ## Other rules that a user would notice
 The owner has decided these:
@@ -29,7 +36,9 @@ The owner has decided these:
 - A `confidence` of 0.5 or less can be met by several suspects. Only the first decides the status,
   so the hunt goes on confirming it even if another of them has crashed.
 - Nobody signs in.
-- A result can't be taken back. If a crash had some other cause, open a new hunt.
+- A result can't be changed, but an engineer can set it aside, and can lift that exclusion later.
+- A trial of the newest suspect doesn't help a search, since that build is bad whichever is the
+  culprit. So a console that rejects all the other suspects that can be run gets `nothing_to_run`.
 - The culprit is taken to be inside the range. If it was earlier, the hunt names its first build.
 
 And the rest:
@@ -43,10 +52,14 @@ And the rest:
   `searching`. Closing is final, and sets `closed_at` without changing the status.
 - A hunt whose crash never shows up goes on until it's closed, unless it gets stuck.
 - A console counts as having claimed a trial even if it never reports, but not if it was refused.
+  If all of its trials are set aside, it's still listed and can still be excluded.
+- In a new exclusion, a `trial` or a `console` that is null counts as absent.
+- Consoles are listed in the order of their names' code points, so `B` comes before `a`.
+- An empty `console` or `outcome` filters no trials out, and an unknown console has no trials.
 - A suspect's builds in doubt are handed out before its last build, and first those with the fewest
   running trials.
 - `in_doubt` and `builds_in_doubt` include a build that has crashed, though it needs no second word.
 - A console that can't help a `found` or `stuck` hunt is told that, even if the hunt is busy.
 - Of two suspects that are equally likely, the later is listed first.
 - A probability that is too small for a float is shown as 1e-300, since 0 means ruled out.
-- Hunts and trials are kept for good.
+- Hunts, trials and exclusions are kept for good.
