@@ -545,6 +545,49 @@ test "a hunt's trials are listed in the order that they were claimed, or by buil
   })
 }
 
+// Follows a list through its pages of one item, and returns each item's `field`.
+fn paged(hunt: Str, list: Str, field: Str, query: Str = "") -> List<Text> {
+  var values = List<Text>(), cursor = ""
+  loop {
+    page = anonymous().get("{hunt}/{list}?limit=1&from={cursor}&{query}")
+    if page.int_at("{list}.size") == 0 and cursor == "" { return [] }
+    expect page.int_at("{list}.size") == 1
+    values.push(page.text_at("{list}.0.{field}"))
+    if page.json_at("next") == "null" { return values }
+    cursor = page.text_at("next")
+  }
+}
+
+test "trials are listed by any mix of build, console and outcome" {
+  with_server(() => {
+    _ = report(claim_from(open(easy_hunt), "a"), "pass")
+    hunt = open(`"first_build":1,"last_build":3,"crash_rate":0.5`)
+    sent = [("a", "pass"), ("ab", "pass"), ("a", "crash"), ("a", "pass"), ("ab", ""), ("a", "pass")]
+    trials = sent.map(((console, _)) => claim_from(hunt, console))
+    expect trials.any(trial => trial.int_at("build") != trials[0].int_at("build"))
+    for n, (_, outcome) in sent {
+      if outcome != "" { _ = report(trials[n], outcome) }
+    }
+
+    for build in ["", "1", "2"] {
+      for console in ["", "a", "ab", "A"] {
+        for outcome in ["", "pass", "crash", "unusable"] {
+          wanted = List.filled_by(sent.size, n => n).filter(n => {
+            (build == "" or trials[n].json_at("build") == build)
+              and (console == "" or sent[n].0 == console)
+              and (outcome == "" or sent[n].1 == outcome)
+          })
+
+          expect paged(hunt, "trials", "id", "build={build}&console={console}&outcome={outcome}")
+            == wanted.map(n => trials[n].text_at("id"))
+        }
+      }
+    }
+
+    expect anonymous().get("{hunt}/trials?outcome=maybe").status() == 400
+  })
+}
+
 test "a closed hunt hands out no trials, but still counts those that were running" {
   with_server(() => {
     hunt = open(easy_hunt)

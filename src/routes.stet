@@ -9,7 +9,7 @@ import ./evidence { Outcome }
 import ./hunt { Build, Hunt, Settings, max_builds }
 import ./lab
 import ./state { database }
-import ./trial { ConsoleName }
+import ./trial { ConsoleName, Trial }
 import ./views
 
 pub fn add_routes(edit router: http.Router<()>) {
@@ -79,7 +79,19 @@ fn list_builds(_: Anyone, request: Request, id: Str) -> views.BuildList {
   database.read(request, state => views.build_list(state, id, now))
 }
 
-data TrialsQuery is http.Query { build: Build?, from: Text = "", limit: PageSize = 50 }
+data TrialsQuery is http.Query {
+  build: Build?,
+  console: ConsoleName?,
+  outcome: Outcome?,
+  from: Text = "",
+  limit: PageSize = 50,
+}
+
+fn TrialsQuery.matches(self, trial: Trial) -> Bool {
+  (@build is none or trial.build == @build)
+    and (@console is none or trial.console == @console)
+    and (@outcome is none or trial.report?.outcome == @outcome)
+}
 
 data TrialPage { trials: List<views.TrialView>, next: Text? }
 TrialPage is Json { writes_null = true }
@@ -87,12 +99,20 @@ TrialPage is Json { writes_null = true }
 fn list_trials(_: Anyone, request: Request, hunt_id: Str, query: TrialsQuery) -> TrialPage {
   database.read(request, state => {
     if not state.hunts.has(hunt_id) { fail error.not_found() }
-    trials = match query.build {
-      some(build) => state.trials.all_with_key(it => it.build, (hunt_id, build))
-      none => state.trials.all_with_key(it => it.hunt, hunt_id)
+    candidates = match (query.build, query.console, query.outcome) {
+      (some(build), _, _) => state.trials.all_with_key(it => it.build, (hunt_id, build))
+      (none, some(console), some(outcome)) =>
+        state.trials.all_with_key(it => it.console_outcome, (hunt_id, console, outcome.name))
+      (none, some(console), none) => state.trials.all_with_key(it => it.console, (hunt_id, console))
+      (none, none, some(outcome)) =>
+        state.trials.all_with_key(it => it.outcome, (hunt_id, outcome.name))
+      (none, none, none) => state.trials.all_with_key(it => it.hunt, hunt_id)
     }
 
-    page = trials.page(query.from, query.limit, (id, trial) => some(views.trial_view(id, trial)))
+    page = candidates.page(query.from, query.limit, (id, trial) => {
+      if query.matches(trial) { some(views.trial_view(id, trial)) } else { none }
+    })
+
     TrialPage { trials: page.items, next: page.next }
   })
 }

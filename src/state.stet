@@ -29,6 +29,8 @@ pub data TrialIndexes {
   pub awaited: store.Index<(Text, Moment)>,  // those with no report, by hunt and expiry
   pub console: store.Index<(Text, Text)>,    // by hunt and console
   pub ballot: store.Index<BallotKey>,
+  pub outcome: store.Index<(Text, Text)>,                // by hunt and outcome
+  pub console_outcome: store.Index<(Text, Text, Text)>,  // by hunt, console and outcome
 }
 
 TrialIndexes is store.Indexes<Text, Trial> {
@@ -38,6 +40,10 @@ TrialIndexes is store.Indexes<Text, Trial> {
     @console.add((trial.hunt, trial.console))
     @ballot.add(ballot_key(trial))
     if trial.report is none { @awaited.add((trial.hunt, trial.expires_at)) }
+    if trial.report is some(report) {
+      @outcome.add((trial.hunt, report.outcome.name))
+      @console_outcome.add((trial.hunt, trial.console, report.outcome.name))
+    }
   }
 }
 
