@@ -22,6 +22,15 @@ pub fn Tally.with_outcome(self, outcome: Outcome) -> Tally {
   }
 }
 
+// Takes the results in `lost` out, which have to be in it, and adds those in `gained`.
+pub fn Tally.replacing(self, lost: Tally, gained: Tally) -> Tally {
+  Tally {
+    passes: @passes - lost.passes + gained.passes,
+    crashes: @crashes - lost.crashes + gained.crashes,
+    unusable: @unusable - lost.unusable + gained.unusable,
+  }
+}
+
 pub proof fn order_is_ignored(tally: Tally, a: Outcome, b: Outcome) {
   require tally.passes + tally.crashes + tally.unusable < 1 << 55  // No count overflows.
 

@@ -1,9 +1,10 @@
 // What consoles and engineers do to the stored data.
 import error
-import ./evidence { Outcome, Tally }
+import ./evidence { Outcome }
+import ./exclusion { Exclusion, Reason }
 import ./hunt { Hunt }
 import ./planner
-import ./state { State, ballot_key }
+import ./state { State }
 import ./suspects
 import ./trial { ConsoleName, Report, Trial }
 
@@ -106,7 +107,8 @@ pub fn claim_trial(
   trial
 }
 
-// Counts a trial's result, however late it is. Sending the same result again changes nothing.
+// Saves a trial's result, however late it is, and counts it unless the trial is set aside. Sending
+// the same result again changes nothing.
 pub fn record_result(edit state: State, id: Str, outcome: Outcome, now: Moment) -> Trial {
   claim succeeds
     == ((old state).trials.row(id) is some(was) and (was.report?.outcome else outcome) == outcome)
@@ -123,11 +125,7 @@ pub fn record_result(edit state: State, id: Str, outcome: Outcome, now: Moment) 
   }
 
   trial.report = Report { outcome, reported_at: now }
-  state.trials.put(id, trial)
-  tally = state.tallies.get((trial.hunt, trial.build)) else Tally {}
-  state.tallies.put((trial.hunt, trial.build), tally.with_outcome(outcome))
-  ballot = state.ballots.get(ballot_key(trial)) else Tally {}
-  state.put_ballot(ballot_key(trial), ballot.with_outcome(outcome))
+  state.update_trial(id, trial)
   trial
 }
 
@@ -147,4 +145,27 @@ pub fn close_hunt(edit state: State, id: Str, now: Moment) -> Hunt {
   }
 
   hunt
+}
+
+// Saves a new exclusion under `id`, and sets aside what it names.
+pub fn exclude(
+  edit state: State,
+  id: Str,
+  hunt_id: Str,
+  trial: Str,
+  reason: Reason,
+  now: Moment,
+) -> Exclusion {
+  if not state.hunts.has(hunt_id) or state.trials.get(trial)?.hunt != hunt_id {
+    fail error.not_found()
+  }
+
+  if state.excludes_trial(trial) {
+    fail error.conflict("An exclusion of this already stands.", code: "already_excluded")
+  }
+
+  exclusion = Exclusion { hunt: hunt_id, trial, reason, made_at: now }
+  state.exclusions.insert(id, exclusion)
+  state.apply(exclusion)
+  exclusion
 }

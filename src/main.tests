@@ -603,6 +603,79 @@ test "a closed hunt hands out no trials, but still counts those that were runnin
   })
 }
 
+// `kind` is "trial" or "console".
+fn exclude(hunt: Str, kind: Str, target: Str, reason: Str = "Faulty") -> Reply {
+  body = json.object().put(kind, target).put("reason", reason).finish()
+  anonymous().post("{hunt}/exclusions", body)
+}
+
+fn exclude_trial(hunt: Str, trial: Reply, reason: Str = "Faulty") -> Reply {
+  exclude(hunt, "trial", trial.text_at("id"), reason)
+}
+
+const two_builds = `"first_build":1,"last_build":2,"crash_rate":0.5`
+
+test "an excluded crash counts for nothing, but stays on record" {
+  with_server(() => {
+    hunt = open(two_builds)
+    trial = claim_from(hunt, "a")
+    expect trial.int_at("build") == 1 and trial.json_at("set_aside") == "false"
+    _ = report(trial, "crash")
+    expect status_of(hunt) == "found"
+
+    made = exclude_trial(hunt, trial, "The power dipped")
+    expect made.status() == 201 and "/hunts/{made.text_at("hunt")}" == hunt
+    expect made.text_at("trial") == trial.text_at("id") and made.json_at("console") == "null"
+    expect made.text_at("reason") == "The power dipped"
+    expect made.is_time_near("made_at", 0s) and made.json_at("lifted_at") == "null"
+
+    shown = anonymous().get(hunt)
+    expect shown.text_at("status") == "searching" and shown.json_at("earliest_crash") == "null"
+    expect [0, 1].all(rank => shown.json_at("suspects.{rank}.probability") == "0.5")
+    expect shown.json_at("estimated_crash_rate") == "0.5"
+    expect shown.json_at("results") == json.encode(Tally {})
+    expect shown.int_at("results_set_aside") == 1
+
+    listed = anonymous().get("{hunt}/trials")
+    expect listed.text_at("trials.0.outcome") == "crash"
+    expect listed.json_at("trials.0.set_aside") == "true"
+    again = report(trial, "crash")
+    expect again.status() == 200 and again.body == listed.json_at("trials.0")
+    expect report(trial, "pass").status() == 409
+    expect anonymous().get(hunt).body == shown.body
+  })
+}
+
+test "a repaired build is tried again once its rejections are excluded" {
+  with_server(() => {
+    hunt = open(one_build)
+    trials = ["a", "b"].map(console => claim_from(hunt, console))
+    for trial in trials { _ = report(trial, "unusable") }
+    expect status_of(hunt) == "stuck" and refusal(hunt, "c") == "stuck"
+    for trial in trials { expect exclude_trial(hunt, trial).status() == 201 }
+    if each(false, true) {
+      power_loss()
+      start([])
+    }
+
+    expect standing_of(hunt) == (true, false) and status_of(hunt) == "confirming"
+    expect report(claim_from(hunt, "a"), "crash").int_at("build") == 7
+    expect status_of(hunt) == "found"
+  })
+}
+
+test "a running trial that is excluded isn't waited for, and doesn't make a second console" {
+  with_server(() => {
+    hunt = found_by_one_console()
+    trial = claim_from(hunt, "b")
+    _ = exclude_trial(hunt, trial)
+    expect status_of(hunt) == "found" and anonymous().get(hunt).int_at("running") == 0
+    expect anonymous().get(hunt).int_at("results_set_aside") == 0
+    expect report(trial, "pass").json_at("set_aside") == "true"
+    expect leader_of(hunt) == (1, 2) and anonymous().get(hunt).int_at("results_set_aside") == 1
+  })
+}
+
 fn float_at(reply: Reply, path: Str) -> F64 { json.decode<F64>(reply.json_at(path)) }
 
 fn counts_at(reply: Reply, path: Str) -> Counts? { json.decode<Counts?>(reply.json_at(path)) }

@@ -6,6 +6,7 @@ import server/http { Anyone, Created, NoLimit, Reply, Request, Response }
 import server/rules
 import server/verbs { Verbs }
 import ./evidence { Outcome }
+import ./exclusion { Reason }
 import ./hunt { Build, Hunt, Settings, max_builds }
 import ./lab
 import ./state { database }
@@ -21,6 +22,7 @@ pub fn add_routes(edit router: http.Router<()>) {
   router.write("POST /hunts/:id/close", close_hunt)
   router.write("POST /hunts/:hunt_id/trials", claim_trial)
   router.write("PUT /trials/:id/result", report_result)
+  router.write("POST /hunts/:hunt_id/exclusions", exclude)
 }
 
 // allow(mass-assignment): the engineer chooses every one of the settings.
@@ -110,7 +112,7 @@ fn list_trials(_: Anyone, request: Request, hunt_id: Str, query: TrialsQuery) ->
     }
 
     page = candidates.page(query.from, query.limit, (id, trial) => {
-      if query.matches(trial) { some(views.trial_view(id, trial)) } else { none }
+      if query.matches(trial) { some(views.trial_view(state, id, trial)) } else { none }
     })
 
     TrialPage { trials: page.items, next: page.next }
@@ -131,7 +133,7 @@ fn claim_trial(_: Anyone<NoLimit>, request: Request, hunt_id: Str, sent: Claim) 
   database.write(request, rules.no_caller(), (state, tx) => {
     id = tx.new_id()
     trial = lab.claim_trial(edit state, id, hunt_id, sent.console, tx.now)
-    Created(views.trial_view(id, trial)).respond()
+    Created(views.trial_view(state, id, trial)).respond()
   })
 }
 
@@ -140,6 +142,16 @@ data SentResult is Json { outcome: Outcome }
 fn report_result(_: Anyone<NoLimit>, request: Request, id: Str, sent: SentResult) -> Response {
   database.write(request, rules.no_caller(), (state, tx) => {
     trial = lab.record_result(edit state, id, sent.outcome, tx.now)
-    http.json_of(200, views.trial_view(id, trial))
+    http.json_of(200, views.trial_view(state, id, trial))
+  })
+}
+
+data NewExclusion is Json { trial: Text, reason: Reason }
+
+fn exclude(_: Anyone<NoLimit>, request: Request, hunt_id: Str, sent: NewExclusion) -> Response {
+  database.write(request, rules.no_caller(), (state, tx) => {
+    id = tx.new_id()
+    exclusion = lab.exclude(edit state, id, hunt_id, sent.trial, sent.reason, tx.now)
+    Created(views.exclusion_view(id, exclusion)).respond()
   })
 }

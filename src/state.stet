@@ -2,6 +2,7 @@
 import server/saved_state { Tx }
 import server/store
 import ./evidence { Outcome, Tally }
+import ./exclusion { Exclusion }
 import ./findings { Findings }
 import ./hunt { Hunt, Settings }
 import ./trial { Trial }
@@ -10,6 +11,9 @@ import ./vote { Vote, is_rejection }
 pub type State {
   pub hunts: store.Table<Text, Hunt> = store.Table(),
   pub trials: Trials = store.Table(),
+  pub exclusions: Exclusions = store.Table(),
+
+  // The rest only count the results that aren't set aside.
   pub tallies: store.Table<(Text, Int), Tally> = store.Table(),  // by hunt and build
   pub ballots: Ballots = store.Table(),
 
@@ -25,12 +29,15 @@ pub type Trials = store.Table<Text, Trial, store.InMemory, TrialIndexes>
 
 pub data TrialIndexes {
   pub hunt: store.Index<Text>,
-  pub build: store.Index<(Text, Int)>,       // by hunt and build
-  pub awaited: store.Index<(Text, Moment)>,  // those with no report, by hunt and expiry
-  pub console: store.Index<(Text, Text)>,    // by hunt and console
-  pub ballot: store.Index<BallotKey>,
+  pub build: store.Index<(Text, Int)>,                   // by hunt and build
+  pub console: store.Index<(Text, Text)>,                // by hunt and console
   pub outcome: store.Index<(Text, Text)>,                // by hunt and outcome
   pub console_outcome: store.Index<(Text, Text, Text)>,  // by hunt, console and outcome
+
+  // These leave out the trials that an exclusion names.
+  pub claimer: store.Index<(Text, Text)>,            // by hunt and console
+  pub awaited: store.Index<(Text, Moment)>,          // those with no report, by hunt and expiry
+  pub ballot: store.Index<(Text, Int, Text, Text)>,  // by hunt, build, console and outcome
 }
 
 TrialIndexes is store.Indexes<Text, Trial> {
@@ -38,14 +45,37 @@ TrialIndexes is store.Indexes<Text, Trial> {
     @hunt.add(trial.hunt)
     @build.add((trial.hunt, trial.build))
     @console.add((trial.hunt, trial.console))
-    @ballot.add(ballot_key(trial))
-    if trial.report is none { @awaited.add((trial.hunt, trial.expires_at)) }
     if trial.report is some(report) {
       @outcome.add((trial.hunt, report.outcome.name))
       @console_outcome.add((trial.hunt, trial.console, report.outcome.name))
     }
+
+    if trial.is_excluded { return }
+    @claimer.add((trial.hunt, trial.console))
+    match trial.report {
+      none => @awaited.add((trial.hunt, trial.expires_at))
+      some(report) => @ballot.add((trial.hunt, trial.build, trial.console, report.outcome.name))
+    }
   }
 }
+
+pub type Exclusions = store.Table<Text, Exclusion, store.InMemory, ExclusionIndexes>
+
+pub data ExclusionIndexes {
+  pub hunt: store.Index<Text>,
+  pub trial: store.Index<Text>,  // those that stand, by the trial that they name
+}
+
+ExclusionIndexes is store.Indexes<Text, Exclusion> {
+  fn add_keys(edit self, _id: Text, exclusion: Exclusion) {
+    @hunt.add(exclusion.hunt)
+    if exclusion.stands() { @trial.add_unique(exclusion.trial) }
+  }
+}
+
+pub fn State.excludes_trial(self, id: Str) -> Bool { @exclusions.count_by(it => it.trial, id) > 0 }
+
+pub fn State.is_set_aside(self, trial: Trial) -> Bool { trial.is_excluded }
 
 pub type BallotKey = (Text, Int, Text)  // a hunt, a build and a console
 
@@ -132,7 +162,7 @@ pub fn State.findings_of(self, hunt_id: Str, settings: Settings) -> Findings {
   }
 }
 
-// Whether two consoles have claimed trials in the hunt.
+// Whether two consoles have claimed trials in the hunt that aren't set aside.
 pub spec fn State.is_shared(self, hunt_id: Str) -> Bool {
   any id: Text, other_id: Text {
     @trials.row(id) is some(trial)
@@ -140,6 +170,8 @@ pub spec fn State.is_shared(self, hunt_id: Str) -> Bool {
       and trial.hunt == hunt_id
       and other.hunt == hunt_id
       and trial.console != other.console
+      and not @is_set_aside(trial)
+      and not @is_set_aside(other)
   }
 }
 
@@ -147,7 +179,7 @@ fn State.has_several_consoles(self, hunt_id: Str) -> Bool {
   claim result == @is_shared(hunt_id)
 
   // Any one of the hunt's trials will do to compare the rest with.
-  for row in @trials.all_with_key(it => it.hunt, hunt_id) {
+  for row in @trials.all_by(it => it.claimer).under(hunt_id) {
     return @has_other_console(hunt_id, row.value().console)
   }
 
@@ -157,12 +189,12 @@ fn State.has_several_consoles(self, hunt_id: Str) -> Bool {
 fn State.has_other_console(self, hunt_id: Str, console: Str) -> Bool {
   claim result == any id: Text { @is_by_other(id, hunt_id, console) }
 
-  for row in @trials.all_by(it => it.console).under(hunt_id).before((hunt_id, console)) {
+  for row in @trials.all_by(it => it.claimer).under(hunt_id).before((hunt_id, console)) {
     prove @is_by_other(row.key(), hunt_id, console)
     return true
   }
 
-  for row in @trials.all_by(it => it.console).under(hunt_id).after((hunt_id, console)) {
+  for row in @trials.all_by(it => it.claimer).under(hunt_id).after((hunt_id, console)) {
     prove @is_by_other(row.key(), hunt_id, console)
     return true
   }
@@ -171,7 +203,10 @@ fn State.has_other_console(self, hunt_id: Str, console: Str) -> Bool {
 }
 
 spec fn State.is_by_other(self, id: Str, hunt_id: Str, console: Str) -> Bool {
-  @trials.row(id) is some(trial) and trial.hunt == hunt_id and trial.console != console
+  @trials.row(id) is some(trial)
+    and trial.hunt == hunt_id
+    and trial.console != console
+    and not @is_set_aside(trial)
 }
 
 // Returns whether the console rejects each of the hunt's builds, oldest first.
@@ -195,11 +230,40 @@ pub fn State.rejected_by(self, hunt_id: Str, settings: Settings, console: Str) -
   rejected
 }
 
+// Saves a change to a trial, and brings the counts that it's in up to date.
+pub fn State.update_trial(edit self, id: Str, trial: Trial) {
+  was = @trials.get(id) else panic("only a saved trial is updated")
+  (lost, gained) = (@counted(was), @counted(trial))
+  @trials.put(id, trial)
+  if lost == gained { return }
+  tally = @tallies.get((trial.hunt, trial.build)) else Tally {}
+  @tallies.put((trial.hunt, trial.build), tally.replacing(lost, gained))
+  ballot = @ballots.get(ballot_key(trial)) else Tally {}
+  @put_ballot(ballot_key(trial), ballot.replacing(lost, gained))
+}
+
+// What the trial adds to its build's tally, and to its console's ballot.
+fn State.counted(self, trial: Trial) -> Tally {
+  report = trial.report else return Tally {}
+  if @is_set_aside(trial) { Tally {} } else { Tally {}.with_outcome(report.outcome) }
+}
+
+// Brings what an exclusion names into line with it, once it has been made or lifted.
+pub fn State.apply(edit self, exclusion: Exclusion) {
+  trial = @trials.get(exclusion.trial) else panic("an exclusion names a saved trial")
+  @update_trial(exclusion.trial, Trial { ..trial, is_excluded: @excludes_trial(exclusion.trial) })
+}
+
 // Saves a console's ballot, and brings its build's vote up to date.
 pub fn State.put_ballot(edit self, key: BallotKey, ballot: Tally) {
   (hunt_id, build, _) = key
-  @ballots.put(key, ballot)
+  save_ballot(edit @ballots, key, ballot)
   @votes.put((hunt_id, build), count_vote(@ballots, hunt_id, build))
+}
+
+// A console with no result that counts has no say in the vote, so it has no row.
+fn save_ballot(edit ballots: Ballots, key: BallotKey, ballot: Tally) {
+  if ballot == Tally {} { ballots.remove(key) } else { ballots.put(key, ballot) }
 }
 
 // Sets these ballots to what their trials say, and then brings their builds' votes up to date.
@@ -210,7 +274,7 @@ pub fn State.recount(edit self, keys: [BallotKey]) {
 
   claim every key in keys { @is_vote_current(key.0, key.1) }
 
-  for key in keys { @ballots.put(key, count_ballot(@trials, key)) }
+  for key in keys { save_ballot(edit @ballots, key, count_ballot(@trials, key)) }
   for done, (hunt_id, build, _) in keys {
     invariant every i in 0..done { @is_vote_current(keys[i].0, keys[i].1) }
 
@@ -219,12 +283,15 @@ pub fn State.recount(edit self, keys: [BallotKey]) {
 }
 
 fn count_ballot(trials: Trials, key: BallotKey) -> Tally {
-  var ballot = Tally {}
-  for row in trials.all_with_key(it => it.ballot, key) {
-    if row.value().report is some(report) { ballot = ballot.with_outcome(report.outcome) }
+  Tally {
+    passes: count_results(trials, key, :pass),
+    crashes: count_results(trials, key, :crash),
+    unusable: count_results(trials, key, :unusable),
   }
+}
 
-  ballot
+fn count_results(trials: Trials, key: BallotKey, outcome: Outcome) -> Size {
+  trials.count_by(it => it.ballot, (key.0, key.1, key.2, outcome.name))
 }
 
 fn count_vote(ballots: Ballots, hunt_id: Str, build: Int) -> Vote {
@@ -238,12 +305,13 @@ fn State.is_vote_current(self, hunt_id: Str, build: Int) -> Bool {
   (@votes.get((hunt_id, build)) else Vote {}) == count_vote(@ballots, hunt_id, build)
 }
 
-// Whether the trial is one of this hunt's, has no result and hasn't expired.
+// Whether the trial is one of this hunt's, has no result, hasn't expired and isn't set aside.
 pub spec fn State.is_running(self, id: Str, hunt_id: Str, now: Moment) -> Bool {
   @trials.row(id) is some(trial)
     and trial.hunt == hunt_id
     and trial.report is none
     and now < trial.expires_at
+    and not @is_set_aside(trial)
 }
 
 // Returns the ids of the hunt's running trials.
@@ -323,7 +391,7 @@ fn State.may_hand_out(self, hunt_id: Str, build: Int, console: Str) -> Bool {
 
 pub State is saved_state.Stored {
   fn rules(before: State, after: State, edit tx: Tx) {
-    State { hunts, trials, tallies: _, ballots, votes } = after
+    State { hunts, trials, exclusions, tallies: _, ballots, votes } = after
 
     hunts_are_fixed = hunts.all_changes(before.hunts, (_, old_hunt, new_hunt) => {
       was = old_hunt else return true
@@ -337,12 +405,33 @@ pub State is saved_state.Stored {
     results_are_final = trials.all_changes(before.trials, (_, old_trial, new_trial) => {
       was = old_trial else return true
       now = new_trial else return false
-      now == was or Trial { ..now, report: none } == was
+      unmarked = Trial { ..now, is_excluded: was.is_excluded }
+      unmarked == was or Trial { ..unmarked, report: none } == was
     })
 
-    kept_results =
-      tx.keeps_rule("a trial only changes by getting its one result", results_are_final)
+    kept_results = tx.keeps_rule(
+      "a trial only changes by getting its one result, or its mark",
+      results_are_final,
+    )
     proved require kept_results
+
+    exclusions_are_kept = exclusions.all_changes(before.exclusions, (_, was, _) => was is none)
+    kept_exclusions = tx.keeps_rule("an exclusion never changes", exclusions_are_kept)
+    proved require kept_exclusions
+
+    marks_are_right = trials.all_changes(before.trials, (id, old_trial, new_trial) => {
+      trial = new_trial else return true
+      trial.is_excluded == (old_trial?.is_excluded else false)
+        or trial.is_excluded == after.excludes_trial(id)
+    })
+      and exclusions.all_changes(before.exclusions, (_, _, changed) => {
+        exclusion = changed else return true
+        trials.get(exclusion.trial)?.is_excluded == after.excludes_trial(exclusion.trial)
+      })
+
+    kept_marks =
+      tx.keeps_rule("a trial is marked just while an exclusion names it", marks_are_right)
+    proved require kept_marks
 
     // This looks at the state after the change, so it allows for a result that came with it.
     are_worth_trying = trials.all_changes(before.trials, (_, old_trial, new_trial) => {
@@ -372,14 +461,15 @@ pub State is saved_state.Stored {
 
     votes_are_current = ballots.all_changes(
       before.ballots,
-      (key, _, _) => after.is_vote_current(key.0, key.1),
+      (key, _, ballot) => ballot != Tally {} and after.is_vote_current(key.0, key.1),
     ) and votes.all_changes(before.votes, (key, _, _) => after.is_vote_current(key.0, key.1))
     kept_votes = tx.keeps_rule("a build's vote is the count of its ballots", votes_are_current)
     proved require kept_votes
   }
 }
 
-// Whether each build's `count` has moved by as much as its number of trials with this outcome.
+// Whether each build's `count` has moved by as much as its number of trials that have this
+// outcome and aren't set aside.
 inline fn counts_match(
   before: State,
   after: State,
@@ -389,7 +479,11 @@ inline fn counts_match(
   after.trials.totals_match(
     before.trials,
     key: trial => (copy trial.hunt, Int(trial.build)),
-    amount: trial => if trial.report?.outcome == outcome { 1 } else { 0 },
+    amount: trial => if trial.report?.outcome == outcome and not after.is_set_aside(trial) {
+      1
+    } else {
+      0
+    },
     totals: after.tallies,
     totals_before: before.tallies,
     total: count,
@@ -406,7 +500,11 @@ inline fn ballots_match(
   after.trials.totals_match(
     before.trials,
     key: trial => ballot_key(trial),
-    amount: trial => if trial.report?.outcome == outcome { 1 } else { 0 },
+    amount: trial => if trial.report?.outcome == outcome and not after.is_set_aside(trial) {
+      1
+    } else {
+      0
+    },
     totals: after.ballots,
     totals_before: before.ballots,
     total: count,
@@ -418,6 +516,6 @@ inline fn is_recount(before: State, after: State) -> Bool {
   after.trials.all_changes(before.trials, (_, _, _) => false)
     and after.ballots.all_changes(
       before.ballots,
-      (key, _, ballot) => ballot == count_ballot(after.trials, key),
+      (key, _, ballot) => (ballot else Tally {}) == count_ballot(after.trials, key),
     )
 }

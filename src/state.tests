@@ -160,3 +160,40 @@ test "a crash rules out a trial that is added in the same change" {
     state.trials.insert("new", trial_with(none, build: 2))
   })
 }
+
+// Saves an exclusion of the trial, and does nothing about it.
+fn State.add_exclusion(edit self, trial: Str) -> Exclusion {
+  exclusion = Exclusion { hunt: "h", trial, reason: "Faulty", made_at: Moment.epoch() }
+  @exclusions.insert("e", exclusion)
+  exclusion
+}
+
+fn State.exclude(edit self, trial: Str) {
+  exclusion = @add_exclusion(trial)
+  @apply(exclusion)
+}
+
+test "a trial is marked just when an exclusion names it" {
+  marked = Trial { ..trial_with(none), is_excluded: true }
+  expect allows(state => state.exclude("running"))
+  expect not allows(state => { _ = state.add_exclusion(each("running", "unknown")) })
+  expect not allows(state => state.trials.put(each("running", "new"), marked))
+  var excluded = sample_state()
+  excluded.exclude("running")
+  expect not excluded.allows(state => state.trials.put("running", trial_with(none)))
+}
+
+test "an excluded result leaves its build's tally, its console's ballot and the vote" {
+  expect allows(state => state.exclude("passed"))
+  expect not allows(state => {
+    state.exclude("passed")
+    match each(0..3) {
+      0 => state.tallies.put(("h", 1), Tally { passes: 1 })
+      1 => state.put_ballot(("h", 1, "bench"), Tally { passes: 1 })
+      else => {
+        state.ballots.put(("h", 1, "bench"), Tally {})
+        state.votes.put(("h", 1), Vote { consoles: 1 })
+      }
+    }
+  })
+}

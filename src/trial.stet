@@ -13,4 +13,5 @@ pub data Trial {
   claimed_at: Moment,
   expires_at: Moment,  // From then on, other trials are no longer planned around this one.
   report: Report? = none,
+  is_excluded: Bool = false,  // Whether a standing exclusion names this trial itself.
 }

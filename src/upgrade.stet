@@ -17,8 +17,9 @@ pub fn add_missing_ballots() {
 fn missing_ballots(state: State) -> List<BallotKey> {
   var missing = Set<BallotKey>()
   for row in state.trials.all() {
-    key = ballot_key(row.value())
-    if row.value().report is not none and not state.ballots.has(key) { missing.add(key) }
+    trial = row.value()
+    if trial.report is none or state.is_set_aside(trial) { continue }
+    if not state.ballots.has(ballot_key(trial)) { missing.add(ballot_key(trial)) }
   }
 
   missing.keys()

@@ -3,6 +3,7 @@ import error
 import format { Flat }
 import json { Json }
 import ./evidence { Outcome, Tally, suspect_count, total }
+import ./exclusion { Exclusion }
 import ./findings { Findings }
 import ./hunt { Hunt, Settings }
 import ./odds
@@ -19,11 +20,12 @@ pub data TrialView {
   expires_at: Moment,
   outcome: Outcome?,
   reported_at: Moment?,
+  set_aside: Bool,
 }
 
 pub TrialView is Json { writes_null = true }
 
-pub fn trial_view(id: Str, trial: Trial) -> TrialView {
+pub fn trial_view(state: State, id: Str, trial: Trial) -> TrialView {
   // A console tries this build, and sends its result under this id.
   claim result.id == id and result.build == trial.build and result.outcome == trial.report?.outcome
 
@@ -36,6 +38,31 @@ pub fn trial_view(id: Str, trial: Trial) -> TrialView {
     expires_at: trial.expires_at,
     outcome: trial.report?.outcome,
     reported_at: trial.report?.reported_at,
+    set_aside: state.is_set_aside(trial),
+  }
+}
+
+pub data ExclusionView {
+  id: Text,
+  hunt: Text,
+  trial: Text?,
+  console: Text?,
+  reason: Text,
+  made_at: Moment,
+  lifted_at: Moment?,
+}
+
+pub ExclusionView is Json { writes_null = true }
+
+pub fn exclusion_view(id: Str, exclusion: Exclusion) -> ExclusionView {
+  ExclusionView {
+    id,
+    hunt: exclusion.hunt,
+    trial: exclusion.trial,
+    console: none,
+    reason: exclusion.reason,
+    made_at: exclusion.made_at,
+    lifted_at: exclusion.lifted_at,
   }
 }
 
@@ -69,6 +96,7 @@ pub fn hunt_view(state: State, id: Str, hunt: Hunt) -> HuntView {
 pub data HuntReport {
   hunt: Flat<HuntView>,
   results: Tally,
+  results_set_aside: Int,
   running: Int,
   earliest_crash: Int?,
   estimated_crash_rate: F64,
@@ -150,9 +178,12 @@ pub fn hunt_report(state: State, id: Str, max_suspects: Size, now: Moment) -> Hu
   findings = state.findings_of(id, settings)
   tallies = findings.tallies
   ranked = suspects.outlook(settings, findings).suspects
+  results = total(tallies)
+  reported = Outcome.all.sum(outcome => state.trials.count_by(it => it.outcome, (id, outcome.name)))
   HuntReport {
     hunt: Flat(hunt_view(state, id, hunt)),
-    results: total(tallies),
+    results,
+    results_set_aside: reported - results.runs() - results.unusable,
     running: state.running_by_build(id, settings, now).sum(),
     earliest_crash: tallies
       .find_where(tally => tally.crashes > 0)
