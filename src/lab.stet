@@ -169,3 +169,15 @@ pub fn exclude(
   state.apply(exclusion)
   exclusion
 }
+
+// Makes what the exclusion names count again, unless another exclusion still sets it aside.
+pub fn lift(edit state: State, id: Str, now: Moment) -> Exclusion {
+  var exclusion = error.found(state.exclusions.get(id))
+  if exclusion.stands() {
+    exclusion.lifted_at = now
+    state.exclusions.put(id, exclusion)
+    state.apply(exclusion)
+  }
+
+  exclusion
+}

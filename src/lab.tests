@@ -160,3 +160,13 @@ test "a bad disk never widens the suspect that a hunt ends with" (
   expect lab.is_broken[first..last].all(is_broken => is_broken)
   expect report.hunt.value.status == if lab.is_broken[last] { :stuck } else { :found }
 }
+
+test "lifting may take a hunt past its limit of running trials" {
+  var state = new_state()
+  for n in 0..max_running { _ = claim_trial(edit state, "t{n}", "h", "a", start) }
+  _ = exclude(edit state, "e", "h", "t0", "Hung", start)
+  _ = claim_trial(edit state, "extra", "h", "b", start)
+  _ = lift(edit state, "e", start)
+  expect views.hunt_report(state, "h", 1, start).running == max_running + 1
+  expect refusal_of(state, "b") == "busy"
+}

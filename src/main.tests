@@ -613,15 +613,20 @@ fn exclude_trial(hunt: Str, trial: Reply, reason: Str = "Faulty") -> Reply {
   exclude(hunt, "trial", trial.text_at("id"), reason)
 }
 
+fn lift(exclusion: Reply) -> Reply {
+  anonymous().post("/exclusions/{exclusion.text_at("id")}/lift", "")
+}
+
 const two_builds = `"first_build":1,"last_build":2,"crash_rate":0.5`
 
-test "an excluded crash counts for nothing, but stays on record" {
+test "an excluded crash counts for nothing until that is lifted, and stays on record" {
   with_server(() => {
     hunt = open(two_builds)
     trial = claim_from(hunt, "a")
     expect trial.int_at("build") == 1 and trial.json_at("set_aside") == "false"
     _ = report(trial, "crash")
-    expect status_of(hunt) == "found"
+    before = anonymous().get(hunt)
+    expect before.text_at("status") == "found"
 
     made = exclude_trial(hunt, trial, "The power dipped")
     expect made.status() == 201 and "/hunts/{made.text_at("hunt")}" == hunt
@@ -643,6 +648,30 @@ test "an excluded crash counts for nothing, but stays on record" {
     expect again.status() == 200 and again.body == listed.json_at("trials.0")
     expect report(trial, "pass").status() == 409
     expect anonymous().get(hunt).body == shown.body
+
+    move_clock(1m)
+    lifted = lift(made)
+    expect lifted.status() == 200 and anonymous().get(hunt).body == before.body
+    expect lifted.is_time_near("made_at", -1m) and lifted.is_time_near("lifted_at", 0s)
+    move_clock(1m)
+    expect lift(made).status() == 200 and lift(made).body == lifted.body
+    expect anonymous().get(hunt).body == before.body
+    expect anonymous().post("/exclusions/unknown/lift", "").status() == 404
+  })
+}
+
+test "exclusions are listed oldest first, and lifting an old one again leaves a newer one standing" {
+  with_server(() => {
+    (hunt, other) = (open(one_build), open(one_build))
+    _ = exclude_trial(other, claim_from(other))
+    trial = report(claim_from(hunt), "crash")
+    first = lift(exclude_trial(hunt, trial, "One"))
+    second = exclude_trial(hunt, trial, "Two")
+    expect lift(first).status() == 200 and status_of(hunt) == "confirming"
+    expect anonymous().get("{hunt}/exclusions").json_at("exclusions")
+      == "[{first.body},{second.body}]"
+    expect paged(hunt, "exclusions", "reason") == ["One", "Two"]
+    expect anonymous().get("/hunts/unknown/exclusions").status() == 404
   })
 }
 

@@ -23,6 +23,8 @@ pub fn add_routes(edit router: http.Router<()>) {
   router.write("POST /hunts/:hunt_id/trials", claim_trial)
   router.write("PUT /trials/:id/result", report_result)
   router.write("POST /hunts/:hunt_id/exclusions", exclude)
+  router.write("POST /exclusions/:id/lift", lift)
+  router.read("GET /hunts/:hunt_id/exclusions", list_exclusions)
 }
 
 // allow(mass-assignment): the engineer chooses every one of the settings.
@@ -36,12 +38,12 @@ fn open_hunt(_: Anyone<NoLimit>, request: Request, settings: Settings) -> Respon
 }
 
 type PageSize = Int where 1 <= it <= 100
-data HuntsQuery is http.Query { from: Text = "", limit: PageSize = 50 }
+data PageQuery is http.Query { from: Text = "", limit: PageSize = 50 }
 
 data HuntPage { hunts: List<views.HuntView>, next: Text? }
 HuntPage is Json { writes_null = true }
 
-fn list_hunts(_: Anyone, request: Request, query: HuntsQuery) -> HuntPage {
+fn list_hunts(_: Anyone, request: Request, query: PageQuery) -> HuntPage {
   database.read(request, state => {
     newest_first = state.hunts.all().reversed()
     page = newest_first.page(
@@ -153,5 +155,27 @@ fn exclude(_: Anyone<NoLimit>, request: Request, hunt_id: Str, sent: NewExclusio
     id = tx.new_id()
     exclusion = lab.exclude(edit state, id, hunt_id, sent.trial, sent.reason, tx.now)
     Created(views.exclusion_view(id, exclusion)).respond()
+  })
+}
+
+fn lift(_: Anyone<NoLimit>, request: Request, id: Str) -> Response {
+  database.write(request, rules.no_caller(), (state, tx) => {
+    http.json_of(200, views.exclusion_view(id, lab.lift(edit state, id, tx.now)))
+  })
+}
+
+data ExclusionPage { exclusions: List<views.ExclusionView>, next: Text? }
+ExclusionPage is Json { writes_null = true }
+
+fn list_exclusions(_: Anyone, request: Request, hunt_id: Str, query: PageQuery) -> ExclusionPage {
+  database.read(request, state => {
+    if not state.hunts.has(hunt_id) { fail error.not_found() }
+    oldest_first = state.exclusions.all_with_key(it => it.hunt, hunt_id)
+    page = oldest_first.page(
+      query.from,
+      query.limit,
+      (id, exclusion) => some(views.exclusion_view(id, exclusion)),
+    )
+    ExclusionPage { exclusions: page.items, next: page.next }
   })
 }

@@ -415,8 +415,14 @@ pub State is saved_state.Stored {
     )
     proved require kept_results
 
-    exclusions_are_kept = exclusions.all_changes(before.exclusions, (_, was, _) => was is none)
-    kept_exclusions = tx.keeps_rule("an exclusion never changes", exclusions_are_kept)
+    exclusions_are_kept = exclusions.all_changes(before.exclusions, (_, old_one, new_one) => {
+      was = old_one else return true
+      now = new_one else return false
+      now == was or Exclusion { ..now, lifted_at: none } == was
+    })
+
+    kept_exclusions =
+      tx.keeps_rule("an exclusion only changes by being lifted", exclusions_are_kept)
     proved require kept_exclusions
 
     marks_are_right = trials.all_changes(before.trials, (id, old_trial, new_trial) => {

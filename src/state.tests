@@ -197,3 +197,21 @@ test "an excluded result leaves its build's tally, its console's ballot and the 
     }
   })
 }
+
+fn State.set_lifted_at(edit self, lifted_at: Moment?) {
+  _ = @exclusions.update("e", exclusion => exclusion.lifted_at = lifted_at)
+  @apply(@exclusions.get("e") else panic("there's an exclusion"))
+}
+
+test "an exclusion can be lifted once, and is never changed or removed" {
+  var state = sample_state()
+  state.exclude("passed")
+  expect state.allows(it => it.set_lifted_at(Moment.epoch()))
+  expect not state.allows(it => {
+    _ = it.exclusions.update("e", exclusion => exclusion.reason = "Another")
+  })
+
+  state.set_lifted_at(Moment.epoch())
+  expect not state.allows(it => it.set_lifted_at(each(none, some(Moment.epoch() + 1s))))
+  expect not state.allows(it => it.exclusions.remove("e"))
+}
