@@ -1,7 +1,7 @@
 // What consoles and engineers do to the stored data.
 import error
 import ./evidence { Outcome }
-import ./exclusion { Exclusion, Reason }
+import ./exclusion { Exclusion, Reason, Target }
 import ./hunt { Hunt }
 import ./planner
 import ./state { State }
@@ -27,7 +27,9 @@ pub fn claim_trial(
       outlook = suspects.outlook(hunt.settings, findings)
       rejected = (old state).rejected_by(hunt_id, hunt.settings, console)
       can_help = not planner.choices(outlook, findings, rejected).is_empty()
-      if hunt.closed_at is not none or (outlook.status is :found | :stuck and not can_help) {
+      if hunt.closed_at is not none
+          or (old state).excludes_console(hunt_id, console)
+          or (outlook.status is :found | :stuck and not can_help) {
         fails error.Error { status: 409, .. }
       } else if (old state).running_ids(hunt_id, now).size >= max_running {
         fails error.Error { status: 429, .. }
@@ -69,6 +71,10 @@ pub fn claim_trial(
 
   hunt = error.found(state.hunts.get(hunt_id))
   if hunt.closed_at is not none { fail error.conflict("This hunt is closed.", code: "closed") }
+  if state.excludes_console(hunt_id, console) {
+    fail error.conflict("This console is excluded from this hunt.", code: "excluded")
+  }
+
   settings = hunt.settings
   findings = state.findings_of(hunt_id, settings)
   outlook = suspects.outlook(settings, findings)
@@ -152,19 +158,24 @@ pub fn exclude(
   edit state: State,
   id: Str,
   hunt_id: Str,
-  trial: Str,
+  target: Target,
   reason: Reason,
   now: Moment,
 ) -> Exclusion {
-  if not state.hunts.has(hunt_id) or state.trials.get(trial)?.hunt != hunt_id {
-    fail error.not_found()
+  (is_in_hunt, is_excluded) = match target {
+    :trial(trial) => (state.trials.get(trial)?.hunt == hunt_id, state.excludes_trial(trial))
+    :console(name) => (
+      state.trials.count_by(it => it.console, (hunt_id, name)) > 0,
+      state.excludes_console(hunt_id, name),
+    )
   }
 
-  if state.excludes_trial(trial) {
+  if not state.hunts.has(hunt_id) or not is_in_hunt { fail error.not_found() }
+  if is_excluded {
     fail error.conflict("An exclusion of this already stands.", code: "already_excluded")
   }
 
-  exclusion = Exclusion { hunt: hunt_id, trial, reason, made_at: now }
+  exclusion = Exclusion { hunt: hunt_id, target, reason, made_at: now }
   state.exclusions.insert(id, exclusion)
   state.apply(exclusion)
   exclusion

@@ -164,7 +164,7 @@ test "a bad disk never widens the suspect that a hunt ends with" (
 test "lifting may take a hunt past its limit of running trials" {
   var state = new_state()
   for n in 0..max_running { _ = claim_trial(edit state, "t{n}", "h", "a", start) }
-  _ = exclude(edit state, "e", "h", "t0", "Hung", start)
+  _ = exclude(edit state, "e", "h", :trial("t0"), "Hung", start)
   _ = claim_trial(edit state, "extra", "h", "b", start)
   _ = lift(edit state, "e", start)
   expect views.hunt_report(state, "h", 1, start).running == max_running + 1

@@ -705,6 +705,99 @@ test "a running trial that is excluded isn't waited for, and doesn't make a seco
   })
 }
 
+test "an excluded console gets no trial, and its late result only counts once that is lifted" {
+  with_server(() => {
+    hunt = open(one_build)
+    (sound, faulty) = (claim_from(hunt, "a"), claim_from(hunt, "b"))
+    _ = report(sound, "pass")
+    made = exclude(hunt, "console", "b")
+    expect made.text_at("console") == "b" and made.json_at("trial") == "null"
+    expect anonymous().get(hunt).int_at("running") == 0 and refusal(hunt, "b") == "excluded"
+    expect claim_from(open(one_build), "b").status() == 201
+    expect report(faulty, "crash").status() == 200
+    if each(false, true) {
+      power_loss()
+      start([])
+    }
+
+    shown = anonymous().get(hunt)
+    expect shown.text_at("status") == "confirming" and shown.int_at("results_set_aside") == 1
+    expect shown.json_at("results") == json.encode(Tally { passes: 1 })
+    _ = lift(made)
+    expect status_of(hunt) == "found"
+    expect anonymous().get(hunt).json_at("results") == json.encode(Tally { passes: 1, crashes: 1 })
+  })
+}
+
+test "a trial and its console may both be excluded, and it counts once both are lifted" {
+  with_server(() => {
+    hunt = open(one_build)
+    trial = report(claim_from(hunt, "a"), "crash")
+    (of_trial, of_console) =
+      (exclude_trial(hunt, trial, "One"), exclude(hunt, "console", "a", "Two"))
+    expect anonymous().get(hunt).int_at("results_set_aside") == 1
+    for again in [exclude_trial(hunt, trial), exclude(hunt, "console", "a")] {
+      expect again.status() == 409 and again.text_at("error") == "already_excluded"
+    }
+
+    _ = lift(of_console)
+    expect status_of(hunt) == "confirming" and claim_from(hunt, "a").int_at("build") == 7
+    _ = lift(of_trial)
+    expect status_of(hunt) == "found"
+    anew = exclude_trial(hunt, trial, "Three")
+    expect anew.status() == 201 and anew.text_at("id") != of_trial.text_at("id")
+    expect paged(hunt, "exclusions", "reason") == ["One", "Two", "Three"]
+    listed = anonymous().get("{hunt}/exclusions")
+    expect [0, 1, 2].filter(n => listed.json_at("exclusions.{n}.lifted_at") == "null") == [2]
+  })
+}
+
+test "an excluded console isn't waited for, and a closed hunt stays closed" {
+  with_server(() => {
+    hunt = found_by_one_console()
+    expect claim_from(hunt, "b").int_at("build") == 1 and status_of(hunt) == "confirming"
+    made = exclude(hunt, "console", "b")
+    expect status_of(hunt) == "found" and leader_of(hunt) == (1, 2)
+    expect refusal(hunt, "b") == "excluded"
+    closed_at = anonymous().post("{hunt}/close", "").text_at("closed_at")
+    expect refusal(hunt, "b") == "closed"
+    expect lift(made).status() == 200 and status_of(hunt) == "confirming"
+    expect exclude(hunt, "console", "a").status() == 201
+    expect anonymous().get(hunt).text_at("closed_at") == closed_at
+  })
+}
+
+test "an exclusion needs a reason, and just one trial or console of its own hunt" {
+  with_server(() => {
+    hunt = open(one_build)
+    (trial, foreign) = (claim_from(hunt, "a"), claim_from(open(one_build), "b"))
+    for body in [
+      json.object()
+        .put("trial", trial.text_at("id"))
+        .put("console", "a")
+        .put("reason", "Both")
+        .finish(),
+      `{"reason":"Neither"}`,
+      `{"trial":null,"console":null,"reason":"Neither"}`,
+      `{"console":"a"}`,
+      `{"console":"a","reason":""}`,
+      `{"console":"","reason":"No name"}`,
+    ] {
+      expect anonymous().post("{hunt}/exclusions", body).status() == 400
+    }
+
+    expect exclude(hunt, "console", "a", "é".repeat(501)).status() == 400
+    for name in ["A", "b"] { expect exclude(hunt, "console", name).status() == 404 }
+    for id in [foreign.text_at("id"), "", "x".repeat(60_000)] {
+      expect exclude(hunt, "trial", id).status() == 404
+    }
+
+    expect exclude("/hunts/unknown", "console", "a").status() == 404
+    expect anonymous().get("{hunt}/exclusions").body == `{"exclusions":[],"next":null}`
+    expect exclude(hunt, "console", "a", "é".repeat(500)).status() == 201
+  })
+}
+
 fn float_at(reply: Reply, path: Str) -> F64 { json.decode<F64>(reply.json_at(path)) }
 
 fn counts_at(reply: Reply, path: Str) -> Counts? { json.decode<Counts?>(reply.json_at(path)) }

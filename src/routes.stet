@@ -6,7 +6,7 @@ import server/http { Anyone, Created, NoLimit, Reply, Request, Response }
 import server/rules
 import server/verbs { Verbs }
 import ./evidence { Outcome }
-import ./exclusion { Reason }
+import ./exclusion { Reason, Target }
 import ./hunt { Build, Hunt, Settings, max_builds }
 import ./lab
 import ./state { database }
@@ -148,12 +148,21 @@ fn report_result(_: Anyone<NoLimit>, request: Request, id: Str, sent: SentResult
   })
 }
 
-data NewExclusion is Json { trial: Text, reason: Reason }
+data NewExclusion is Json { trial: Text?, console: ConsoleName?, reason: Reason }
+
+fn NewExclusion.target(self) -> Target {
+  match (@trial, @console) {
+    (some(id), none) => :trial(id)
+    (none, some(name)) => :console(name)
+    else => fail error.bad_request("Give exactly one of trial and console.")
+  }
+}
 
 fn exclude(_: Anyone<NoLimit>, request: Request, hunt_id: Str, sent: NewExclusion) -> Response {
+  target = sent.target()
   database.write(request, rules.no_caller(), (state, tx) => {
     id = tx.new_id()
-    exclusion = lab.exclude(edit state, id, hunt_id, sent.trial, sent.reason, tx.now)
+    exclusion = lab.exclude(edit state, id, hunt_id, target, sent.reason, tx.now)
     Created(views.exclusion_view(id, exclusion)).respond()
   })
 }

@@ -63,19 +63,33 @@ pub type Exclusions = store.Table<Text, Exclusion, store.InMemory, ExclusionInde
 
 pub data ExclusionIndexes {
   pub hunt: store.Index<Text>,
-  pub trial: store.Index<Text>,  // those that stand, by the trial that they name
+
+  // These only have the exclusions that stand.
+  pub trial: store.Index<Text>,
+  pub console: store.Index<(Text, Text)>,  // by hunt and console
 }
 
 ExclusionIndexes is store.Indexes<Text, Exclusion> {
   fn add_keys(edit self, _id: Text, exclusion: Exclusion) {
     @hunt.add(exclusion.hunt)
-    if exclusion.stands() { @trial.add_unique(exclusion.trial) }
+    if not exclusion.stands() { return }
+    match exclusion.target {
+      :trial(id) => @trial.add_unique(id)
+      :console(name) => @console.add_unique((exclusion.hunt, name))
+    }
   }
 }
 
 pub fn State.excludes_trial(self, id: Str) -> Bool { @exclusions.count_by(it => it.trial, id) > 0 }
 
-pub fn State.is_set_aside(self, trial: Trial) -> Bool { trial.is_excluded }
+pub fn State.excludes_console(self, hunt_id: Str, console: Str) -> Bool {
+  @exclusions.count_by(it => it.console, (hunt_id, console)) > 0
+}
+
+// A console's trials aren't marked one by one, since it may have more than one change can write.
+pub fn State.is_set_aside(self, trial: Trial) -> Bool {
+  trial.is_excluded or @excludes_console(trial.hunt, trial.console)
+}
 
 pub type BallotKey = (Text, Int, Text)  // a hunt, a build and a console
 
@@ -178,35 +192,20 @@ pub spec fn State.is_shared(self, hunt_id: Str) -> Bool {
 fn State.has_several_consoles(self, hunt_id: Str) -> Bool {
   claim result == @is_shared(hunt_id)
 
-  // Any one of the hunt's trials will do to compare the rest with.
-  for row in @trials.all_by(it => it.claimer).under(hunt_id) {
-    return @has_other_console(hunt_id, row.value().console)
-  }
-
-  false
+  // No name is empty, so they all come after "".
+  first = @counted_console_after(hunt_id, "") else return false
+  @counted_console_after(hunt_id, first) is not none
 }
 
-fn State.has_other_console(self, hunt_id: Str, console: Str) -> Bool {
-  claim result == any id: Text { @is_by_other(id, hunt_id, console) }
-
-  for row in @trials.all_by(it => it.claimer).under(hunt_id).before((hunt_id, console)) {
-    prove @is_by_other(row.key(), hunt_id, console)
-    return true
+// Returns the next console, in order of name, that has a trial that isn't set aside. It steps over
+// an excluded console's trials all at once.
+fn State.counted_console_after(self, hunt_id: Str, start: Str) -> Text? {
+  var console: Text = start
+  loop {
+    later = @trials.all_by(it => it.claimer).under(hunt_id).after((hunt_id, console))
+    console = (try later.limit(1).values().first()).console
+    if not @excludes_console(hunt_id, console) { return console }
   }
-
-  for row in @trials.all_by(it => it.claimer).under(hunt_id).after((hunt_id, console)) {
-    prove @is_by_other(row.key(), hunt_id, console)
-    return true
-  }
-
-  false
-}
-
-spec fn State.is_by_other(self, id: Str, hunt_id: Str, console: Str) -> Bool {
-  @trials.row(id) is some(trial)
-    and trial.hunt == hunt_id
-    and trial.console != console
-    and not @is_set_aside(trial)
 }
 
 // Returns whether the console rejects each of the hunt's builds, oldest first.
@@ -235,11 +234,7 @@ pub fn State.update_trial(edit self, id: Str, trial: Trial) {
   was = @trials.get(id) else panic("only a saved trial is updated")
   (lost, gained) = (@counted(was), @counted(trial))
   @trials.put(id, trial)
-  if lost == gained { return }
-  tally = @tallies.get((trial.hunt, trial.build)) else Tally {}
-  @tallies.put((trial.hunt, trial.build), tally.replacing(lost, gained))
-  ballot = @ballots.get(ballot_key(trial)) else Tally {}
-  @put_ballot(ballot_key(trial), ballot.replacing(lost, gained))
+  if lost != gained { @move_counts(ballot_key(trial), lost, gained) }
 }
 
 // What the trial adds to its build's tally, and to its console's ballot.
@@ -250,8 +245,30 @@ fn State.counted(self, trial: Trial) -> Tally {
 
 // Brings what an exclusion names into line with it, once it has been made or lifted.
 pub fn State.apply(edit self, exclusion: Exclusion) {
-  trial = @trials.get(exclusion.trial) else panic("an exclusion names a saved trial")
-  @update_trial(exclusion.trial, Trial { ..trial, is_excluded: @excludes_trial(exclusion.trial) })
+  match exclusion.target {
+    :trial(id) => {
+      trial = @trials.get(id) else panic("an exclusion names a saved trial")
+      @update_trial(id, Trial { ..trial, is_excluded: @excludes_trial(id) })
+    }
+    :console(name) => @recount_console(exclusion.hunt, name)
+  }
+}
+
+// The work depends on the number of builds, and not on how many results the console has.
+fn State.recount_console(edit self, hunt_id: Str, console: Str) {
+  settings = @hunts.get(hunt_id)?.settings else panic("an exclusion is in a saved hunt")
+  for build in settings.first_build..=settings.last_build {
+    key: BallotKey = (hunt_id, build, console)
+    (lost, gained) = (@ballots.get(key) else Tally {}, @count_ballot(key))
+    if lost != gained { @move_counts(key, lost, gained) }
+  }
+}
+
+// Moves a console's ballot and its build's tally together.
+fn State.move_counts(edit self, key: BallotKey, lost: Tally, gained: Tally) {
+  tally = @tallies.get((key.0, key.1)) else Tally {}
+  @tallies.put((key.0, key.1), tally.replacing(lost, gained))
+  @put_ballot(key, (@ballots.get(key) else Tally {}).replacing(lost, gained))
 }
 
 // Saves a console's ballot, and brings its build's vote up to date.
@@ -274,7 +291,11 @@ pub fn State.recount(edit self, keys: [BallotKey]) {
 
   claim every key in keys { @is_vote_current(key.0, key.1) }
 
-  for key in keys { save_ballot(edit @ballots, key, count_ballot(@trials, key)) }
+  for key in keys {
+    ballot = @count_ballot(key)
+    save_ballot(edit @ballots, key, ballot)
+  }
+
   for done, (hunt_id, build, _) in keys {
     invariant every i in 0..done { @is_vote_current(keys[i].0, keys[i].1) }
 
@@ -282,11 +303,13 @@ pub fn State.recount(edit self, keys: [BallotKey]) {
   }
 }
 
-fn count_ballot(trials: Trials, key: BallotKey) -> Tally {
+// Counts the console's results for the build that aren't set aside.
+fn State.count_ballot(self, key: BallotKey) -> Tally {
+  if @excludes_console(key.0, key.2) { return Tally {} }
   Tally {
-    passes: count_results(trials, key, :pass),
-    crashes: count_results(trials, key, :crash),
-    unusable: count_results(trials, key, :unusable),
+    passes: count_results(@trials, key, :pass),
+    crashes: count_results(@trials, key, :crash),
+    unusable: count_results(@trials, key, :unusable),
   }
 }
 
@@ -322,12 +345,7 @@ pub fn State.running_ids(self, hunt_id: Str, now: Moment) -> List<Text> {
   tested claim result.all_distinct(id => id)
 
   ids = @trials.all_by(it => it.awaited).under(hunt_id).after((hunt_id, now)).keys()
-  prove every id in ids { @is_running(id, hunt_id, now) }
-  prove every id: Text {
-    if @is_running(id, hunt_id, now) { ids.has(id) }
-  }
-
-  ids
+  ids.filter(id => @trials.get(id) is some(trial) and not @is_set_aside(trial))
 }
 
 // Returns how many trials are running on each of the hunt's builds, oldest first.
@@ -357,7 +375,7 @@ pub fn State.running_by_build(self, hunt_id: Str, settings: Settings, now: Momen
 }
 
 // Whether the hunt is open, the build is in its range, is usable or in doubt and has no crash
-// before it, and the console doesn't reject it.
+// before it, and the console doesn't reject it and isn't excluded.
 pub spec fn State.is_worth_trying(self, hunt_id: Str, build: Int, console: Str) -> Bool {
   hunt = @hunts.row(hunt_id) else return false
   vote = @stored_vote(hunt_id, build)
@@ -365,6 +383,7 @@ pub spec fn State.is_worth_trying(self, hunt_id: Str, build: Int, console: Str) 
     and hunt.settings.first_build <= build <= hunt.settings.last_build
     and (vote.is_usable() or vote.is_in_doubt())
     and not @is_rejected(hunt_id, build, console)
+    and not @excludes_console(hunt_id, console)
     and not @is_ruled_out(hunt_id, hunt.settings, build)
 }
 
@@ -385,6 +404,7 @@ fn State.may_hand_out(self, hunt_id: Str, build: Int, console: Str) -> Bool {
     }
   }
 
+  if @excludes_console(hunt_id, console) { return false }
   vote = @votes.get((hunt_id, build)) else Vote {}
   vote.allows_trials() and not is_rejection(@ballots.get((hunt_id, build, console)) else Tally {})
 }
@@ -425,16 +445,18 @@ pub State is saved_state.Stored {
       tx.keeps_rule("an exclusion only changes by being lifted", exclusions_are_kept)
     proved require kept_exclusions
 
-    marks_are_right = trials.all_changes(before.trials, (id, old_trial, new_trial) => {
+    marks_are_wanted = trials.all_changes(before.trials, (id, old_trial, new_trial) => {
       trial = new_trial else return true
       trial.is_excluded == (old_trial?.is_excluded else false)
         or trial.is_excluded == after.excludes_trial(id)
     })
-      and exclusions.all_changes(before.exclusions, (_, _, changed) => {
-        exclusion = changed else return true
-        trials.get(exclusion.trial)?.is_excluded == after.excludes_trial(exclusion.trial)
-      })
 
+    targets_are_marked = exclusions.all_changes(before.exclusions, (_, _, exclusion) => {
+      some(:trial(id)) = exclusion?.target else return true
+      trials.get(id)?.is_excluded == after.excludes_trial(id)
+    })
+
+    marks_are_right = marks_are_wanted and targets_are_marked
     kept_marks =
       tx.keeps_rule("a trial is marked just while an exclusion names it", marks_are_right)
     proved require kept_marks
@@ -449,9 +471,27 @@ pub State is saved_state.Stored {
       tx.keeps_rule("a new trial is of a suspect that its console may run", are_worth_trying)
     proved require kept_builds
 
-    counted_once = counts_match(before, after, :pass, tally => tally.passes)
-      and counts_match(before, after, :crash, tally => tally.crashes)
-      and counts_match(before, after, :unusable, tally => tally.unusable)
+    // Excluding a console or lifting that changes no trial, so it has its own rule for the counts.
+    consoles_are_recounted = exclusions.all_changes(before.exclusions, (_, _, exclusion) => {
+      some(Exclusion { hunt, target: :console(name), .. }) = exclusion else return true
+      is_console_recount(before, after, hunt, name)
+    })
+
+    kept_consoles = tx.keeps_rule(
+      "a console's results count just while it isn't excluded",
+      consoles_are_recounted,
+    )
+    proved require kept_consoles
+
+    names_console = not exclusions.all_changes(
+      before.exclusions,
+      (_, _, exclusion) => exclusion?.target is not some(:console(_)),
+    )
+
+    counted_once = names_console
+      or (counts_match(before, after, :pass, tally => tally.passes)
+        and counts_match(before, after, :crash, tally => tally.crashes)
+        and counts_match(before, after, :unusable, tally => tally.unusable))
     kept_counts = tx.keeps_rule("each result is counted once, for its own build", counted_once)
     proved require kept_counts
 
@@ -460,7 +500,7 @@ pub State is saved_state.Stored {
       and ballots_match(before, after, :unusable, ballot => ballot.unusable)
 
     // Results that were saved before there were ballots get theirs later (src/upgrade.stet).
-    are_ballots_right = cast_once or is_recount(before, after)
+    are_ballots_right = names_console or cast_once or is_recount(before, after)
     kept_ballots =
       tx.keeps_rule("each result is counted once, for its own console", are_ballots_right)
     proved require kept_ballots
@@ -474,6 +514,10 @@ pub State is saved_state.Stored {
   }
 }
 
+fn State.counts_as(self, trial: Trial, outcome: Outcome) -> Bool {
+  trial.report?.outcome == outcome and not @is_set_aside(trial)
+}
+
 // Whether each build's `count` has moved by as much as its number of trials that have this
 // outcome and aren't set aside.
 inline fn counts_match(
@@ -485,11 +529,7 @@ inline fn counts_match(
   after.trials.totals_match(
     before.trials,
     key: trial => (copy trial.hunt, Int(trial.build)),
-    amount: trial => if trial.report?.outcome == outcome and not after.is_set_aside(trial) {
-      1
-    } else {
-      0
-    },
+    amount: trial => if after.counts_as(trial, outcome) { 1 } else { 0 },
     totals: after.tallies,
     totals_before: before.tallies,
     total: count,
@@ -506,11 +546,7 @@ inline fn ballots_match(
   after.trials.totals_match(
     before.trials,
     key: trial => ballot_key(trial),
-    amount: trial => if trial.report?.outcome == outcome and not after.is_set_aside(trial) {
-      1
-    } else {
-      0
-    },
+    amount: trial => if after.counts_as(trial, outcome) { 1 } else { 0 },
     totals: after.ballots,
     totals_before: before.ballots,
     total: count,
@@ -522,6 +558,34 @@ inline fn is_recount(before: State, after: State) -> Bool {
   after.trials.all_changes(before.trials, (_, _, _) => false)
     and after.ballots.all_changes(
       before.ballots,
-      (key, _, ballot) => (ballot else Tally {}) == count_ballot(after.trials, key),
+      (key, _, ballot) => (ballot else Tally {}) == after.count_ballot(key),
     )
+}
+
+// Whether no trial has changed, the console's ballots are just what its trials say, the tallies
+// have moved with them, and no other ballot or tally has changed.
+inline fn is_console_recount(before: State, after: State, hunt_id: Str, console: Str) -> Bool {
+  settings = after.hunts.get(hunt_id)?.settings else return false
+  (first, last) = (settings.first_build, settings.last_build)
+  after.trials.all_changes(before.trials, (_, _, _) => false)
+    and after.ballots.all_changes(
+      before.ballots,
+      (key, _, _) => key.0 == hunt_id and first <= key.1 <= last and key.2 == console,
+    )
+    and after.tallies.all_changes(
+      before.tallies,
+      (key, _, _) => key.0 == hunt_id and first <= key.1 <= last,
+    )
+    and every build in first..=last {
+      key: BallotKey = (hunt_id, build, console)
+      (after.ballots.get(key) else Tally {}) == after.count_ballot(key)
+        and after.others_results(key) == before.others_results(key)
+    }
+}
+
+// The passes, crashes and unusable reports in a build's tally that aren't in this console's ballot.
+fn State.others_results(self, key: BallotKey) -> (Int, Int, Int) {
+  tally = @tallies.get((key.0, key.1)) else Tally {}
+  own = @ballots.get(key) else Tally {}
+  (tally.passes - own.passes, tally.crashes - own.crashes, tally.unusable - own.unusable)
 }

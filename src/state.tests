@@ -1,4 +1,5 @@
 // These tests break the rules in `State.rules` on purpose, so that it's noticed if one is weakened.
+import ./exclusion { Target }
 import ./trial { Report }
 
 fn trial_with(outcome: Outcome?, build: Int = 1) -> Trial {
@@ -161,32 +162,34 @@ test "a crash rules out a trial that is added in the same change" {
   })
 }
 
-// Saves an exclusion of the trial, and does nothing about it.
-fn State.add_exclusion(edit self, trial: Str) -> Exclusion {
-  exclusion = Exclusion { hunt: "h", trial, reason: "Faulty", made_at: Moment.epoch() }
+// Saves an exclusion, and does nothing about it.
+fn State.add_exclusion(edit self, target: Target) -> Exclusion {
+  exclusion = Exclusion { hunt: "h", target, reason: "Faulty", made_at: Moment.epoch() }
   @exclusions.insert("e", exclusion)
   exclusion
 }
 
-fn State.exclude(edit self, trial: Str) {
-  exclusion = @add_exclusion(trial)
+fn State.exclude(edit self, target: Target) {
+  exclusion = @add_exclusion(target)
   @apply(exclusion)
 }
 
 test "a trial is marked just when an exclusion names it" {
   marked = Trial { ..trial_with(none), is_excluded: true }
-  expect allows(state => state.exclude("running"))
-  expect not allows(state => { _ = state.add_exclusion(each("running", "unknown")) })
+  expect allows(state => state.exclude(:trial("running")))
+  expect not allows(state => { _ = state.add_exclusion(:trial(each("running", "unknown"))) })
   expect not allows(state => state.trials.put(each("running", "new"), marked))
   var excluded = sample_state()
-  excluded.exclude("running")
+  excluded.exclude(:trial("running"))
   expect not excluded.allows(state => state.trials.put("running", trial_with(none)))
 }
 
 test "an excluded result leaves its build's tally, its console's ballot and the vote" {
-  expect allows(state => state.exclude("passed"))
+  target = each(Target.trial("passed"), Target.console("bench"))
+  expect allows(state => state.exclude(target))
+  expect not allows(state => { _ = state.add_exclusion(target) })
   expect not allows(state => {
-    state.exclude("passed")
+    state.exclude(target)
     match each(0..3) {
       0 => state.tallies.put(("h", 1), Tally { passes: 1 })
       1 => state.put_ballot(("h", 1, "bench"), Tally { passes: 1 })
@@ -205,7 +208,7 @@ fn State.set_lifted_at(edit self, lifted_at: Moment?) {
 
 test "an exclusion can be lifted once, and is never changed or removed" {
   var state = sample_state()
-  state.exclude("passed")
+  state.exclude(each(Target.trial("passed"), Target.console("bench")))
   expect state.allows(it => it.set_lifted_at(Moment.epoch()))
   expect not state.allows(it => {
     _ = it.exclusions.update("e", exclusion => exclusion.reason = "Another")
@@ -214,4 +217,34 @@ test "an exclusion can be lifted once, and is never changed or removed" {
   state.set_lifted_at(Moment.epoch())
   expect not state.allows(it => it.set_lifted_at(each(none, some(Moment.epoch() + 1s))))
   expect not state.allows(it => it.exclusions.remove("e"))
+}
+
+test "excluding a console changes no other count, and lifting that brings its own back" {
+  expect not allows(state => {
+    state.exclude(:console("bench"))
+    match each(0..5) {
+      0 => state.tallies.put(("h", 2), Tally { crashes: 1 })
+      1 => state.tallies.put(("h", 5), Tally { crashes: 1 })
+      2 => state.tallies.put(("g", 1), Tally { crashes: 1 })
+      3 => state.put_ballot(("h", 1, "other"), Tally { passes: 1 })
+      else => state.trials.insert("new", Trial { ..trial_with(:pass), console: "other" })
+    }
+  })
+
+  var state = sample_state()
+  state.exclude(:console("bench"))
+  expect not state.allows(it => {
+    _ = it.exclusions.update("e", exclusion => exclusion.lifted_at = Moment.epoch())
+  })
+}
+
+test "an excluded console gets no trial, and its late result isn't counted" {
+  var state = sample_state()
+  state.exclude(:console("bench"))
+  expect not state.allows_trial(1)
+  expect state.allows(it => it.trials.put("running", trial_with(:crash)))
+  expect not state.allows(it => {
+    it.trials.put("running", trial_with(:crash))
+    it.move_counts(("h", 1, "bench"), Tally {}, Tally { crashes: 1 })
+  })
 }

@@ -58,8 +58,8 @@ pub fn exclusion_view(id: Str, exclusion: Exclusion) -> ExclusionView {
   ExclusionView {
     id,
     hunt: exclusion.hunt,
-    trial: exclusion.trial,
-    console: none,
+    trial: if exclusion.target is :trial(trial) { some(trial) } else { none },
+    console: if exclusion.target is :console(name) { some(name) } else { none },
     reason: exclusion.reason,
     made_at: exclusion.made_at,
     lifted_at: exclusion.lifted_at,
