@@ -798,6 +798,48 @@ test "an exclusion needs a reason, and just one trial or console of its own hunt
   })
 }
 
+test "consoles are listed with all of their results, even those that are set aside" {
+  with_server(() => {
+    hunt = open(one_build)
+    trials = ["b", "b", "b", "a"].map(console => claim_from(hunt, console))
+    _ = report(trials[0], "pass")
+    _ = report(trials[1], "crash")
+    _ = report(trials[3], "unusable")
+    _ = exclude_trial(hunt, trials[1])
+    listed = anonymous().get("{hunt}/consoles")
+    expect listed.int_at("consoles.size") == 2 and listed.json_at("next") == "null"
+    expect listed.json_at("consoles.0")
+      == `{"console":"a","excluded":false,"running":0,"results":{"passes":0,"crashes":0,`
+        + `"unusable":1},"results_set_aside":0,"earliest_crash":null}`
+    expect listed.json_at("consoles.1")
+      == `{"console":"b","excluded":false,"running":1,"results":{"passes":1,"crashes":1,`
+        + `"unusable":0},"results_set_aside":1,"earliest_crash":7}`
+    expect paged(hunt, "trials", "id", "console=b&outcome=crash") == [trials[1].text_at("id")]
+    expect paged(hunt, "trials", "id", "console=a&outcome=crash").is_empty()
+
+    _ = exclude(hunt, "console", "b")
+    expect anonymous().get("{hunt}/consoles").json_at("consoles.1")
+      == `{"console":"b","excluded":true,"running":0,"results":{"passes":1,"crashes":1,`
+        + `"unusable":0},"results_set_aside":2,"earliest_crash":7}`
+    expect anonymous().get("/hunts/unknown/consoles").status() == 404
+  })
+}
+
+test "consoles are paged in order of name, whatever their names hold" {
+  with_server(() => {
+    (_, hunt, _) = (claim_from(open(one_build)), open(one_build), claim_from(open(one_build)))
+    expect paged(hunt, "consoles", "console").is_empty()
+    names: List<Text> = ["\u{0}", "B", "a", "a\u{0}", "a &b=/#", "ab", "é", "💾".repeat(100)]
+    for name in names.reversed() + names { _ = claim_from(hunt, name) }
+    expect paged(hunt, "consoles", "console") == names
+    for cursor in ["nonsense", "ff"] {
+      expect anonymous().get("{hunt}/consoles?from={cursor}").int_at("consoles.size") == names.size
+    }
+
+    expect anonymous().get("{hunt}/consoles?limit=101").status() == 400
+  })
+}
+
 fn float_at(reply: Reply, path: Str) -> F64 { json.decode<F64>(reply.json_at(path)) }
 
 fn counts_at(reply: Reply, path: Str) -> Counts? { json.decode<Counts?>(reply.json_at(path)) }

@@ -1,5 +1,6 @@
 // The HTTP routes. Nobody signs in, and a lab's consoles may share one address, so no route has a
 // rate limit.
+import codec
 import error
 import json { Json }
 import server/http { Anyone, Created, NoLimit, Reply, Request, Response }
@@ -25,6 +26,7 @@ pub fn add_routes(edit router: http.Router<()>) {
   router.write("POST /hunts/:hunt_id/exclusions", exclude)
   router.write("POST /exclusions/:id/lift", lift)
   router.read("GET /hunts/:hunt_id/exclusions", list_exclusions)
+  router.read("GET /hunts/:hunt_id/consoles", list_consoles)
 }
 
 // allow(mass-assignment): the engineer chooses every one of the settings.
@@ -186,5 +188,23 @@ fn list_exclusions(_: Anyone, request: Request, hunt_id: Str, query: PageQuery) 
       (id, exclusion) => some(views.exclusion_view(id, exclusion)),
     )
     ExclusionPage { exclusions: page.items, next: page.next }
+  })
+}
+
+data ConsolePage { consoles: List<views.ConsoleView>, next: Text? }
+ConsolePage is Json { writes_null = true }
+
+// A cursor is the page's last name in hex, so that it can go in a URL as it is. As in the other
+// lists, one that can't be read gets the first page.
+fn list_consoles(_: Anyone, request: Request, hunt_id: Str, query: PageQuery) -> ConsolePage {
+  start = codec.from_hex(query.from)?.into_text() else ""
+  now = Clock.now()
+  database.read(request, state => {
+    if not state.hunts.has(hunt_id) { fail error.not_found() }
+    names = state.consoles_after(hunt_id, start, query.limit + 1)
+    ConsolePage {
+      consoles: views.console_views(state, hunt_id, names.first_items(query.limit), now),
+      next: if names.size > query.limit { some(codec.hex(names[query.limit - 1])) } else { none },
+    }
   })
 }

@@ -29,10 +29,12 @@ pub type Trials = store.Table<Text, Trial, store.InMemory, TrialIndexes>
 
 pub data TrialIndexes {
   pub hunt: store.Index<Text>,
-  pub build: store.Index<(Text, Int)>,                   // by hunt and build
-  pub console: store.Index<(Text, Text)>,                // by hunt and console
-  pub outcome: store.Index<(Text, Text)>,                // by hunt and outcome
+  pub build: store.Index<(Text, Int)>,  // by hunt and build
+  pub console: store.Index<(Text, Text)>,  // by hunt and console
+  pub outcome: store.Index<(Text, Text)>,  // by hunt and outcome
   pub console_outcome: store.Index<(Text, Text, Text)>,  // by hunt, console and outcome
+  pub crash: store.Index<(Text, Text, Int)>,  // those that crashed, by hunt, console and build
+  pub excluded_result: store.Index<(Text, Text)>,  // by hunt and console
 
   // These leave out the trials that an exclusion names.
   pub claimer: store.Index<(Text, Text)>,            // by hunt and console
@@ -48,6 +50,8 @@ TrialIndexes is store.Indexes<Text, Trial> {
     if trial.report is some(report) {
       @outcome.add((trial.hunt, report.outcome.name))
       @console_outcome.add((trial.hunt, trial.console, report.outcome.name))
+      if report.outcome is :crash { @crash.add((trial.hunt, trial.console, trial.build)) }
+      if trial.is_excluded { @excluded_result.add((trial.hunt, trial.console)) }
     }
 
     if trial.is_excluded { return }
@@ -206,6 +210,20 @@ fn State.counted_console_after(self, hunt_id: Str, start: Str) -> Text? {
     console = (try later.limit(1).values().first()).console
     if not @excludes_console(hunt_id, console) { return console }
   }
+}
+
+// Returns up to `limit` of the consoles that have claimed trials in the hunt, in order of name and
+// from the first that comes after `start`.
+pub fn State.consoles_after(self, hunt_id: Str, start: Str, limit: Size) -> List<Text> {
+  var names = List<Text>()
+  while names.size < limit {
+    later =
+      @trials.all_by(it => it.console).under(hunt_id).after((hunt_id, names.last() else start))
+    trial = later.limit(1).values().first() else break
+    names.push(trial.console)
+  }
+
+  names
 }
 
 // Returns whether the console rejects each of the hunt's builds, oldest first.

@@ -283,3 +283,46 @@ pub fn build_list(state: State, id: Str, now: Moment) -> BuildList {
 
   BuildList { builds }
 }
+
+// So that an engineer can judge the console, `results` and `earliest_crash` include what's set
+// aside.
+pub data ConsoleView {
+  console: Text,
+  excluded: Bool,
+  running: Int,
+  results: Tally,
+  results_set_aside: Int,
+  earliest_crash: Int?,
+}
+
+pub ConsoleView is Json { writes_null = true }
+
+pub fn console_views(state: State, hunt_id: Str, names: [Text], now: Moment) -> List<ConsoleView> {
+  running = state.trials.get_all(state.running_ids(hunt_id, now))
+  names.map(name => {
+    results = Tally {
+      passes: count_outcome(state, hunt_id, name, :pass),
+      crashes: count_outcome(state, hunt_id, name, :crash),
+      unusable: count_outcome(state, hunt_id, name, :unusable),
+    }
+
+    excluded = state.excludes_console(hunt_id, name)
+    crashes = state.trials.all_by(it => it.crash).under((hunt_id, name))
+    ConsoleView {
+      console: name,
+      excluded,
+      running: running.count(((_, trial)) => trial.console == name),
+      results,
+      results_set_aside: if excluded {
+        results.runs() + results.unusable
+      } else {
+        state.trials.count_by(it => it.excluded_result, (hunt_id, name))
+      },
+      earliest_crash: crashes.limit(1).values().first()?.build,
+    }
+  })
+}
+
+fn count_outcome(state: State, hunt_id: Str, console: Str, outcome: Outcome) -> Size {
+  state.trials.count_by(it => it.console_outcome, (hunt_id, console, outcome.name))
+}
