@@ -50,6 +50,59 @@ test "the report is the same however the results are shuffled or repeated" (
   expect report_after(results, shuffled) == report_after(results, in_order)
 }
 
+// A number picks one of the trials or exclusions, and wraps around.
+type Event = send(u8, Outcome) | exclude_trial(u8) | exclude_console(Bench) | lift(u8)
+
+// Returns a state that only has the trials that no standing exclusion names, and has never had an
+// exclusion.
+fn without_excluded(state: State) -> State {
+  named = state.exclusions.all().values().filter(it => it.lifted_at is none).map(it => it.target)
+  var alone = new_state()
+  for (id, trial) in state.trials.all().to_list() {
+    if named.has(:trial(id)) or named.has(:console(trial.console)) { continue }
+    alone.trials.insert(id, Trial { ..trial, report: none, is_excluded: false })
+    if trial.report is some(report) { _ = record_result(edit alone, id, report.outcome, start) }
+  }
+
+  alone
+}
+
+fn shown(state: State) -> Text {
+  json.encode(views.HuntReport { ..views.hunt_report(state, "h", 4, start), results_set_aside: 0 })
+    + json.encode(views.build_list(state, "h", start))
+}
+
+test "a hunt shows just what its other trials alone would give" (
+  consoles: [Bench; 8],
+  events: [Event],
+) {
+  var state = new_state(), made = List<Text>()
+  for n, console in consoles {
+    _ = claim_trial(edit state, "t{n}", "h", console.name, start)
+  }
+
+  for n, event in events.first_items(40) {
+    // A refusal has to change nothing, which is checked like any other event.
+    {
+      match event {
+        :send(pick, outcome) => _ = record_result(edit state, "t{pick % 8}", outcome, start)
+        :exclude_trial(pick) =>
+          _ = exclude(edit state, "e{n}", "h", :trial("t{pick % 8}"), "Faulty", start)
+        :exclude_console(console) =>
+          _ = exclude(edit state, "e{n}", "h", :console(console.name), "Faulty", start)
+        :lift(pick) => if not made.is_empty() {
+          _ = lift(edit state, made[Int(pick) % made.size], start)
+        }
+      }
+    } catch e {
+      expect e.status == 404 or e.status == 409
+    }
+
+    made = state.exclusions.all().keys()
+    expect shown(state) == shown(without_excluded(state))
+  }
+}
+
 // The console runs a trial for each of these outcomes, or stops when it is refused.
 data Shift { console: Bench, outcomes: [Outcome; 3] }
 

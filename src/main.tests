@@ -3,7 +3,7 @@ import json
 import tasks
 import server/scenarios { Reply, anonymous, power_loss, move_clock, start, stored_rows }
 import ./evidence { Outcome, Tally }
-import ./plain_hunt { Counts, PlainHunt, PlainTrial }
+import ./plain_hunt { Counts, PlainExclusion, PlainHunt, PlainTrial }
 import ./views
 
 with scenarios
@@ -866,8 +866,7 @@ fn expect_same_report(hunt: Str, model: PlainHunt) {
   expect shown.int_at("running") == model.builds.sum(build => model.running(build))
   expect float_at(shown, "estimated_crash_rate").is_near(model.estimated_rate(), 1e-9)
   expect (shown.json_at("closed_at") != "null") == model.is_closed
-  expect json.decode<Int?>(shown.json_at("earliest_crash"))
-    == model.builds.filter(build => model.counts(build, build).crashes > 0).min()
+  expect json.decode<Int?>(shown.json_at("earliest_crash")) == model.earliest_crash()
 
   var ranked = List<(Int, Int)>(), ahead = 1.0
   for rank in 0..shown.int_at("suspects.size") {
@@ -891,12 +890,45 @@ fn expect_same_report(hunt: Str, model: PlainHunt) {
   expect anonymous().get("/hunts").text_at("hunts.0.status") == status
 }
 
+fn expect_same_set_aside(hunt: Str, model: PlainHunt) {
+  expect anonymous().get(hunt).int_at("results_set_aside") == model.results_set_aside()
+  trials = anonymous().get("{hunt}/trials")
+  expect trials.int_at("trials.size") == model.trials.size
+  for n, trial in model.trials {
+    expect trials.json_at("trials.{n}.set_aside") == "{model.is_set_aside(trial)}"
+    expect json.decode<Text?>(trials.json_at("trials.{n}.outcome")) == trial.outcome
+  }
+
+  exclusions = anonymous().get("{hunt}/exclusions")
+  expect exclusions.int_at("exclusions.size") == model.exclusions.size
+  for n, exclusion in model.exclusions {
+    expect exclusions.text_at("exclusions.{n}.id") == exclusion.id
+    expect (exclusions.json_at("exclusions.{n}.lifted_at") != "null") == exclusion.is_lifted
+  }
+}
+
+fn expect_same_consoles(hunt: Str, model: PlainHunt) {
+  shown = anonymous().get("{hunt}/consoles")
+  expect shown.int_at("consoles.size") == model.consoles().size
+  for n, console in model.consoles().sorted() {
+    (at, own) = ("consoles.{n}", model.of_console(console))
+    expect shown.text_at("{at}.console") == console
+    expect shown.json_at("{at}.excluded") == "{model.excludes(console)}"
+    expect shown.int_at("{at}.running") == own.builds.sum(build => own.counted().running(build))
+    expect counts_at(shown, "{at}.results") == own.counts(0, own.builds[own.builds.size - 1])
+    expect shown.int_at("{at}.results_set_aside") == own.results_set_aside()
+    expect json.decode<Int?>(shown.json_at("{at}.earliest_crash")) == own.earliest_crash()
+  }
+}
+
 fn claim_in_both(hunt: Str, edit model: PlainHunt, console: Str) {
   (first, last) = leader_of(hunt)
-  status = model.status(first, last)
-  allowed = model.allowed_builds(console, first, last)
+  status = model.counted().status(first, last)
+  allowed = model.counted().allowed_builds(console, first, last)
   if model.is_closed {
     expect refusal(hunt, console) == "closed"
+  } else if model.excludes(console) {
+    expect refusal(hunt, console) == "excluded"
   } else if allowed.is_empty() {
     has_ended = status == "found" or status == "stuck"
     expect refusal(hunt, console) == if has_ended { status } else { "nothing_to_run" }
@@ -917,6 +949,25 @@ fn report_in_both(edit model: PlainHunt, back: Int, outcome: Str) {
   expect reply.status() == if trial.outcome == outcome { 200 } else { 409 }
 }
 
+fn exclude_in_both(hunt: Str, edit model: PlainHunt, kind: Str, target: Str) {
+  reply = exclude(hunt, kind, target)
+  if not model.trials.any(trial => trial.id == target or trial.console == target) {
+    expect reply.status() == 404
+  } else if model.excludes(target) {
+    expect reply.status() == 409
+  } else {
+    expect reply.status() == 201
+    model.exclusions.push(PlainExclusion { id: reply.text_at("id"), target })
+  }
+}
+
+fn lift_in_both(edit model: PlainHunt, back: Int) {
+  if model.exclusions.is_empty() { return }
+  edit exclusion = model.exclusions[(-1 - back).floor_mod(model.exclusions.size)]
+  expect anonymous().post("/exclusions/{exclusion.id}/lift", "").status() == 200
+  exclusion.is_lifted = true
+}
+
 type Bench = a | b | c
 
 // A console that runs a trial claims it and reports at once.
@@ -924,10 +975,13 @@ type Step =
   | claim_one(Bench)
   | run_one(Bench, Outcome)
   | send(u8, Outcome)
+  | exclude_trial(u8)
+  | exclude_console(Bench)
+  | lift(u8)
   | wait_40_minutes
   | restart
 
-type Steps = List<Step> where it.size <= 24
+type Steps = List<Step> where it.size <= 36
 
 // The hunt is closed before the step at `close_at`, if it gets that far.
 test "the replies agree with a plain model" (steps: Steps, close_at: u8, is_cautious: Bool) {
@@ -938,6 +992,9 @@ test "the replies agree with a plain model" (steps: Steps, close_at: u8, is_caut
     _ = claim_from(other)
     _ = report(claim_from(other, "a"), "unusable")
     _ = report(claim_from(other), "crash")
+    _ = claim_from(other, "b")
+    expect exclude(other, "console", "b").status() == 201
+    other_results = anonymous().get(other).json_at("results")
 
     // No probability here lands on either confidence, where rounding would decide the status.
     confidence = if is_cautious { 0.912345 } else { 0.412345 }
@@ -957,6 +1014,12 @@ test "the replies agree with a plain model" (steps: Steps, close_at: u8, is_caut
           report_in_both(edit model, 0, outcome.name)
         }
         :send(back, outcome) => report_in_both(edit model, back, outcome.name)
+        :exclude_trial(back) => if not model.trials.is_empty() {
+          id = model.trials[(-1 - Int(back)).floor_mod(model.trials.size)].id
+          exclude_in_both(hunt, edit model, "trial", id)
+        }
+        :exclude_console(console) => exclude_in_both(hunt, edit model, "console", console.name)
+        :lift(back) => lift_in_both(edit model, back)
         :wait_40_minutes => {
           move_clock(40m)
           for edit trial in model.trials { trial.minutes_old += 40 }
@@ -967,8 +1030,12 @@ test "the replies agree with a plain model" (steps: Steps, close_at: u8, is_caut
         }
       }
 
-      expect_same_builds(hunt, model)
-      expect_same_report(hunt, model)
+      expect_same_builds(hunt, model.counted())
+      expect_same_report(hunt, model.counted())
+      expect_same_set_aside(hunt, model)
+      expect_same_consoles(hunt, model)
     }
+
+    expect anonymous().get(other).json_at("results") == other_results
   })
 }

@@ -10,12 +10,39 @@ pub data PlainTrial {
   minutes_old: Int = 0,
 }
 
+// `target` is a trial's id or a console's name, which the tests keep apart.
+pub data PlainExclusion { id: Text, target: Text, is_lifted: Bool = false }
+
 pub data PlainHunt {
   builds: List<Int>,
   crash_rate: F64,
   confidence: F64,
   is_closed: Bool = false,
   trials: List<PlainTrial> = [],
+  exclusions: List<PlainExclusion> = [],
+}
+
+pub fn PlainHunt.excludes(self, target: Str) -> Bool {
+  @exclusions.any(exclusion => exclusion.target == target and not exclusion.is_lifted)
+}
+
+pub fn PlainHunt.is_set_aside(self, trial: PlainTrial) -> Bool {
+  @excludes(trial.id) or @excludes(trial.console)
+}
+
+// The hunt as if it had only ever had the trials that aren't set aside. The functions below know
+// nothing of exclusions, so ask them about this.
+pub fn PlainHunt.counted(self) -> PlainHunt {
+  PlainHunt { ..self, trials: @trials.filter(trial => not @is_set_aside(trial)) }
+}
+
+pub fn PlainHunt.results_set_aside(self) -> Int {
+  @trials.count(trial => trial.outcome is not none and @is_set_aside(trial))
+}
+
+// The hunt as if it had only ever had this console's trials.
+pub fn PlainHunt.of_console(self, console: Str) -> PlainHunt {
+  PlainHunt { ..self, trials: @trials.filter(trial => trial.console == console) }
 }
 
 pub data Counts is Json { passes: Int, crashes: Int, unusable: Int }
@@ -32,7 +59,7 @@ pub fn PlainHunt.counts(self, first: Int, last: Int) -> Counts {
 }
 
 // Those that have claimed trials.
-fn PlainHunt.consoles(self) -> List<Text> { Set.of(@trials.map(trial => trial.console)).keys() }
+pub fn PlainHunt.consoles(self) -> List<Text> { Set.of(@trials.map(trial => trial.console)).keys() }
 
 fn PlainHunt.own_results(self, console: Str, build: Int) -> List<Text> {
   @trials
@@ -63,6 +90,10 @@ fn PlainHunt.unsettled(self, first: Int, last: Int) -> List<Int> {
   @builds
     .filter(build => first <= build <= last)
     .filter(build => @is_in_doubt(build) and @counts(build, build).crashes == 0)
+}
+
+pub fn PlainHunt.earliest_crash(self) -> Int? {
+  @builds.filter(build => @counts(build, build).crashes > 0).min()
 }
 
 pub fn PlainHunt.is_ruled_out(self, build: Int) -> Bool { @counts(0, build - 1).crashes > 0 }
