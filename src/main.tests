@@ -840,6 +840,86 @@ test "consoles are paged in order of name, whatever their names hold" {
   })
 }
 
+// Returns a hunt in which console b has crashed, found a build unusable and has a trial running.
+fn hunt_with_faulty_console() -> (Text, Reply) {
+  hunt = open(easy_hunt)
+  trials = List.filled_by(3, _ => claim_from(hunt, "b"))
+  _ = report(trials[0], "crash")
+  _ = report(trials[1], "unusable")
+  (hunt, trials[2])
+}
+
+fn standing_count(hunt: Str) -> Int {
+  listed = json.decode<List<views.ExclusionView>>(
+    anonymous().get("{hunt}/exclusions").json_at("exclusions")
+  )
+  listed.count(exclusion => exclusion.lifted_at is none)
+}
+
+test "whatever fails, an exclusion or a lift takes effect whole or not at all" {
+  set_time_limit(120s)
+  with_server(() => {
+    (hunt, _) = hunt_with_faulty_console()
+    counted = anonymous().get(hunt).body
+    made = exclude(hunt, "console", "b")
+    set_aside = anonymous().get(hunt).body
+    if each(false, true) {
+      reply = simulate(() => lift(made))
+      if reply.end is :status(200) { expect standing_count(hunt) == 0 }
+    } else {
+      _ = lift(made)
+      reply = simulate(() => exclude(hunt, "console", "b"))
+      if reply.end is :status(201) { expect standing_count(hunt) == 1 }
+    }
+
+    expect anonymous().get(hunt).body == if standing_count(hunt) == 1 { set_aside } else { counted }
+  })
+}
+
+test "two engineers exclude a console as it reports and claims, and just one of them succeeds" {
+  with_server(() => {
+    (hunt, running) = hunt_with_faulty_console()
+    replies = simulate(only: [], () => tasks.map_index(4, n => match n {
+      0 => report(running, "pass")
+      1 => claim_from(hunt, "b")
+      else => exclude(hunt, "console", "b")
+    }))
+
+    expect replies[0].status() == 200
+    expect replies[2..].map(reply => reply.status()).sorted() == [201, 409]
+    has_claimed = replies[1].status() == 201
+    made = if replies[2].status() == 201 { replies[2] } else { replies[3] }
+
+    // Ids are in the order of their changes.
+    if has_claimed {
+      expect replies[1].text_at("id") < made.text_at("id")
+    } else {
+      expect replies[1].text_at("error") == "excluded"
+    }
+
+    shown = anonymous().get(hunt)
+    expect shown.json_at("results") == json.encode(Tally {})
+    expect shown.int_at("results_set_aside") == 3 and shown.int_at("running") == 0
+
+    lifts = simulate(only: [], () => tasks.map_index(2, _ => lift(made).body))
+    expect lifts[0] == lifts[1]
+    restored = anonymous().get(hunt)
+    expect restored.json_at("results") == `{"passes":1,"crashes":1,"unusable":1}`
+    expect restored.int_at("running") == if has_claimed { 1 } else { 0 }
+  })
+}
+
+test "a claim that is repeated after its console is excluded adds no trial" {
+  with_server(() => {
+    hunt = open(easy_hunt)
+    console = anonymous().with_header("idempotency-key", "claim-1")
+    first = console.post("{hunt}/trials", `{"console":"b"}`)
+    _ = exclude(hunt, "console", "b")
+    expect console.post("{hunt}/trials", `{"console":"b"}`).body == first.body
+    expect stored_rows("trials").size == 1 and anonymous().get(hunt).int_at("running") == 0
+  })
+}
+
 fn float_at(reply: Reply, path: Str) -> F64 { json.decode<F64>(reply.json_at(path)) }
 
 fn counts_at(reply: Reply, path: Str) -> Counts? { json.decode<Counts?>(reply.json_at(path)) }

@@ -2,20 +2,29 @@
 import json
 import system
 import server/saved_state
-import server/scenarios { anonymous, becomes_true, run_command, start }
+import server/scenarios { anonymous, becomes_true, kill, run_command, start }
 import server/store
 import ./evidence { Outcome, Tally }
-import ./hunt { Hunt, Settings }
+import ./hunt { Build, Hunt, Settings }
 import ./main
-import ./trial { Report, Trial }
+import ./trial { ConsoleName, Report }
 import ./views
 
 with scenarios
 
+data OldTrial {
+  hunt: Text,
+  build: Build,
+  console: ConsoleName,
+  claimed_at: Moment,
+  expires_at: Moment,
+  report: Report? = none,
+}
+
 // The tables of the first release.
 type OldState {
   hunts: store.Table<Text, Hunt> = store.Table(),
-  trials: store.Table<Text, Trial> = store.Table(),
+  trials: store.Table<Text, OldTrial> = store.Table(),
   tallies: store.Table<(Text, Int), Tally> = store.Table(),
 }
 
@@ -45,7 +54,15 @@ fn save_old_hunt() {
       state.hunts.insert("h", Hunt { settings, opened_at: tx.now })
       for n, (build, console, outcome) in old_trials {
         report = outcome.map(it => Report { outcome: it, reported_at: tx.now })
-        trial = Trial { hunt: "h", build, console, claimed_at: tx.now, expires_at: tx.now, report }
+        trial = OldTrial {
+          hunt: "h",
+          build,
+          console,
+          claimed_at: tx.now,
+          expires_at: tx.now,
+          report,
+        }
+
         state.trials.insert("t{n}", trial)
         tally = state.tallies.get(("h", build)) else Tally {}
         state.tallies.put(("h", build), tally.with_outcome(outcome else continue))
@@ -83,5 +100,28 @@ test "whatever fails as the server starts, old results get their ballots" {
     expect anonymous().get("/hunts/h").text_at("status") == "confirming"
     expect anonymous().post("/hunts/h/trials", `{"console":"b"}`).status() == 409
     expect anonymous().post("/hunts/h/trials", `{"console":"a"}`).int_at("build") == 3
+  })
+}
+
+test "old results can be set aside, and the next start doesn't bring them back" {
+  with_old_data(() => {
+    start([])
+    expect anonymous().get("/hunts/h/exclusions").int_at("exclusions.size") == 0
+    before = anonymous().get("/hunts/h")
+    expect before.int_at("results_set_aside") == 0
+    made = [`{"console":"b","reason":"Bad disk"}`, `{"trial":"t7","reason":"Power dip"}`].map(
+      body => anonymous().post("/hunts/h/exclusions", body)
+    )
+    kill()
+    start([])
+    builds = json.decode<views.BuildList>(anonymous().get("/hunts/h/builds").body).builds
+    expect builds.map(it => (it.usable, it.in_doubt))
+      == [(true, false), (false, true), (true, false), (true, false)]
+    expect anonymous().get("/hunts/h").int_at("results_set_aside") == 5
+    for exclusion in made {
+      _ = anonymous().post("/exclusions/{exclusion.text_at("id")}/lift", "")
+    }
+
+    expect anonymous().get("/hunts/h").body == before.body
   })
 }
