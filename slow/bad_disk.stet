@@ -6,11 +6,12 @@ import exec
 import settings
 import web
 import ../test/client {
-  Report, check_refusals_are_quick, claim_trial, expect_culprit, open_hunt, run_trial, send_result,
-  start,
+  Report, check_exclusion, check_refusals_are_quick, claim_trial, expect_culprit, open_hunt,
+  run_trial, send_result, start,
 }
 
-// A console with the longest name fails all that it's given, and another then finds the culprit.
+// A console with the longest name fails all that it's given. It's excluded and let back, and
+// another then finds the culprit.
 fn check_bad_disk(api: web.Client) {
   hunt = open_hunt(api)
   faulty = "💾".repeat(100)
@@ -21,6 +22,7 @@ fn check_bad_disk(api: web.Client) {
   }
 
   check_refusals_are_quick(api, hunt, 409, faulty)
+  check_exclusion(api, hunt, faulty, failed.size)
   first = claim_trial(api, hunt, 409) else panic("a second console got no trial")
   if api.get_json<Report>("/hunts/{hunt}").status != "confirming" { panic("the hunt didn't wait") }
   check_refusals_are_quick(api, hunt, 409, faulty)

@@ -223,3 +223,26 @@ test "lifting may take a hunt past its limit of running trials" {
   expect views.hunt_report(state, "h", 1, start).running == max_running + 1
   expect refusal_of(state, "b") == "busy"
 }
+
+// The trials aren't planned, as that's too slow here. slow/bad_disk.stet does it through the
+// server.
+test "one exclusion sets aside a console that failed every build of the largest hunt" {
+  set_time_limit(120s)
+  var state = State {}
+  settings = Settings { title: "Wake", first_build: 1, last_build: 5000, crash_rate: 0.5 }
+  state.hunts.insert("h", Hunt { settings, opened_at: start })
+  untried = shown(state)
+  for build in 1..=5000 {
+    trial = Trial { hunt: "h", build, console: "b", claimed_at: start, expires_at: start + 1h }
+    state.trials.insert("t{build}", trial)
+    _ = record_result(edit state, "t{build}", :unusable, start)
+  }
+
+  before = shown(state)
+  expect refusal_of(state, "b") == "stuck"
+  _ = exclude(edit state, "e", "h", :console("b"), "Bad disk", start)
+  expect shown(state) == untried
+  expect views.hunt_report(state, "h", 1, start).results_set_aside == 5000
+  _ = lift(edit state, "e", start)
+  expect shown(state) == before
+}

@@ -23,10 +23,14 @@ pub fn add_routes(edit router: http.Router<()>) {
   router.write("POST /hunts/:id/close", close_hunt)
   router.write("POST /hunts/:hunt_id/trials", claim_trial)
   router.write("PUT /trials/:id/result", report_result)
-  router.write("POST /hunts/:hunt_id/exclusions", exclude)
-  router.write("POST /exclusions/:id/lift", lift)
   router.read("GET /hunts/:hunt_id/exclusions", list_exclusions)
   router.read("GET /hunts/:hunt_id/consoles", list_consoles)
+
+  // A console with results for 5,000 builds takes most of the usual 250 ms, even on a fast machine.
+  router.with(http.Options { cpu: 10s }, group => {
+    group.write("POST /hunts/:hunt_id/exclusions", exclude)
+    group.write("POST /exclusions/:id/lift", lift)
+  })
 }
 
 // allow(mass-assignment): the engineer chooses every one of the settings.

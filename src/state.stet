@@ -363,6 +363,9 @@ pub fn State.running_ids(self, hunt_id: Str, now: Moment) -> List<Text> {
   tested claim result.all_distinct(id => id)
 
   ids = @trials.all_by(it => it.awaited).under(hunt_id).after((hunt_id, now)).keys()
+
+  // Most hunts have no exclusions, and needn't read each trial.
+  if @exclusions.count_by(it => it.hunt, hunt_id) == 0 { return ids }
   ids.filter(id => @trials.get(id) is some(trial) and not @is_set_aside(trial))
 }
 

@@ -19,11 +19,18 @@ pub fn start() -> exec.Child {
 pub data Hunt is json.Json { id: Text }
 pub data Hunts is json.Json { hunts: List<Hunt> }
 pub data Trial is json.Json { id: Text, build: Int }
-pub data Build is json.Json { build: Int }
+pub data Build is json.Json { build: Int, usable: Bool, results: Results }
 pub data Builds is json.Json { builds: List<Build> }
-pub data Results is json.Json { passes: Int, crashes: Int }
+pub data Results is json.Json { passes: Int, crashes: Int, unusable: Int }
 pub data Suspect is json.Json { first_build: Int, last_build: Int }
-pub data Report is json.Json { status: Text, results: Results, suspects: List<Suspect> }
+pub data Exclusion is json.Json { id: Text }
+
+pub data Report is json.Json {
+  status: Text,
+  results: Results,
+  results_set_aside: Int,
+  suspects: List<Suspect>,
+}
 
 // A high rate spreads the running trials over the most builds, which makes planning slowest.
 pub fn open_hunt(api: web.Client) -> Text {
@@ -75,6 +82,33 @@ pub fn check_refusals_are_quick(api: web.Client, hunt: Str, status: u16, console
 
   if refusal > report * 3 {
     panic("a refusal takes {refusal}, and a whole report only {report}")
+  }
+}
+
+// Excludes the hunt's only console, which has this many results, and then lifts that.
+pub fn check_exclusion(api: web.Client, hunt: Str, console: Str, result_count: Int) {
+  report_path: Url = "/hunts/{hunt}?suspects={builds}"
+  before = api.request(report_path, web.Request {}).body
+  body = json.object().put("console", console).put("reason", "🔧".repeat(500)).finish()
+  exclusion = api.post_json<Exclusion>("/hunts/{hunt}/exclusions", body)
+
+  report = api.get_json<Report>(report_path)
+  if report.status != "searching" or report.suspects.size != builds {
+    panic("the hunt didn't go on")
+  }
+
+  if report.results_set_aside != result_count { panic("the count set aside is wrong") }
+  nothing = Results { passes: 0, crashes: 0, unusable: 0 }
+  listed = api.get_json<Builds>("/hunts/{hunt}/builds").builds
+  if not listed.all(build => build.usable and build.results == nothing) {
+    panic("a result still counts")
+  }
+
+  check_refusals_are_quick(api, hunt, 409, console)
+
+  _ = api.request("/exclusions/{exclusion.id}/lift", web.Request { method: "POST" })
+  if api.request(report_path, web.Request {}).body != before {
+    panic("the report didn't come back")
   }
 }
 

@@ -5,8 +5,8 @@ import settings
 import tasks
 import web
 import ./client {
-  Builds, Hunts, Report, Trial, builds, check_refusals_are_quick, claim_trial, expect_culprit,
-  open_hunt, run_trial, start,
+  Builds, Hunts, Report, Trial, builds, check_exclusion, check_refusals_are_quick, claim_trial,
+  expect_culprit, open_hunt, run_trial, start,
 }
 
 const max_running = 500
@@ -55,6 +55,7 @@ fn main() {
   report = api.get_json<Report>("/hunts/{hunt}")
   if report.results.passes + report.results.crashes != trial_count { panic("the count is wrong") }
   expect_culprit(report)
+  check_exclusion(api, hunt, "bench", trial_count)
 
   if exec.stop(server, :term, 10s) is not :exited(0) { panic("the server didn't stop cleanly") }
 }
