@@ -162,16 +162,27 @@ pub fn exclude(
   reason: Reason,
   now: Moment,
 ) -> Exclusion {
-  (is_in_hunt, is_excluded) = match target {
-    :trial(trial) => (state.trials.get(trial)?.hunt == hunt_id, state.excludes_trial(trial))
-    :console(name) => (
-      state.trials.count_by(it => it.console, (hunt_id, name)) > 0,
-      state.excludes_console(hunt_id, name),
-    )
+  // These are the only reasons to refuse, so a closed hunt takes exclusions too.
+  claim if (old state).hunts.row(hunt_id) is none or not is_in_hunt(old state, hunt_id, target) {
+    fails error.Error { status: 404, .. }
+  } else if (old state).excludes(hunt_id, target) {
+    fails error.Error { status: 409, .. }
+  } else {
+    succeeds
   }
 
-  if not state.hunts.has(hunt_id) or not is_in_hunt { fail error.not_found() }
-  if is_excluded {
+  claim if succeeds {
+    state.exclusions.row(id) == result
+      and result == Exclusion { hunt: hunt_id, target, reason, made_at: now }
+  }
+
+  claim state.exclusions.differs_only_at((old state).exclusions, id)
+
+  if not state.hunts.has(hunt_id) or not is_in_hunt(state, hunt_id, target) {
+    fail error.not_found()
+  }
+
+  if state.excludes(hunt_id, target) {
     fail error.conflict("An exclusion of this already stands.", code: "already_excluded")
   }
 
@@ -181,8 +192,30 @@ pub fn exclude(
   exclusion
 }
 
+// Whether the trial is one of the hunt's, or the console has claimed one of them.
+fn is_in_hunt(state: State, hunt_id: Str, target: Target) -> Bool {
+  claim result == any id: Text {
+    state.trials.row(id) is some(trial)
+      and trial.hunt == hunt_id
+      and (target == :trial(id) or target == :console(trial.console))
+  }
+
+  match target {
+    :trial(id) => state.trials.get(id)?.hunt == hunt_id
+    :console(name) => state.trials.count_by(it => it.console, (hunt_id, name)) > 0
+  }
+}
+
 // Makes what the exclusion names count again, unless another exclusion still sets it aside.
 pub fn lift(edit state: State, id: Str, now: Moment) -> Exclusion {
+  claim succeeds == ((old state).exclusions.row(id) is not none)
+  claim if succeeds and (old state).exclusions.row(id) is some(was) {
+    state.exclusions.row(id) == result
+      and result == Exclusion { ..was, lifted_at: was.lifted_at else now }
+  }
+
+  claim state.exclusions.differs_only_at((old state).exclusions, id)
+
   var exclusion = error.found(state.exclusions.get(id))
   if exclusion.stands() {
     exclusion.lifted_at = now

@@ -2,7 +2,7 @@
 import server/saved_state { Tx }
 import server/store
 import ./evidence { Outcome, Tally }
-import ./exclusion { Exclusion }
+import ./exclusion { Exclusion, Target }
 import ./findings { Findings }
 import ./hunt { Hunt, Settings }
 import ./trial { Trial }
@@ -34,7 +34,9 @@ pub data TrialIndexes {
   pub outcome: store.Index<(Text, Text)>,  // by hunt and outcome
   pub console_outcome: store.Index<(Text, Text, Text)>,  // by hunt, console and outcome
   pub crash: store.Index<(Text, Text, Int)>,  // those that crashed, by hunt, console and build
-  pub excluded_result: store.Index<(Text, Text)>,  // by hunt and console
+
+  // Those that have a result and that an exclusion names, by hunt and console.
+  pub excluded_result: store.Index<(Text, Text)>,
 
   // These leave out the trials that an exclusion names.
   pub claimer: store.Index<(Text, Text)>,            // by hunt and console
@@ -84,10 +86,31 @@ ExclusionIndexes is store.Indexes<Text, Exclusion> {
   }
 }
 
-pub fn State.excludes_trial(self, id: Str) -> Bool { @exclusions.count_by(it => it.trial, id) > 0 }
+pub fn State.excludes_trial(self, id: Str) -> Bool {
+  claim result == any exclusion_id: Text {
+    @exclusions.row(exclusion_id) is some(Exclusion { target: :trial(named), lifted_at: none, .. })
+      and named == id
+  }
+
+  @exclusions.count_by(it => it.trial, id) > 0
+}
 
 pub fn State.excludes_console(self, hunt_id: Str, console: Str) -> Bool {
+  claim result == any id: Text {
+    @exclusions.row(id) is some(Exclusion { hunt, target: :console(name), lifted_at: none, .. })
+      and hunt == hunt_id
+      and name == console
+  }
+
   @exclusions.count_by(it => it.console, (hunt_id, console)) > 0
+}
+
+// Whether an exclusion of just this trial or console stands.
+pub fn State.excludes(self, hunt_id: Str, target: Target) -> Bool {
+  match target {
+    :trial(id) => @excludes_trial(id)
+    :console(name) => @excludes_console(hunt_id, name)
+  }
 }
 
 // A console's trials aren't marked one by one, since it may have more than one change can write.
@@ -197,19 +220,97 @@ fn State.has_several_consoles(self, hunt_id: Str) -> Bool {
   claim result == @is_shared(hunt_id)
 
   // No name is empty, so they all come after "".
-  first = @counted_console_after(hunt_id, "") else return false
-  @counted_console_after(hunt_id, first) is not none
+  prove every id: Text {
+    if @trials.row(id) is some(trial) and trial.hunt == hunt_id and not @is_set_aside(trial) {
+      @is_claim_after(id, hunt_id, "")
+    }
+  }
+
+  first = @counted_trial_after(hunt_id, "") else return false
+  @counted_trial_after(hunt_id, first.console) is not none
 }
 
-// Returns the next console, in order of name, that has a trial that isn't set aside. It steps over
-// an excluded console's trials all at once.
-fn State.counted_console_after(self, hunt_id: Str, start: Str) -> Text? {
-  var console: Text = start
-  loop {
-    later = @trials.all_by(it => it.claimer).under(hunt_id).after((hunt_id, console))
-    console = (try later.limit(1).values().first()).console
-    if not @excludes_console(hunt_id, console) { return console }
+// Returns a trial that isn't set aside, from the next console in order of name that has one. It
+// steps over an excluded console's trials all at once.
+fn State.counted_trial_after(self, hunt_id: Str, start: Str) -> Trial? {
+  claim if result is some(found) {
+    not @is_set_aside(found) and any id: Text {
+      @trials.row(id) == found and @is_claim_after(id, hunt_id, start)
+    }
   }
+
+  claim every id: Text {
+    if @trials.row(id) is some(trial)
+        and @is_claim_after(id, hunt_id, start)
+        and not @is_set_aside(trial) {
+      result is some(found) and found.console <= trial.console
+    }
+  }
+
+  var passed: Text = start
+  loop {
+    invariant passed >= start
+    invariant every id: Text {
+      if @trials.row(id) is some(trial)
+          and @is_claim_after(id, hunt_id, start)
+          and not @is_set_aside(trial) {
+        @is_claim_after(id, hunt_id, passed)
+      }
+    }
+
+    next = try @claim_after(hunt_id, passed)
+    if not @is_set_aside(next) { return next }
+    passed = next.console
+  }
+}
+
+// Like `counted_trial_after`, but the trial may be an excluded console's.
+fn State.claim_after(self, hunt_id: Str, start: Str) -> Trial? {
+  claim if result is some(found) {
+    any id: Text {
+      @trials.row(id) == found and @is_claim_after(id, hunt_id, start)
+    }
+  }
+
+  claim every id: Text {
+    if @trials.row(id) is some(trial) and @is_claim_after(id, hunt_id, start) {
+      result is some(found) and found.console <= trial.console
+    }
+  }
+
+  id = try first_claim_after(@trials, hunt_id, start).first()
+  found = @trials.get(id) else panic("an index only lists rows that exist")
+  if found.hunt == hunt_id { found } else { none }
+}
+
+// Returns the id that comes next in the `claimer` index, which may be of a later hunt. The prover
+// only follows the index's order if the walk isn't narrowed to one hunt.
+fn first_claim_after(trials: Trials, hunt_id: Str, start: Str) -> List<Text> {
+  claim every id in result {
+    trials.row(id) is some(found)
+      and not found.is_excluded
+      and (found.hunt, found.console) > (hunt_id, start)
+  }
+
+  claim every id: Text {
+    if trials.row(id) is some(trial)
+        and not trial.is_excluded
+        and (trial.hunt, trial.console) > (hunt_id, start) {
+      result.size == 1
+        and trials.row(result[0]) is some(found)
+        and (found.hunt, found.console) <= (trial.hunt, trial.console)
+    }
+  }
+
+  trials.all_by(it => it.claimer).after((hunt_id, start)).limit(1).keys()
+}
+
+// Whether the trial is in the hunt, no exclusion names it, and its console's name is after `start`.
+spec fn State.is_claim_after(self, id: Str, hunt_id: Str, start: Str) -> Bool {
+  @trials.row(id) is some(trial)
+    and trial.hunt == hunt_id
+    and not trial.is_excluded
+    and trial.console > start
 }
 
 // Returns up to `limit` of the consoles that have claimed trials in the hunt, in order of name and
@@ -252,7 +353,9 @@ pub fn State.update_trial(edit self, id: Str, trial: Trial) {
   was = @trials.get(id) else panic("only a saved trial is updated")
   (lost, gained) = (@counted(was), @counted(trial))
   @trials.put(id, trial)
-  if lost != gained { @move_counts(ballot_key(trial), lost, gained) }
+  if lost == gained { return }
+  @move_counts(ballot_key(trial), lost, gained)
+  @recount_votes([ballot_key(trial)])
 }
 
 // What the trial adds to its build's tally, and to its console's ballot.
@@ -263,37 +366,94 @@ fn State.counted(self, trial: Trial) -> Tally {
 
 // Brings what an exclusion names into line with it, once it has been made or lifted.
 pub fn State.apply(edit self, exclusion: Exclusion) {
+  claim if exclusion.target is :console(name) {
+    if is_console_recount(old self, self, exclusion.hunt, name) returns is_right { is_right }
+  }
+
   match exclusion.target {
     :trial(id) => {
       trial = @trials.get(id) else panic("an exclusion names a saved trial")
       @update_trial(id, Trial { ..trial, is_excluded: @excludes_trial(id) })
     }
-    :console(name) => @recount_console(exclusion.hunt, name)
+    :console(name) => {
+      hunt = @hunts.get(exclusion.hunt) else panic("an exclusion is in a saved hunt")
+      @recount_console(
+        exclusion.hunt,
+        hunt.settings.first_build,
+        hunt.settings.last_build + 1,
+        name,
+      )
+    }
   }
 }
 
-// The work depends on the number of builds, and not on how many results the console has.
-fn State.recount_console(edit self, hunt_id: Str, console: Str) {
-  settings = @hunts.get(hunt_id)?.settings else panic("an exclusion is in a saved hunt")
-  for build in settings.first_build..=settings.last_build {
+// Recounts the console's ballots for the builds from `first` up to `end`, and moves the tallies and
+// votes with them. The work doesn't depend on how many results the console has.
+fn State.recount_console(edit self, hunt_id: Str, first: Int, end: Int, console: Str) {
+  claim every build in first..end {
+    key: BallotKey = (hunt_id, build, console)
+    (@ballots.row(key) else Tally {}) == @count_ballot(key)
+      and others_results(@tallies, @ballots, key) == others_results(old @tallies, old @ballots, key)
+  }
+
+  claim every key: BallotKey {
+    @ballots.row(key) == (old @ballots).row(key)
+      or (key.0 == hunt_id
+        and first <= key.1 < end
+        and key.2 == console
+        and @ballots.row(key) != Tally {}
+        and @is_vote_current(key.0, key.1))
+  }
+
+  claim every key: (Text, Int) {
+    @tallies.row(key) == (old @tallies).row(key) or (key.0 == hunt_id and first <= key.1 < end)
+  }
+
+  claim every key: (Text, Int) {
+    @votes.row(key) == (old @votes).row(key) or @is_vote_current(key.0, key.1)
+  }
+
+  var moved = List<BallotKey>()
+  for build in first..end {
+    invariant every done in first..build {
+      key: BallotKey = (hunt_id, done, console)
+      (@ballots.row(key) else Tally {}) == @count_ballot(key)
+    }
+
+    invariant every done in first..end {
+      key: BallotKey = (hunt_id, done, console)
+      others_results(@tallies, @ballots, key) == others_results(old @tallies, old @ballots, key)
+    }
+
+    invariant every key in moved {
+      key.0 == hunt_id and first <= key.1 < end and key.2 == console
+    }
+
+    invariant every key: BallotKey {
+      @ballots.row(key) == (old @ballots).row(key)
+        or (moved.has(key) and @ballots.row(key) != Tally {})
+    }
+
+    invariant every key: (Text, Int) {
+      @tallies.row(key) == (old @tallies).row(key) or (key.0 == hunt_id and first <= key.1 < end)
+    }
+
     key: BallotKey = (hunt_id, build, console)
     (lost, gained) = (@ballots.get(key) else Tally {}, @count_ballot(key))
-    if lost != gained { @move_counts(key, lost, gained) }
+    if lost == gained { continue }
+    @move_counts(key, lost, gained)
+    moved.push(key)
   }
+
+  @recount_votes(moved)
 }
 
-// Moves a console's ballot and its build's tally together.
+// Moves a console's ballot and its build's tally together. Its vote then needs a recount.
 fn State.move_counts(edit self, key: BallotKey, lost: Tally, gained: Tally) {
   tally = @tallies.get((key.0, key.1)) else Tally {}
   @tallies.put((key.0, key.1), tally.replacing(lost, gained))
-  @put_ballot(key, (@ballots.get(key) else Tally {}).replacing(lost, gained))
-}
-
-// Saves a console's ballot, and brings its build's vote up to date.
-pub fn State.put_ballot(edit self, key: BallotKey, ballot: Tally) {
-  (hunt_id, build, _) = key
-  save_ballot(edit @ballots, key, ballot)
-  @votes.put((hunt_id, build), count_vote(@ballots, hunt_id, build))
+  ballot = @ballots.get(key) else Tally {}
+  save_ballot(edit @ballots, key, ballot.replacing(lost, gained))
 }
 
 // A console with no result that counts has no say in the vote, so it has no row.
@@ -308,10 +468,27 @@ pub fn State.recount(edit self, keys: [BallotKey]) {
   }
 
   claim every key in keys { @is_vote_current(key.0, key.1) }
+  claim every key in keys { @is_ballot_current(key) and @ballots.row(key) != Tally {} }
+  claim every key: (Text, Int) {
+    @votes.row(key) == (old @votes).row(key) or @is_vote_current(key.0, key.1)
+  }
 
-  for key in keys {
+  for done, key in keys {
+    invariant every i in 0..done { @is_ballot_current(keys[i]) }
+    invariant every i in 0..done { @ballots.row(keys[i]) != Tally {} }
+
     ballot = @count_ballot(key)
     save_ballot(edit @ballots, key, ballot)
+  }
+
+  @recount_votes(keys)
+}
+
+// Brings the votes up to date, for the builds of these ballots.
+fn State.recount_votes(edit self, keys: [BallotKey]) {
+  claim every key in keys { @is_vote_current(key.0, key.1) }
+  claim every key: (Text, Int) {
+    @votes.row(key) == (old @votes).row(key) or @is_vote_current(key.0, key.1)
   }
 
   for done, (hunt_id, build, _) in keys {
@@ -332,6 +509,16 @@ fn State.count_ballot(self, key: BallotKey) -> Tally {
 }
 
 fn count_results(trials: Trials, key: BallotKey, outcome: Outcome) -> Size {
+  spec counted = trials.rows_with(it => it.ballot, (key.0, key.1, key.2, outcome.name))
+  claim result == min(counted.size(), 1 << 50)
+  claim every id: Text {
+    (counted.get(id) is not none)
+      == (trials.row(id) is some(trial)
+        and ballot_key(trial) == key
+        and trial.report?.outcome == outcome
+        and not trial.is_excluded)
+  }
+
   trials.count_by(it => it.ballot, (key.0, key.1, key.2, outcome.name))
 }
 
@@ -340,6 +527,11 @@ fn count_vote(ballots: Ballots, hunt_id: Str, build: Int) -> Vote {
     consoles: ballots.count_under((hunt_id, build)),
     rejections: ballots.count_by(it => it.rejected, (hunt_id, build)),
   }
+}
+
+fn State.is_ballot_current(self, key: BallotKey) -> Bool {
+  ballot = @count_ballot(key)
+  @ballots.get(key) == if ballot == Tally {} { none } else { some(ballot) }
 }
 
 fn State.is_vote_current(self, hunt_id: Str, build: Int) -> Bool {
@@ -362,11 +554,38 @@ pub fn State.running_ids(self, hunt_id: Str, now: Moment) -> List<Text> {
   // The store's claims don't say that a walk of an index gives each row just once.
   tested claim result.all_distinct(id => id)
 
-  ids = @trials.all_by(it => it.awaited).under(hunt_id).after((hunt_id, now)).keys()
+  ids = @awaited_ids(hunt_id, now)
 
   // Most hunts have no exclusions, and needn't read each trial.
   if @exclusions.count_by(it => it.hunt, hunt_id) == 0 { return ids }
   ids.filter(id => @trials.get(id) is some(trial) and not @is_set_aside(trial))
+}
+
+// Like `running_ids`, but with the trials of excluded consoles too.
+fn State.awaited_ids(self, hunt_id: Str, now: Moment) -> List<Text> {
+  claim every id: Text { result.has(id) == @is_awaited(id, hunt_id, now) }
+
+  ids = @trials.all_by(it => it.awaited).under(hunt_id).after((hunt_id, now)).keys()
+  prove every id in ids { @is_awaited(id, hunt_id, now) }
+  prove every id: Text {
+    if @is_awaited(id, hunt_id, now) and @trials.row(id) is some(trial) {
+      @trials.rows_with(it => it.awaited, (hunt_id, trial.expires_at)).get(id) is not none
+    }
+  }
+
+  prove every id: Text {
+    if @is_awaited(id, hunt_id, now) { ids.has(id) }
+  }
+
+  ids
+}
+
+spec fn State.is_awaited(self, id: Str, hunt_id: Str, now: Moment) -> Bool {
+  @trials.row(id) is some(trial)
+    and trial.hunt == hunt_id
+    and trial.report is none
+    and now < trial.expires_at
+    and not trial.is_excluded
 }
 
 // Returns how many trials are running on each of the hunt's builds, oldest first.
@@ -504,24 +723,43 @@ pub State is saved_state.Stored {
     )
     proved require kept_consoles
 
+    changes_one_console = exclusions.all_changes(before.exclusions, (_, _, exclusion) => {
+      some(Exclusion { hunt, target: :console(name), .. }) = exclusion else return true
+      only_changes_console(before, after, hunt, name)
+    })
+
+    kept_others =
+      tx.keeps_rule("a console's exclusion changes no other's counts", changes_one_console)
+    proved require kept_others
+
     names_console = not exclusions.all_changes(
       before.exclusions,
       (_, _, exclusion) => exclusion?.target is not some(:console(_)),
     )
 
+    // The trials of an excluded console move no counts, whatever happens to them.
+    consoles_count = trials.all_changes(before.trials, (_, _, changed) => {
+      trial = changed else return true
+      not after.excludes_console(trial.hunt, trial.console)
+    })
+
     counted_once = names_console
-      or (counts_match(before, after, :pass, tally => tally.passes)
+      or is_ignored(before, after)
+      or (consoles_count
+        and counts_match(before, after, :pass, tally => tally.passes)
         and counts_match(before, after, :crash, tally => tally.crashes)
         and counts_match(before, after, :unusable, tally => tally.unusable))
     kept_counts = tx.keeps_rule("each result is counted once, for its own build", counted_once)
     proved require kept_counts
 
-    cast_once = ballots_match(before, after, :pass, ballot => ballot.passes)
+    cast_once = consoles_count
+      and ballots_match(before, after, :pass, ballot => ballot.passes)
       and ballots_match(before, after, :crash, ballot => ballot.crashes)
       and ballots_match(before, after, :unusable, ballot => ballot.unusable)
 
     // Results that were saved before there were ballots get theirs later (src/upgrade.stet).
-    are_ballots_right = names_console or cast_once or is_recount(before, after)
+    are_ballots_right =
+      names_console or is_ignored(before, after) or cast_once or is_recount(before, after)
     kept_ballots =
       tx.keeps_rule("each result is counted once, for its own console", are_ballots_right)
     proved require kept_ballots
@@ -535,12 +773,17 @@ pub State is saved_state.Stored {
   }
 }
 
-fn State.counts_as(self, trial: Trial, outcome: Outcome) -> Bool {
-  trial.report?.outcome == outcome and not @is_set_aside(trial)
+// Whether only the trials of excluded consoles have changed, and no count has.
+inline fn is_ignored(before: State, after: State) -> Bool {
+  after.trials.all_changes(before.trials, (_, _, changed) => {
+    changed is some(trial) and after.excludes_console(trial.hunt, trial.console)
+  })
+    and after.tallies.all_changes(before.tallies, (_, _, _) => false)
+    and after.ballots.all_changes(before.ballots, (_, _, _) => false)
 }
 
 // Whether each build's `count` has moved by as much as its number of trials that have this
-// outcome and aren't set aside.
+// outcome and aren't excluded.
 inline fn counts_match(
   before: State,
   after: State,
@@ -550,7 +793,7 @@ inline fn counts_match(
   after.trials.totals_match(
     before.trials,
     key: trial => (copy trial.hunt, Int(trial.build)),
-    amount: trial => if after.counts_as(trial, outcome) { 1 } else { 0 },
+    amount: trial => if trial.report?.outcome == outcome and not trial.is_excluded { 1 } else { 0 },
     totals: after.tallies,
     totals_before: before.tallies,
     total: count,
@@ -567,7 +810,7 @@ inline fn ballots_match(
   after.trials.totals_match(
     before.trials,
     key: trial => ballot_key(trial),
-    amount: trial => if after.counts_as(trial, outcome) { 1 } else { 0 },
+    amount: trial => if trial.report?.outcome == outcome and not trial.is_excluded { 1 } else { 0 },
     totals: after.ballots,
     totals_before: before.ballots,
     total: count,
@@ -577,15 +820,22 @@ inline fn ballots_match(
 // Whether no trial has changed, and each ballot that has is just what the trials say.
 inline fn is_recount(before: State, after: State) -> Bool {
   after.trials.all_changes(before.trials, (_, _, _) => false)
-    and after.ballots.all_changes(
-      before.ballots,
-      (key, _, ballot) => (ballot else Tally {}) == after.count_ballot(key),
-    )
+    and after.ballots.all_changes(before.ballots, (key, _, _) => after.is_ballot_current(key))
 }
 
-// Whether no trial has changed, the console's ballots are just what its trials say, the tallies
-// have moved with them, and no other ballot or tally has changed.
+// Whether the console's ballots are just what its trials say, and the tallies have moved with them.
 inline fn is_console_recount(before: State, after: State, hunt_id: Str, console: Str) -> Bool {
+  settings = after.hunts.get(hunt_id)?.settings else return false
+  every build in settings.first_build..=settings.last_build {
+    key: BallotKey = (hunt_id, build, console)
+    (after.ballots.get(key) else Tally {}) == after.count_ballot(key)
+      and others_results(after.tallies, after.ballots, key)
+        == others_results(before.tallies, before.ballots, key)
+  }
+}
+
+// Whether no trial has changed, and no ballot or tally but those that `is_console_recount` tests.
+inline fn only_changes_console(before: State, after: State, hunt_id: Str, console: Str) -> Bool {
   settings = after.hunts.get(hunt_id)?.settings else return false
   (first, last) = (settings.first_build, settings.last_build)
   after.trials.all_changes(before.trials, (_, _, _) => false)
@@ -597,16 +847,15 @@ inline fn is_console_recount(before: State, after: State, hunt_id: Str, console:
       before.tallies,
       (key, _, _) => key.0 == hunt_id and first <= key.1 <= last,
     )
-    and every build in first..=last {
-      key: BallotKey = (hunt_id, build, console)
-      (after.ballots.get(key) else Tally {}) == after.count_ballot(key)
-        and after.others_results(key) == before.others_results(key)
-    }
 }
 
 // The passes, crashes and unusable reports in a build's tally that aren't in this console's ballot.
-fn State.others_results(self, key: BallotKey) -> (Int, Int, Int) {
-  tally = @tallies.get((key.0, key.1)) else Tally {}
-  own = @ballots.get(key) else Tally {}
+fn others_results(
+  tallies: store.Table<(Text, Int), Tally>,
+  ballots: Ballots,
+  key: BallotKey,
+) -> (Int, Int, Int) {
+  tally = tallies.get((key.0, key.1)) else Tally {}
+  own = ballots.get(key) else Tally {}
   (tally.passes - own.passes, tally.crashes - own.crashes, tally.unusable - own.unusable)
 }

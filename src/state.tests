@@ -1,11 +1,15 @@
 // These tests break the rules in `State.rules` on purpose, so that it's noticed if one is weakened.
-import ./exclusion { Target }
 import ./trial { Report }
 
 fn trial_with(outcome: Outcome?, build: Int = 1) -> Trial {
   at = Moment.epoch()
   report = outcome.map(it => Report { outcome: it, reported_at: at })
   Trial { hunt: "h", build, console: "bench", claimed_at: at, expires_at: at, report }
+}
+
+fn State.put_ballot(edit self, key: BallotKey, ballot: Tally) {
+  save_ballot(edit @ballots, key, ballot)
+  @recount_votes([key])
 }
 
 // Has one hunt, "h", of builds 1 to 4. Build 1 has a trial that passed and one that runs.
@@ -246,5 +250,6 @@ test "an excluded console gets no trial, and its late result isn't counted" {
   expect not state.allows(it => {
     it.trials.put("running", trial_with(:crash))
     it.move_counts(("h", 1, "bench"), Tally {}, Tally { crashes: 1 })
+    it.recount_votes([("h", 1, "bench")])
   })
 }
