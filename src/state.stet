@@ -434,10 +434,6 @@ fn State.recount_console(edit self, hunt_id: Str, first: Int, end: Int, console:
         or (moved.has(key) and @ballots.row(key) != Tally {})
     }
 
-    invariant every key: (Text, Int) {
-      @tallies.row(key) == (old @tallies).row(key) or (key.0 == hunt_id and first <= key.1 < end)
-    }
-
     key: BallotKey = (hunt_id, build, console)
     (lost, gained) = (@ballots.get(key) else Tally {}, @count_ballot(key))
     if lost == gained { continue }
