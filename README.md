@@ -19,7 +19,8 @@ called by a name, list that in `HOSTS`. **Nobody signs in,** so keep it on a net
     curl "127.0.0.1:8080/hunts/$hunt?suspects=1"
 
 Data from before consoles voted is upgraded at the first start, and its hunts then follow the rules
-below, so one that had ended may go on again. The earlier release can't open the data after that.
+below, so one that had ended may go on again. Data from before exclusions opens as it is, with none.
+Take a backup first, since an earlier release can't open the data once this one has used it.
 
 ## Routes
 
@@ -29,14 +30,19 @@ below, so one that had ended may go on again. The earlier release can't open the
 | `GET /hunts` | Lists the hunts, newest first |
 | `GET /hunts/:id?suspects=10` | Reports the status, the totals and the likeliest suspects |
 | `GET /hunts/:id/builds` | Gives each build's probability and results, and whether it's `usable` or `in_doubt` |
-| `GET /hunts/:id/trials?build=N` | Lists the trials, or just one build's |
-| `POST /hunts/:id/trials` | Takes a `console` name, and returns a new trial with its `id` and `build`. If there's nothing to try, it's a 409 whose `error` is `found`, `stuck`, `closed` or `nothing_to_run`, or a 429 `busy` |
+| `GET /hunts/:id/trials?build=N&console=NAME&outcome=crash` | Lists the trials, or just those that match any mix of these filters |
+| `GET /hunts/:id/consoles` | Lists the consoles that have claimed trials, in order of name, with their results |
+| `POST /hunts/:id/trials` | Takes a `console` name, and returns a new trial with its `id` and `build`. If there's nothing to try, it's a 409 whose `error` is `found`, `stuck`, `closed`, `excluded` or `nothing_to_run`, or a 429 `busy` |
 | `PUT /trials/:id/result` | Takes an `outcome` of `pass`, `crash` or `unusable`. It's safe to send again, and a different outcome gets 409 |
 | `POST /hunts/:id/close` | Stops handing out trials |
+| `POST /hunts/:id/exclusions` | Takes a `reason` of 1 to 500 characters, and either a `trial` id or a `console` name, and sets those trials aside. It's a 404 if the hunt has no such trial or console, and a 409 `already_excluded` if an exclusion of it still stands |
+| `POST /exclusions/:id/lift` | Ends an exclusion, and sets its `lifted_at`. It's safe to send again |
+| `GET /hunts/:id/exclusions` | Lists the exclusions, lifted or not, oldest first |
 | `GET /healthz` | Says that the service is up |
 
-The lists of hunts and trials take `limit` (up to 100) and `from`, which is the last page's `next`.
-A hunt can have 5,000 builds and 500 running trials.
+The lists of hunts, trials, consoles and exclusions take `limit` (up to 100) and `from`, which is
+the last page's `next`. A hunt can have 5,000 builds and 500 running trials. Lifting an exclusion
+may take it past 500, and it's then `busy` until it's back under that.
 
 To retry a `POST` safely within a day, send it with an `idempotency-key` header. All consoles share
 one set of keys, so use a random one, such as a UUID. A key that another request has used gets a 409
@@ -70,10 +76,46 @@ reject all of those builds then gets one of them, even if the hunt says `found` 
 says that while a single console has claimed trials, so that a lab with one console still finishes.
 
 If a hunt is `searching` or `confirming`, and a console rejects every build that would help, its
-claim gets 409 `nothing_to_run`. It may ask again later. `closed` and `busy` come first.
+claim gets 409 `nothing_to_run`. It may ask again later. `closed`, `excluded` and `busy` come first.
 
-This has limits. Two faulty consoles, or one under two names, can still block a build. And a hunt
-waits in `confirming` if no other console comes.
+This has limits. Two faulty consoles, or one under two names, can still block a build until an
+engineer excludes them. And a hunt waits in `confirming` if no other console comes.
+
+## Setting bad evidence aside
+
+One false crash rules out every later build, the real culprit included. So before you trust a
+verdict, see whose crashes it rests on:
+
+    curl 127.0.0.1:8080/hunts/$hunt/consoles
+
+Suspect a console whose `earliest_crash` is well before every other's, or that has many more crashes
+or `unusable` results than the rest. Look at its crashes, and at what other consoles saw on the
+earliest of those builds. If they've passed it many times and never crashed, exclude the console:
+
+    curl "127.0.0.1:8080/hunts/$hunt/trials?console=bench-1&outcome=crash"
+    curl "127.0.0.1:8080/hunts/$hunt/trials?build=1300"
+    exclusion=$(curl -s 127.0.0.1:8080/hunts/$hunt/exclusions \
+      --json '{"console": "bench-1", "reason": "Crashes where others pass"}' | cut -d'"' -f4)
+
+**Excluding a true crash misleads the hunt.** The passes stay, so it blames a later build than the
+culprit, and it may do so with confidence. The crash is intermittent, so a few passes on other
+consoles don't show that one was false. If you were wrong, lift the exclusion:
+
+    curl -X POST 127.0.0.1:8080/exclusions/$exclusion/lift
+
+To drop just one result, send `trial` in place of `console`. That's also how to have a repaired
+build tried again: exclude each trial in `trials?build=N&outcome=unusable`.
+
+A trial is *set aside* while a standing exclusion names it or its console, and shows `set_aside`. It
+then counts for nothing that this page describes, so builds may become suspects or usable again, and
+a `found` hunt may go on. Its one result is still accepted and kept, and counts once it's no longer
+set aside. The report's `results_set_aside` counts those results.
+
+An excluded console's claims get 409 `excluded`, unless the hunt is `closed`. It can still claim in
+other hunts. Excluding and lifting work in a closed hunt too, which stays closed.
+
+A row in the list of consoles has `console`, `excluded`, `running`, `results`, `results_set_aside`
+and `earliest_crash`. There alone, `results` and `earliest_crash` include what's set aside.
 
 ## How it chooses
 
@@ -93,15 +135,18 @@ low, but don't give a tiny rate to mean that you don't know.
 
 ## What's proved, and what's only tested
 
-The numbers are those of the rules in NOTES.md.
+The numbers are those of the rules in NOTES.md. Counts, votes, running trials and "two consoles"
+leave out the trials that are set aside.
 
 Proved for every route, including any that's added later, and also checked on every write:
 - No route adds a trial of a build that is out of range, ruled out, rejected by its console, or
-  unusable and not in doubt, or for a hunt that is closed or doesn't exist (6).
-- No route changes a result, removes a trial, or leaves a build's counts different from its trials'
-  results (4).
-- Each new result is counted once for its own console, and a build's vote is the count of its
-  consoles and of those that reject it. Counting an earlier release's results is only tested.
+  unusable and not in doubt, or for a hunt that is closed or doesn't exist (6). Nor does any add one
+  for an excluded console (12).
+- No route changes a result, removes a trial or an exclusion, or changes an exclusion except by
+  lifting it once (4, 11).
+- A build's counts move by just the results that arrive, are set aside or count again (4, 10).
+- So do each console's own counts for a build, and a build's vote is the count of its consoles and
+  of those that reject it. Counting an earlier release's results is only tested.
 - No route removes a hunt, changes its settings or reopens it (8).
 
 Proved of the reasoning:
@@ -122,17 +167,20 @@ Proved of the reasoning:
 - Two results give a build the same counts in either order (5).
 
 Proved of the requests:
-- A claim is accepted unless its hunt is unknown, closed or at its limit of running trials, or every
-  build that would help is one that the console rejects. In a search, those are the builds that are
-  usable or in doubt, and earlier than the newest that isn't ruled out. Once a suspect meets the
-  confidence, they're those of its builds that are named above. A claim saves the trial that it
-  returns, and changes nothing else.
+- A claim is accepted unless its hunt is unknown, closed or at its limit of running trials, its
+  console is excluded, or every build that would help is one that the console rejects. In a search,
+  those are the builds that are usable or in doubt, and earlier than the newest that isn't ruled
+  out. Once a suspect meets the confidence, they're those of its builds that are named above. A
+  claim saves the trial that it returns, and changes nothing else.
 - The trial's build is the planner's choice, given the hunt's results, its running trials and what
   the console rejects. A claim that is refused does no planning, which is the slow part that other
   writes wait for.
 - A trial's first result is accepted however late it is, and so is a repeat of it. Any hunt can be
   closed.
-- A trial counts as running just when it has no result and hasn't expired.
+- An exclusion is saved as it was asked for, unless its hunt is unknown, has no such trial or
+  console, or already has one of it that stands. Any exclusion can be lifted, and keeps the time of
+  its first lift.
+- A trial counts as running just when it has no result, hasn't expired and isn't set aside.
 - `GET /hunts/:id` and `GET /hunts/:id/builds` give the status, suspects, evidence, probabilities,
   estimated rate, doubts and counts that follow from the saved results, under the right build
   numbers. A `found` report's first suspect shows a crash of its own, and meets the confidence (7).
@@ -143,8 +191,8 @@ Where the proofs stop:
 - They cover calls that return, and take the store's word for its tables. So a request can still
   fail if it can't be saved, or if the code panics.
 - For the two reports, they start at the data that the route passes in, and end at the record that
-  is written as JSON. For a claim, a result and a close, what's accepted is proved of the function
-  in src/lab.stet, and not of the route that calls it.
+  is written as JSON. For a claim, a result, a close, an exclusion and a lift, what's accepted is
+  proved of the function in src/lab.stet, and not of the route that calls it.
 - They don't say that a probability, the estimated rate or the choice of a build is a good one.
 
 Only tested:
@@ -154,10 +202,18 @@ Only tested:
 - That a console with a bad disk doesn't widen the suspect that a hunt ends with.
 - That no running trial is counted twice.
 - The JSON, the error codes and the routes that write, against a plain model of a hunt
-  (src/plain_hunt.tests). The lists of hunts and trials, and the checks on input, have examples.
-- That the whole report is the same for any order of the results (5).
+  (src/plain_hunt.tests). The model also checks `results_set_aside` and the list of consoles.
+  Paging, the filters on trials and the checks on input have examples.
+- That the whole report is the same for any order of the results (5), and that it and the list of
+  builds are what the trials that aren't set aside would give alone (10).
 - That the rules on the saved data refuse bad changes.
-- Consoles that act at the same time, and recovery from crashes and disk faults (4).
+- Consoles and engineers that act at the same time, and recovery from crashes and disk faults (4).
+  That covers an exclusion or a lift taking effect whole or not at all.
 - That an earlier release's results get their votes, even if the first start is cut short.
 - The largest hunt, on the built program. A claim took up to 40 ms there, and a refusal about 2 ms,
   or 7 ms for a console that rejects all 5,000 builds (slow/bad_disk.stet, which is run by hand).
+  Excluding that console or lifting that takes about 0.2 s, and other writes wait for it. The time
+  depends on the builds, and not on how many results there are.
+
+Results that are set aside don't slow a claim or a report. Each excluded console may add about 3 µs,
+and each of its trials that would still be running about 1 µs.
