@@ -1,10 +1,9 @@
 # Notes
 
 ## Open questions about the spec
-- **May an excluded console get a repeat of an earlier claim?** It's taken that it may. A claim that
-  is sent again with its `idempotency-key` gets its first reply, even if the console has been
-  excluded since. No trial is added, and the one in that reply is set aside, whatever the reply
-  says. The alternative is 409 `excluded`, which would save the console one wasted run.
+- **May a console stay on a build that rule 6 forbids?** It's taken that it may not, though the
+  ticket for `installed` names no such exception. If the build is out of range, ruled out, rejected
+  by that console, or unusable and not in doubt, the claim is answered as if it had no `installed`.
 
 ## Rules that must always hold
 Rules 1 to 9 speak of trials that aren't set aside, except that no result is ever lost or changed.
@@ -26,6 +25,8 @@ Rules 1 to 9 speak of trials that aren't set aside, except that no result is eve
 11. Nothing is erased. Every result and exclusion stays on record, and an exclusion only changes by
     being lifted once.
 12. An excluded console is never handed a trial.
+13. A claim's `installed` only ever changes which build is handed out. It never turns a refusal into
+    a trial or another refusal, or a trial into a refusal.
 
 ## Other rules that a user would notice
 The owner has decided these:
@@ -40,12 +41,18 @@ The owner has decided these:
 - A trial of the newest suspect doesn't help a search, since that build is bad whichever is the
   culprit. So a console that rejects all the other suspects that can be run gets `nothing_to_run`.
 - The culprit is taken to be inside the range. If it was earlier, the hunt names its first build.
+- A claim that is sent again with its `idempotency-key` gets its first reply, even if the console
+  has been excluded since. That hands out nothing new.
+- While a hunt is `searching`, a console is handed the build that it has `installed`, until it has
+  had three trials of it or the build has crashed on any console. All of its trials of that build in
+  the hunt count, however they were handed out, except those that are set aside.
 
 And the rest:
 - Every whole number in the range is a build. If one was never built, consoles report it unusable.
 - `crash_rate` and `confidence` are from 0.000001 to 0.999999. A rate of 1 is refused, since a pass
   would then rule builds out.
 - Every claim is a new trial, even from a console that has one running.
+- A console may stay on the newest suspect, but only if it could also help with another build.
 - After `trial_seconds` (at most 30 days), a trial no longer counts as running, and its build may be
   handed out again. Its result still counts whenever it comes, even if the hunt is found or closed.
 - The status follows the evidence, so a late result can take a hunt from `found` back to
