@@ -2,7 +2,7 @@
 import error
 import ./evidence { Outcome }
 import ./exclusion { Exclusion, Reason, Target }
-import ./hunt { Hunt }
+import ./hunt { Build, Hunt }
 import ./planner
 import ./state { State }
 import ./suspects
@@ -11,13 +11,15 @@ import ./trial { ConsoleName, Report, Trial }
 // Planning takes longer with each running trial, and other writes wait for it.
 pub const max_running = 500
 
-// Saves a new trial under `id`, of the build that the hunt most needs tried.
+// Saves a new trial under `id`, of the build that the console has installed if it should stay on
+// that, and otherwise of the one that the hunt most needs tried.
 pub fn claim_trial(
   edit state: State,
   id: Str,
   hunt_id: Str,
   console: ConsoleName,
   now: Moment,
+  installed: Build? = none,
 ) -> Trial {
   // These are the only reasons to refuse, so any other claim is accepted.
   claim match (old state).hunts.row(hunt_id) {
@@ -99,8 +101,21 @@ pub fn claim_trial(
     fail error.conflict("This console rejects every build that would help.", code: "nothing_to_run")
   }
 
-  position = planner.next_build(settings, findings, rejected, running)
-    else panic("a console that has choices gets a build")
+  // This comes after every refusal, so that `installed` can only change the build.
+  position = if installed is some(build)
+      and planner.should_stay(
+        outlook,
+        findings,
+        rejected,
+        build - settings.first_build,
+        state.trial_count(hunt_id, build, console),
+      ) {
+    build - settings.first_build
+  } else {
+    planner.next_build(settings, findings, rejected, running)
+      else panic("a console that has choices gets a build")
+  }
+
   trial = Trial {
     hunt: hunt_id,
     build: settings.first_build + position,

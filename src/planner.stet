@@ -9,6 +9,8 @@ import ./vote { Vote }
 // In simulated hunts, fewer than this made a poor guess at the rate cost more trials and mistakes.
 const crashes_to_know_rate = 6
 
+const trials_per_install = 3
+
 // Whether the hunt wants a trial of this build, from any console that doesn't reject it.
 pub spec fn would_help(outlook: Outlook, findings: Findings, build: Int) -> Bool {
   if not 0 <= build < findings.votes.size { return false }
@@ -50,6 +52,24 @@ pub fn choices(outlook: Outlook, findings: Findings, rejected: [Bool]) -> List<S
   if not doubts.is_empty() { return doubts }
   last = leader.last
   if tallies[last].crashes == 0 and may_take(votes[last], rejected[last]) { [last] } else { [] }
+}
+
+// Whether a console should stay on the build that it has installed, which may be outside the hunt.
+// It has had `trial_count` trials of that build, and `rejected` says which builds it rejects.
+pub fn should_stay(
+  outlook: Outlook,
+  findings: Findings,
+  rejected: [Bool],
+  installed: Int,
+  trial_count: Size,
+) -> Bool {
+  require rejected.size == findings.votes.size
+
+  outlook.status is :searching
+    and trial_count < trials_per_install
+    and 0 <= installed < suspect_count(findings.tallies)
+    and findings.tallies[installed].crashes == 0
+    and may_take(findings.votes[installed], rejected[installed])
 }
 
 // Returns the build that a console should try, or none if it can't help. `rejected` says which

@@ -134,13 +134,13 @@ fn close_hunt(_: Anyone<NoLimit>, request: Request, id: Str) -> Response {
   })
 }
 
-data Claim is Json { console: ConsoleName }
+data Claim is Json { console: ConsoleName, installed: Build? }
 
 // The build is chosen inside the change, so consoles that ask together see each other's trials.
 fn claim_trial(_: Anyone<NoLimit>, request: Request, hunt_id: Str, sent: Claim) -> Response {
   database.write(request, rules.no_caller(), (state, tx) => {
     id = tx.new_id()
-    trial = lab.claim_trial(edit state, id, hunt_id, sent.console, tx.now)
+    trial = lab.claim_trial(edit state, id, hunt_id, sent.console, tx.now, sent.installed)
     Created(views.trial_view(state, id, trial)).respond()
   })
 }

@@ -40,6 +40,7 @@ pub data TrialIndexes {
 
   // These leave out the trials that an exclusion names.
   pub claimer: store.Index<(Text, Text)>,            // by hunt and console
+  pub attempt: store.Index<(Text, Int, Text)>,       // by hunt, build and console
   pub awaited: store.Index<(Text, Moment)>,          // those with no report, by hunt and expiry
   pub ballot: store.Index<(Text, Int, Text, Text)>,  // by hunt, build, console and outcome
 }
@@ -58,6 +59,7 @@ TrialIndexes is store.Indexes<Text, Trial> {
 
     if trial.is_excluded { return }
     @claimer.add((trial.hunt, trial.console))
+    @attempt.add((trial.hunt, trial.build, trial.console))
     match trial.report {
       none => @awaited.add((trial.hunt, trial.expires_at))
       some(report) => @ballot.add((trial.hunt, trial.build, trial.console, report.outcome.name))
@@ -346,6 +348,13 @@ pub fn State.rejected_by(self, hunt_id: Str, settings: Settings, console: Str) -
   }
 
   rejected
+}
+
+// Counts the console's trials of the build that aren't set aside, whether they're running, expired
+// or reported.
+pub fn State.trial_count(self, hunt_id: Str, build: Int, console: Str) -> Size {
+  if @excludes_console(hunt_id, console) { return 0 }
+  @trials.count_by(it => it.attempt, (hunt_id, build, console))
 }
 
 // Saves a change to a trial, and brings the counts that it's in up to date.
