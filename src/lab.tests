@@ -170,6 +170,48 @@ fn refusal_of(state: State, console: ConsoleName) -> Text? {
   none
 }
 
+type Answer = build(Build) | refused(u16, Text)
+
+// Returns the build that the console's claim would get, or the status and code of its refusal.
+fn answer_to(state: State, console: Bench, installed: Build?) -> Answer {
+  var after = copy state
+  trial = claim_trial(edit after, "new", "h", console.name, start, installed) catch e {
+    return :refused(e.status, e.code)
+  }
+
+  :build(trial.build)
+}
+
+type Installed = Int where 10 <= it <= 15  // The hunt's builds, and one past each end.
+
+// The console claims a few trials with this build installed, and may report the last.
+data Visit { console: Bench, installed: Installed, claims: ClaimCount, outcome: Outcome? }
+
+type ClaimCount = Int where 1 <= it <= 4
+
+test "`installed` only changes the answer to that build, and for at most three trials" (
+  visits: [Visit],
+) {
+  var state = new_state()
+  for visit in visits.first_items(15) {
+    Visit { console, installed, .. } = visit
+    for turn in 1..=visit.claims {
+      (plain, given) = (answer_to(state, console, none), answer_to(state, console, installed))
+      if given != plain {
+        expect plain is :build(_) and given == :build(installed)
+        own = state.trials.all().values().filter(trial => trial.console == console.name)
+        expect own.count(trial => trial.build == installed) < 3
+      }
+
+      id = "t{state.trials.size()}"
+      _ = claim_trial(edit state, id, "h", console.name, start, installed) catch _ { break }
+      if turn == visit.claims and visit.outcome is some(outcome) {
+        _ = record_result(edit state, id, outcome, start)
+      }
+    }
+  }
+}
+
 type Position = Int where 0 <= it < 8
 
 // A lab in which every trial of a bad build crashes, and nothing can run the broken builds.

@@ -40,12 +40,13 @@ fn standing_of(hunt: Str) -> (Bool, Bool) {
   (first.usable, first.in_doubt)
 }
 
-// Returns the code of the 409 that the console's claim gets.
-fn refusal(hunt: Str, console: Str) -> Text {
-  reply = claim_from(hunt, console)
+fn conflict_code(reply: Reply) -> Text {
   expect reply.status() == 409
   reply.text_at("error")
 }
+
+// Returns the code of the 409 that the console's claim gets.
+fn refusal(hunt: Str, console: Str) -> Text { conflict_code(claim_from(hunt, console)) }
 
 test "a hunt survives a restart" {
   with_server(() => {
@@ -922,7 +923,7 @@ test "a claim that is repeated after its console is excluded adds no trial" {
 
 const hundred_builds = `"first_build":1,"last_build":100,"crash_rate":0.5`
 
-fn claim_on(hunt: Str, console: Str, installed: Int?) -> Reply {
+fn claim_on(hunt: Str, console: Str, installed: Int) -> Reply {
   body = json.object().put("console", console).put("installed", installed).finish()
   anonymous().post("{hunt}/trials", body)
 }
@@ -976,8 +977,7 @@ test "a console only stays on its build while the hunt is searching" {
     expect report(claim_from(hunt, "a"), "pass").int_at("build") == 1
     expect status_of(hunt) == "confirming"
     expect report(claim_on(hunt, "a", 1), "crash").int_at("build") == 2
-    refused = claim_on(hunt, "a", 1)
-    expect refused.status() == 409 and refused.text_at("error") == "found"
+    expect conflict_code(claim_on(hunt, "a", 1)) == "found"
   })
 }
 
@@ -1033,9 +1033,39 @@ test "a console with nothing to run can't stay on the newest suspect" {
     expect report(claim_on(hunt, "a", 2), "pass").int_at("build") == 2
     expect report(claim_on(hunt, "b", 1), "pass").int_at("build") == 1
     expect report(claim_on(hunt, "a", 1), "unusable").int_at("build") == 1
-    refused = claim_on(hunt, "a", 2)
     expect status_of(hunt) == "searching"
-    expect refused.status() == 409 and refused.text_at("error") == "nothing_to_run"
+    expect conflict_code(claim_on(hunt, "a", 2)) == "nothing_to_run"
+  })
+}
+
+test "the three trials include expired and planned ones, but not those of another hunt" {
+  with_server(() => {
+    (other, hunt) = (open(easy_hunt), open(easy_hunt))
+    for _ in 0..3 { expect build_for(other, "a", 300) == 300 }
+    expect claim_from(hunt, "a").int_at("build") == 300
+    expect build_for(hunt, "a", 300) == 300
+    move_clock(2h)
+    expect build_for(hunt, "a", 300) == 300
+    expect build_for(hunt, "a", 300) != 300
+  })
+}
+
+test "claims that a console sends together get its installed build just three times" {
+  with_server(() => {
+    hunt = open(hundred_builds)
+    builds = simulate(only: [], () => tasks.map_index(5, _ => build_for(hunt, "a", 10)))
+    expect builds.count(build => build == 10) == 3
+  })
+}
+
+test "a claim that is sent again with its idempotency key counts once toward the three" {
+  with_server(() => {
+    hunt = open(hundred_builds)
+    console = anonymous().with_header("idempotency-key", "claim-1")
+    replies =
+      List.filled_by(4, _ => console.post("{hunt}/trials", `{"console":"a","installed":10}`))
+    expect replies.all(reply => reply.body == replies[0].body)
+    expect List.filled_by(3, _ => build_for(hunt, "a", 10) == 10) == [true, true, false]
   })
 }
 
@@ -1120,21 +1150,33 @@ fn expect_same_consoles(hunt: Str, model: PlainHunt) {
   }
 }
 
-fn claim_in_both(hunt: Str, edit model: PlainHunt, console: Str) {
+fn claim_in_both(hunt: Str, edit model: PlainHunt, console: Str, installed: Int? = none) {
   (first, last) = leader_of(hunt)
   status = model.counted().status(first, last)
   allowed = model.counted().allowed_builds(console, first, last)
+  reply = if installed is some(own) {
+    claim_on(hunt, console, own)
+  } else {
+    claim_from(hunt, console)
+  }
+
   if model.is_closed {
-    expect refusal(hunt, console) == "closed"
+    expect conflict_code(reply) == "closed"
   } else if model.excludes(console) {
-    expect refusal(hunt, console) == "excluded"
+    expect conflict_code(reply) == "excluded"
   } else if allowed.is_empty() {
     has_ended = status == "found" or status == "stuck"
-    expect refusal(hunt, console) == if has_ended { status } else { "nothing_to_run" }
+    expect conflict_code(reply) == if has_ended { status } else { "nothing_to_run" }
   } else {
-    reply = claim_from(hunt, console)
-    expect reply.status() == 201 and allowed.has(reply.int_at("build"))
-    model.trials.push(PlainTrial { id: reply.text_at("id"), build: reply.int_at("build"), console })
+    expect reply.status() == 201
+    build = reply.int_at("build")
+    if installed is some(own) and model.counted().stays_on(console, own, first, last) {
+      expect build == own
+    } else {
+      expect allowed.has(build)
+    }
+
+    model.trials.push(PlainTrial { id: reply.text_at("id"), build, console })
   }
 }
 
@@ -1169,10 +1211,14 @@ fn lift_in_both(edit model: PlainHunt, back: Int) {
 
 type Bench = a | b | c
 
+type Installed = Int where 10 <= it <= 16  // The hunt's builds, and one past each end.
+
 // A console that runs a trial claims it and reports at once.
 type Step =
   | claim_one(Bench)
+  | claim_installed(Bench, Installed)
   | run_one(Bench, Outcome)
+  | run_installed(Bench, Installed, Outcome)
   | send(u8, Outcome)
   | exclude_trial(u8)
   | exclude_console(Bench)
@@ -1210,6 +1256,11 @@ test "the replies agree with a plain model" (steps: Steps, close_at: u8, is_caut
         :claim_one(console) => claim_in_both(hunt, edit model, console.name)
         :run_one(console, outcome) => {
           claim_in_both(hunt, edit model, console.name)
+          report_in_both(edit model, 0, outcome.name)
+        }
+        :claim_installed(console, build) => claim_in_both(hunt, edit model, console.name, build)
+        :run_installed(console, build, outcome) => {
+          claim_in_both(hunt, edit model, console.name, build)
           report_in_both(edit model, 0, outcome.name)
         }
         :send(back, outcome) => report_in_both(edit model, back, outcome.name)

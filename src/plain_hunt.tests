@@ -162,3 +162,17 @@ pub fn PlainHunt.allowed_builds(self, console: Str, first: Int, last: Int) -> Li
   if @is_usable(last) and @counts(last, last).crashes == 0 { wanted.push(last) }
   wanted.filter(build => not @rejects(console, build))
 }
+
+// Whether a console that isn't refused has to be given the build that it has installed, for the
+// same suspect.
+pub fn PlainHunt.stays_on(self, console: Str, build: Int, first: Int, last: Int) -> Bool {
+  may_run = @builds.has(build)
+    and not @is_ruled_out(build)
+    and not @rejects(console, build)
+    and (@is_usable(build) or @is_in_doubt(build))
+
+  may_run
+    and @status(first, last) == "searching"
+    and @trials.count(trial => trial.console == console and trial.build == build) < 3
+    and @counts(build, build).crashes == 0
+}

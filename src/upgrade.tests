@@ -103,6 +103,21 @@ test "whatever fails as the server starts, old results get their ballots" {
   })
 }
 
+test "old trials count toward the three of an installed build" {
+  with_old_data(() => {
+    start([])
+
+    // Without console b, the hunt is searching. Console a has had one trial of build 1.
+    _ = anonymous().post("/hunts/h/exclusions", `{"console":"b","reason":"Bad disk"}`)
+    expect anonymous().get("/hunts/h").text_at("status") == "searching"
+    builds = List.filled_by(3, _ => {
+      anonymous().post("/hunts/h/trials", `{"console":"a","installed":1}`).int_at("build")
+    })
+
+    expect builds.map(build => build == 1) == [true, true, false]
+  })
+}
+
 test "old results can be set aside, and the next start doesn't bring them back" {
   with_old_data(() => {
     start([])
