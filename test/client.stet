@@ -18,6 +18,7 @@ pub fn start() -> exec.Child {
 
 pub data Hunt is json.Json { id: Text }
 pub data Hunts is json.Json { hunts: List<Hunt> }
+data Claim is json.Json { console: Text, installed: Int? }
 pub data Trial is json.Json { id: Text, build: Int }
 pub data Build is json.Json { build: Int, usable: Bool, results: Results }
 pub data Builds is json.Json { builds: List<Build> }
@@ -44,8 +45,14 @@ pub fn open_hunt(api: web.Client) -> Text {
 }
 
 // Returns none if the server refuses with the given status.
-pub fn claim_trial(api: web.Client, hunt: Str, refusal: u16, console: Str = "bench") -> Trial? {
-  call = web.Request { method: "POST", body: :json(json.object().put("console", console).finish()) }
+pub fn claim_trial(
+  api: web.Client,
+  hunt: Str,
+  refusal: u16,
+  console: Str = "bench",
+  installed: Int? = none,
+) -> Trial? {
+  call = web.Request { method: "POST", body: :json(json.encode(Claim { console, installed })) }
   reply = api.send("/hunts/{hunt}/trials", call)
   if reply.status() == refusal { return none }
   json.decode<Trial>(reply.require_success(call).body)

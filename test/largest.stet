@@ -12,6 +12,24 @@ import ./client {
 const max_running = 500
 const consoles = 10
 
+// Planning is slowest if each running trial is on its own build, at the newest end of the range.
+// Only consoles that stay on their builds can bring that about.
+fn check_installed_builds(api: web.Client) {
+  hunt = open_hunt(api)
+  console = "💾".repeat(100)
+  for n in 0..max_running - 1 {
+    if claim_trial(api, hunt, 429, console, builds - n)?.build != builds - n {
+      panic("a console didn't stay on its build")
+    }
+  }
+
+  if claim_trial(api, hunt, 429, console, 999_999_999_999_999) is none {
+    panic("a console with another hunt's build got no trial")
+  }
+
+  if claim_trial(api, hunt, 429, console, 1) is not none { panic("a busy hunt gave a trial") }
+}
+
 fn main() {
   url = settings.url("URL") else panic("URL isn't set")
   api = web.Client { site: web.site(url) }
@@ -56,6 +74,7 @@ fn main() {
   if report.results.passes + report.results.crashes != trial_count { panic("the count is wrong") }
   expect_culprit(report)
   check_exclusion(api, hunt, "bench", trial_count)
+  check_installed_builds(api)
 
   if exec.stop(server, :term, 10s) is not :exited(0) { panic("the server didn't stop cleanly") }
 }
