@@ -21,7 +21,8 @@ pub fn claim_trial(
   now: Moment,
   installed: Build? = none,
 ) -> Trial {
-  // These are the only reasons to refuse, so any other claim is accepted.
+  // These are the only reasons to refuse, so any other claim is accepted. None of them depends on
+  // `installed`.
   claim match (old state).hunts.row(hunt_id) {
     none => fails error.Error { status: 404, .. }
     some(hunt) => {
@@ -29,14 +30,18 @@ pub fn claim_trial(
       outlook = suspects.outlook(hunt.settings, findings)
       rejected = (old state).rejected_by(hunt_id, hunt.settings, console)
       can_help = not planner.choices(outlook, findings, rejected).is_empty()
-      if hunt.closed_at is not none
-          or (old state).excludes_console(hunt_id, console)
-          or (outlook.status is :found | :stuck and not can_help) {
-        fails error.Error { status: 409, .. }
+      if hunt.closed_at is not none {
+        fails error.Error { status: 409, code: "closed", .. }
+      } else if (old state).excludes_console(hunt_id, console) {
+        fails error.Error { status: 409, code: "excluded", .. }
+      } else if outlook.status is :found and not can_help {
+        fails error.Error { status: 409, code: "found", .. }
+      } else if outlook.status is :stuck and not can_help {
+        fails error.Error { status: 409, code: "stuck", .. }
       } else if (old state).running_ids(hunt_id, now).size >= max_running {
-        fails error.Error { status: 429, .. }
+        fails error.Error { status: 429, code: "busy", .. }
       } else if not can_help {
-        fails error.Error { status: 409, .. }
+        fails error.Error { status: 409, code: "nothing_to_run", .. }
       } else {
         succeeds
       }
@@ -48,13 +53,22 @@ pub fn claim_trial(
 
   claim if succeeds { state.is_worth_trying(hunt_id, result.build, console) }
 
-  // The build is the planner's choice, given this hunt's results and its running trials.
+  // The build is the installed one if the console stays on it. Otherwise it's the planner's choice,
+  // given this hunt's results and its running trials.
   claim if succeeds and state.hunts.row(hunt_id) is some(hunt) {
     findings = (old state).findings_of(hunt_id, hunt.settings)
     rejected = (old state).rejected_by(hunt_id, hunt.settings, console)
     running = (old state).running_by_build(hunt_id, hunt.settings, now)
-    planner.next_build(hunt.settings, findings, rejected, running)
-      == result.build - hunt.settings.first_build
+    if installed is some(build)
+        and suspects.outlook(hunt.settings, findings).status is :searching
+        and (old state).trial_count(hunt_id, build, console) < 3
+        and (old state).stored_tally(hunt_id, build).crashes == 0
+        and (old state).is_worth_trying(hunt_id, build, console) {
+      result.build == build
+    } else {
+      planner.next_build(hunt.settings, findings, rejected, running)
+        == result.build - hunt.settings.first_build
+    }
   }
 
   // The console is told of the trial that was saved, and nothing else changes.
