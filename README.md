@@ -32,7 +32,7 @@ Take a backup first, since an earlier release can't open the data once this one 
 | `GET /hunts/:id/builds` | Gives each build's probability and results, and whether it's `usable` or `in_doubt` |
 | `GET /hunts/:id/trials?build=N&console=NAME&outcome=crash` | Lists the trials, or just those that match any mix of these filters |
 | `GET /hunts/:id/consoles` | Lists the consoles that have claimed trials, in order of name, with their results |
-| `POST /hunts/:id/trials` | Takes a `console` name, and returns a new trial with its `id` and `build`. If there's nothing to try, it's a 409 whose `error` is `found`, `stuck`, `closed`, `excluded` or `nothing_to_run`, or a 429 `busy` |
+| `POST /hunts/:id/trials` | Takes a `console` name and optionally the build that it has `installed`, and returns a new trial with its `id` and `build`. If there's nothing to try, it's a 409 whose `error` is `found`, `stuck`, `closed`, `excluded` or `nothing_to_run`, or a 429 `busy` |
 | `PUT /trials/:id/result` | Takes an `outcome` of `pass`, `crash` or `unusable`. It's safe to send again, and a different outcome gets 409 |
 | `POST /hunts/:id/close` | Stops handing out trials |
 | `POST /hunts/:id/exclusions` | Takes a `reason` of 1 to 500 characters, and either a `trial` id or a `console` name, and sets those trials aside. It's a 404 if the hunt has no such trial or console, and a 409 `already_excluded` if an exclusion of it still stands |
@@ -62,6 +62,25 @@ Once two consoles have claimed trials, a hunt is also `confirming`, instead of `
 while its first suspect needs a second word (see below).
 
 If a hunt names the first build of its range, the crash may have begun earlier still.
+
+## Staying on an installed build
+
+Installing a build takes time, so a claim may say which one is on the console now:
+
+    curl 127.0.0.1:8080/hunts/$hunt/trials --json '{"console": "bench-1", "installed": 1300}'
+
+While the hunt is `searching`, the console is handed that build, until it has had three trials of it
+or the build has crashed on any console. All of its trials of that build in this hunt count, whether
+they're running, expired or reported, and however they were handed out, unless they're set aside.
+
+Otherwise the claim is answered as if it had no `installed`, so always read the reply's `build`. The
+same goes if the installed build is out of range, ruled out, rejected by that console, or unusable
+and not in doubt (see below). `installed` never changes whether a claim is refused, or why. It's a
+whole number from 0 to 999,999,999,999,999, or null for none, and anything else gets 400.
+
+**A lab may then need more trials, in exchange for fewer installs.** In 200 simulated hunts of 400
+builds, with eight consoles and a rate of 0.2, a hunt took about 149 trials instead of 141, and 61
+installs instead of 110.
 
 ## Unusable builds
 
@@ -121,9 +140,9 @@ and `earliest_crash`. There alone, `results` and `earliest_crash` include what's
 
 Every build starts equally likely. Builds before the culprit are taken never to crash, and the rest
 to crash at one rate. The engineer's rate only weighs as much as one crash, and the probabilities
-allow for its being wrong (src/odds.stet). A console gets the build whose result should say the most
-beyond what the running trials will say, except that some early trials go to the newest suspect to
-measure the rate (src/planner.stet).
+allow for its being wrong (src/odds.stet). A console that doesn't stay on its installed build gets
+the one whose result should say the most beyond what the running trials will say, except that some
+early trials go to the newest suspect to measure the rate (src/planner.stet).
 
 In simulated hunts of 100 builds with four consoles, 99% named the right suspect when the guess was
 right or three times too low, 95% when it was three times too high, and about 90% at ten times. With
@@ -172,9 +191,11 @@ Proved of the requests:
   those are the builds that are usable or in doubt, and earlier than the newest that isn't ruled
   out. Once a suspect meets the confidence, they're those of its builds that are named above. A
   claim saves the trial that it returns, and changes nothing else.
-- The trial's build is the planner's choice, given the hunt's results, its running trials and what
-  the console rejects. A claim that is refused does no planning, which is the slow part that other
-  writes wait for.
+- Whether a claim is refused, and with which status and code, doesn't depend on `installed` (13).
+- The trial's build is the installed one if the hunt is `searching`, the console has had under three
+  trials of it, it hasn't crashed, and rule 6 allows it. Otherwise, as with no `installed`, it's the
+  planner's choice, given the hunt's results, its running trials and what the console rejects.
+- A claim that is refused does no planning, which is the slow part that other writes wait for.
 - A trial's first result is accepted however late it is, and so is a repeat of it. Any hunt can be
   closed.
 - An exclusion is saved as it was asked for, unless its hunt is unknown, has no such trial or
@@ -214,6 +235,9 @@ Only tested:
   or 7 ms for a console that rejects all 5,000 builds (slow/bad_disk.stet, which is run by hand).
   Excluding that console or lifting that takes about 0.2 s, and other writes wait for it. The time
   depends on the builds, and not on how many results there are.
+- Consoles that stay on their builds in the largest hunt. Such a claim took about 1 ms. If 500 of
+  those trials are running, each on another of the newest builds, a claim that needs planning can
+  take twice as long as it otherwise would.
 
 Results that are set aside don't slow a claim or a report. Each excluded console may add about 3 µs,
 and each of its trials that would still be running about 1 µs.
