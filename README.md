@@ -155,7 +155,7 @@ low, but don't give a tiny rate to mean that you don't know.
 ## What's proved, and what's only tested
 
 The numbers are those of the rules in NOTES.md. Counts, votes, running trials and "two consoles"
-leave out the trials that are set aside.
+leave out the trials that are set aside. "Where the proofs stop" limits all three lists of proofs.
 
 Proved for every route, including any that's added later, and also checked on every write:
 - No route adds a trial of a build that is out of range, ruled out, rejected by its console, or
@@ -163,58 +163,68 @@ Proved for every route, including any that's added later, and also checked on ev
   for an excluded console (12).
 - No route changes a result, removes a trial or an exclusion, or changes an exclusion except by
   lifting it once (4, 11).
-- A build's counts move by just the results that arrive, are set aside or count again (4, 10).
-- So do each console's own counts for a build, and a build's vote is the count of its consoles and
-  of those that reject it. Counting an earlier release's results is only tested.
+- When a result arrives, or one trial is excluded or let back, its build's counts move by just that
+  result, and so do its console's own counts for that build (4, 10).
+- When a console is excluded or let back, its results are recounted, the builds' counts move to
+  match, and no other console's counts change (10).
+- A build's vote, which says whether it's unusable or in doubt, is recounted whenever a console's
+  counts for it change.
 - No route removes a hunt, changes its settings or reopens it (8).
 
 Proved of the reasoning:
 - A build's probability is 0 if an earlier build has crashed, and otherwise it's above 0 (1, 2).
 - Unusable reports move no build's probability, and don't move the estimated rate (3). They can
   still change the status, by joining builds into one suspect.
-- Rejected, unusable and in doubt mean just what they do above. One console can't make a build
-  unusable if another has a result for it and doesn't reject it. Running a build never makes a
-  console reject it.
+- Given the counts and the votes, rejected, unusable and in doubt mean just what "Unusable builds"
+  says. One console can't make a build unusable if another has a result for it and doesn't reject
+  it. A pass or a crash never makes a console reject a build.
 - Each build that isn't ruled out is in exactly one suspect. Neighbors share a suspect just when the
   earlier one is unusable (3).
 - A suspect's probability is the sum of its builds', capped at 1. The likeliest suspect is first,
   and the later of two that tie.
-- The status is the one that's defined above. So a hunt is only `found` if its first suspect has
+- The status is the one that "Routes" defines. So a hunt is only `found` if its first suspect has
   crashed and meets the confidence (7).
-- Once a suspect meets the confidence, a console only gets one of its builds in doubt, or its last
-  build if that is usable, and never one that has crashed.
+- Once the first suspect meets the confidence, only that suspect's builds are handed out: those in
+  doubt, and the last if it's usable, but never one that has crashed.
 - Two results give a build the same counts in either order (5).
 
 Proved of the requests:
-- A claim is accepted unless its hunt is unknown, closed or at its limit of running trials, its
-  console is excluded, or every build that would help is one that the console rejects. In a search,
-  those are the builds that are usable or in doubt, and earlier than the newest that isn't ruled
-  out. Once a suspect meets the confidence, they're those of its builds that are named above. A
-  claim saves the trial that it returns, and changes nothing else.
+- A claim is accepted unless its hunt is unknown, closed or busy, its console is excluded, or
+  no build would help, apart from any that the console rejects. While the hunt is `searching`, a
+  build helps if it's usable or in doubt, and earlier than the newest that isn't ruled out. In any
+  other status, the first suspect's builds that may be handed out (above) are the ones that help.
+- A claim saves the trial that it returns, and changes nothing else.
 - Whether a claim is refused, and with which status and code, doesn't depend on `installed` (13).
 - The trial's build is the installed one if the hunt is `searching`, the console has had under three
-  trials of it, it hasn't crashed, and rule 6 allows it. Otherwise, as with no `installed`, it's the
-  planner's choice, given the hunt's results, its running trials and what the console rejects.
+  trials of it, the build hasn't crashed, and rule 6 allows it. Otherwise it's the build that would
+  be chosen with no `installed`, from the results, the running trials and what the console rejects.
 - A claim that is refused does no planning, which is the slow part that other writes wait for.
 - A trial's first result is accepted however late it is, and so is a repeat of it. Any hunt can be
   closed.
 - An exclusion is saved as it was asked for, unless its hunt is unknown, has no such trial or
-  console, or already has one of it that stands. Any exclusion can be lifted, and keeps the time of
-  its first lift.
+  console, or the same exclusion is found to stand already. Any exclusion can be lifted, and keeps
+  the time of its first lift.
 - A trial counts as running just when it has no result, hasn't expired and isn't set aside.
 - `GET /hunts/:id` and `GET /hunts/:id/builds` give the status, suspects, evidence, probabilities,
-  estimated rate, doubts and counts that follow from the saved results, under the right build
-  numbers. A `found` report's first suspect shows a crash of its own, and meets the confidence (7).
+  estimated rate, doubts, `results` and `running` that follow from the saved counts, votes and
+  trials, under the right build numbers.
+- A `found` report's first suspect shows a crash of its own, and meets the confidence (7).
 - Once two consoles have claimed trials, a report never says `found` or `stuck` while its first
   suspect needs a second word (9).
 
 Where the proofs stop:
-- They cover calls that return, and take the store's word for its tables. So a request can still
-  fail if it can't be saved, or if the code panics.
-- For the two reports, they start at the data that the route passes in, and end at the record that
-  is written as JSON. For a claim, a result, a close, an exclusion and a lift, what's accepted is
-  proved of the function in src/lab.stet, and not of the route that calls it.
-- They don't say that a probability, the estimated rate or the choice of a build is a good one.
+- **Some of the counting is only tested,** and the rules above take its answers on trust:
+  - recounting a console's results, when it's excluded or let back or old data is upgraded. So it
+    isn't proved that an excluded console's results stop counting.
+  - counting a build's vote: how many consoles have a result for it, and how many reject it.
+  - counting a console's trials of its installed build, toward the three.
+  - finding that the same exclusion already stands.
+- The proofs cover calls that return, and take the store's word for its tables. So a request can
+  still fail if it can't be saved, or if the code panics.
+- The rules on requests are proved of the functions that the routes call (src/lab.stet and
+  src/views.stet). It's only tested that a route passes on what was sent, such as `installed` or an
+  outcome, and writes the answer as JSON.
+- No proof says that a probability, the estimated rate or the choice of a build is a good one.
 
 Only tested:
 - The values of the probabilities, of the estimated rate and of the planner's gains, against plain
