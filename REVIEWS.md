@@ -52,3 +52,77 @@ None of these breaks a written rule, but each could hurt a lab. I saw each on bu
   with what's left, and only logs the torn line. That's the store's way of starting.
 - 5,000 builds with 500 running trials, at rates from 0.000001 to 0.999999: a claim took 50 ms at
   most. Listing 100 hunts of that size took 90 ms, and filtering 60,000 trials of one build 45 ms.
+
+## 2027-01-07, at 45705de
+A second look at the same code, where the first didn't go. One bug that wastes a lab's time, and one
+in rounding that does next to no harm. I found no lost result and no panic.
+
+### Bug: a hunt tries a run of unusable builds one by one, though it needs none of them
+NOTES.md allows for numbers that were never built, and a branch may also be broken for days. Here
+builds 101 to 300 are unusable, and every trial from the culprit, 50, on crashes.
+
+    hunt=$(curl -s 127.0.0.1:8080/hunts --json '{"title": "Gap", "first_build": 1,
+      "last_build": 400, "crash_rate": 0.9}' | cut -d'"' -f4)
+    while reply=$(curl -sf 127.0.0.1:8080/hunts/$hunt/trials --json '{"console": "a"}'); do
+      build=$(echo "$reply" | grep -o '"build":[0-9]*' | cut -d: -f2)
+      outcome=pass; ((build >= 50)) && outcome=crash
+      ((build > 100 && build <= 300)) && outcome=unusable
+      curl -s -o /dev/null -X PUT 127.0.0.1:8080/trials/$(echo "$reply" | cut -d'"' -f4)/result \
+        --json "{\"outcome\": \"$outcome\"}"
+      echo $build $outcome
+    done
+
+- **The right answer:** after a few unusable neighbors, a build well away from them. SPEC.md asks
+  for the builds most likely to reveal the culprit, and one crash of build 100 rules out the whole
+  run. No written rule sets a number of trials, but each of these costs a console an install.
+- **What it did:** it handed out 183, 182, 184, 181, 185 and so on, for 169 unusable builds in a
+  row. It then reached 100, and found 50 in nine trials. With no unusable builds, the whole hunt
+  takes nine.
+
+More consoles make it worse, since each build then needs a second word. The verdicts were as good as
+usual.
+
+| Builds | Unusable | Consoles | Rate | Trials | With none unusable |
+|-|-|-|-|-|-|
+| 1 to 400 | 101 to 300 | 2, in turn | as above | 347 | 9 |
+| 1 to 5,000 | 101 to 4,900 | 2, in turn | as above | 9,417 | 12 |
+| 1 to 400, culprit 350 | 101 to 250 | 8 | 0.2 | 425, the mean of 30 hunts | 137 |
+
+### Bug: rounding decides an exact tie, and whether an exact confidence is met
+- **Input:** builds 1 to 4 at rate 0.25. Using `installed`, one console reports 1 and 2 unusable,
+  and six others pass 3. Builds 1 to 3 and build 4 then each have a probability of just 1/2, so
+  NOTES.md puts build 4 first. It was second, with 0.4999999999999998.
+- **Input:** builds 1 to 2 at rate 0.5, with confidence 0.75, and two passes of build 1. Build 2
+  then has just 3/4, so README.md makes the hunt `confirming`. It was `searching`, with
+  0.7499999999999999.
+
+### For the owner to decide
+- **A build that hangs its console is handed out without end.** A lone console that never reported
+  got build 38 of 1 to 100 ten times in ten. Neither the report nor the list of consoles counts
+  expired trials, so the hunt looks as if it hadn't begun.
+- **One address may use 100,000 idempotency keys a day,** which is the server library's limit. After
+  that, its claims and results that have a key get 429 `too_many` in every hunt, even after a
+  restart. README.md advises a key and doesn't mention this. It would take 500 consoles behind one
+  address, each claiming every seven minutes.
+- **`/healthz` says `ok` while no result can be saved,** as when the journal can't grow or the data
+  folder has been moved. The writes themselves get 507 or 503.
+- **A result waits behind other hunts' claims.** It took 6 s while 300 consoles claimed at once in a
+  hunt of 5,000 builds, where 250 others were staying on the newest builds.
+
+### What I tried, on the built program
+- About 4,400 simulated hunts, with and without `installed`, which made no clear difference to how
+  often they were right. README.md's counts of trials and installs held. Its accuracy was a little
+  high for my lab, whose four consoles report in turn: 97% for a right guess where it says 99%, and
+  91% to 95% for one three times too high. Labs of 100 and 500 consoles finished too.
+- 100,000 trials from eight consoles, and a kill. All were counted and listed in order, and a reader
+  that paged behind the first 20,000 missed none. The restart took 2 s.
+- 30 claims at once under one key, which made one trial, and a key sent again after a refusal.
+- The data folder removed, moved, replaced and overwritten while in use, reached through a link, and
+  copied while in use, and a journal that couldn't grow. Writes were refused when they should be,
+  but one result got 200 just after the folder was moved, so stop the server before restoring a
+  copy.
+- Data from before exclusions, after a kill. It gave the same reports and kept its keys, also after
+  every console was excluded and let back. An earlier release either refused newer data or kept its
+  counts.
+- Repeated fields, broken UTF-8, very long ids and cursors, other sites' writes, the commands in
+  README.md, and running trials placed to slow the planner, where a claim took 60 ms at most.
