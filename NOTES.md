@@ -1,9 +1,7 @@
 # Notes
 
 ## Open questions about the spec
-- **May a console stay on a build that rule 6 forbids?** It's taken that it may not, though the
-  ticket for `installed` names no such exception. If the build is out of range, ruled out, rejected
-  by that console, or unusable and not in doubt, the claim is answered as if it had no `installed`.
+None.
 
 ## Rules that must always hold
 Rules 1 to 9 speak of trials that aren't set aside, except that no result is ever lost or changed.
@@ -46,6 +44,8 @@ The owner has decided these:
 - While a hunt is `searching`, a console is handed the build that it has `installed`, until it has
   had three trials of it or the build has crashed on any console. All of its trials of that build in
   the hunt count, however they were handed out, except those that are set aside.
+- Rule 6 wins over `installed`. If that build is out of range, ruled out, rejected by that console,
+  or unusable and not in doubt, the claim is answered as if it had no `installed`.
 
 And the rest:
 - Every whole number in the range is a build. If one was never built, consoles report it unusable.
