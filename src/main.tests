@@ -1069,6 +1069,49 @@ test "a claim that is sent again with its idempotency key counts once toward the
   })
 }
 
+// The consoles take turns until all are refused, which has to be within `limit` trials. Nothing can
+// run the builds in `broken`, and every other build crashes from the culprit on.
+fn take_turns(hunt: Str, consoles: Int, culprit: Int, broken: (Int, Int), limit: Int) {
+  var trials = 0, refusals = 0, turn = 0
+  while refusals < consoles {
+    turn += 1
+    trial = claim_from(hunt, "bench-{turn % consoles}")
+    refusals = if trial.status() == 201 { 0 } else { refusals + 1 }
+    if refusals > 0 { continue }
+    trials += 1
+    expect trials <= limit
+    build = trial.int_at("build")
+    outcome = if build >= culprit { "crash" } else { "pass" }
+    _ = report(trial, if broken.0 <= build <= broken.1 { "unusable" } else { outcome })
+  }
+}
+
+test "a long run of unusable builds isn't tried one by one" {
+  with_server(() => {
+    hunt = open(`"first_build":1,"last_build":400,"crash_rate":0.9`)
+    (culprit, consoles) = (each(50, 350), each(1, 2))
+    take_turns(hunt, consoles, culprit, broken: (101, 300), limit: 50 * consoles)
+    expect status_of(hunt) == "found" and leader_of(hunt) == (culprit, culprit)
+  })
+}
+
+test "a run that is nearly all of the largest hunt isn't tried one by one either" {
+  with_server(() => {
+    hunt = open(`"first_build":1,"last_build":5000,"crash_rate":0.9`)
+    take_turns(hunt, consoles: 2, culprit: 50, broken: (101, 4900), limit: 150)
+    expect status_of(hunt) == "found" and leader_of(hunt) == (50, 50)
+  })
+}
+
+test "a culprit inside a run of unusable builds is still found" {
+  with_server(() => {
+    hunt = open(`"first_build":1,"last_build":400,"crash_rate":0.9`)
+    take_turns(hunt, consoles: 1, culprit: 200, broken: (101, 300), limit: 220)
+    (first, last) = leader_of(hunt)
+    expect status_of(hunt) == "found" and first <= 200 and last == 301
+  })
+}
+
 fn float_at(reply: Reply, path: Str) -> F64 { json.decode<F64>(reply.json_at(path)) }
 
 fn counts_at(reply: Reply, path: Str) -> Counts? { json.decode<Counts?>(reply.json_at(path)) }
