@@ -1,6 +1,6 @@
 import json
 import random
-import ./hunt { Hunt, Settings }
+import ./hunt { Chance, Hunt, Settings }
 import ./views
 
 const start = Moment.epoch()
@@ -254,6 +254,78 @@ test "a bad disk never widens the suspect that a hunt ends with" (
   expect first <= lab.culprit <= last
   expect lab.is_broken[first..last].all(is_broken => is_broken)
   expect report.hunt.value.status == if lab.is_broken[last] { :stuck } else { :found }
+}
+
+const branch_builds = 200
+
+type BranchBuild = Int where 1 <= it <= branch_builds
+type ConsoleCount = Int where 1 <= it <= 3
+
+// Nothing can run the builds from `first_broken` to `last_broken`. The others crash from the
+// culprit on, either always or on every third trial of each.
+data Branch {
+  first_broken: BranchBuild,
+  last_broken: BranchBuild,
+  culprit: BranchBuild,
+  is_intermittent: Bool,
+}
+
+fn Branch.is_broken(self, build: Int) -> Bool { @first_broken <= build <= @last_broken }
+
+// The consoles take turns until all are refused. Returns the build of each trial.
+fn Branch.run_hunt(self, edit state: State, consoles: ConsoleCount) -> List<Int> {
+  crash_rate: Chance = if @is_intermittent { 0.3 } else { 0.9 }
+  settings = Settings { title: "Wake", first_build: 1, last_build: branch_builds, crash_rate }
+  state.hunts.insert("h", Hunt { settings, opened_at: start })
+  var tried = List<Int>()
+  loop {
+    before = tried.size
+    for console in Bench.all[..consoles] {
+      id = "t{tried.size}"
+      build = claim_trial(edit state, id, "h", console.name, start).build catch _ { continue }
+      tried.push(build)
+      is_due = not @is_intermittent or tried.count(other => other == build) % 3 == 0
+      outcome: Outcome = if build >= @culprit and is_due { :crash } else { :pass }
+      _ = record_result(edit state, id, if @is_broken(build) { :unusable } else { outcome }, start)
+    }
+
+    if tried.size == before { return tried }
+    expect tried.size < 4 * branch_builds
+  }
+}
+
+test "wherever a branch was broken, few of its builds are tried unless the culprit is among them" (
+  ends: [BranchBuild; 2],
+  culprit: BranchBuild,
+  is_intermittent: Bool,
+  consoles: ConsoleCount,
+) {
+  set_time_limit(120s)
+  (first_broken, last_broken) = (min(ends[0], ends[1]), max(ends[0], ends[1]))
+  branch = Branch { first_broken, last_broken, culprit, is_intermittent }
+
+  // Passes alone take very long to end a hunt, so main.tests has an example where nothing can
+  // crash.
+  if branch.is_broken(culprit) and branch.is_broken(branch_builds) { return }
+  var state = State {}
+  tried = branch.run_hunt(edit state, consoles)
+
+  // A handful of neighbors and a bisection of each end are enough, and the builds that do run
+  // mustn't be tried without end instead.
+  (wasted, ran) =
+    (tried.filter(it => branch.is_broken(it)), tried.count(it => not branch.is_broken(it)))
+  if not first_broken <= culprit <= last_broken + 1 { expect wasted.size <= 20 * consoles }
+  expect ran <= if is_intermittent { 150 } else { 30 }
+
+  for shown in views.build_list(state, "h", start).builds {
+    expect shown.usable == not wasted.has(shown.build)
+  }
+
+  report = views.hunt_report(state, "h", 1, start)
+  (first, last) = (report.suspects[0].first_build, report.suspects[0].last_build)
+  for build in first..last { expect wasted.has(build) }
+  expect report.hunt.value.status is :found
+  if not is_intermittent { expect first <= culprit <= last }
 }
 
 test "lifting may take a hunt past its limit of running trials" {

@@ -1112,6 +1112,15 @@ test "a culprit inside a run of unusable builds is still found" {
   })
 }
 
+test "a culprit inside a run that ends the range leaves the hunt stuck, after few other trials" {
+  with_server(() => {
+    hunt = open(`"first_build":1,"last_build":150,"crash_rate":0.9`)
+    take_turns(hunt, consoles: 1, culprit: 100, broken: (51, 150), limit: 120)
+    (first, last) = leader_of(hunt)
+    expect status_of(hunt) == "stuck" and first <= 100 and last == 150
+  })
+}
+
 fn float_at(reply: Reply, path: Str) -> F64 { json.decode<F64>(reply.json_at(path)) }
 
 fn counts_at(reply: Reply, path: Str) -> Counts? { json.decode<Counts?>(reply.json_at(path)) }
