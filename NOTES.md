@@ -25,6 +25,9 @@ Rules 1 to 9 speak of trials that aren't set aside, except that no result is eve
 12. An excluded console is never handed a trial.
 13. A claim's `installed` only ever changes which build is handed out. It never turns a refusal into
     a trial or another refusal, or a trial into a refusal.
+14. Avoiding a run of unusable builds only changes which build is handed out, and changes nothing in
+    a hunt with no unusable results. No build counts as unusable, or joins a suspect, without a
+    result that says so.
 
 ## Other rules that a user would notice
 The owner has decided these:
@@ -63,6 +66,9 @@ And the rest:
 - In a new exclusion, a `trial` or a `console` that is null counts as absent.
 - Consoles are listed in the order of their names' code points, so `B` comes before `a`.
 - An empty `console` or `outcome` filters no trials out, and an unknown console has no trials.
+- A build in doubt that a console doesn't reject is no part of a run that it avoids, so one console's
+  bad disk doesn't steer the others.
+- No trial that measures the rate goes to a stretch that is taken to be broken.
 - A suspect's builds in doubt are handed out before its last build, and first those with the fewest
   running trials.
 - `in_doubt` and `builds_in_doubt` include a build that has crashed, though it needs no second word.

@@ -100,6 +100,26 @@ claim gets 409 `nothing_to_run`. It may ask again later. `closed`, `excluded` an
 This has limits. Two faulty consoles, or one under two names, can still block a build until an
 engineer excludes them. And a hunt waits in `confirming` if no other console comes.
 
+### A long run of them
+
+Once there are **four neighboring builds that a console may not be handed,** the search takes the
+whole stretch around them to be broken, up to the nearest build on each side that has run and that
+the console may be handed. When it would choose a build there, it works from the outside in instead:
+
+1. It bisects the stretch's untried ends, the wider first, to find where the run begins and ends.
+2. It tries the build after the run until that crashes, and the one before it for 5 / the estimated
+   rate trials, in case the culprit is outside.
+3. It tries the middle of the widest untried gap inside, in case there are two runs.
+
+It stops as soon as the results point elsewhere. With builds 101 to 300 of 400 unusable and the
+culprit at 50, one console needs 14 trials. This only chooses builds: none counts as unusable, or
+joins a suspect, without a result that says so.
+
+**The limit:** a culprit inside the run, or just after it, still costs a trial of each of its builds,
+or two if a second word is needed. So may one on a very short row of usable builds between two runs.
+If most numbers were never built, their gaps look like runs, and a hunt may take twice the trials
+that it would without this rule.
+
 ## Setting bad evidence aside
 
 One false crash rules out every later build, the real culprit included. So before you trust a
@@ -142,7 +162,8 @@ Every build starts equally likely. Builds before the culprit are taken never to 
 to crash at one rate. The engineer's rate only weighs as much as one crash, and the probabilities
 allow for its being wrong (src/odds.stet). A console that doesn't stay on its installed build gets
 the one whose result should say the most beyond what the running trials will say, except that some
-early trials go to the newest suspect to measure the rate (src/planner.stet).
+early trials go to the newest suspect to measure the rate (src/planner.stet), and that it avoids long
+runs of unusable builds (src/detour.stet).
 
 In simulated hunts of 100 builds with four consoles, 99% named the right suspect when the guess was
 right or three times too low, 95% when it was three times too high, and about 90% at ten times. With

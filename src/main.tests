@@ -1070,8 +1070,8 @@ test "a claim that is sent again with its idempotency key counts once toward the
 }
 
 // The consoles take turns until all are refused, which has to be within `limit` trials. Nothing can
-// run the builds in `broken`, and every other build crashes from the culprit on.
-fn take_turns(hunt: Str, consoles: Int, culprit: Int, broken: (Int, Int), limit: Int) {
+// run the ranges in `broken`, and every other build crashes from the culprit on.
+fn take_turns(hunt: Str, consoles: Int, culprit: Int, broken: [(Int, Int)], limit: Int) {
   var trials = 0, refusals = 0, turn = 0
   while refusals < consoles {
     turn += 1
@@ -1082,7 +1082,8 @@ fn take_turns(hunt: Str, consoles: Int, culprit: Int, broken: (Int, Int), limit:
     expect trials <= limit
     build = trial.int_at("build")
     outcome = if build >= culprit { "crash" } else { "pass" }
-    _ = report(trial, if broken.0 <= build <= broken.1 { "unusable" } else { outcome })
+    is_broken = broken.any(((first, last)) => first <= build <= last)
+    _ = report(trial, if is_broken { "unusable" } else { outcome })
   }
 }
 
@@ -1090,7 +1091,7 @@ test "a long run of unusable builds isn't tried one by one" {
   with_server(() => {
     hunt = open(`"first_build":1,"last_build":400,"crash_rate":0.9`)
     (culprit, consoles) = (each(50, 350), each(1, 2))
-    take_turns(hunt, consoles, culprit, broken: (101, 300), limit: 50 * consoles)
+    take_turns(hunt, consoles, culprit, broken: [(101, 300)], limit: 50 * consoles)
     expect status_of(hunt) == "found" and leader_of(hunt) == (culprit, culprit)
   })
 }
@@ -1098,15 +1099,23 @@ test "a long run of unusable builds isn't tried one by one" {
 test "a run that is nearly all of the largest hunt isn't tried one by one either" {
   with_server(() => {
     hunt = open(`"first_build":1,"last_build":5000,"crash_rate":0.9`)
-    take_turns(hunt, consoles: 2, culprit: 50, broken: (101, 4900), limit: 150)
+    take_turns(hunt, consoles: 2, culprit: 50, broken: [(101, 4900)], limit: 150)
     expect status_of(hunt) == "found" and leader_of(hunt) == (50, 50)
+  })
+}
+
+test "a culprit between two runs of unusable builds is found without trying either one by one" {
+  with_server(() => {
+    hunt = open(`"first_build":1,"last_build":400,"crash_rate":0.9`)
+    take_turns(hunt, consoles: 1, culprit: 265, broken: [(101, 250), (281, 380)], limit: 50)
+    expect status_of(hunt) == "found" and leader_of(hunt) == (265, 265)
   })
 }
 
 test "a culprit inside a run of unusable builds is still found" {
   with_server(() => {
     hunt = open(`"first_build":1,"last_build":400,"crash_rate":0.9`)
-    take_turns(hunt, consoles: 1, culprit: 200, broken: (101, 300), limit: 220)
+    take_turns(hunt, consoles: 1, culprit: 200, broken: [(101, 300)], limit: 220)
     (first, last) = leader_of(hunt)
     expect status_of(hunt) == "found" and first <= 200 and last == 301
   })
@@ -1115,7 +1124,7 @@ test "a culprit inside a run of unusable builds is still found" {
 test "a culprit inside a run that ends the range leaves the hunt stuck, after few other trials" {
   with_server(() => {
     hunt = open(`"first_build":1,"last_build":150,"crash_rate":0.9`)
-    take_turns(hunt, consoles: 1, culprit: 100, broken: (51, 150), limit: 120)
+    take_turns(hunt, consoles: 1, culprit: 100, broken: [(51, 150)], limit: 120)
     (first, last) = leader_of(hunt)
     expect status_of(hunt) == "stuck" and first <= 100 and last == 150
   })

@@ -1,5 +1,6 @@
 // Which build the next console should try.
-import ./evidence { builds_in, has_crash_before, suspect_count, total }
+import ./detour
+import ./evidence { Tally, builds_in, has_crash_before, suspect_count, total }
 import ./findings { Findings }
 import ./hunt { Settings }
 import ./odds
@@ -91,7 +92,7 @@ pub fn next_build(
       and not has_crash_before(findings.tallies, build)
   }
 
-  // Only a search may leave its choices, for a trial that measures the rate.
+  // Only a search may leave its choices, for a trial of the newest suspect.
   claim if result is some(build) {
     outlook = suspects.outlook(settings, findings)
     outlook.status is :searching or would_help(outlook, findings, build)
@@ -113,27 +114,22 @@ pub fn next_build(
 
   // Of two builds that tie, this takes the later, which is likelier to crash.
   best = try builds.max_by(build => (gains[build], build))
-  control_for(best, findings, rejected, running) else best
+  is_open = List.filled_by(count, build => may_take(findings.votes[build], rejected[build]))
+  build = detour.instead_of(best, findings.tallies, is_open, running, rate) else best
+  control_for(build, findings.tallies, is_open, running) else build
 }
 
 // Passes say little until a few crashes have shown what the rate is, as the crash may just be rarer
 // than was guessed. So until then, a build that is tried again and again shares its trials two to
 // one with the newest suspect that the console may take, which is the likeliest to crash. Returns
-// that, if it's due.
-fn control_for(build: Size, findings: Findings, rejected: [Bool], running: [Size]) -> Size? {
-  require rejected.size == findings.votes.size
+// that, if it's due and doesn't seem to be broken.
+fn control_for(build: Size, tallies: [Tally], is_open: [Bool], running: [Size]) -> Size? {
+  claim if result is some(control) { control < is_open.size and is_open[control] }
 
-  claim if result is some(control) {
-    control < rejected.size
-      and may_take(findings.votes[control], rejected[control])
-      and not has_crash_before(findings.tallies, control)
-  }
-
-  Findings { tallies, votes, .. } = findings
   seen = total(tallies)
   if seen.crashes >= crashes_to_know_rate { return none }
-  control = try builds_in(0, suspect_count(tallies))
-    .last_where(other => may_take(votes[other], rejected[other]))
+  control = try is_open.find_last_where(it => it)
+  if detour.broken_stretch(control, tallies, is_open) is not none { return none }
   build_trials = tallies[build].runs() + running[build]
   control_trials = tallies[control].runs() + running[control]
 

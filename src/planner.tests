@@ -1,5 +1,5 @@
 import random
-import ./evidence { Outcome, Tally }
+import ./evidence { Outcome }
 import ./hunt { Chance, max_builds }
 import ./samples { one_console }
 
@@ -39,10 +39,33 @@ test "a rare crash is first looked for 1/e of the way along" {
   expect handed_out(List.filled(1000, Tally {}), 0.0001, 1) == [367]
 }
 
-test "an unusable build is passed over for its neighbor" {
-  var tallies = List.filled(400, Tally {})
-  for build in 199..210 { tallies[build] = Tally { unusable: 1 } }
-  expect handed_out(tallies, 0.999999, 1) == [198]
+// Returns 400 tallies, in which the builds from `first` up to `end` are unusable.
+fn with_unusable(first: Size, end: Size) -> List<Tally> {
+  List.filled_by(400, build => Tally { unusable: if first <= build < end { 1 } else { 0 } })
+}
+
+test "an unusable build is passed over for its neighbor, until there are four in a row" {
+  expect handed_out(with_unusable(199, 202), 0.999999, 1) == [198]
+  expect handed_out(with_unusable(199, 203), 0.999999, 2) == [99, 301]
+}
+
+test "a run's ends are found first, then the builds beside it are tried, and then its widest gap" {
+  var tallies = with_unusable(100, 104)
+  tallies[99] = Tally { passes: 1 }
+  tallies[299] = Tally { unusable: 1 }
+  tallies[303] = Tally { passes: 1 }
+  tallies[304] = Tally { crashes: 6 }
+  expect handed_out(tallies, 0.9, 1) == [301]
+  for build in 300..303 { tallies[build] = Tally { unusable: 1 } }
+  expect handed_out(tallies, 0.9, 1) == [303]
+  tallies[303] = Tally { passes: 1, crashes: 1 }
+  expect handed_out(tallies, 0.9, 8) == [99, 99, 99, 99, 99, 201, 250, 152]
+}
+
+test "the rate isn't measured on a run of unusable builds at the end of the range" {
+  var tallies = with_unusable(396, 400)
+  for build in [40, 41, 42, 350] { tallies[build] = Tally { passes: 1 } }
+  expect handed_out(tallies, 0.1, 1)[0] < 350
 }
 
 test "a build that keeps passing is compared with the last, until the rate is known" {

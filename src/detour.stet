@@ -1,0 +1,86 @@
+// Keeps a search from trying a long run of unusable builds one by one.
+//
+// This only guesses which builds will run, so that the planner can choose. A guess is no evidence.
+// `is_open` says which of the suspect builds the console may be handed.
+import ./evidence { Tally, builds_in }
+
+// Fewer than this in a row are common where builds just fail here and there.
+const neighbors_in_run = 4
+
+// A build has passed often enough once a bad one should have crashed this many times.
+const missed_crashes = 5.0
+
+// Returns the builds around this one, up to the nearest on each side that has run and is open, if
+// they seem to be broken. They're from the first number up to, but not including, the second.
+pub fn broken_stretch(build: Size, tallies: [Tally], is_open: [Bool]) -> (Size, Size)? {
+  require build < is_open.size <= tallies.size
+
+  claim if result is some((first, end)) {
+    first <= build < end <= is_open.size
+      and (first == 0 or is_open[first - 1])
+      and (end == is_open.size or is_open[end])
+  }
+
+  // A console that may be handed every suspect takes no detour.
+  claim if is_open.all(it => it) { result is none }
+
+  works = List.filled_by(is_open.size, other => is_open[other] and tallies[other].runs() > 0)
+  if works[build] { return none }
+  first = works[..build].find_last_where(it => it).map(before => before + 1) else 0
+  end = works[build..].find_where(it => it).map(distance => build + distance) else works.size
+  var in_a_row = 0
+  for other in first..end {
+    in_a_row = if is_open[other] { 0 } else { in_a_row + 1 }
+    if in_a_row == neighbors_in_run { return (first, end) }
+  }
+
+  none
+}
+
+// Returns the build to try in place of `wanted`, if that is in a broken stretch. It works from the
+// outside in, since the inside may take a trial of every build, and a few trials around it can show
+// that it isn't needed.
+pub fn instead_of(
+  wanted: Size,
+  tallies: [Tally],
+  is_open: [Bool],
+  running: [Size],
+  rate: F64,
+) -> Size? {
+  require wanted < is_open.size <= tallies.size, running.size == tallies.size
+
+  claim if result is some(build) { build < is_open.size and is_open[build] }
+  claim if is_open.all(it => it) { result is none }
+
+  (first, end) = try broken_stretch(wanted, tallies, is_open)
+  builds = builds_in(first, end)
+  closed = builds.filter(build => not is_open[build])
+  idle = builds.filter(build => is_open[build] and running[build] == 0)
+
+  // Find where the run begins and ends.
+  at_ends = idle.filter(build => not closed[0] <= build <= closed[closed.size - 1])
+  if middle_of_widest_gap(at_ends) is some(build) { return build }
+
+  // The culprit is only inside if the build after the run is bad, and the one before it is good.
+  if end < is_open.size and tallies[end].crashes == 0 { return end }
+  if first > 0 and F64(tallies[first - 1].passes + running[first - 1]) * rate < missed_crashes {
+    return first - 1
+  }
+
+  // It may be two runs, with usable builds between them.
+  middle_of_widest_gap(idle)
+}
+
+// Returns the middle of the longest row of neighbors among these builds, which are in order. Ties
+// go to the later build.
+fn middle_of_widest_gap(builds: [Size]) -> Size? {
+  claim if result is some(build) { builds.has(build) }
+
+  var middle: Size? = none, widest = 0, width = 0
+  for at, build in builds {
+    width = if at > 0 and builds[at - 1] == build - 1 { width + 1 } else { 1 }
+    if width >= widest { (middle, widest) = (builds[at - (width - 1) / 2], width) }
+  }
+
+  middle
+}
