@@ -1069,6 +1069,33 @@ test "a claim that is sent again with its idempotency key counts once toward the
   })
 }
 
+test "a suspect that is exactly at the confidence meets it" {
+  with_server(() => {
+    hunt = open(two_builds + `,"confidence":0.75`)
+    for _ in 0..2 {
+      expect report(claim_on(hunt, "a", 1), "pass").int_at("build") == 1
+    }
+
+    expect status_of(hunt) == "confirming"
+    expect anonymous().get(hunt).json_at("suspects.0.probability") == "0.75"
+  })
+}
+
+test "of two suspects that tie exactly, the later is listed first" {
+  with_server(() => {
+    hunt = open(`"first_build":1,"last_build":4,"crash_rate":0.25`)
+    for build in 1..=2 { _ = report(claim_on(hunt, "a", build), "unusable") }
+    for n in 0..6 {
+      expect report(claim_on(hunt, "b{n}", 3), "pass").int_at("build") == 3
+    }
+
+    shown = anonymous().get(hunt)
+    expect leader_of(hunt) == (4, 4)
+    expect shown.int_at("suspects.1.first_build") == 1
+      and shown.int_at("suspects.1.last_build") == 3
+  })
+}
+
 // The consoles take turns until all are refused, which has to be within `limit` trials. Nothing can
 // run the ranges in `broken`, and every other build crashes from the culprit on.
 fn take_turns(hunt: Str, consoles: Int, culprit: Int, broken: [(Int, Int)], limit: Int) {
