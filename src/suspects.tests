@@ -5,10 +5,10 @@ const broken = Tally { unusable: 1 }
 const crashed = Tally { crashes: 1 }
 const well_tried = Tally { passes: 100 }
 
-fn outlook_of(tallies: [Tally], confidence: Chance = 0.95) -> Outlook {
+fn outlook_of(tallies: [Tally], confidence: Chance = 0.95, crash_rate: Chance = 0.5) -> Outlook {
   last_build = tallies.size
   outlook(
-    Settings { title: "Wake", first_build: 1, last_build, crash_rate: 0.5, confidence },
+    Settings { title: "Wake", first_build: 1, last_build, crash_rate, confidence },
     one_console(tallies),
   )
 }
@@ -69,4 +69,38 @@ test "the suspects are ranked, and share all of the probability" (counts: [(u8, 
   expect chances.sum().is_near(1.0, 1e-9)
   expect chances.all(chance => 0.0 < chance <= 1.0)
   for at in 1..chances.size { expect chances[at - 1] >= chances[at] }
+}
+
+// Returns whole numbers in just the proportions of the builds' probabilities, for a guess of one
+// crash in `one_in` trials. Only the last build may have crashed.
+fn exact_weights(tallies: [Tally], one_in: Int) -> List<Int> {
+  divisors = List.filled_by(tallies.size, culprit => {
+    passes = one_in - 1 + tallies[culprit..].sum(tally => tally.passes)
+    var divisor = 1
+    for crash in 0..=tallies[tallies.size - 1].crashes { divisor *= passes + crash }
+    divisor
+  })
+
+  var common = 1
+  for divisor in divisors { common *= divisor }
+  divisors.map(divisor => common / divisor)
+}
+
+// Each of the first three builds is unusable, or has passed up to six times.
+test "the order and the status are those of exact arithmetic, in every small hunt" {
+  (one_in, last) = (each(2, 4, 10, 100), each(untried, crashed, Tally { passes: 3 }))
+  rate = 1.0 / F64(one_in)
+  kinds = [broken] + List.filled_by(7, passes => Tally { passes })
+  for n in 0..8 * 8 * 8 {
+    tallies = [kinds[n % 8], kinds[n / 8 % 8], kinds[n / 64], last]
+    weights = exact_weights(tallies, one_in)
+    ranked = outlook_of(tallies, crash_rate: rate).suspects
+      .map(suspect => (weights[suspect.first..suspect.last + 1].sum(), suspect.last))
+    expect ranked.reversed().is_sorted()
+    if ranked.size == 1 { continue }
+
+    exact = F64(ranked[0].0) / F64(weights.sum())
+    expect outlook_of(tallies, exact, rate).status is not :searching
+    expect outlook_of(tallies, exact * (1.0 + 1.001e-9), rate).status is :searching
+  }
 }
