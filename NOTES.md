@@ -73,6 +73,6 @@ And the rest:
   running trials.
 - `in_doubt` and `builds_in_doubt` include a build that has crashed, though it needs no second word.
 - A console that can't help a `found` or `stuck` hunt is told that, even if the hunt is busy.
-- Of two suspects that are equally likely, the later is listed first.
+- Only a suspect's probability is raised to allow for rounding, and not those in the list of builds.
 - A probability that is too small for a float is shown as 1e-300, since 0 means ruled out.
 - Hunts, trials and exclusions are kept for good.

@@ -61,6 +61,11 @@ hunt's `status` is one of these:
 Once two consoles have claimed trials, a hunt is also `confirming`, instead of `stuck` or `found`,
 while its first suspect needs a second word (see below).
 
+**Rounding:** a suspect's probability that is less than one part in a billion below the confidence, or
+below another suspect's, is raised to it. So an exact confidence is met, and of two suspects that tie,
+the later is listed first. The arithmetic can only be off by more than that with a `crash_rate` of
+about 0.00001 or less, or after some 100,000 results.
+
 If a hunt names the first build of its range, the crash may have begun earlier still.
 
 ## Staying on an installed build
@@ -201,8 +206,9 @@ Proved of the reasoning:
   it. A pass or a crash never makes a console reject a build.
 - Each build that isn't ruled out is in exactly one suspect. Neighbors share a suspect just when the
   earlier one is unusable (3).
-- A suspect's probability is the sum of its builds', capped at 1. The likeliest suspect is first,
-  and the later of two that tie.
+- A suspect's probability is the sum of its builds', capped at 1, or under one part in a billion
+  more. It meets the confidence if the sum is that near to it. The likeliest suspect is first, and
+  the later of two that show the same probability.
 - The status is the one that "Routes" defines. So a hunt is only `found` if its first suspect has
   crashed and meets the confidence (7).
 - Once the first suspect meets the confidence, only that suspect's builds are handed out: those in
@@ -250,6 +256,7 @@ Where the proofs stop:
 Only tested:
 - The values of the probabilities, of the estimated rate and of the planner's gains, against plain
   models, and that the probabilities add up to 1.
+- That suspects that tie exactly show the same probability, against exact arithmetic on small hunts.
 - That a lone suspect meets any confidence. If it didn't, a claim would get `nothing_to_run`.
 - That a console with a bad disk doesn't widen the suspect that a hunt ends with.
 - That no running trial is counted twice.

@@ -1329,8 +1329,8 @@ test "the replies agree with a plain model" (steps: Steps, close_at: u8, is_caut
     expect exclude(other, "console", "b").status() == 201
     other_results = anonymous().get(other).json_at("results")
 
-    // No probability here lands on either confidence, where rounding would decide the status.
-    confidence = if is_cautious { 0.912345 } else { 0.412345 }
+    // Two suspects can both meet the lower one, and a suspect can land exactly on it.
+    confidence = if is_cautious { 0.912345 } else { 0.4 }
     var model = PlainHunt { builds: [11, 12, 13, 14, 15], crash_rate: 0.6, confidence }
     hunt = open(`"first_build":11,"last_build":15,"crash_rate":0.6,"confidence":` + "{confidence}")
     expect_same_report(hunt, model)

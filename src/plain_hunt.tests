@@ -137,9 +137,13 @@ pub fn PlainHunt.suspects(self) -> List<(Int, Int)> {
     .map(run => (run[0], run[run.size - 1]))
 }
 
+fn PlainHunt.meets_confidence(self, probability: F64) -> Bool {
+  @confidence - probability < @confidence / 1e9
+}
+
 // The status, if the likeliest suspect is the builds from `first` to `last`.
 pub fn PlainHunt.status(self, first: Int, last: Int) -> Str {
-  if @probability(first, last) < @confidence { return "searching" }
+  if not @meets_confidence(@probability(first, last)) { return "searching" }
   if @consoles().size >= 2 and not @unsettled(first, last).is_empty() { return "confirming" }
   if @counts(first, last).crashes > 0 { return "found" }
   can_be_run = @builds.any(build => first <= build <= last and @is_usable(build))
