@@ -1433,3 +1433,49 @@ test "the replies agree with a plain model" (steps: Steps, close_at: u8, is_caut
     expect anonymous().get(other).json_at("results") == other_results
   })
 }
+
+// What a build has had before console a goes on alone.
+type Past = untried | passed_by_b_only | failed_by_a | failed_by_b | failed_by_both
+
+fn Past.results(self) -> List<(Text, Text)> {
+  match self {
+    :untried => []
+    :passed_by_b_only => [("b", "pass"), ("a", "unusable")]
+    :failed_by_a => [("a", "unusable")]
+    :failed_by_b => [("b", "unusable")]
+    :failed_by_both => [("a", "unusable"), ("b", "unusable")]
+  }
+}
+
+type Culprit = Int where 1 <= it <= 6
+
+test "a console that is left alone is freed in the end, and just when the plain model says" (
+  pasts: [Past; 5],
+  culprit: Culprit,
+) {
+  set_time_limit(120s)
+  with_server(() => {
+    var model = PlainHunt { builds: [1, 2, 3, 4, 5, 6], crash_rate: 0.5, confidence: 0.9 }
+    hunt = open(`"first_build":1,"last_build":6,"crash_rate":0.5,"confidence":0.9`)
+    var sent = List<Text>()
+    for n, past in pasts {
+      for (console, outcome) in past.results() {
+        claim_in_both(hunt, edit model, console, n + 1)
+        sent.push(outcome)
+      }
+    }
+
+    // Build 6 has crashed, since a hunt whose crash never shows up goes on until it's closed.
+    claim_in_both(hunt, edit model, "c", 6)
+    sent.push("crash")
+    for back, outcome in sent.reversed() { report_in_both(edit model, back, outcome) }
+    loop {
+      trials = model.trials.size
+      claim_in_both(hunt, edit model, "a")
+      if model.trials.size == trials { break }
+      expect trials < 100
+      has_crashed = model.trials[trials].build >= culprit
+      report_in_both(edit model, 0, if has_crashed { "crash" } else { "pass" })
+    }
+  })
+}

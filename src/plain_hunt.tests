@@ -150,13 +150,30 @@ pub fn PlainHunt.status(self, first: Int, last: Int) -> Str {
   if can_be_run { "confirming" } else { "stuck" }
 }
 
+// Whether the build may be handed to the console, if it isn't ruled out.
+fn PlainHunt.is_open_to(self, console: Str, build: Int) -> Bool {
+  (@is_usable(build) or @is_in_doubt(build)) and not @rejects(console, build)
+}
+
+// Take the earliest crash, with the unbroken run just before it that the console may not be handed.
+// This is whether those together meet the confidence, but no suspect would even with every earlier
+// build ruled out.
+fn PlainHunt.is_dead_end_for(self, console: Str) -> Bool {
+  crash = @earliest_crash() else return false
+  var start = crash
+  while @builds.has(start - 1) and not @is_open_to(console, start - 1) { start -= 1 }
+  without_earlier = PlainHunt { ..self, builds: @builds.filter(build => build >= start) }
+  @meets_confidence(@probability(start, crash))
+    and not without_earlier.suspects()
+      .any(((first, last)) => @meets_confidence(without_earlier.probability(first, last)))
+}
+
 // The builds that the console may be given, for the same suspect. With none, it has to be refused.
 pub fn PlainHunt.allowed_builds(self, console: Str, first: Int, last: Int) -> List<Int> {
   if @status(first, last) == "searching" {
+    if @is_dead_end_for(console) { return [] }
     possible = @builds.filter(build => not @is_ruled_out(build))
-    open = possible.filter(build => {
-      (@is_usable(build) or @is_in_doubt(build)) and not @rejects(console, build)
-    })
+    open = possible.filter(build => @is_open_to(console, build))
 
     // The newest of them can't tell any suspects apart.
     return if open.all(build => build == possible.last()) { [] } else { open }
@@ -170,12 +187,9 @@ pub fn PlainHunt.allowed_builds(self, console: Str, first: Int, last: Int) -> Li
 // Whether a console that isn't refused has to be given the build that it has installed, for the
 // same suspect.
 pub fn PlainHunt.stays_on(self, console: Str, build: Int, first: Int, last: Int) -> Bool {
-  may_run = @builds.has(build)
+  @builds.has(build)
     and not @is_ruled_out(build)
-    and not @rejects(console, build)
-    and (@is_usable(build) or @is_in_doubt(build))
-
-  may_run
+    and @is_open_to(console, build)
     and @status(first, last) == "searching"
     and @trials.count(trial => trial.console == console and trial.build == build) < 3
     and @counts(build, build).crashes == 0
