@@ -1,7 +1,9 @@
 # Notes
 
 ## Open questions about the spec
-None.
+- **Should a console be freed if a suspect would only just meet the confidence?** It's kept, as the
+  rule on dead ends says. But if the suspect would have exactly the confidence with every earlier
+  build ruled out, passes only bring it nearer, so the console gets trials almost without end.
 
 ## Rules that must always hold
 Rules 1 to 9 speak of trials that aren't set aside, except that no result is ever lost or changed.
@@ -49,6 +51,8 @@ The owner has decided these:
   the hunt count, however they were handed out, except those that are set aside.
 - Rule 6 wins over `installed`. If that build is out of range, ruled out, rejected by that console,
   or unusable and not in doubt, the claim is answered as if it had no `installed`.
+- While a hunt is `searching`, a console at a dead end (README.md) gets `nothing_to_run`, whatever
+  it has `installed`. That doesn't change the status.
 
 And the rest:
 - Every whole number in the range is a build. If one was never built, consoles report it unusable.

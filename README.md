@@ -105,6 +105,25 @@ claim gets 409 `nothing_to_run`. It may ask again later. `closed`, `excluded` an
 This has limits. Two faulty consoles, or one under two names, can still block a build until an
 engineer excludes them. And a hunt waits in `confirming` if no other console comes.
 
+### A dead end
+
+Take the earliest build that has crashed, with the unbroken run of builds just before it that a
+console may not be handed. While the hunt is `searching`, that console also gets `nothing_to_run` if
+those builds together meet the confidence, but no suspect would even with every earlier build ruled
+out. The status doesn't change, and other consoles are judged separately.
+
+So if a hunt is `searching` and its consoles get `nothing_to_run`, look at the trials of the builds
+just before `earliest_crash`, with `trials?build=N`. Then do one of these:
+
+- Bring a console that can run those builds, such as the one that passed them.
+- If the consoles that rejected them have been repaired, exclude those `unusable` trials.
+- If the console that passed them is gone, exclude it or those trials. The builds are then unusable,
+  so the hunt can report them as one suspect. That drops real evidence, and you can lift it later.
+- Close the hunt, and take its first few suspects together as the answer.
+
+A console is kept while some suspect would meet the confidence, even if only just, which can take
+very many trials.
+
 ### A long run of them
 
 Once there are **four neighboring builds that a console may not be handed,** the search takes the
@@ -216,10 +235,13 @@ Proved of the reasoning:
 - Two results give a build the same counts in either order (5).
 
 Proved of the requests:
-- A claim is accepted unless its hunt is unknown, closed or busy, its console is excluded, or
-  no build would help, apart from any that the console rejects. While the hunt is `searching`, a
-  build helps if it's usable or in doubt, and earlier than the newest that isn't ruled out. In any
-  other status, the first suspect's builds that may be handed out (above) are the ones that help.
+- A claim is accepted unless its hunt is unknown, closed or busy, its console is excluded or is
+  found to be at a dead end, or no build would help, apart from any that the console rejects. While
+  the hunt is `searching`, a build helps if it's usable or in doubt, and earlier than the newest that
+  isn't ruled out. In any other status, the first suspect's builds that may be handed out (above) are
+  the ones that help.
+- A console is only at a dead end if a build has crashed, and it may not be handed the build just
+  before the earliest. The rest of that rule, which weighs the probabilities, is only tested.
 - A claim saves the trial that it returns, and changes nothing else.
 - Whether a claim is refused, and with which status and code, doesn't depend on `installed` (13).
 - The trial's build is the installed one if the hunt is `searching`, the console has had under three
@@ -259,6 +281,8 @@ Only tested:
 - That suspects that tie exactly show the same probability, against exact arithmetic on small hunts.
 - That a lone suspect meets any confidence. If it didn't, a claim would get `nothing_to_run`.
 - That a console with a bad disk doesn't widen the suspect that a hunt ends with.
+- That a console that is left alone is freed, at just the claim at which a plain model finds a dead
+  end.
 - That no running trial is counted twice.
 - The JSON, the error codes and the routes that write, against a plain model of a hunt
   (src/plain_hunt.tests). The model also checks `results_set_aside` and the list of consoles.

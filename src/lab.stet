@@ -29,7 +29,8 @@ pub fn claim_trial(
       findings = (old state).findings_of(hunt_id, hunt.settings)
       outlook = suspects.outlook(hunt.settings, findings)
       rejected = (old state).rejected_by(hunt_id, hunt.settings, console)
-      can_help = not planner.choices(outlook, findings, rejected).is_empty()
+      can_help =
+        not planner.choices(outlook, findings, rejected, hunt.settings.confidence).is_empty()
       if hunt.closed_at is not none {
         fails error.Error { status: 409, code: "closed", .. }
       } else if (old state).excludes_console(hunt_id, console) {
@@ -95,7 +96,7 @@ pub fn claim_trial(
   findings = state.findings_of(hunt_id, settings)
   outlook = suspects.outlook(settings, findings)
   rejected = state.rejected_by(hunt_id, settings, console)
-  can_help = not planner.choices(outlook, findings, rejected).is_empty()
+  can_help = not planner.choices(outlook, findings, rejected, settings.confidence).is_empty()
 
   // A hunt that one console has ended may still want another's word.
   if not can_help {
@@ -112,7 +113,7 @@ pub fn claim_trial(
   }
 
   if not can_help {
-    fail error.conflict("This console rejects every build that would help.", code: "nothing_to_run")
+    fail error.conflict("This console can run no build that would help.", code: "nothing_to_run")
   }
 
   // This comes after every refusal, so that `installed` can only change the build.

@@ -2,9 +2,9 @@
 import ./detour
 import ./evidence { Tally, builds_in, has_crash_before, suspect_count, total }
 import ./findings { Findings }
-import ./hunt { Settings }
+import ./hunt { Chance, Settings }
 import ./odds
-import ./suspects { Outlook }
+import ./suspects { Outlook, reaches }
 import ./vote { Vote }
 
 // In simulated hunts, fewer than this made a poor guess at the rate cost more trials and mistakes.
@@ -31,18 +31,28 @@ pub spec fn would_help(outlook: Outlook, findings: Findings, build: Int) -> Bool
 
 // Returns the builds to choose a console's trial from, which are none if it can't help. `rejected`
 // says which builds it rejects. This does no planning, so it's quick.
-pub fn choices(outlook: Outlook, findings: Findings, rejected: [Bool]) -> List<Size> {
+pub fn choices(
+  outlook: Outlook,
+  findings: Findings,
+  rejected: [Bool],
+  confidence: Chance,
+) -> List<Size> {
   require rejected.size == findings.votes.size
   require outlook.suspects.first() is some(leader) and leader.first <= leader.last < rejected.size
 
-  claim result.is_empty() == every build in 0..rejected.size {
-    rejected[build] or not would_help(outlook, findings, build)
+  claim if outlook.status is :searching and is_dead_end(outlook, findings, rejected, confidence) {
+    result.is_empty()
+  } else {
+    result.is_empty() == every build in 0..rejected.size {
+      rejected[build] or not would_help(outlook, findings, build)
+    }
   }
 
   claim every build in result { would_help(outlook, findings, build) and not rejected[build] }
 
   Findings { tallies, votes, .. } = findings
   if outlook.status is :searching {
+    if is_dead_end(outlook, findings, rejected, confidence) { return [] }
     return builds_in(0, suspect_count(tallies) - 1)
       .filter(build => may_take(votes[build], rejected[build]))
   }
@@ -53,6 +63,34 @@ pub fn choices(outlook: Outlook, findings: Findings, rejected: [Bool]) -> List<S
   if not doubts.is_empty() { return doubts }
   last = leader.last
   if tallies[last].crashes == 0 and may_take(votes[last], rejected[last]) { [last] } else { [] }
+}
+
+// Whether the culprit is likely to be among builds that the console can't tell apart, so that no
+// number of passes of the earlier ones would end the search. Those are the earliest that has
+// crashed, and the run just before it that the console may not take.
+fn is_dead_end(outlook: Outlook, findings: Findings, rejected: [Bool], confidence: Chance) -> Bool {
+  require rejected.size == findings.votes.size
+
+  // A console is never sent away before a crash, or if it may take the build before the earliest.
+  claim if result {
+    newest = suspect_count(findings.tallies) - 1
+    findings.tallies[newest].crashes > 0
+      and newest > 0
+      and (rejected[newest - 1] or not findings.votes[newest - 1].allows_trials())
+  }
+
+  crash = findings.tallies.find_where(tally => tally.crashes > 0) else return false
+  var first = crash
+  while first > 0 and not may_take(findings.votes[first - 1], rejected[first - 1]) { first -= 1 }
+  if first == crash { return false }
+  together = outlook.probabilities[first..crash + 1].sum()
+
+  // A suspect may begin before the run, with builds in doubt that the console could rule out.
+  reaches(together, confidence) and not outlook.suspects.any(suspect => {
+    if suspect.last < first { return false }
+    own = outlook.probabilities[max(suspect.first, first)..suspect.last + 1].sum()
+    reaches(own / together, confidence)
+  })
 }
 
 // Whether a console should stay on the build that it has installed, which may be outside the hunt.
@@ -84,7 +122,8 @@ pub fn next_build(
   require rejected.size == findings.votes.size, running.size == findings.votes.size
 
   claim (result is none)
-    == choices(suspects.outlook(settings, findings), findings, rejected).is_empty()
+    == choices(suspects.outlook(settings, findings), findings, rejected, settings.confidence)
+      .is_empty()
   claim if result is some(build) {
     build < rejected.size
       and not rejected[build]
@@ -99,7 +138,7 @@ pub fn next_build(
   }
 
   outlook = suspects.outlook(settings, findings)
-  builds = choices(outlook, findings, rejected)
+  builds = choices(outlook, findings, rejected, settings.confidence)
   is_searching = outlook.status is :searching
   if not is_searching and builds.size <= 1 { return builds.first() }
 

@@ -93,6 +93,25 @@ test "a console isn't given a usable build that it rejects, even to measure the 
   expect next_build(settings_for(3, 0.1), findings, rejected, [0, 0, 0]) == expected
 }
 
+test "a dead end leaves out the part of a suspect that the console could rule out" {
+  // Builds 1 to 3 are one suspect, but build 1 is only in doubt on another console's word.
+  tallies = [Tally { passes: 99 }, Tally {}, Tally {}, Tally {}, Tally {}, Tally { crashes: 1 }]
+  (ran, in_doubt) = (Vote { consoles: 2, rejections: 1 }, Vote { consoles: 1, rejections: 1 })
+  findings = Findings {
+    tallies,
+    votes: [ran, in_doubt, in_doubt, ran, ran, ran],
+    has_several_consoles: true,
+  }
+
+  rejected = [false, false, true, true, true, false]
+
+  // Builds 2 to 5 have just under 4/5, and the suspect would have half without build 1.
+  (confidence, has_trial) = each((0.8, true), (0.7, false))
+  settings = Settings { ..settings_for(6, 0.5), confidence }
+  expect suspects.outlook(settings, findings).status is :searching
+  expect (next_build(settings, findings, rejected, [0; 6]) is not none) == has_trial
+}
+
 test "a search hands out a build in doubt as it would a usable one" {
   var tallies = List.filled(400, Tally {})
   for build in 199..210 { tallies[build] = Tally { unusable: 1 } }
