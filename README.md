@@ -189,9 +189,21 @@ the one whose result should say the most beyond what the running trials will say
 early trials go to the newest suspect to measure the rate (src/planner.stet), and that it avoids long
 runs of unusable builds (src/detour.stet).
 
-In simulated hunts of 100 builds with four consoles, 99% named the right suspect when the guess was
-right or three times too low, 95% when it was three times too high, and about 90% at ten times. With
-a guess of 0.3, they took about 70 trials if that was the true rate, and 185 if it was 0.1.
+Each cell below is from 1,000 simulated hunts of 100 builds at the default confidence, and says how
+many named the right build, and how many trials they took on average. All of them said `found`.
+
+| Guess | True rate | One console | Four consoles |
+|-|-|-|-|
+| 0.1 | 0.3 | 99% in 85 | 99% in 86 |
+| 0.3 | 0.3 | 97% in 60 | 99% in 67 |
+| 0.3 | 0.1 | 93% in 180 | 95% in 192 |
+| 0.3 | 0.03 | 91% in 611 | 92% in 597 |
+| 0.9 | 0.3 | **70%** in 43 | 96% in 63 |
+| 0.9 | 0.09 | **83%** in 180 | 91% in 203 |
+
+**A high guess can make the reported probability far too sure,** most of all with one console and a
+guess near 1, where a pass or two seems to clear a build. The hunts that were right 70% of the time
+all reported 0.95 or more.
 
 A low guess costs trials instead of accuracy. With a true rate of 0.3, hunts took about 85 trials
 for a guess of 0.1, 145 for 0.03, 280 for 0.01 and 1,800 for 0.001. So if in doubt, guess a little
@@ -279,6 +291,7 @@ Only tested:
 - The values of the probabilities, of the estimated rate and of the planner's gains, against plain
   models, and that the probabilities add up to 1.
 - That suspects that tie exactly show the same probability, against exact arithmetic on small hunts.
+- How often a hunt names the right build, roughly, for one console and for four.
 - That a lone suspect meets any confidence. If it didn't, a claim would get `nothing_to_run`.
 - That a console with a bad disk doesn't widen the suspect that a hunt ends with.
 - That a console that is left alone is freed, at just the claim at which a plain model finds a dead

@@ -190,14 +190,20 @@ test "the gains match a plain model" (weights: [Percent; 4], builds: [Few], perc
   }
 }
 
-// Plays a hunt of 100 builds to its end, with four consoles that finish in a random order. Every
+// Plays a hunt of 100 builds to its end, with consoles that finish in a random order. Every
 // seventh build is unusable. Returns the outlook and the number of trials.
-fn play(edit rng: random.Rng, culprit: Int, guessed_rate: Chance, rate: F64) -> (Outlook, Int) {
+fn play(
+  edit rng: random.Rng,
+  culprit: Int,
+  guessed_rate: Chance,
+  rate: F64,
+  consoles: Int = 4,
+) -> (Outlook, Int) {
   settings = settings_for(100, guessed_rate)
   var tallies = List.filled(100, Tally {}), running = List.filled(100, Size(0))
   var busy = List<Size>(), trials = 0
   loop {
-    while busy.size < 4 {
+    while busy.size < consoles {
       build = next_alone(settings, tallies, running) else break
       running[build] += 1
       busy.push(build)
@@ -231,4 +237,18 @@ test "hunts find their culprits without wasting trials" {
 
   expect right >= 95
   expect F64(all_trials) / 100.0 * rate <= 35.0
+}
+
+// If this fails, measure the table in README.md's "How it chooses" again.
+test "a lone console is right about as often as README.md says, and always sure" {
+  set_time_limit(120s)
+  (guessed_rate, rate, percent) = each((0.3, 0.3, 97), (0.3, 0.1, 93), (0.9, 0.3, 70))
+  var rng = random.new(1), right = 0
+  for n in 0..200 {
+    (outlook, _) = play(edit rng, n % 100, guessed_rate, rate, consoles: 1)
+    expect outlook.status is :found
+    if outlook.suspects[0].first <= n % 100 <= outlook.suspects[0].last { right += 1 }
+  }
+
+  expect (right / 2 - percent).abs() <= 6
 }
