@@ -44,8 +44,11 @@ The owner has decided these:
 - A trial of the newest suspect doesn't help a search, since that build is bad whichever is the
   culprit. So a console that rejects all the other suspects that can be run gets `nothing_to_run`.
 - The culprit is taken to be inside the range. If it was earlier, the hunt names its first build.
-- A claim that is sent again with its `idempotency-key` gets its first reply, even if the console
-  has been excluded since. That hands out nothing new.
+- A claim that is sent again with its `idempotency-key`, from the same address, gets its first reply,
+  even if the console has been excluded since. From another address it gets 409 `unsure`. Neither
+  hands out anything new.
+- Each address has its own keys, so a different request from another is accepted under a used key.
+  After 100,000 keys in a day, an address gets 429 `too_many` for a new one.
 - While a hunt is `searching`, a console is handed the build that it has `installed`, until it has
   had three trials of it or the build has crashed on any console. All of its trials of that build in
   the hunt count, however they were handed out, except those that are set aside.

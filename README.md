@@ -44,9 +44,21 @@ The lists of hunts, trials, consoles and exclusions take `limit` (up to 100) and
 the last page's `next`. A hunt can have 5,000 builds and 500 running trials. Lifting an exclusion
 may take it past 500, and it's then `busy` until it's back under that.
 
-To retry a `POST` safely within a day, send it with an `idempotency-key` header. All consoles share
-one set of keys, so use a random one, such as a UUID. A key that another request has used gets a 409
-`key_reused`, which doesn't mean that the hunt is over.
+To retry a `POST` safely within a day, send it with an `idempotency-key` header. Keys belong to the
+address that sends them, which consoles may share, so use a random one, such as a UUID. None of these
+answers means that the hunt is over:
+
+| A request under a key that has been used | From the same address | From another |
+|-|-|-|
+| The same request | Its first reply | 409 `unsure`, and nothing is done again |
+| A different one | 409 `key_reused` | It's accepted, as if the key were new |
+
+A console whose claim gets `unsure` already has a trial, so it shouldn't claim again. To find it,
+read `GET /hunts/:id/trials?console=NAME` to its last page, and take the last trial whose `outcome`
+is null. A result needs no key, since it's safe to send again from anywhere.
+
+After 100,000 keys in a day, an address gets 429 `too_many` for each new key, in every hunt, until
+older ones expire. Its repeats, and its requests with no key, still work.
 
 A suspect is one build, or a run from `first_build` to `last_build` that unusable builds make
 indistinguishable. Its `evidence` counts the results of its `own_builds`, of the `previous_build`
@@ -302,6 +314,8 @@ Only tested:
   Paging, the filters on trials and the checks on input have examples.
 - That the whole report is the same for any order of the results (5), and that it and the list of
   builds are what the trials that aren't set aside would give alone (10).
+- What a used idempotency key gets, from the same address and from another. The limit on keys is the
+  server library's, and was only tried by hand.
 - That the rules on the saved data refuse bad changes.
 - Consoles and engineers that act at the same time, and recovery from crashes and disk faults (4).
   That covers an exclusion or a lift taking effect whole or not at all.

@@ -129,6 +129,26 @@ test "a claim that is sent again with its idempotency key gets the same trial" {
   })
 }
 
+// Only a proxy can give a scene's clients different addresses.
+test "an idempotency key only gets its first reply at the address that first sent it" {
+  scenarios.run(main, settings: ["STET_BEHIND_PROXY=http", "HOSTS=127.0.0.1"], () => {
+    hunt = open(easy_hunt)
+    keyed = anonymous().with_header("idempotency-key", "claim-1")
+    here = keyed.with_header("x-forwarded-for", "192.0.2.1")
+    moved = keyed.with_header("x-forwarded-for", "192.0.2.2")
+    first = here.post("{hunt}/trials", `{"console":"a"}`)
+    expect conflict_code(moved.post("{hunt}/trials", `{"console":"a"}`)) == "unsure"
+    expect anonymous().get(hunt).int_at("running") == 1
+    expect here.post("{hunt}/trials", `{"console":"a"}`).body == first.body
+
+    // This is how README.md tells the console to find its trial.
+    expect anonymous().get("{hunt}/trials?console=a").json_at("trials") == "[{first.body}]"
+
+    expect conflict_code(here.post("{hunt}/trials", `{"console":"b"}`)) == "key_reused"
+    expect moved.post("{hunt}/trials", `{"console":"b"}`).status() == 201
+  })
+}
+
 test "each kind of result steers the next trial" {
   with_server(() => {
     hunt = open(easy_hunt)
