@@ -44,9 +44,9 @@ The owner has decided these:
 - A trial of the newest suspect doesn't help a search, since that build is bad whichever is the
   culprit. So a console that rejects all the other suspects that can be run gets `nothing_to_run`.
 - The culprit is taken to be inside the range. If it was earlier, the hunt names its first build.
-- A claim that is sent again with its `idempotency-key`, from the same address, gets its first reply,
-  even if the console has been excluded since. From another address it gets 409 `unsure`. Neither
-  hands out anything new.
+- A claim that is sent again with its `idempotency-key`, from the same address, gets its first
+  reply, even if the console has been excluded since. From another address it gets 409 `unsure`.
+  Neither hands out anything new.
 - Each address has its own keys, so a different request from another is accepted under a used key.
   After 100,000 keys in a day, an address gets 429 `too_many` for a new one.
 - While a hunt is `searching`, a console is handed the build that it has `installed`, until it has
@@ -73,8 +73,8 @@ And the rest:
 - In a new exclusion, a `trial` or a `console` that is null counts as absent.
 - Consoles are listed in the order of their names' code points, so `B` comes before `a`.
 - An empty `console` or `outcome` filters no trials out, and an unknown console has no trials.
-- A build in doubt that a console doesn't reject is no part of a run that it avoids, so one console's
-  bad disk doesn't steer the others.
+- A build in doubt that a console doesn't reject is no part of a run that it avoids, so one
+  console's bad disk doesn't steer the others.
 - No trial that measures the rate goes to a stretch that is taken to be broken.
 - A suspect's builds in doubt are handed out before its last build, and first those with the fewest
   running trials.

@@ -45,8 +45,8 @@ the last page's `next`. A hunt can have 5,000 builds and 500 running trials. Lif
 may take it past 500, and it's then `busy` until it's back under that.
 
 To retry a `POST` safely within a day, send it with an `idempotency-key` header. Keys belong to the
-address that sends them, which consoles may share, so use a random one, such as a UUID. None of these
-answers means that the hunt is over:
+address that sends them, which consoles may share, so use a random one, such as a UUID. None of
+these answers means that the hunt is over:
 
 | A request under a key that has been used | From the same address | From another |
 |-|-|-|
@@ -73,9 +73,9 @@ hunt's `status` is one of these:
 Once two consoles have claimed trials, a hunt is also `confirming`, instead of `stuck` or `found`,
 while its first suspect needs a second word (see below).
 
-**Rounding:** a suspect's probability that is less than one part in a billion below the confidence, or
-below another suspect's, is raised to it. So an exact confidence is met, and of two suspects that tie,
-the later is listed first. The arithmetic can only be off by more than that with a `crash_rate` of
+**Rounding:** a suspect's probability that is less than one part in a billion below the confidence,
+or below another suspect's, is raised to it. So an exact confidence is met, and of two suspects that
+tie, the later is listed first. The arithmetic may be off by more than that with a `crash_rate` of
 about 0.00001 or less, or after some 100,000 results.
 
 If a hunt names the first build of its range, the crash may have begun earlier still.
@@ -148,13 +148,14 @@ the console may be handed. When it would choose a build there, it works from the
 3. It tries the middle of the widest untried gap inside, in case there are two runs.
 
 It stops as soon as the results point elsewhere. With builds 101 to 300 of 400 unusable and the
-culprit at 50, one console needs 14 trials. This only chooses builds: none counts as unusable, or
+culprit at 50, one console needs 13 trials. This only chooses builds: none counts as unusable, or
 joins a suspect, without a result that says so.
 
-**The limit:** a culprit inside the run, or just after it, still costs a trial of each of its builds,
-or two if a second word is needed. So may one on a very short row of usable builds between two runs.
-If most numbers were never built, their gaps look like runs, and a hunt may take twice the trials
-that it would without this rule.
+**The limit:** a culprit inside the run, or just after it, still costs a trial of each of its
+builds, or two if a second word is needed. So may one on a very short row of usable builds between
+two runs. The hunt ends once enough of the run is in one suspect, so that may leave out its first
+few builds. If most numbers were never built, their gaps look like runs, and a hunt may take about
+twice the trials that it would without this rule.
 
 ## Setting bad evidence aside
 
@@ -198,8 +199,8 @@ Every build starts equally likely. Builds before the culprit are taken never to 
 to crash at one rate. The engineer's rate only weighs as much as one crash, and the probabilities
 allow for its being wrong (src/odds.stet). A console that doesn't stay on its installed build gets
 the one whose result should say the most beyond what the running trials will say, except that some
-early trials go to the newest suspect to measure the rate (src/planner.stet), and that it avoids long
-runs of unusable builds (src/detour.stet).
+early trials go to the newest suspect to measure the rate (src/planner.stet), and that it avoids
+long runs of unusable builds (src/detour.stet).
 
 Each cell below is from 1,000 simulated hunts of 100 builds at the default confidence, and says how
 many named the right build, and how many trials they took on average. All of them said `found`.
@@ -217,9 +218,9 @@ many named the right build, and how many trials they took on average. All of the
 guess near 1, where a pass or two seems to clear a build. The hunts that were right 70% of the time
 all reported 0.95 or more.
 
-A low guess costs trials instead of accuracy. With a true rate of 0.3, hunts took about 85 trials
-for a guess of 0.1, 145 for 0.03, 280 for 0.01 and 1,800 for 0.001. So if in doubt, guess a little
-low, but don't give a tiny rate to mean that you don't know.
+A low guess costs trials instead of accuracy. With a true rate of 0.3, four consoles took about 85
+trials for a guess of 0.1, 145 for 0.03, 280 for 0.01 and 1,800 for 0.001. So if in doubt, guess a
+little low, but don't give a tiny rate to mean that you don't know.
 
 ## What's proved, and what's only tested
 
@@ -256,14 +257,16 @@ Proved of the reasoning:
   crashed and meets the confidence (7).
 - Once the first suspect meets the confidence, only that suspect's builds are handed out: those in
   doubt, and the last if it's usable, but never one that has crashed.
+- Given that a console may be handed every build that isn't ruled out, no stretch is taken to be
+  broken (14). Passing that fact on to src/detour.stet is only tested.
 - Two results give a build the same counts in either order (5).
 
 Proved of the requests:
 - A claim is accepted unless its hunt is unknown, closed or busy, its console is excluded or is
   found to be at a dead end, or no build would help, apart from any that the console rejects. While
-  the hunt is `searching`, a build helps if it's usable or in doubt, and earlier than the newest that
-  isn't ruled out. In any other status, the first suspect's builds that may be handed out (above) are
-  the ones that help.
+  the hunt is `searching`, a build helps if it's usable or in doubt, and earlier than the newest
+  that isn't ruled out. In any other status, the first suspect's builds that may be handed out
+  (above) are the ones that help.
 - A console is only at a dead end if a build has crashed, and it may not be handed the build just
   before the earliest. The rest of that rule, which weighs the probabilities, is only tested.
 - A claim saves the trial that it returns, and changes nothing else.
@@ -306,6 +309,8 @@ Only tested:
 - How often a hunt names the right build, roughly, for one console and for four.
 - That a lone suspect meets any confidence. If it didn't, a claim would get `nothing_to_run`.
 - That a console with a bad disk doesn't widen the suspect that a hunt ends with.
+- That few builds of a long unusable run are tried unless the culprit is among them, wherever it is,
+  and that no build then counts as unusable without a result (14).
 - That a console that is left alone is freed, at just the claim at which a plain model finds a dead
   end.
 - That no running trial is counted twice.
