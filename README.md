@@ -133,8 +133,9 @@ just before `earliest_crash`, with `trials?build=N`. Then do one of these:
   so the hunt can report them as one suspect. That drops real evidence, and you can lift it later.
 - Close the hunt, and take its first few suspects together as the answer.
 
-A console is kept while some suspect would meet the confidence, even if only just, which can take
-very many trials.
+**The limit:** a console is kept while some suspect would meet the confidence, even if only just. If
+the suspect would have exactly the confidence with every earlier build ruled out, passes only bring
+it nearer, so the console gets trials almost without end.
 
 ### A long run of them
 
@@ -196,11 +197,13 @@ and `earliest_crash`. There alone, `results` and `earliest_crash` include what's
 ## How it chooses
 
 Every build starts equally likely. Builds before the culprit are taken never to crash, and the rest
-to crash at one rate. The engineer's rate only weighs as much as one crash, and the probabilities
-allow for its being wrong (src/odds.stet). A console that doesn't stay on its installed build gets
-the one whose result should say the most beyond what the running trials will say, except that some
-early trials go to the newest suspect to measure the rate (src/planner.stet), and that it avoids
-long runs of unusable builds (src/detour.stet).
+to crash at one rate. The engineer's rate weighs as one crash in 1/`crash_rate` trials, however slowly
+a poor guess then wears off, and the probabilities allow for its being wrong (src/odds.stet).
+
+A console that doesn't stay on its installed build gets the one whose result should say the most
+beyond what the running trials will say, except that some early trials go to the newest suspect to
+measure the rate (src/planner.stet), and that it avoids long runs of unusable builds
+(src/detour.stet).
 
 Each cell below is from 1,000 simulated hunts of 100 builds at the default confidence, and says how
 many named the right build, and how many trials they took on average. All of them said `found`.
@@ -229,37 +232,37 @@ leave out the trials that are set aside. "Where the proofs stop" limits all thre
 
 Proved for every route, including any that's added later, and also checked on every write:
 - No route adds a trial of a build that is out of range, ruled out, rejected by its console, or
-  unusable and not in doubt, or for a hunt that is closed or doesn't exist (6). Nor does any add one
-  for an excluded console (12).
+  unusable and not in doubt, or for a hunt that is closed or doesn't exist (5). Nor does any add one
+  for an excluded console (5).
 - No route changes a result, removes a trial or an exclusion, or changes an exclusion except by
-  lifting it once (4, 11).
+  lifting it once (3).
 - When a result arrives, or one trial is excluded or let back, its build's counts move by just that
-  result, and so do its console's own counts for that build (4, 10).
+  result, and so do its console's own counts for that build (3, 4).
 - When a console is excluded or let back, its results are recounted, the builds' counts move to
-  match, and no other console's counts change (10).
+  match, and no other console's counts change (4).
 - A build's vote, which says whether it's unusable or in doubt, is recounted whenever a console's
   counts for it change.
 - No route removes a hunt, changes its settings or reopens it (8).
 
 Proved of the reasoning:
-- A build's probability is 0 if an earlier build has crashed, and otherwise it's above 0 (1, 2).
-- Unusable reports move no build's probability, and don't move the estimated rate (3). They can
+- A build's probability is 0 if an earlier build has crashed, and otherwise it's above 0 (1).
+- Unusable reports move no build's probability, and don't move the estimated rate (2). They can
   still change the status, by joining builds into one suspect.
 - Given the counts and the votes, rejected, unusable and in doubt mean just what "Unusable builds"
   says. One console can't make a build unusable if another has a result for it and doesn't reject
   it. A pass or a crash never makes a console reject a build.
 - Each build that isn't ruled out is in exactly one suspect. Neighbors share a suspect just when the
-  earlier one is unusable (3).
+  earlier one is unusable (2).
 - A suspect's probability is the sum of its builds', capped at 1, or under one part in a billion
   more. It meets the confidence if the sum is that near to it. The likeliest suspect is first, and
   the later of two that show the same probability.
 - The status is the one that "Routes" defines. So a hunt is only `found` if its first suspect has
-  crashed and meets the confidence (7).
+  crashed and meets the confidence (6).
 - Once the first suspect meets the confidence, only that suspect's builds are handed out: those in
   doubt, and the last if it's usable, but never one that has crashed.
 - Given that a console may be handed every build that isn't ruled out, no stretch is taken to be
-  broken (14). Passing that fact on to src/detour.stet is only tested.
-- Two results give a build the same counts in either order (5).
+  broken. Passing that fact on to src/detour.stet is only tested.
+- Two results give a build the same counts in either order (4).
 
 Proved of the requests:
 - A claim is accepted unless its hunt is unknown, closed or busy, its console is excluded or is
@@ -270,9 +273,9 @@ Proved of the requests:
 - A console is only at a dead end if a build has crashed, and it may not be handed the build just
   before the earliest. The rest of that rule, which weighs the probabilities, is only tested.
 - A claim saves the trial that it returns, and changes nothing else.
-- Whether a claim is refused, and with which status and code, doesn't depend on `installed` (13).
+- Whether a claim is refused, and with which status and code, doesn't depend on `installed` (9).
 - The trial's build is the installed one if the hunt is `searching`, the console has had under three
-  trials of it, the build hasn't crashed, and rule 6 allows it. Otherwise it's the build that would
+  trials of it, the build hasn't crashed, and rule 5 allows it. Otherwise it's the build that would
   be chosen with no `installed`, from the results, the running trials and what the console rejects.
 - A claim that is refused does no planning, which is the slow part that other writes wait for.
 - A trial's first result is accepted however late it is, and so is a repeat of it. Any hunt can be
@@ -284,9 +287,9 @@ Proved of the requests:
 - `GET /hunts/:id` and `GET /hunts/:id/builds` give the status, suspects, evidence, probabilities,
   estimated rate, doubts, `results` and `running` that follow from the saved counts, votes and
   trials, under the right build numbers.
-- A `found` report's first suspect shows a crash of its own, and meets the confidence (7).
+- A `found` report's first suspect shows a crash of its own, and meets the confidence (6).
 - Once two consoles have claimed trials, a report never says `found` or `stuck` while its first
-  suspect needs a second word (9).
+  suspect needs a second word (7).
 
 Where the proofs stop:
 - **Some of the counting is only tested,** and the rules above take its answers on trust:
@@ -310,19 +313,19 @@ Only tested:
 - That a lone suspect meets any confidence. If it didn't, a claim would get `nothing_to_run`.
 - That a console with a bad disk doesn't widen the suspect that a hunt ends with.
 - That few builds of a long unusable run are tried unless the culprit is among them, wherever it is,
-  and that no build then counts as unusable without a result (14).
+  and that no build then counts as unusable without a result (2).
 - That a console that is left alone is freed, at just the claim at which a plain model finds a dead
   end.
 - That no running trial is counted twice.
 - The JSON, the error codes and the routes that write, against a plain model of a hunt
   (src/plain_hunt.tests). The model also checks `results_set_aside` and the list of consoles.
   Paging, the filters on trials and the checks on input have examples.
-- That the whole report is the same for any order of the results (5), and that it and the list of
-  builds are what the trials that aren't set aside would give alone (10).
+- That the whole report is the same for any order of the results (4), and that it and the list of
+  builds are what the trials that aren't set aside would give alone (4).
 - What a used idempotency key gets, from the same address and from another. The limit on keys is the
   server library's, and was only tried by hand.
 - That the rules on the saved data refuse bad changes.
-- Consoles and engineers that act at the same time, and recovery from crashes and disk faults (4).
+- Consoles and engineers that act at the same time, and recovery from crashes and disk faults (3).
   That covers an exclusion or a lift taking effect whole or not at all.
 - That an earlier release's results get their votes, even if the first start is cut short.
 - The largest hunt, on the built program. A claim took up to 40 ms there, and a refusal about 2 ms,
