@@ -1,52 +1,19 @@
 // These tests run the real server on a simulated network, disk and clock.
 import json
 import tasks
-import server/scenarios { Reply, anonymous, power_loss, move_clock, start, stored_rows }
+import server/scenarios { Reply, anonymous, move_clock, stored_rows }
 import ./evidence { Outcome, Tally }
 import ./plain_hunt { Counts, PlainExclusion, PlainHunt, PlainTrial }
+import ./scenes/helpers {
+  builds_of, claim_from, claim_on, close, conflict_code, easy_hunt, exclude, exclude_trial,
+  float_at, found_by_one_console, four_easy_builds, hundred_builds, keyed_client, leader_of, lift,
+  lift_by_id, one_build, open, paged, post_hunt, refusal, report, report_by_id, restart,
+  run_installed, run_until_refused, standings_of, status_of, three_builds, true_outcome, two_builds,
+  with_server,
+}
 import ./views
 
 with scenarios
-
-fn with_server(scenario: fn()) { scenarios.run(main, scenario) }
-
-// `fields` is the JSON for everything but the title.
-fn post_hunt(fields: Str) -> Reply {
-  anonymous().post("/hunts", "\{\"title\":\"Crash on waking\",{fields}}")
-}
-
-// Builds 101 to 500, with a crash that nearly always happens, so the best trials halve the range.
-const easy_hunt = `"first_build":101,"last_build":500,"crash_rate":0.999999`
-
-const one_build = `"first_build":7,"last_build":7,"crash_rate":0.5`
-
-// Returns the new hunt's path.
-fn open(fields: Str) -> Text { "/hunts/{post_hunt(fields).text_at("id")}" }
-
-fn claim_from(hunt: Str, console: Str = "bench-1") -> Reply {
-  anonymous().post("{hunt}/trials", json.object().put("console", console).finish())
-}
-
-fn report(trial: Reply, outcome: Str) -> Reply {
-  body = json.object().put("outcome", outcome).finish()
-  anonymous().put("/trials/{trial.text_at("id")}/result", body)
-}
-
-fn status_of(hunt: Str) -> Text { anonymous().get(hunt).text_at("status") }
-
-// Returns whether the hunt's first build is usable, and whether it's in doubt.
-fn standing_of(hunt: Str) -> (Bool, Bool) {
-  first = json.decode<views.BuildList>(anonymous().get("{hunt}/builds").body).builds[0]
-  (first.usable, first.in_doubt)
-}
-
-fn conflict_code(reply: Reply) -> Text {
-  expect reply.status() == 409
-  reply.text_at("error")
-}
-
-// Returns the code of the 409 that the console's claim gets.
-fn refusal(hunt: Str, console: Str) -> Text { conflict_code(claim_from(hunt, console)) }
 
 test "a hunt survives a restart" {
   with_server(() => {
@@ -55,8 +22,7 @@ test "a hunt survives a restart" {
     _ = claim_from(hunt)
     before = anonymous().get(hunt)
     expect before.int_at("earliest_crash") == 300 and before.int_at("running") == 1
-    power_loss()
-    start([])
+    restart()
     expect anonymous().get(hunt).body == before.body
   })
 }
@@ -122,7 +88,7 @@ test "a silent console's build is handed out again once its time is up" {
 test "a claim that is sent again with its idempotency key gets the same trial" {
   with_server(() => {
     hunt = open(easy_hunt)
-    console = anonymous().with_header("idempotency-key", "claim-1")
+    console = keyed_client()
     first = console.post("{hunt}/trials", `{"console":"bench-1"}`)
     expect console.post("{hunt}/trials", `{"console":"bench-1"}`).body == first.body
     expect stored_rows("trials").size == 1
@@ -133,9 +99,8 @@ test "a claim that is sent again with its idempotency key gets the same trial" {
 test "an idempotency key only gets its first reply at the address that first sent it" {
   scenarios.run(main, settings: ["STET_BEHIND_PROXY=http", "HOSTS=127.0.0.1"], () => {
     hunt = open(easy_hunt)
-    keyed = anonymous().with_header("idempotency-key", "claim-1")
-    here = keyed.with_header("x-forwarded-for", "192.0.2.1")
-    moved = keyed.with_header("x-forwarded-for", "192.0.2.2")
+    here = keyed_client().with_header("x-forwarded-for", "192.0.2.1")
+    moved = keyed_client().with_header("x-forwarded-for", "192.0.2.2")
     first = here.post("{hunt}/trials", `{"console":"a"}`)
     expect conflict_code(moved.post("{hunt}/trials", `{"console":"a"}`)) == "unsure"
     expect anonymous().get(hunt).int_at("running") == 1
@@ -167,13 +132,13 @@ test "a result can be sent again, but not changed" {
     move_clock(1m)
     expect report(trial, "pass").body == first.body
     expect report(trial, "crash").text_at("error") == "already_reported"
-    expect anonymous().put("/trials/unknown/result", `{"outcome":"pass"}`).status() == 404
+    expect report_by_id("unknown", "pass").status() == 404
   })
 }
 
 test "a hunt that is found or stuck hands out no more trials" {
   with_server(() => {
-    hunt = open(`"first_build":7,"last_build":7,"crash_rate":0.5`)
+    hunt = open(one_build)
     (outcome, code) = each(("crash", "found"), ("unusable", "stuck"))
     _ = report(claim_from(hunt), outcome)
     expect refusal(hunt, "bench-1") == code
@@ -182,7 +147,7 @@ test "a hunt that is found or stuck hands out no more trials" {
 
 test "a late pass clears a build that another console found unusable" {
   with_server(() => {
-    hunt = open(`"first_build":7,"last_build":7,"crash_rate":0.5`)
+    hunt = open(one_build)
     (quick, slow) = (claim_from(hunt), claim_from(hunt))
     _ = report(quick, "unusable")
     expect claim_from(hunt).text_at("error") == "stuck"
@@ -196,7 +161,7 @@ test "a console is one vote, however many of its trials fail" {
     hunt = open(one_build)
     _ = report(claim_from(hunt, "a"), "pass")
     for trial in List.filled_by(3, _ => claim_from(hunt, "b")) { _ = report(trial, "unusable") }
-    expect standing_of(hunt) == (true, false)
+    expect standings_of(hunt) == [(true, false)]
     shown = anonymous().get("{hunt}/builds")
     expect counts_at(shown, "builds.0.results") == Counts { passes: 1, crashes: 0, unusable: 3 }
     expect status_of(hunt) == "confirming"
@@ -237,24 +202,9 @@ test "two consoles outvote a third, in any order and after a restart" {
       _ = report(trials[n], if n == 0 { "pass" } else { "unusable" })
     }
 
-    if each(false, true) {
-      power_loss()
-      start([])
-    }
-
-    expect standing_of(hunt) == (false, false) and status_of(hunt) == "stuck"
+    if each(false, true) { restart() }
+    expect standings_of(hunt) == [(false, false)] and status_of(hunt) == "stuck"
   })
-}
-
-// Answers `unusable` to everything until the console is refused. Returns the builds that it got.
-fn fail_every_trial(hunt: Str, console: Str) -> List<Int> {
-  var builds = List<Int>()
-  loop {
-    trial = claim_from(hunt, console)
-    if trial.status() != 201 { return builds }
-    builds.push(trial.int_at("build"))
-    expect report(trial, "unusable").status() == 200
-  }
 }
 
 test "a console that can run nothing doesn't block a build that another has run" {
@@ -268,7 +218,7 @@ test "a console that can run nothing doesn't block a build that another has run"
       passes += 1
     }
 
-    expect fail_every_trial(hunt, "b").count(build => build == 1) == 1
+    expect run_until_refused(hunt, ["b"], _ => :unusable).count(build => build == 1) == 1
     expect anonymous().get("{hunt}/builds").json_at("builds.0.usable") == "true"
     expect status_of(hunt) == "searching"
     expect refusal(hunt, "b") == "nothing_to_run"
@@ -280,22 +230,14 @@ test "a console that can run nothing doesn't end a hunt that another could narro
   with_server(() => {
     hunt = open(`"first_build":1,"last_build":400,"crash_rate":0.2`)
     _ = report(claim_from(hunt, "a"), "crash")
-    var failed = Set<Int>()
-    loop {
-      trial = claim_from(hunt, "b")
-      if trial.status() != 201 { break }
-      expect failed.add(trial.int_at("build"))
-      _ = report(trial, "unusable")
+    failed = run_until_refused(hunt, ["b"], _ => {
       expect status_of(hunt) != "found"
-    }
+      :unusable
+    })
 
-    expect refusal(hunt, "b") == "nothing_to_run"
-    loop {
-      trial = claim_from(hunt, "a")
-      if trial.status() != 201 { break }
-      _ = report(trial, if trial.int_at("build") >= 100 { "crash" } else { "pass" })
-    }
-
+    expect Set.of(failed).size == failed.size
+    expect status_of(hunt) != "found" and refusal(hunt, "b") == "nothing_to_run"
+    _ = run_until_refused(hunt, ["a"], build => true_outcome(build, culprit: 100))
     expect status_of(hunt) == "found" and leader_of(hunt) == (100, 100)
   })
 }
@@ -304,32 +246,15 @@ test "a hunt that one console left stuck takes a second console's word, and no t
   with_server(() => {
     hunt = open(one_build)
     _ = report(claim_from(hunt, "a"), "unusable")
-    expect standing_of(hunt) == (false, true)
+    expect standings_of(hunt) == [(false, true)]
     expect status_of(hunt) == "stuck" and refusal(hunt, "a") == "stuck"
     second = claim_from(hunt, "b")
     expect second.int_at("build") == 7 and status_of(hunt) == "confirming"
     expect refusal(hunt, "a") == "nothing_to_run"
     _ = report(second, "unusable")
-    expect standing_of(hunt) == (false, false)
+    expect standings_of(hunt) == [(false, false)]
     expect status_of(hunt) == "stuck" and refusal(hunt, "c") == "stuck"
   })
-}
-
-// Returns a hunt that console a has found to be builds 1 to 2, as it couldn't run build 1.
-fn found_by_one_console() -> Text {
-  hunt = open(`"first_build":1,"last_build":2,"crash_rate":0.5`)
-  expect report(claim_from(hunt, "a"), "unusable").int_at("build") == 1
-  expect report(claim_from(hunt, "a"), "crash").int_at("build") == 2
-  expect leader_of(hunt) == (1, 2)
-    and anonymous().get(hunt).int_at("suspects.0.builds_in_doubt") == 1
-  expect status_of(hunt) == "found" and refusal(hunt, "a") == "found"
-  hunt
-}
-
-// Returns the first suspect's first and last builds.
-fn leader_of(hunt: Str) -> (Int, Int) {
-  shown = anonymous().get(hunt)
-  (shown.int_at("suspects.0.first_build"), shown.int_at("suspects.0.last_build"))
 }
 
 test "a second console narrows down what one console found" {
@@ -357,7 +282,7 @@ test "a build in doubt that has crashed is counted, but needs no second word" {
 test "a closed hunt takes no second word" {
   with_server(() => {
     hunt = found_by_one_console()
-    _ = anonymous().post("{hunt}/close", "")
+    _ = close(hunt)
     expect refusal(hunt, "b") == "closed" and status_of(hunt) == "found"
   })
 }
@@ -365,7 +290,7 @@ test "a closed hunt takes no second word" {
 test "consoles that ask at the same time each get another build in doubt" {
   with_server(() => {
     hunt = open(`"first_build":1,"last_build":3,"crash_rate":0.01`)
-    expect fail_every_trial(hunt, "a").sorted() == [1, 2, 3]
+    expect run_until_refused(hunt, ["a"], _ => :unusable).sorted() == [1, 2, 3]
     builds =
       simulate(only: [], () => tasks.map_index(3, n => claim_from(hunt, "b{n}").int_at("build")))
     expect builds.sorted() == [1, 2, 3]
@@ -390,25 +315,17 @@ test "a new hunt suspects every build equally" {
 test "a hunt ends by naming the culprit together with the unusable builds before it" {
   with_server(() => {
     hunt = open(`"first_build":101,"last_build":140,"crash_rate":0.9`)
-    var previous = Tally {}, own = Tally {}, later = Tally {}, trials = 0
-    loop {
-      trial = claim_from(hunt)
-      if trial.status() != 201 { break }
-      build = trial.int_at("build")
-      outcome: Outcome = match build {
-        0..=120 => :pass
-        121..=122 => :unusable
-        else => :crash
-      }
+    tried = run_until_refused(hunt, ["a"], limit: 19, build => {
+      true_outcome(build, culprit: 123, broken: [(121, 122)])
+    })
 
-      _ = report(trial, outcome.name)
-      if build == 120 { previous = previous.with_outcome(outcome) }
-      if 121 <= build <= 123 { own = own.with_outcome(outcome) }
-      if build > 123 { later = later.with_outcome(outcome) }
-      trials += 1
-      expect trials < 20
+    previous = Tally { passes: tried.count(build => build == 120) }
+    own = Tally {
+      crashes: tried.count(build => build == 123),
+      unusable: tried.count(build => 121 <= build <= 122),
     }
 
+    later = Tally { crashes: tried.count(build => build > 123) }
     shown = anonymous().get(hunt)
     expect shown.text_at("status") == "found" and shown.int_at("earliest_crash") == 123
     expect shown.int_at("suspects.0.first_build") == 121
@@ -423,7 +340,7 @@ test "a hunt names a suspect at its own confidence" {
   with_server(() => {
     // One crash leaves builds 1 and 2, each with a probability of 0.5.
     (confidence, status) = each(("0.5", "found"), ("0.51", "searching"))
-    hunt = open(`"first_build":1,"last_build":4,"crash_rate":0.999999,"confidence":` + confidence)
+    hunt = open(four_easy_builds + `,"confidence":` + confidence)
     _ = report(claim_from(hunt), "crash")
     shown = anonymous().get(hunt)
     expect shown.json_at("confidence") == confidence and shown.text_at("status") == status
@@ -450,13 +367,8 @@ test "a late crash overturns a verdict" {
     hunt = open(easy_hunt + `,"trial_seconds":60`)
     slow = claim_from(hunt)
     move_clock(1h)
-    for _ in 0..20 {
-      trial = claim_from(hunt)
-      if trial.status() != 201 { break }
-      _ = report(trial, if trial.int_at("build") >= 450 { "crash" } else { "pass" })
-    }
-
-    expect anonymous().get(hunt).text_at("status") == "found"
+    _ = run_until_refused(hunt, ["bench-1"], limit: 20, build => true_outcome(build, culprit: 450))
+    expect status_of(hunt) == "found"
     expect report(slow, "crash").status() == 200
     shown = anonymous().get(hunt)
     expect shown.text_at("status") == "searching" and shown.int_at("suspect_count") == 200
@@ -491,7 +403,7 @@ test "whatever fails, a result that was accepted is kept, and a retry isn't coun
 test "whatever fails, a trial that was handed out is kept, and a retry doesn't add another" {
   with_server(() => {
     hunt = open(easy_hunt)
-    console = anonymous().with_header("idempotency-key", "claim-1")
+    console = keyed_client()
     first = simulate(() => console.post("{hunt}/trials", `{"console":"bench-1"}`))
     retry = console.post("{hunt}/trials", `{"console":"bench-1"}`)
     if first.end is :status(201) { expect retry.body == first.body }
@@ -502,7 +414,7 @@ test "whatever fails, a trial that was handed out is kept, and a retry doesn't a
 
 test "results for one build that arrive together are all counted" {
   with_server(() => {
-    hunt = open(`"first_build":7,"last_build":7,"crash_rate":0.5`)
+    hunt = open(one_build)
     sent = ["pass", "crash", "pass", "unusable"]
     trials = sent.map(_ => claim_from(hunt))
     statuses =
@@ -538,13 +450,12 @@ test "hunts are listed in pages, newest first" {
 
 test "every build is listed with its probability and its trials" {
   with_server(() => {
-    hunt = open(`"first_build":1,"last_build":4,"crash_rate":0.999999`)
+    hunt = open(four_easy_builds)
     _ = report(claim_from(hunt), "crash")
     expect claim_from(hunt).int_at("build") == 1
-    builds = json.decode<views.BuildList>(anonymous().get("{hunt}/builds").body).builds
-    expect builds.map(
-      it => (it.build, it.probability, it.ruled_out, it.results.crashes, it.running)
-    ) == [(1, 0.5, false, 0, 1), (2, 0.5, false, 1, 0), (3, 0.0, true, 0, 0), (4, 0.0, true, 0, 0)]
+    expect builds_of(hunt)
+        .map(it => (it.build, it.probability, it.ruled_out, it.results.crashes, it.running))
+      == [(1, 0.5, false, 0, 1), (2, 0.5, false, 1, 0), (3, 0.0, true, 0, 0), (4, 0.0, true, 0, 0)]
 
     _ = report(claim_from(hunt), "unusable")
     expect anonymous().get("{hunt}/builds").json_at("builds.0.usable") == "false"
@@ -566,23 +477,10 @@ test "a hunt's trials are listed in the order that they were claimed, or by buil
   })
 }
 
-// Follows a list through its pages of one item, and returns each item's `field`.
-fn paged(hunt: Str, list: Str, field: Str, query: Str = "") -> List<Text> {
-  var values = List<Text>(), cursor = ""
-  loop {
-    page = anonymous().get("{hunt}/{list}?limit=1&from={cursor}&{query}")
-    if page.int_at("{list}.size") == 0 and cursor == "" { return [] }
-    expect page.int_at("{list}.size") == 1
-    values.push(page.text_at("{list}.0.{field}"))
-    if page.json_at("next") == "null" { return values }
-    cursor = page.text_at("next")
-  }
-}
-
 test "trials are listed by any mix of build, console and outcome" {
   with_server(() => {
     _ = report(claim_from(open(easy_hunt), "a"), "pass")
-    hunt = open(`"first_build":1,"last_build":3,"crash_rate":0.5`)
+    hunt = open(three_builds)
     sent = [("a", "pass"), ("ab", "pass"), ("a", "crash"), ("a", "pass"), ("ab", ""), ("a", "pass")]
     trials = sent.map(((console, _)) => claim_from(hunt, console))
     expect trials.any(trial => trial.int_at("build") != trials[0].int_at("build"))
@@ -614,31 +512,15 @@ test "a closed hunt hands out no trials, but still counts those that were runnin
     hunt = open(easy_hunt)
     trial = claim_from(hunt)
     expect anonymous().get(hunt).json_at("closed_at") == "null"
-    closed_at = anonymous().post("{hunt}/close", "").text_at("closed_at")
+    closed_at = close(hunt).text_at("closed_at")
     move_clock(1m)
-    expect anonymous().post("{hunt}/close", "").text_at("closed_at") == closed_at
+    expect close(hunt).text_at("closed_at") == closed_at
     expect claim_from(hunt).text_at("error") == "closed"
     expect report(trial, "crash").status() == 200
     expect anonymous().get(hunt).int_at("suspect_count") == 200
-    expect anonymous().post("/hunts/unknown/close", "").status() == 404
+    expect close("/hunts/unknown").status() == 404
   })
 }
-
-// `kind` is "trial" or "console".
-fn exclude(hunt: Str, kind: Str, target: Str, reason: Str = "Faulty") -> Reply {
-  body = json.object().put(kind, target).put("reason", reason).finish()
-  anonymous().post("{hunt}/exclusions", body)
-}
-
-fn exclude_trial(hunt: Str, trial: Reply, reason: Str = "Faulty") -> Reply {
-  exclude(hunt, "trial", trial.text_at("id"), reason)
-}
-
-fn lift(exclusion: Reply) -> Reply {
-  anonymous().post("/exclusions/{exclusion.text_at("id")}/lift", "")
-}
-
-const two_builds = `"first_build":1,"last_build":2,"crash_rate":0.5`
 
 test "an excluded crash counts for nothing until that is lifted, and stays on record" {
   with_server(() => {
@@ -677,7 +559,7 @@ test "an excluded crash counts for nothing until that is lifted, and stays on re
     move_clock(1m)
     expect lift(made).status() == 200 and lift(made).body == lifted.body
     expect anonymous().get(hunt).body == before.body
-    expect anonymous().post("/exclusions/unknown/lift", "").status() == 404
+    expect lift_by_id("unknown").status() == 404
   })
 }
 
@@ -703,12 +585,8 @@ test "a repaired build is tried again once its rejections are excluded" {
     for trial in trials { _ = report(trial, "unusable") }
     expect status_of(hunt) == "stuck" and refusal(hunt, "c") == "stuck"
     for trial in trials { expect exclude_trial(hunt, trial).status() == 201 }
-    if each(false, true) {
-      power_loss()
-      start([])
-    }
-
-    expect standing_of(hunt) == (true, false) and status_of(hunt) == "confirming"
+    if each(false, true) { restart() }
+    expect standings_of(hunt) == [(true, false)] and status_of(hunt) == "confirming"
     expect report(claim_from(hunt, "a"), "crash").int_at("build") == 7
     expect status_of(hunt) == "found"
   })
@@ -736,11 +614,7 @@ test "an excluded console gets no trial, and its late result only counts once th
     expect anonymous().get(hunt).int_at("running") == 0 and refusal(hunt, "b") == "excluded"
     expect claim_from(open(one_build), "b").status() == 201
     expect report(faulty, "crash").status() == 200
-    if each(false, true) {
-      power_loss()
-      start([])
-    }
-
+    if each(false, true) { restart() }
     shown = anonymous().get(hunt)
     expect shown.text_at("status") == "confirming" and shown.int_at("results_set_aside") == 1
     expect shown.json_at("results") == json.encode(Tally { passes: 1 })
@@ -780,7 +654,7 @@ test "an excluded console isn't waited for, and a closed hunt stays closed" {
     made = exclude(hunt, "console", "b")
     expect status_of(hunt) == "found" and leader_of(hunt) == (1, 2)
     expect refusal(hunt, "b") == "excluded"
-    closed_at = anonymous().post("{hunt}/close", "").text_at("closed_at")
+    closed_at = close(hunt).text_at("closed_at")
     expect refusal(hunt, "b") == "closed"
     expect lift(made).status() == 200 and status_of(hunt) == "confirming"
     expect exclude(hunt, "console", "a").status() == 201
@@ -933,19 +807,12 @@ test "two engineers exclude a console as it reports and claims, and just one of 
 test "a claim that is repeated after its console is excluded adds no trial" {
   with_server(() => {
     hunt = open(easy_hunt)
-    console = anonymous().with_header("idempotency-key", "claim-1")
+    console = keyed_client()
     first = console.post("{hunt}/trials", `{"console":"b"}`)
     _ = exclude(hunt, "console", "b")
     expect console.post("{hunt}/trials", `{"console":"b"}`).body == first.body
     expect stored_rows("trials").size == 1 and anonymous().get(hunt).int_at("running") == 0
   })
-}
-
-const hundred_builds = `"first_build":1,"last_build":100,"crash_rate":0.5`
-
-fn claim_on(hunt: Str, console: Str, installed: Int) -> Reply {
-  body = json.object().put("console", console).put("installed", installed).finish()
-  anonymous().post("{hunt}/trials", body)
 }
 
 // Claims with this build installed, and returns the build that is handed out.
@@ -956,10 +823,7 @@ fn build_for(hunt: Str, console: Str, installed: Int) -> Int {
 test "each console stays on its installed build for three trials" {
   with_server(() => {
     hunt = open(hundred_builds)
-    for _ in 0..3 {
-      expect report(claim_on(hunt, "a", 10), "pass").int_at("build") == 10
-    }
-
+    for _ in 0..3 { _ = run_installed(hunt, "a", 10, "pass") }
     fourth = if each(true, false) { claim_on(hunt, "a", 10) } else { claim_from(hunt, "a") }
     expect fourth.int_at("build") == 100
     expect build_for(hunt, "b", 10) == 10
@@ -972,8 +836,7 @@ test "running trials count toward the three, even after a restart, unless they'r
     trials = List.filled_by(3, _ => claim_on(hunt, "a", 10))
     expect trials.all(trial => trial.status() == 201 and trial.int_at("build") == 10)
     expect anonymous().get(hunt).int_at("running") == 3
-    power_loss()
-    start([])
+    restart()
     expect build_for(hunt, "a", 10) != 10
     _ = exclude_trial(hunt, trials[each(0..3)])
     expect build_for(hunt, "a", 10) == 10
@@ -983,8 +846,7 @@ test "running trials count toward the three, even after a restart, unless they'r
 test "no console stays on a build that has crashed, unless the crash is set aside" {
   with_server(() => {
     hunt = open(hundred_builds)
-    crashed = report(claim_on(hunt, "a", 60), "crash")
-    expect crashed.int_at("build") == 60
+    crashed = run_installed(hunt, "a", 60, "crash")
     expect build_for(hunt, "a", 60) < 60 and build_for(hunt, "b", 60) < 60
     _ = if each(true, false) { exclude_trial(hunt, crashed) } else { exclude(hunt, "console", "a") }
     expect build_for(hunt, "b", 60) == 60
@@ -1036,13 +898,13 @@ test "a console doesn't stay on a build that is out of range" {
 test "a console doesn't stay on a build that is ruled out, that it rejects or that is blocked" {
   with_server(() => {
     hunt = open(hundred_builds)
-    _ = report(claim_on(hunt, "a", 60), "crash")
+    _ = run_installed(hunt, "a", 60, "crash")
     expect build_for(hunt, "a", 61) < 60
 
     // Build 2 is then in doubt, so another console may stay on it, until two reject it.
-    expect report(claim_on(hunt, "a", 2), "unusable").int_at("build") == 2
+    _ = run_installed(hunt, "a", 2, "unusable")
     expect build_for(hunt, "a", 2) != 2
-    expect report(claim_on(hunt, "b", 2), "unusable").int_at("build") == 2
+    _ = run_installed(hunt, "b", 2, "unusable")
     expect build_for(hunt, "c", 2) != 2
   })
 }
@@ -1050,9 +912,9 @@ test "a console doesn't stay on a build that is ruled out, that it rejects or th
 test "a console with nothing to run can't stay on the newest suspect" {
   with_server(() => {
     hunt = open(two_builds)
-    expect report(claim_on(hunt, "a", 2), "pass").int_at("build") == 2
-    expect report(claim_on(hunt, "b", 1), "pass").int_at("build") == 1
-    expect report(claim_on(hunt, "a", 1), "unusable").int_at("build") == 1
+    _ = run_installed(hunt, "a", 2, "pass")
+    _ = run_installed(hunt, "b", 1, "pass")
+    _ = run_installed(hunt, "a", 1, "unusable")
     expect status_of(hunt) == "searching"
     expect conflict_code(claim_on(hunt, "a", 2)) == "nothing_to_run"
   })
@@ -1081,7 +943,7 @@ test "claims that a console sends together get its installed build just three ti
 test "a claim that is sent again with its idempotency key counts once toward the three" {
   with_server(() => {
     hunt = open(hundred_builds)
-    console = anonymous().with_header("idempotency-key", "claim-1")
+    console = keyed_client()
     replies =
       List.filled_by(4, _ => console.post("{hunt}/trials", `{"console":"a","installed":10}`))
     expect replies.all(reply => reply.body == replies[0].body)
@@ -1091,9 +953,9 @@ test "a claim that is sent again with its idempotency key counts once toward the
 
 // Returns a hunt of builds 1 to 3, in which only other consoles than a can tell 2 from 3.
 fn hunt_that_needs_build_2(confidence: Str) -> Text {
-  hunt = open(`"first_build":1,"last_build":3,"crash_rate":0.5,"confidence":` + confidence)
+  hunt = open(three_builds + `,"confidence":` + confidence)
   for (console, build, outcome) in [("b", 2, "pass"), ("a", 2, "unusable"), ("a", 3, "crash")] {
-    expect report(claim_on(hunt, console, build), outcome).int_at("build") == build
+    _ = run_installed(hunt, console, build, outcome)
   }
 
   hunt
@@ -1131,14 +993,9 @@ test "a console goes on if ruling out the earlier builds would end the hunt" {
 test "a console isn't kept for a build that only one that has left can run" {
   with_server(() => {
     hunt = open(hundred_builds)
-    _ = report(claim_on(hunt, "b", 50), "pass")
-    _ = report(claim_on(hunt, "a", 50), "unusable")
-    for _ in 0..29 {
-      trial = claim_from(hunt, "a")
-      if trial.status() != 201 { break }
-      _ = report(trial, if trial.int_at("build") >= 51 { "crash" } else { "pass" })
-    }
-
+    _ = run_installed(hunt, "b", 50, "pass")
+    _ = run_installed(hunt, "a", 50, "unusable")
+    _ = run_until_refused(hunt, ["a"], limit: 29, build => true_outcome(build, culprit: 51))
     expect refusal(hunt, "a") == "nothing_to_run" and status_of(hunt) == "searching"
     _ = exclude(hunt, "console", "b")
     expect status_of(hunt) == "found" and leader_of(hunt) == (50, 51)
@@ -1148,10 +1005,7 @@ test "a console isn't kept for a build that only one that has left can run" {
 test "a suspect that is exactly at the confidence meets it" {
   with_server(() => {
     hunt = open(two_builds + `,"confidence":0.75`)
-    for _ in 0..2 {
-      expect report(claim_on(hunt, "a", 1), "pass").int_at("build") == 1
-    }
-
+    for _ in 0..2 { _ = run_installed(hunt, "a", 1, "pass") }
     expect status_of(hunt) == "confirming"
     expect anonymous().get(hunt).json_at("suspects.0.probability") == "0.75"
   })
@@ -1160,11 +1014,8 @@ test "a suspect that is exactly at the confidence meets it" {
 test "of two suspects that tie exactly, the later is listed first" {
   with_server(() => {
     hunt = open(`"first_build":1,"last_build":4,"crash_rate":0.25`)
-    for build in 1..=2 { _ = report(claim_on(hunt, "a", build), "unusable") }
-    for n in 0..6 {
-      expect report(claim_on(hunt, "b{n}", 3), "pass").int_at("build") == 3
-    }
-
+    for build in 1..=2 { _ = run_installed(hunt, "a", build, "unusable") }
+    for n in 0..6 { _ = run_installed(hunt, "b{n}", 3, "pass") }
     shown = anonymous().get(hunt)
     expect leader_of(hunt) == (4, 4)
     expect shown.int_at("suspects.1.first_build") == 1
@@ -1172,29 +1023,16 @@ test "of two suspects that tie exactly, the later is listed first" {
   })
 }
 
-// The consoles take turns until all are refused, which has to be within `limit` trials. Nothing can
-// run the ranges in `broken`, and every other build crashes from the culprit on.
-fn take_turns(hunt: Str, consoles: Int, culprit: Int, broken: [(Int, Int)], limit: Int) {
-  var trials = 0, refusals = 0, turn = 0
-  while refusals < consoles {
-    turn += 1
-    trial = claim_from(hunt, "bench-{turn % consoles}")
-    refusals = if trial.status() == 201 { 0 } else { refusals + 1 }
-    if refusals > 0 { continue }
-    trials += 1
-    expect trials <= limit
-    build = trial.int_at("build")
-    outcome = if build >= culprit { "crash" } else { "pass" }
-    is_broken = broken.any(((first, last)) => first <= build <= last)
-    _ = report(trial, if is_broken { "unusable" } else { outcome })
-  }
-}
+const frequent_crash = `"first_build":1,"last_build":400,"crash_rate":0.9`
 
 test "a long run of unusable builds isn't tried one by one" {
   with_server(() => {
-    hunt = open(`"first_build":1,"last_build":400,"crash_rate":0.9`)
+    hunt = open(frequent_crash)
     (culprit, consoles) = (each(50, 350), each(1, 2))
-    take_turns(hunt, consoles, culprit, broken: [(101, 300)], limit: 50 * consoles)
+    _ = run_until_refused(hunt, ["a", "b"][..consoles], limit: 50 * consoles, build => {
+      true_outcome(build, culprit, broken: [(101, 300)])
+    })
+
     expect status_of(hunt) == "found" and leader_of(hunt) == (culprit, culprit)
   })
 }
@@ -1202,23 +1040,32 @@ test "a long run of unusable builds isn't tried one by one" {
 test "a run that is nearly all of the largest hunt isn't tried one by one either" {
   with_server(() => {
     hunt = open(`"first_build":1,"last_build":5000,"crash_rate":0.9`)
-    take_turns(hunt, consoles: 2, culprit: 50, broken: [(101, 4900)], limit: 150)
+    _ = run_until_refused(hunt, ["a", "b"], limit: 150, build => {
+      true_outcome(build, culprit: 50, broken: [(101, 4900)])
+    })
+
     expect status_of(hunt) == "found" and leader_of(hunt) == (50, 50)
   })
 }
 
 test "a culprit between two runs of unusable builds is found without trying either one by one" {
   with_server(() => {
-    hunt = open(`"first_build":1,"last_build":400,"crash_rate":0.9`)
-    take_turns(hunt, consoles: 1, culprit: 265, broken: [(101, 250), (281, 380)], limit: 50)
+    hunt = open(frequent_crash)
+    _ = run_until_refused(hunt, ["a"], limit: 50, build => {
+      true_outcome(build, culprit: 265, broken: [(101, 250), (281, 380)])
+    })
+
     expect status_of(hunt) == "found" and leader_of(hunt) == (265, 265)
   })
 }
 
 test "a culprit inside a run of unusable builds is still found" {
   with_server(() => {
-    hunt = open(`"first_build":1,"last_build":400,"crash_rate":0.9`)
-    take_turns(hunt, consoles: 1, culprit: 200, broken: [(101, 300)], limit: 220)
+    hunt = open(frequent_crash)
+    _ = run_until_refused(hunt, ["a"], limit: 220, build => {
+      true_outcome(build, culprit: 200, broken: [(101, 300)])
+    })
+
     (first, last) = leader_of(hunt)
     expect status_of(hunt) == "found" and first <= 200 and last == 301
   })
@@ -1227,13 +1074,14 @@ test "a culprit inside a run of unusable builds is still found" {
 test "a culprit inside a run that ends the range leaves the hunt stuck, after few other trials" {
   with_server(() => {
     hunt = open(`"first_build":1,"last_build":150,"crash_rate":0.9`)
-    take_turns(hunt, consoles: 1, culprit: 100, broken: [(51, 150)], limit: 120)
+    _ = run_until_refused(hunt, ["a"], limit: 120, build => {
+      true_outcome(build, culprit: 100, broken: [(51, 150)])
+    })
+
     (first, last) = leader_of(hunt)
     expect status_of(hunt) == "stuck" and first <= 100 and last == 150
   })
 }
-
-fn float_at(reply: Reply, path: Str) -> F64 { json.decode<F64>(reply.json_at(path)) }
 
 fn counts_at(reply: Reply, path: Str) -> Counts? { json.decode<Counts?>(reply.json_at(path)) }
 
@@ -1348,8 +1196,7 @@ fn claim_in_both(hunt: Str, edit model: PlainHunt, console: Str, installed: Int?
 fn report_in_both(edit model: PlainHunt, back: Int, outcome: Str) {
   if model.trials.is_empty() { return }
   edit trial = model.trials[(-1 - back).floor_mod(model.trials.size)]
-  body = json.object().put("outcome", outcome).finish()
-  reply = anonymous().put("/trials/{trial.id}/result", body)
+  reply = report_by_id(trial.id, outcome)
   if trial.outcome is none { trial.outcome = outcome }
   expect reply.status() == if trial.outcome == outcome { 200 } else { 409 }
 }
@@ -1369,7 +1216,7 @@ fn exclude_in_both(hunt: Str, edit model: PlainHunt, kind: Str, target: Str) {
 fn lift_in_both(edit model: PlainHunt, back: Int) {
   if model.exclusions.is_empty() { return }
   edit exclusion = model.exclusions[(-1 - back).floor_mod(model.exclusions.size)]
-  expect anonymous().post("/exclusions/{exclusion.id}/lift", "").status() == 200
+  expect lift_by_id(exclusion.id).status() == 200
   exclusion.is_lifted = true
 }
 
@@ -1412,7 +1259,7 @@ test "the replies agree with a plain model" (steps: Steps, close_at: u8, is_caut
     expect_same_report(hunt, model)
     for n, step in steps {
       if n == close_at {
-        expect anonymous().post("{hunt}/close", "").status() == 200
+        expect close(hunt).status() == 200
         model.is_closed = true
       }
 
@@ -1438,10 +1285,7 @@ test "the replies agree with a plain model" (steps: Steps, close_at: u8, is_caut
           move_clock(40m)
           for edit trial in model.trials { trial.minutes_old += 40 }
         }
-        :restart => {
-          power_loss()
-          start([])
-        }
+        :restart => restart()
       }
 
       expect_same_builds(hunt, model.counted())

@@ -1,5 +1,4 @@
 // These tests start the real server on data that has no ballots.
-import json
 import system
 import server/saved_state
 import server/scenarios { anonymous, becomes_true, kill, run_command, start }
@@ -7,8 +6,8 @@ import server/store
 import ./evidence { Outcome, Tally }
 import ./hunt { Build, Hunt, Settings }
 import ./main
+import ./scenes/helpers { claim_from, claim_on, exclude, lift, standings_of, status_of }
 import ./trial { ConsoleName, Report }
-import ./views
 
 with scenarios
 
@@ -33,6 +32,8 @@ OldState is store.Tables
 OldState is saved_state.Stored {
   fn rules(_before: OldState, _after: OldState, edit _tx: saved_state.Tx) {}
 }
+
+const old_hunt = "/hunts/h"
 
 const old_trials: List<(Int, Text, Outcome?)> = [
   (1, "a", :pass),
@@ -91,15 +92,13 @@ test "whatever fails as the server starts, old results get their ballots" {
 
     // In a simulation, `start` may return before the server listens.
     expect becomes_true(1m, () => anonymous().get("/healthz").end is :status(200))
-    expect anonymous().get("/hunts/h").int_at("results.unusable") == 5
-    builds = json.decode<views.BuildList>(anonymous().get("/hunts/h/builds").body).builds
-    expect builds.map(it => (it.usable, it.in_doubt))
-      == [(true, false), (false, false), (false, true), (true, false)]
+    expect anonymous().get(old_hunt).int_at("results.unusable") == 5
+    expect standings_of(old_hunt) == [(true, false), (false, false), (false, true), (true, false)]
 
     // Build 3 is in doubt, and it was console b that rejected it.
-    expect anonymous().get("/hunts/h").text_at("status") == "confirming"
-    expect anonymous().post("/hunts/h/trials", `{"console":"b"}`).status() == 409
-    expect anonymous().post("/hunts/h/trials", `{"console":"a"}`).int_at("build") == 3
+    expect status_of(old_hunt) == "confirming"
+    expect claim_from(old_hunt, "b").status() == 409
+    expect claim_from(old_hunt, "a").int_at("build") == 3
   })
 }
 
@@ -108,12 +107,9 @@ test "old trials count toward the three of an installed build" {
     start([])
 
     // Without console b, the hunt is searching. Console a has had one trial of build 1.
-    _ = anonymous().post("/hunts/h/exclusions", `{"console":"b","reason":"Bad disk"}`)
-    expect anonymous().get("/hunts/h").text_at("status") == "searching"
-    builds = List.filled_by(3, _ => {
-      anonymous().post("/hunts/h/trials", `{"console":"a","installed":1}`).int_at("build")
-    })
-
+    _ = exclude(old_hunt, "console", "b")
+    expect status_of(old_hunt) == "searching"
+    builds = List.filled_by(3, _ => claim_on(old_hunt, "a", 1).int_at("build"))
     expect builds.map(build => build == 1) == [true, true, false]
   })
 }
@@ -121,22 +117,15 @@ test "old trials count toward the three of an installed build" {
 test "old results can be set aside, and the next start doesn't bring them back" {
   with_old_data(() => {
     start([])
-    expect anonymous().get("/hunts/h/exclusions").int_at("exclusions.size") == 0
-    before = anonymous().get("/hunts/h")
+    expect anonymous().get("{old_hunt}/exclusions").int_at("exclusions.size") == 0
+    before = anonymous().get(old_hunt)
     expect before.int_at("results_set_aside") == 0
-    made = [`{"console":"b","reason":"Bad disk"}`, `{"trial":"t7","reason":"Power dip"}`].map(
-      body => anonymous().post("/hunts/h/exclusions", body)
-    )
+    made = [exclude(old_hunt, "console", "b"), exclude(old_hunt, "trial", "t7")]
     kill()
     start([])
-    builds = json.decode<views.BuildList>(anonymous().get("/hunts/h/builds").body).builds
-    expect builds.map(it => (it.usable, it.in_doubt))
-      == [(true, false), (false, true), (true, false), (true, false)]
-    expect anonymous().get("/hunts/h").int_at("results_set_aside") == 5
-    for exclusion in made {
-      _ = anonymous().post("/exclusions/{exclusion.text_at("id")}/lift", "")
-    }
-
-    expect anonymous().get("/hunts/h").body == before.body
+    expect standings_of(old_hunt) == [(true, false), (false, true), (true, false), (true, false)]
+    expect anonymous().get(old_hunt).int_at("results_set_aside") == 5
+    for exclusion in made { _ = lift(exclusion) }
+    expect anonymous().get(old_hunt).body == before.body
   })
 }
