@@ -1,4 +1,4 @@
-// A plain model of a hunt, which main.tests compares the server with. It's written from README.md
+// A plain model of a hunt, which model.tests compares the server with. It's written from README.md
 // and NOTES.md, and shares no code or types with the server.
 import json { Json }
 
