@@ -3,8 +3,8 @@ import json
 import server/scenarios { Reply, anonymous, move_clock }
 import /src/evidence { Outcome }
 import ./helpers {
-  claim_from, claim_on, close, conflict_code, exclude, exclude_trial, float_at, leader_of, lift,
-  lift_by_id, open, report, report_by_id, restart, run_installed, with_server,
+  claim_from, claim_on, close, conflict_code, exclude, float_at, leader_of, lift_by_id, open,
+  report, report_by_id, restart, with_server,
 }
 import ./plain_hunt { Counts, PlainExclusion, PlainHunt, PlainTrial }
 
