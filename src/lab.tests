@@ -304,8 +304,8 @@ test "wherever a branch was broken, few of its builds are tried unless the culpr
   (first_broken, last_broken) = (min(ends[0], ends[1]), max(ends[0], ends[1]))
   branch = Branch { first_broken, last_broken, culprit, is_intermittent }
 
-  // Passes alone take very long to end a hunt, so main.tests has an example where nothing can
-  // crash.
+  // Passes alone take very long to end a hunt, so scenes/detours.tests has an example where nothing
+  // can crash.
   if branch.is_broken(culprit) and branch.is_broken(branch_builds) { return }
   var state = State {}
   tried = branch.run_hunt(edit state, consoles)

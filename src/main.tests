@@ -4,10 +4,10 @@ import tasks
 import server/scenarios { anonymous, move_clock, stored_rows }
 import ./evidence { Tally }
 import ./scenes/helpers {
-  builds_of, claim_from, claim_on, close, conflict_code, easy_hunt, exclude, exclude_trial,
-  float_at, found_by_one_console, four_easy_builds, hundred_builds, keyed_client, leader_of,
-  one_build, open, paged, post_hunt, refusal, report, report_by_id, restart, run_installed,
-  run_until_refused, standings_of, status_of, three_builds, true_outcome, two_builds, with_server,
+  builds_of, claim_from, close, conflict_code, easy_hunt, exclude, exclude_trial,
+  found_by_one_console, four_easy_builds, keyed_client, leader_of, one_build, open, paged,
+  post_hunt, refusal, report, report_by_id, restart, run_installed, run_until_refused, standings_of,
+  status_of, three_builds, true_outcome, two_builds, with_server,
 }
 
 with scenarios
@@ -572,193 +572,6 @@ test "a claim that is repeated after its console is excluded adds no trial" {
   })
 }
 
-// Claims with this build installed, and returns the build that is handed out.
-fn build_for(hunt: Str, console: Str, installed: Int) -> Int {
-  claim_on(hunt, console, installed).int_at("build")
-}
-
-test "each console stays on its installed build for three trials" {
-  with_server(() => {
-    hunt = open(hundred_builds)
-    for _ in 0..3 { _ = run_installed(hunt, "a", 10, "pass") }
-    fourth = if each(true, false) { claim_on(hunt, "a", 10) } else { claim_from(hunt, "a") }
-    expect fourth.int_at("build") == 100
-    expect build_for(hunt, "b", 10) == 10
-  })
-}
-
-test "running trials count toward the three, even after a restart, unless they're set aside" {
-  with_server(() => {
-    hunt = open(hundred_builds)
-    trials = List.filled_by(3, _ => claim_on(hunt, "a", 10))
-    expect trials.all(trial => trial.status() == 201 and trial.int_at("build") == 10)
-    expect anonymous().get(hunt).int_at("running") == 3
-    restart()
-    expect build_for(hunt, "a", 10) != 10
-    _ = exclude_trial(hunt, trials[each(0..3)])
-    expect build_for(hunt, "a", 10) == 10
-  })
-}
-
-test "no console stays on a build that has crashed, unless the crash is set aside" {
-  with_server(() => {
-    hunt = open(hundred_builds)
-    crashed = run_installed(hunt, "a", 60, "crash")
-    expect build_for(hunt, "a", 60) < 60 and build_for(hunt, "b", 60) < 60
-    _ = if each(true, false) { exclude_trial(hunt, crashed) } else { exclude(hunt, "console", "a") }
-    expect build_for(hunt, "b", 60) == 60
-  })
-}
-
-test "a console only stays on its build while the hunt is searching" {
-  with_server(() => {
-    hunt = open(two_builds + `,"confidence":0.6`)
-    expect report(claim_from(hunt, "a"), "pass").int_at("build") == 1
-    expect status_of(hunt) == "confirming"
-    expect report(claim_on(hunt, "a", 1), "crash").int_at("build") == 2
-    expect conflict_code(claim_on(hunt, "a", 1)) == "found"
-  })
-}
-
-test "a busy hunt refuses a console that has a build installed" {
-  set_time_limit(120s)
-  with_server(() => {
-    hunt = open(hundred_builds)
-    for _ in 0..500 { expect claim_from(hunt, "a").status() == 201 }
-    refused = claim_on(hunt, "b", 10)
-    expect refused.status() == 429 and refused.text_at("error") == "busy"
-  })
-}
-
-test "an installed build is null or a build's number" {
-  with_server(() => {
-    hunt = open(two_builds)
-    for installed in [`"1"`, "1.5", "-1", "1000000000000000", "true", "[1]"] {
-      body = `{"console":"a","installed":` + installed + "}"
-      expect anonymous().post("{hunt}/trials", body).status() == 400
-    }
-
-    expect stored_rows("trials").is_empty()
-    expect anonymous().post("{hunt}/trials", `{"console":"a","installed":null}`).int_at("build")
-      == 1
-  })
-}
-
-test "a console doesn't stay on a build that is out of range" {
-  with_server(() => {
-    installed = each(0, 100, 101, 500, 501, 999_999_999_999_999)
-    expect build_for(open(easy_hunt), "a", installed)
-      == if installed == 101 or installed == 500 { installed } else { 300 }
-  })
-}
-
-test "a console doesn't stay on a build that is ruled out, that it rejects or that is blocked" {
-  with_server(() => {
-    hunt = open(hundred_builds)
-    _ = run_installed(hunt, "a", 60, "crash")
-    expect build_for(hunt, "a", 61) < 60
-
-    // Build 2 is then in doubt, so another console may stay on it, until two reject it.
-    _ = run_installed(hunt, "a", 2, "unusable")
-    expect build_for(hunt, "a", 2) != 2
-    _ = run_installed(hunt, "b", 2, "unusable")
-    expect build_for(hunt, "c", 2) != 2
-  })
-}
-
-test "a console with nothing to run can't stay on the newest suspect" {
-  with_server(() => {
-    hunt = open(two_builds)
-    _ = run_installed(hunt, "a", 2, "pass")
-    _ = run_installed(hunt, "b", 1, "pass")
-    _ = run_installed(hunt, "a", 1, "unusable")
-    expect status_of(hunt) == "searching"
-    expect conflict_code(claim_on(hunt, "a", 2)) == "nothing_to_run"
-  })
-}
-
-test "the three trials include expired and planned ones, but not those of another hunt" {
-  with_server(() => {
-    (other, hunt) = (open(easy_hunt), open(easy_hunt))
-    for _ in 0..3 { expect build_for(other, "a", 300) == 300 }
-    expect claim_from(hunt, "a").int_at("build") == 300
-    expect build_for(hunt, "a", 300) == 300
-    move_clock(2h)
-    expect build_for(hunt, "a", 300) == 300
-    expect build_for(hunt, "a", 300) != 300
-  })
-}
-
-test "claims that a console sends together get its installed build just three times" {
-  with_server(() => {
-    hunt = open(hundred_builds)
-    builds = simulate(only: [], () => tasks.map_index(5, _ => build_for(hunt, "a", 10)))
-    expect builds.count(build => build == 10) == 3
-  })
-}
-
-test "a claim that is sent again with its idempotency key counts once toward the three" {
-  with_server(() => {
-    hunt = open(hundred_builds)
-    console = keyed_client()
-    replies =
-      List.filled_by(4, _ => console.post("{hunt}/trials", `{"console":"a","installed":10}`))
-    expect replies.all(reply => reply.body == replies[0].body)
-    expect List.filled_by(3, _ => build_for(hunt, "a", 10) == 10) == [true, true, false]
-  })
-}
-
-// Returns a hunt of builds 1 to 3, in which only other consoles than a can tell 2 from 3.
-fn hunt_that_needs_build_2(confidence: Str) -> Text {
-  hunt = open(three_builds + `,"confidence":` + confidence)
-  for (console, build, outcome) in [("b", 2, "pass"), ("a", 2, "unusable"), ("a", 3, "crash")] {
-    _ = run_installed(hunt, console, build, outcome)
-  }
-
-  hunt
-}
-
-test "a console is freed once the likely suspects are those that it can't tell apart" {
-  with_server(() => {
-    hunt = hunt_that_needs_build_2("0.9")
-    for _ in 0..2 {
-      expect report(claim_from(hunt, "a"), "pass").int_at("build") == 1
-    }
-
-    shown = anonymous().get(hunt)
-    expect float_at(shown, "suspects.0.probability").is_near(30.0 / 43.0, 1e-9)
-    expect float_at(shown, "suspects.1.probability").is_near(10.0 / 43.0, 1e-9)
-    expect refusal(hunt, "a") == "nothing_to_run"
-    expect conflict_code(claim_on(hunt, "a", 1)) == "nothing_to_run"
-    expect status_of(hunt) == "searching"
-    expect claim_from(hunt, "c").int_at("build") == 2
-  })
-}
-
-test "a console goes on if ruling out the earlier builds would end the hunt" {
-  with_server(() => {
-    hunt = hunt_that_needs_build_2("0.7")
-    for _ in 0..3 {
-      expect report(claim_from(hunt, "a"), "pass").int_at("build") == 1
-    }
-
-    expect status_of(hunt) == "found" and leader_of(hunt) == (3, 3)
-    expect float_at(anonymous().get(hunt), "suspects.0.probability").is_near(5.0 / 7.0, 1e-9)
-  })
-}
-
-test "a console isn't kept for a build that only one that has left can run" {
-  with_server(() => {
-    hunt = open(hundred_builds)
-    _ = run_installed(hunt, "b", 50, "pass")
-    _ = run_installed(hunt, "a", 50, "unusable")
-    _ = run_until_refused(hunt, ["a"], limit: 29, build => true_outcome(build, culprit: 51))
-    expect refusal(hunt, "a") == "nothing_to_run" and status_of(hunt) == "searching"
-    _ = exclude(hunt, "console", "b")
-    expect status_of(hunt) == "found" and leader_of(hunt) == (50, 51)
-  })
-}
-
 test "a suspect that is exactly at the confidence meets it" {
   with_server(() => {
     hunt = open(two_builds + `,"confidence":0.75`)
@@ -777,65 +590,5 @@ test "of two suspects that tie exactly, the later is listed first" {
     expect leader_of(hunt) == (4, 4)
     expect shown.int_at("suspects.1.first_build") == 1
       and shown.int_at("suspects.1.last_build") == 3
-  })
-}
-
-const frequent_crash = `"first_build":1,"last_build":400,"crash_rate":0.9`
-
-test "a long run of unusable builds isn't tried one by one" {
-  with_server(() => {
-    hunt = open(frequent_crash)
-    (culprit, consoles) = (each(50, 350), each(1, 2))
-    _ = run_until_refused(hunt, ["a", "b"][..consoles], limit: 50 * consoles, build => {
-      true_outcome(build, culprit, broken: [(101, 300)])
-    })
-
-    expect status_of(hunt) == "found" and leader_of(hunt) == (culprit, culprit)
-  })
-}
-
-test "a run that is nearly all of the largest hunt isn't tried one by one either" {
-  with_server(() => {
-    hunt = open(`"first_build":1,"last_build":5000,"crash_rate":0.9`)
-    _ = run_until_refused(hunt, ["a", "b"], limit: 150, build => {
-      true_outcome(build, culprit: 50, broken: [(101, 4900)])
-    })
-
-    expect status_of(hunt) == "found" and leader_of(hunt) == (50, 50)
-  })
-}
-
-test "a culprit between two runs of unusable builds is found without trying either one by one" {
-  with_server(() => {
-    hunt = open(frequent_crash)
-    _ = run_until_refused(hunt, ["a"], limit: 50, build => {
-      true_outcome(build, culprit: 265, broken: [(101, 250), (281, 380)])
-    })
-
-    expect status_of(hunt) == "found" and leader_of(hunt) == (265, 265)
-  })
-}
-
-test "a culprit inside a run of unusable builds is still found" {
-  with_server(() => {
-    hunt = open(frequent_crash)
-    _ = run_until_refused(hunt, ["a"], limit: 220, build => {
-      true_outcome(build, culprit: 200, broken: [(101, 300)])
-    })
-
-    (first, last) = leader_of(hunt)
-    expect status_of(hunt) == "found" and first <= 200 and last == 301
-  })
-}
-
-test "a culprit inside a run that ends the range leaves the hunt stuck, after few other trials" {
-  with_server(() => {
-    hunt = open(`"first_build":1,"last_build":150,"crash_rate":0.9`)
-    _ = run_until_refused(hunt, ["a"], limit: 120, build => {
-      true_outcome(build, culprit: 100, broken: [(51, 150)])
-    })
-
-    (first, last) = leader_of(hunt)
-    expect status_of(hunt) == "stuck" and first <= 100 and last == 150
   })
 }
