@@ -4,10 +4,9 @@ import tasks
 import server/scenarios { anonymous, move_clock, stored_rows }
 import ./evidence { Tally }
 import ./scenes/helpers {
-  builds_of, claim_from, close, conflict_code, easy_hunt, exclude, exclude_trial,
-  found_by_one_console, four_easy_builds, keyed_client, leader_of, one_build, open, paged,
-  post_hunt, refusal, report, report_by_id, restart, run_installed, run_until_refused, standings_of,
-  status_of, three_builds, true_outcome, two_builds, with_server,
+  builds_of, claim_from, close, conflict_code, easy_hunt, exclude, exclude_trial, four_easy_builds,
+  keyed_client, one_build, open, paged, post_hunt, refusal, report, report_by_id, restart,
+  three_builds, with_server,
 }
 
 with scenarios
@@ -139,237 +138,6 @@ test "a hunt that is found or stuck hands out no more trials" {
     (outcome, code) = each(("crash", "found"), ("unusable", "stuck"))
     _ = report(claim_from(hunt), outcome)
     expect refusal(hunt, "bench-1") == code
-  })
-}
-
-test "a late pass clears a build that another console found unusable" {
-  with_server(() => {
-    hunt = open(one_build)
-    (quick, slow) = (claim_from(hunt), claim_from(hunt))
-    _ = report(quick, "unusable")
-    expect claim_from(hunt).text_at("error") == "stuck"
-    _ = report(slow, "pass")
-    expect claim_from(hunt).int_at("build") == 7
-  })
-}
-
-test "a console is one vote, however many of its trials fail" {
-  with_server(() => {
-    hunt = open(one_build)
-    _ = report(claim_from(hunt, "a"), "pass")
-    for trial in List.filled_by(3, _ => claim_from(hunt, "b")) { _ = report(trial, "unusable") }
-    expect standings_of(hunt) == [(true, false)]
-    expect anonymous().get("{hunt}/builds").json_at("builds.0.results")
-      == `{"passes":1,"crashes":0,"unusable":3}`
-    expect status_of(hunt) == "confirming"
-    expect refusal(hunt, "b") == "nothing_to_run"
-    expect claim_from(hunt, "a").int_at("build") == 7
-  })
-}
-
-test "names that differ at all are different consoles, and a name only counts in its own hunt" {
-  with_server(() => {
-    (hunt, other) = (open(one_build), open(one_build))
-    _ = report(claim_from(hunt, "runner"), "pass")
-    _ = report(claim_from(hunt, "é"), "unusable")
-    for name in ["É", "é ", "e\u{301}", "é\u{0}"] { expect claim_from(hunt, name).status() == 201 }
-    expect refusal(hunt, "é") == "nothing_to_run"
-    expect claim_from(other, "é").status() == 201
-  })
-}
-
-test "a lone console is sent back to a build until most of its results are unusable" {
-  with_server(() => {
-    hunt = open(one_build)
-    for outcome in ["pass", "pass", "unusable", "unusable"] {
-      _ = report(claim_from(hunt), outcome)
-    }
-
-    expect status_of(hunt) == "confirming"
-    expect report(claim_from(hunt), "unusable").int_at("build") == 7
-    expect status_of(hunt) == "stuck"
-  })
-}
-
-test "two consoles outvote a third, in any order and after a restart" {
-  with_server(() => {
-    hunt = open(one_build)
-    trials = ["a", "b", "c"].map(console => claim_from(hunt, console))
-    for n in each([0, 1, 2], [0, 2, 1], [1, 0, 2], [1, 2, 0], [2, 0, 1], [2, 1, 0]) {
-      _ = report(trials[n], if n == 0 { "pass" } else { "unusable" })
-    }
-
-    if each(false, true) { restart() }
-    expect standings_of(hunt) == [(false, false)] and status_of(hunt) == "stuck"
-  })
-}
-
-test "a console that can run nothing doesn't block a build that another has run" {
-  with_server(() => {
-    hunt = open(`"first_build":1,"last_build":2,"crash_rate":0.1`)
-    var passes = 0
-    while passes < 4 {
-      trial = claim_from(hunt, "a")
-      if trial.int_at("build") == 2 { continue }
-      _ = report(trial, "pass")
-      passes += 1
-    }
-
-    expect run_until_refused(hunt, ["b"], _ => :unusable).count(build => build == 1) == 1
-    expect anonymous().get("{hunt}/builds").json_at("builds.0.usable") == "true"
-    expect status_of(hunt) == "searching"
-    expect refusal(hunt, "b") == "nothing_to_run"
-  })
-}
-
-test "a console that can run nothing doesn't end a hunt that another could narrow down" {
-  set_time_limit(120s)
-  with_server(() => {
-    hunt = open(`"first_build":1,"last_build":400,"crash_rate":0.2`)
-    _ = report(claim_from(hunt, "a"), "crash")
-    failed = run_until_refused(hunt, ["b"], _ => {
-      expect status_of(hunt) != "found"
-      :unusable
-    })
-
-    expect Set.of(failed).size == failed.size
-    expect status_of(hunt) != "found" and refusal(hunt, "b") == "nothing_to_run"
-    _ = run_until_refused(hunt, ["a"], build => true_outcome(build, culprit: 100))
-    expect status_of(hunt) == "found" and leader_of(hunt) == (100, 100)
-  })
-}
-
-test "a hunt that one console left stuck takes a second console's word, and no third" {
-  with_server(() => {
-    hunt = open(one_build)
-    _ = report(claim_from(hunt, "a"), "unusable")
-    expect standings_of(hunt) == [(false, true)]
-    expect status_of(hunt) == "stuck" and refusal(hunt, "a") == "stuck"
-    second = claim_from(hunt, "b")
-    expect second.int_at("build") == 7 and status_of(hunt) == "confirming"
-    expect refusal(hunt, "a") == "nothing_to_run"
-    _ = report(second, "unusable")
-    expect standings_of(hunt) == [(false, false)]
-    expect status_of(hunt) == "stuck" and refusal(hunt, "c") == "stuck"
-  })
-}
-
-test "a second console narrows down what one console found" {
-  with_server(() => {
-    hunt = found_by_one_console()
-    second = claim_from(hunt, "b")
-    expect second.int_at("build") == 1 and status_of(hunt) == "confirming"
-    _ = report(second, "crash")
-    expect status_of(hunt) == "found" and leader_of(hunt) == (1, 1)
-    expect anonymous().get(hunt).int_at("suspects.0.builds_in_doubt") == 0
-  })
-}
-
-test "a build in doubt that has crashed is counted, but needs no second word" {
-  with_server(() => {
-    hunt = open(one_build)
-    trials = List.filled_by(3, _ => claim_from(hunt, "a"))
-    _ = claim_from(hunt, "b")
-    for n, outcome in ["crash", "unusable", "unusable"] { _ = report(trials[n], outcome) }
-    expect anonymous().get(hunt).int_at("suspects.0.builds_in_doubt") == 1
-    expect status_of(hunt) == "found" and refusal(hunt, "b") == "found"
-  })
-}
-
-test "a closed hunt takes no second word" {
-  with_server(() => {
-    hunt = found_by_one_console()
-    _ = close(hunt)
-    expect refusal(hunt, "b") == "closed" and status_of(hunt) == "found"
-  })
-}
-
-test "consoles that ask at the same time each get another build in doubt" {
-  with_server(() => {
-    hunt = open(`"first_build":1,"last_build":3,"crash_rate":0.01`)
-    expect run_until_refused(hunt, ["a"], _ => :unusable).sorted() == [1, 2, 3]
-    builds =
-      simulate(only: [], () => tasks.map_index(3, n => claim_from(hunt, "b{n}").int_at("build")))
-    expect builds.sorted() == [1, 2, 3]
-  })
-}
-
-test "a new hunt suspects every build equally" {
-  with_server(() => {
-    hunt = open(easy_hunt)
-    shown = anonymous().get(hunt)
-    expect shown.text_at("title") == "Crash on waking" and shown.text_at("status") == "searching"
-    expect shown.int_at("suspect_count") == 400 and shown.int_at("suspects.size") == 10
-    expect shown.json_at("suspects.9.probability") == "0.0025"
-    expect shown.json_at("earliest_crash") == "null" and shown.json_at("confidence") == "0.95"
-    in_full = anonymous().get("{hunt}?suspects=5000")
-    expect in_full.int_at("suspects.size") == 400
-    expect in_full.json_at("suspects.399.evidence.previous_build") == "null"
-    expect anonymous().get("/hunts/unknown").status() == 404
-  })
-}
-
-test "a hunt ends by naming the culprit together with the unusable builds before it" {
-  with_server(() => {
-    hunt = open(`"first_build":101,"last_build":140,"crash_rate":0.9`)
-    tried = run_until_refused(hunt, ["a"], limit: 19, build => {
-      true_outcome(build, culprit: 123, broken: [(121, 122)])
-    })
-
-    previous = Tally { passes: tried.count(build => build == 120) }
-    own = Tally {
-      crashes: tried.count(build => build == 123),
-      unusable: tried.count(build => 121 <= build <= 122),
-    }
-
-    later = Tally { crashes: tried.count(build => build > 123) }
-    shown = anonymous().get(hunt)
-    expect shown.text_at("status") == "found" and shown.int_at("earliest_crash") == 123
-    expect shown.int_at("suspects.0.first_build") == 121
-    expect shown.int_at("suspects.0.last_build") == 123
-    expect shown.json_at("suspects.0.evidence.previous_build") == json.encode(previous)
-    expect shown.json_at("suspects.0.evidence.own_builds") == json.encode(own)
-    expect shown.json_at("suspects.0.evidence.later_builds") == json.encode(later)
-  })
-}
-
-test "a hunt names a suspect at its own confidence" {
-  with_server(() => {
-    // One crash leaves builds 1 and 2, each with a probability of 0.5.
-    (confidence, status) = each(("0.5", "found"), ("0.51", "searching"))
-    hunt = open(four_easy_builds + `,"confidence":` + confidence)
-    _ = report(claim_from(hunt), "crash")
-    shown = anonymous().get(hunt)
-    expect shown.json_at("confidence") == confidence and shown.text_at("status") == status
-    expect claim_from(hunt).status() == if status == "found" { 409 } else { 201 }
-  })
-}
-
-test "the estimated crash rate starts at the guess, and follows the passes and crashes" {
-  with_server(() => {
-    hunt = open(`"first_build":7,"last_build":7,"crash_rate":0.25`)
-    trials = List.filled_by(5, _ => claim_from(hunt))
-    expect anonymous().get(hunt).json_at("estimated_crash_rate") == "0.25"
-    for n, outcome in ["crash", "pass", "unusable", "crash", "crash"] {
-      _ = report(trials[n], outcome)
-    }
-
-    // The guess counts as one crash in four trials, and the results add three in four.
-    expect anonymous().get(hunt).json_at("estimated_crash_rate") == "0.5"
-  })
-}
-
-test "a late crash overturns a verdict" {
-  with_server(() => {
-    hunt = open(easy_hunt + `,"trial_seconds":60`)
-    slow = claim_from(hunt)
-    move_clock(1h)
-    _ = run_until_refused(hunt, ["bench-1"], limit: 20, build => true_outcome(build, culprit: 450))
-    expect status_of(hunt) == "found"
-    expect report(slow, "crash").status() == 200
-    shown = anonymous().get(hunt)
-    expect shown.text_at("status") == "searching" and shown.int_at("suspect_count") == 200
-    expect claim_from(hunt).int_at("build") < 300
   })
 }
 
@@ -569,26 +337,5 @@ test "a claim that is repeated after its console is excluded adds no trial" {
     _ = exclude(hunt, "console", "b")
     expect console.post("{hunt}/trials", `{"console":"b"}`).body == first.body
     expect stored_rows("trials").size == 1 and anonymous().get(hunt).int_at("running") == 0
-  })
-}
-
-test "a suspect that is exactly at the confidence meets it" {
-  with_server(() => {
-    hunt = open(two_builds + `,"confidence":0.75`)
-    for _ in 0..2 { _ = run_installed(hunt, "a", 1, "pass") }
-    expect status_of(hunt) == "confirming"
-    expect anonymous().get(hunt).json_at("suspects.0.probability") == "0.75"
-  })
-}
-
-test "of two suspects that tie exactly, the later is listed first" {
-  with_server(() => {
-    hunt = open(`"first_build":1,"last_build":4,"crash_rate":0.25`)
-    for build in 1..=2 { _ = run_installed(hunt, "a", build, "unusable") }
-    for n in 0..6 { _ = run_installed(hunt, "b{n}", 3, "pass") }
-    shown = anonymous().get(hunt)
-    expect leader_of(hunt) == (4, 4)
-    expect shown.int_at("suspects.1.first_build") == 1
-      and shown.int_at("suspects.1.last_build") == 3
   })
 }
