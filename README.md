@@ -318,7 +318,7 @@ Only tested:
   end.
 - That no running trial is counted twice.
 - The JSON, the error codes and the routes that write, against a plain model of a hunt
-  (src/plain_hunt.tests). The model also checks `results_set_aside` and the list of consoles.
+  (src/scenes/plain_hunt.tests). The model also checks `results_set_aside` and the list of consoles.
   Paging, the filters on trials and the checks on input have examples.
 - That the whole report is the same for any order of the results (4), and that it and the list of
   builds are what the trials that aren't set aside would give alone (4).
