@@ -1,6 +1,9 @@
 // Working around a long run of unusable builds.
 import server/scenarios
-import ./helpers { leader_of, open, run_until_refused, status_of, true_outcome, with_server }
+import ./helpers {
+  claim_from, exclude_trial, leader_of, open, run_installed, run_until_refused, status_of,
+  true_outcome, with_server,
+}
 
 with scenarios
 
@@ -61,5 +64,16 @@ test "a culprit inside a run that ends the range leaves the hunt stuck, after fe
 
     (first, last) = leader_of(hunt)
     expect status_of(hunt) == "stuck" and first <= 100 and last == 150
+  })
+}
+
+test "a console only avoids four neighbors that it may not be handed itself" {
+  with_server(() => {
+    hunt = open(`"first_build":1,"last_build":400,"crash_rate":0.999999`)
+    trials = List.filled_by(4, n => run_installed(hunt, "a", 200 + n, "unusable"))
+    (console, excludes_last, next_build) =
+      each(("a", false, 100), ("b", false, 200), ("a", true, 199))
+    if excludes_last { _ = exclude_trial(hunt, trials[3]) }
+    expect claim_from(hunt, console).int_at("build") == next_build
   })
 }

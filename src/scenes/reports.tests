@@ -24,6 +24,15 @@ test "a new hunt suspects every build equally" {
   })
 }
 
+test "a report can't be asked for no suspects, or for more than a hunt can have" {
+  with_server(() => {
+    hunt = open(two_builds)
+    for limit in [0, 5001] {
+      expect anonymous().get("{hunt}?suspects={limit}").status() == 400
+    }
+  })
+}
+
 test "a hunt ends by naming the culprit together with the unusable builds before it" {
   with_server(() => {
     hunt = open(`"first_build":101,"last_build":140,"crash_rate":0.9`)

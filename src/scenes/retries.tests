@@ -1,7 +1,10 @@
 // Requests that are sent again with an idempotency key.
 import server/scenarios { anonymous, stored_rows }
 import /src/main
-import ./helpers { conflict_code, easy_hunt, exclude, keyed_client, open, report, with_server }
+import ./helpers {
+  claim_from, conflict_code, easy_hunt, exclude, keyed_client, lift, open, report, two_builds,
+  with_server,
+}
 
 with scenarios
 
@@ -42,6 +45,24 @@ test "a claim that is repeated after its console is excluded adds no trial" {
     _ = exclude(hunt, "console", "b")
     expect console.post("{hunt}/trials", `{"console":"b"}`).body == first.body
     expect stored_rows("trials").size == 1 and anonymous().get(hunt).int_at("running") == 0
+  })
+}
+
+test "an exclusion that is sent again with its key gets its first reply, even once it's lifted" {
+  with_server(() => {
+    hunt = open(two_builds)
+    _ = claim_from(hunt, "a")
+    (path, body) = ("{hunt}/exclusions", `{"console":"a","reason":"Faulty"}`)
+    first = keyed_client().post(path, body)
+    again = keyed_client().post(path, body)
+    expect first.status() == 201 and again.status() == 201 and again.body == first.body
+    expect conflict_code(anonymous().post(path, body)) == "already_excluded"
+
+    _ = lift(first)
+    late = keyed_client().post(path, body)
+    expect late.status() == 201 and late.body == first.body
+    expect anonymous().get(path).int_at("exclusions.size") == 1
+    expect claim_from(hunt, "a").status() == 201
   })
 }
 

@@ -4,7 +4,7 @@ import tasks
 import server/scenarios { anonymous, move_clock }
 import /src/evidence { Tally }
 import ./helpers {
-  claim_from, easy_hunt, one_build, open, refusal, report, report_by_id, with_server,
+  claim_from, easy_hunt, one_build, open, refusal, report, report_by_id, two_builds, with_server,
 }
 
 with scenarios
@@ -17,6 +17,14 @@ test "a console is told which build to try" {
     expect trial.int_at("build") == 300 and trial.text_at("console") == "bench-1"
     expect claim_from("/hunts/unknown").status() == 404
     expect anonymous().post("{hunt}/trials", `{"console":""}`).status() == 400
+  })
+}
+
+test "a console's name has at most 100 characters" {
+  with_server(() => {
+    hunt = open(two_builds)
+    expect claim_from(hunt, "é".repeat(100)).status() == 201
+    expect claim_from(hunt, "é".repeat(101)).status() == 400
   })
 }
 
