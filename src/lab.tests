@@ -1,3 +1,4 @@
+// These tests call lab.stet with no server, which is quick enough for long, generated histories.
 import json
 import random
 import ./hunt { Chance, Hunt, Settings }
@@ -5,38 +6,92 @@ import ./views
 
 const start = Moment.epoch()
 
-// Has one hunt, "h", of builds 11 to 14.
-fn new_state() -> State {
-  settings = Settings { title: "Wake", first_build: 11, last_build: 14, crash_rate: 0.3 }
+type Bench = a | b | c
+
+// Has one hunt, "h".
+fn new_state(first_build: Build = 11, last_build: Build = 14, crash_rate: Chance = 0.3) -> State {
+  settings = Settings { title: "Wake", first_build, last_build, crash_rate }
   var state = State {}
   state.hunts.insert("h", Hunt { settings, opened_at: start })
   state
 }
 
+// The console claims as many trials as may be running.
+fn make_busy(edit state: State, console: Bench) {
+  for n in 0..max_running {
+    _ = claim_trial(edit state, "t{n}", "h", console.name, start)
+  }
+}
+
+type Answer = build(Build) | refused(u16, Text)
+
+// Returns the build that the console's claim would get, or the status and code of its refusal.
+fn answer_to(state: State, console: Bench, installed: Build? = none) -> Answer {
+  var after = copy state
+  trial = claim_trial(edit after, "new", "h", console.name, start, installed) catch e {
+    return :refused(e.status, e.code)
+  }
+
+  :build(trial.build)
+}
+
+// Returns the hunt's report, apart from `results_set_aside`, and its builds.
+fn shown(state: State) -> Text {
+  json.encode(views.HuntReport { ..views.hunt_report(state, "h", 4, start), results_set_aside: 0 })
+    + json.encode(views.build_list(state, "h", start))
+}
+
+// The limit on running trials, and the order of refusals.
+
 test "a hunt that is full of running trials takes more once they expire" {
   var state = new_state()
-  for n in 0..max_running { _ = claim_trial(edit state, "t{n}", "h", "bench", start) }
-  expect claim_trial(edit state, "t", "h", "bench", start + 1h - 1ms) fails error.Error {
+  make_busy(edit state, :a)
+  expect claim_trial(edit state, "t", "h", "a", start + 1h - 1ms) fails error.Error {
     status: 429,
     ..,
   }
 
-  expect claim_trial(edit state, "t", "h", "bench", start + 1h).expires_at == start + 2h
+  expect claim_trial(edit state, "t", "h", "a", start + 1h).expires_at == start + 2h
 }
 
-type Bench = a | b | c
+test "a console with nothing to run is told first that the hunt is busy or closed" {
+  var state = new_state(last_build: 11)
+  for (console, outcome) in [("a", Outcome.pass), ("b", Outcome.unusable)] {
+    _ = claim_trial(edit state, console, "h", console, start)
+    _ = record_result(edit state, console, outcome, start)
+  }
 
-// Returns the hunt's report and its builds, once trials that were all running at once on these
-// consoles have these outcomes, which arrive in the given order.
-fn report_after(results: [(Bench, Outcome)], order: [Int]) -> Text {
+  expect answer_to(state, :b) == :refused(409, "nothing_to_run")
+  make_busy(edit state, :a)
+  expect answer_to(state, :b) == :refused(429, "busy")
+  _ = close_hunt(edit state, "h", start)
+  expect answer_to(state, :b) == :refused(409, "closed")
+}
+
+test "a second word waits while the hunt is busy, and the first console is still told why it ended" {
+  var state = new_state(last_build: 11)
+  make_busy(edit state, :a)
+  _ = claim_trial(edit state, "late", "h", "a", start + 1h)
+  _ = record_result(edit state, "late", :unusable, start + 1h)
+
+  // These are asked at the start again, as if the clock had been set back.
+  expect answer_to(state, :a) == :refused(409, "stuck")
+  expect answer_to(state, :b) == :refused(429, "busy")
+}
+
+// The order of results.
+
+// Returns what the hunt shows once trials that were all running at once on these consoles have
+// these outcomes, which arrive in the given order.
+fn shown_after(results: [(Bench, Outcome)], order: [Int]) -> Text {
   var state = new_state()
   for n, (console, _) in results {
     _ = claim_trial(edit state, "t{n}", "h", console.name, start)
   }
 
   for n in order { _ = record_result(edit state, "t{n}", results[n].1, start) }
-  json.encode(views.hunt_report(state, "h", 4, start))
-    + json.encode(views.build_list(state, "h", start))
+  expect views.hunt_report(state, "h", 1, start).results_set_aside == 0
+  shown(state)
 }
 
 test "the report is the same however the results are shuffled or repeated" (
@@ -47,61 +102,10 @@ test "the report is the same however the results are shuffled or repeated" (
   in_order = List.filled_by(results.size, n => n)
   var shuffled = in_order + in_order, rng = random.new(seed)
   rng.shuffle(edit shuffled)
-  expect report_after(results, shuffled) == report_after(results, in_order)
+  expect shown_after(results, shuffled) == shown_after(results, in_order)
 }
 
-// A number picks one of the trials or exclusions, and wraps around.
-type Event = send(u8, Outcome) | exclude_trial(u8) | exclude_console(Bench) | lift(u8)
-
-// Returns a state that only has the trials that no standing exclusion names, and has never had an
-// exclusion.
-fn without_excluded(state: State) -> State {
-  named = state.exclusions.all().values().filter(it => it.lifted_at is none).map(it => it.target)
-  var alone = new_state()
-  for (id, trial) in state.trials.all().to_list() {
-    if named.has(:trial(id)) or named.has(:console(trial.console)) { continue }
-    alone.trials.insert(id, Trial { ..trial, report: none, is_excluded: false })
-    if trial.report is some(report) { _ = record_result(edit alone, id, report.outcome, start) }
-  }
-
-  alone
-}
-
-fn shown(state: State) -> Text {
-  json.encode(views.HuntReport { ..views.hunt_report(state, "h", 4, start), results_set_aside: 0 })
-    + json.encode(views.build_list(state, "h", start))
-}
-
-test "a hunt shows just what its other trials alone would give" (
-  consoles: [Bench; 8],
-  events: [Event],
-) {
-  var state = new_state(), made = List<Text>()
-  for n, console in consoles {
-    _ = claim_trial(edit state, "t{n}", "h", console.name, start)
-  }
-
-  for n, event in events.first_items(40) {
-    // A refusal has to change nothing, which is checked like any other event.
-    {
-      match event {
-        :send(pick, outcome) => _ = record_result(edit state, "t{pick % 8}", outcome, start)
-        :exclude_trial(pick) =>
-          _ = exclude(edit state, "e{n}", "h", :trial("t{pick % 8}"), "Faulty", start)
-        :exclude_console(console) =>
-          _ = exclude(edit state, "e{n}", "h", :console(console.name), "Faulty", start)
-        :lift(pick) => if not made.is_empty() {
-          _ = lift(edit state, made[Int(pick) % made.size], start)
-        }
-      }
-    } catch e {
-      expect e.status == 404 or e.status == 409
-    }
-
-    made = state.exclusions.all().keys()
-    expect shown(state) == shown(without_excluded(state))
-  }
-}
+// Votes.
 
 // The console runs a trial for each of these outcomes, or stops when it is refused.
 data Shift { console: Bench, outcomes: [Outcome; 3] }
@@ -137,81 +141,6 @@ test "a console that fails a build isn't sent back, and counts just once" (shift
   }
 }
 
-test "a console with nothing to run is told first that the hunt is busy or closed" {
-  var state = new_state()
-  _ = state.hunts.update("h", hunt => hunt.settings.last_build = 11)
-  for (console, outcome) in [("a", Outcome.pass), ("b", Outcome.unusable)] {
-    _ = claim_trial(edit state, console, "h", console, start)
-    _ = record_result(edit state, console, outcome, start)
-  }
-
-  expect refusal_of(state, "b") == "nothing_to_run"
-  for n in 0..max_running { _ = claim_trial(edit state, "t{n}", "h", "a", start) }
-  expect refusal_of(state, "b") == "busy"
-  _ = close_hunt(edit state, "h", start)
-  expect refusal_of(state, "b") == "closed"
-}
-
-test "a second word waits while the hunt is busy, and the first console is still told why it ended" {
-  var state = new_state()
-  _ = state.hunts.update("h", hunt => hunt.settings.last_build = 11)
-  for n in 0..max_running { _ = claim_trial(edit state, "t{n}", "h", "a", start) }
-  _ = claim_trial(edit state, "late", "h", "a", start + 1h)
-  _ = record_result(edit state, "late", :unusable, start + 1h)
-
-  // These are asked at the start again, as if the clock had been set back.
-  expect refusal_of(state, "a") == "stuck" and refusal_of(state, "b") == "busy"
-}
-
-// Returns the code that the console's claim would be refused with.
-fn refusal_of(state: State, console: ConsoleName) -> Text? {
-  var after = copy state
-  _ = claim_trial(edit after, "new", "h", console, start) catch e { return e.code }
-  none
-}
-
-type Answer = build(Build) | refused(u16, Text)
-
-// Returns the build that the console's claim would get, or the status and code of its refusal.
-fn answer_to(state: State, console: Bench, installed: Build?) -> Answer {
-  var after = copy state
-  trial = claim_trial(edit after, "new", "h", console.name, start, installed) catch e {
-    return :refused(e.status, e.code)
-  }
-
-  :build(trial.build)
-}
-
-type Installed = Int where 10 <= it <= 15  // The hunt's builds, and one past each end.
-
-// The console claims a few trials with this build installed, and may report the last.
-data Visit { console: Bench, installed: Installed, claims: ClaimCount, outcome: Outcome? }
-
-type ClaimCount = Int where 1 <= it <= 4
-
-test "`installed` only changes the answer to that build, and for at most three trials" (
-  visits: [Visit],
-) {
-  var state = new_state()
-  for visit in visits.first_items(15) {
-    Visit { console, installed, .. } = visit
-    for turn in 1..=visit.claims {
-      (plain, given) = (answer_to(state, console, none), answer_to(state, console, installed))
-      if given != plain {
-        expect plain is :build(_) and given == :build(installed)
-        own = state.trials.all().values().filter(trial => trial.console == console.name)
-        expect own.count(trial => trial.build == installed) < 3
-      }
-
-      id = "t{state.trials.size()}"
-      _ = claim_trial(edit state, id, "h", console.name, start, installed) catch _ { break }
-      if turn == visit.claims and visit.outcome is some(outcome) {
-        _ = record_result(edit state, id, outcome, start)
-      }
-    }
-  }
-}
-
 type Position = Int where 0 <= it < 8
 
 // A lab in which every trial of a bad build crashes, and nothing can run the broken builds.
@@ -238,9 +167,7 @@ test "a bad disk never widens the suspect that a hunt ends with" (
   lab: Lab,
   turns: [(Bench, Bool)],
 ) {
-  var state = State {}
-  settings = Settings { title: "Wake", first_build: 0, last_build: 7, crash_rate: 0.999999 }
-  state.hunts.insert("h", Hunt { settings, opened_at: start })
+  var state = new_state(first_build: 0, last_build: 7, crash_rate: 0.999999)
   for (console, works) in turns.first_items(40) {
     _ = lab.run_trial(edit state, console, has_bad_disk: console is :b and not works)
   }
@@ -255,6 +182,121 @@ test "a bad disk never widens the suspect that a hunt ends with" (
   expect lab.is_broken[first..last].all(is_broken => is_broken)
   expect report.hunt.value.status == if lab.is_broken[last] { :stuck } else { :found }
 }
+
+// Exclusions.
+
+// A number picks one of the trials or exclusions, and wraps around.
+type Event = send(u8, Outcome) | exclude_trial(u8) | exclude_console(Bench) | lift(u8)
+
+// Returns a state that only has the trials that no standing exclusion names, and has never had an
+// exclusion.
+fn without_excluded(state: State) -> State {
+  named = state.exclusions.all().values().filter(it => it.lifted_at is none).map(it => it.target)
+  var alone = new_state()
+  for (id, trial) in state.trials.all().to_list() {
+    if named.has(:trial(id)) or named.has(:console(trial.console)) { continue }
+    alone.trials.insert(id, Trial { ..trial, report: none, is_excluded: false })
+    if trial.report is some(report) { _ = record_result(edit alone, id, report.outcome, start) }
+  }
+
+  alone
+}
+
+test "a hunt shows just what its other trials alone would give" (
+  consoles: [Bench; 8],
+  events: [Event],
+) {
+  var state = new_state(), made = List<Text>()
+  for n, console in consoles {
+    _ = claim_trial(edit state, "t{n}", "h", console.name, start)
+  }
+
+  for n, event in events.first_items(40) {
+    // A refusal has to change nothing, which is checked like any other event.
+    {
+      match event {
+        :send(pick, outcome) => _ = record_result(edit state, "t{pick % 8}", outcome, start)
+        :exclude_trial(pick) =>
+          _ = exclude(edit state, "e{n}", "h", :trial("t{pick % 8}"), "Faulty", start)
+        :exclude_console(console) =>
+          _ = exclude(edit state, "e{n}", "h", :console(console.name), "Faulty", start)
+        :lift(pick) => if not made.is_empty() {
+          _ = lift(edit state, made[Int(pick) % made.size], start)
+        }
+      }
+    } catch e {
+      expect e.status == 404 or e.status == 409
+    }
+
+    made = state.exclusions.all().keys()
+    expect shown(state) == shown(without_excluded(state))
+  }
+}
+
+test "lifting may take a hunt past its limit of running trials" {
+  var state = new_state()
+  make_busy(edit state, :a)
+  _ = exclude(edit state, "e", "h", :trial("t0"), "Hung", start)
+  _ = claim_trial(edit state, "extra", "h", "b", start)
+  _ = lift(edit state, "e", start)
+  expect views.hunt_report(state, "h", 1, start).running == max_running + 1
+  expect answer_to(state, :b) == :refused(429, "busy")
+}
+
+// The trials aren't planned, as that's too slow here. slow/bad_disk.stet does it through the
+// server.
+test "one exclusion sets aside a console that failed every build of the largest hunt" {
+  set_time_limit(120s)
+  var state = new_state(first_build: 1, last_build: 5000, crash_rate: 0.5)
+  untried = shown(state)
+  for build in 1..=5000 {
+    trial = Trial { hunt: "h", build, console: "b", claimed_at: start, expires_at: start + 1h }
+    state.trials.insert("t{build}", trial)
+    _ = record_result(edit state, "t{build}", :unusable, start)
+  }
+
+  before = shown(state)
+  expect answer_to(state, :b) == :refused(409, "stuck")
+  _ = exclude(edit state, "e", "h", :console("b"), "Bad disk", start)
+  expect shown(state) == untried
+  expect views.hunt_report(state, "h", 1, start).results_set_aside == 5000
+  _ = lift(edit state, "e", start)
+  expect shown(state) == before
+}
+
+// Installed builds.
+
+type Installed = Int where 10 <= it <= 15  // The hunt's builds, and one past each end.
+
+// The console claims a few trials with this build installed, and may report the last.
+data Visit { console: Bench, installed: Installed, claims: ClaimCount, outcome: Outcome? }
+
+type ClaimCount = Int where 1 <= it <= 4
+
+test "`installed` only changes the answer to that build, and for at most three trials" (
+  visits: [Visit],
+) {
+  var state = new_state()
+  for visit in visits.first_items(15) {
+    Visit { console, installed, .. } = visit
+    for turn in 1..=visit.claims {
+      (plain, given) = (answer_to(state, console), answer_to(state, console, installed))
+      if given != plain {
+        expect plain is :build(_) and given == :build(installed)
+        own = state.trials.all().values().filter(trial => trial.console == console.name)
+        expect own.count(trial => trial.build == installed) < 3
+      }
+
+      id = "t{state.trials.size()}"
+      _ = claim_trial(edit state, id, "h", console.name, start, installed) catch _ { break }
+      if turn == visit.claims and visit.outcome is some(outcome) {
+        _ = record_result(edit state, id, outcome, start)
+      }
+    }
+  }
+}
+
+// Detours.
 
 const branch_builds = 200
 
@@ -274,9 +316,6 @@ fn Branch.is_broken(self, build: Int) -> Bool { @first_broken <= build <= @last_
 
 // The consoles take turns until all are refused. Returns the build of each trial.
 fn Branch.run_hunt(self, edit state: State, consoles: ConsoleCount) -> List<Int> {
-  crash_rate: Chance = if @is_intermittent { 0.3 } else { 0.9 }
-  settings = Settings { title: "Wake", first_build: 1, last_build: branch_builds, crash_rate }
-  state.hunts.insert("h", Hunt { settings, opened_at: start })
   var tried = List<Int>()
   loop {
     before = tried.size
@@ -307,7 +346,7 @@ test "wherever a branch was broken, few of its builds are tried unless the culpr
   // Passes alone take very long to end a hunt, so scenes/detours.tests has an example where nothing
   // can crash.
   if branch.is_broken(culprit) and branch.is_broken(branch_builds) { return }
-  var state = State {}
+  var state = new_state(1, branch_builds, crash_rate: if is_intermittent { 0.3 } else { 0.9 })
   tried = branch.run_hunt(edit state, consoles)
 
   // A handful of neighbors and a bisection of each end are enough, and the builds that do run
@@ -329,37 +368,4 @@ test "wherever a branch was broken, few of its builds are tried unless the culpr
 
   // A long run meets the confidence before its first few builds have been tried.
   if branch.is_broken(culprit) { expect last == last_broken + 1 } else { expect last == culprit }
-}
-
-test "lifting may take a hunt past its limit of running trials" {
-  var state = new_state()
-  for n in 0..max_running { _ = claim_trial(edit state, "t{n}", "h", "a", start) }
-  _ = exclude(edit state, "e", "h", :trial("t0"), "Hung", start)
-  _ = claim_trial(edit state, "extra", "h", "b", start)
-  _ = lift(edit state, "e", start)
-  expect views.hunt_report(state, "h", 1, start).running == max_running + 1
-  expect refusal_of(state, "b") == "busy"
-}
-
-// The trials aren't planned, as that's too slow here. slow/bad_disk.stet does it through the
-// server.
-test "one exclusion sets aside a console that failed every build of the largest hunt" {
-  set_time_limit(120s)
-  var state = State {}
-  settings = Settings { title: "Wake", first_build: 1, last_build: 5000, crash_rate: 0.5 }
-  state.hunts.insert("h", Hunt { settings, opened_at: start })
-  untried = shown(state)
-  for build in 1..=5000 {
-    trial = Trial { hunt: "h", build, console: "b", claimed_at: start, expires_at: start + 1h }
-    state.trials.insert("t{build}", trial)
-    _ = record_result(edit state, "t{build}", :unusable, start)
-  }
-
-  before = shown(state)
-  expect refusal_of(state, "b") == "stuck"
-  _ = exclude(edit state, "e", "h", :console("b"), "Bad disk", start)
-  expect shown(state) == untried
-  expect views.hunt_report(state, "h", 1, start).results_set_aside == 5000
-  _ = lift(edit state, "e", start)
-  expect shown(state) == before
 }
