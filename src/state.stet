@@ -1,4 +1,5 @@
-// The stored data, and the rules that every change to it follows.
+// The stored data: its tables and their indexes. The parts in state/ read it, keep its counts up to
+// date and hold the rules for changing it.
 import server/saved_state { Tx }
 import server/store
 import ./evidence { Outcome, Tally }
@@ -7,6 +8,8 @@ import ./findings { Findings }
 import ./hunt { Hunt, Settings }
 import ./trial { Trial }
 import ./vote { Vote, is_rejection }
+
+part state/counts, state/rules
 
 pub type State {
   pub hunts: store.Table<Text, Hunt> = store.Table(),
@@ -368,192 +371,6 @@ fn count_attempts(trials: Trials, key: BallotKey) -> Size {
   trials.count_by(it => it.attempt, key)
 }
 
-// Saves a change to a trial, and brings the counts that it's in up to date.
-pub fn State.update_trial(edit self, id: Str, trial: Trial) {
-  was = @trials.get(id) else panic("only a saved trial is updated")
-  (lost, gained) = (@counted(was), @counted(trial))
-  @trials.put(id, trial)
-  if lost == gained { return }
-  @move_counts(ballot_key(trial), lost, gained)
-  @recount_votes([ballot_key(trial)])
-}
-
-// What the trial adds to its build's tally, and to its console's ballot.
-fn State.counted(self, trial: Trial) -> Tally {
-  report = trial.report else return Tally {}
-  if @is_set_aside(trial) { Tally {} } else { Tally {}.with_outcome(report.outcome) }
-}
-
-// Brings what an exclusion names into line with it, once it has been made or lifted.
-pub fn State.apply(edit self, exclusion: Exclusion) {
-  claim if exclusion.target is :console(name) {
-    if is_console_recount(old self, self, exclusion.hunt, name) returns is_right { is_right }
-  }
-
-  match exclusion.target {
-    :trial(id) => {
-      trial = @trials.get(id) else panic("an exclusion names a saved trial")
-      @update_trial(id, Trial { ..trial, is_excluded: @excludes_trial(id) })
-    }
-    :console(name) => {
-      hunt = @hunts.get(exclusion.hunt) else panic("an exclusion is in a saved hunt")
-      @recount_console(
-        exclusion.hunt,
-        hunt.settings.first_build,
-        hunt.settings.last_build + 1,
-        name,
-      )
-    }
-  }
-}
-
-// Recounts the console's ballots for the builds from `first` up to `end`, and moves the tallies and
-// votes with them. The work doesn't depend on how many results the console has.
-fn State.recount_console(edit self, hunt_id: Str, first: Int, end: Int, console: Str) {
-  claim every build in first..end {
-    key: BallotKey = (hunt_id, build, console)
-    (@ballots.row(key) else Tally {}) == @count_ballot(key)
-      and others_results(@tallies, @ballots, key) == others_results(old @tallies, old @ballots, key)
-  }
-
-  claim every key: BallotKey {
-    @ballots.row(key) == (old @ballots).row(key)
-      or (key.0 == hunt_id
-        and first <= key.1 < end
-        and key.2 == console
-        and @ballots.row(key) != Tally {}
-        and @is_vote_current(key.0, key.1))
-  }
-
-  claim every key: (Text, Int) {
-    @tallies.row(key) == (old @tallies).row(key) or (key.0 == hunt_id and first <= key.1 < end)
-  }
-
-  claim every key: (Text, Int) {
-    @votes.row(key) == (old @votes).row(key) or @is_vote_current(key.0, key.1)
-  }
-
-  var moved = List<BallotKey>()
-  for build in first..end {
-    invariant every done in first..build {
-      key: BallotKey = (hunt_id, done, console)
-      (@ballots.row(key) else Tally {}) == @count_ballot(key)
-    }
-
-    invariant every done in first..end {
-      key: BallotKey = (hunt_id, done, console)
-      others_results(@tallies, @ballots, key) == others_results(old @tallies, old @ballots, key)
-    }
-
-    invariant every key in moved {
-      key.0 == hunt_id and first <= key.1 < end and key.2 == console
-    }
-
-    invariant every key: BallotKey {
-      @ballots.row(key) == (old @ballots).row(key)
-        or (moved.has(key) and @ballots.row(key) != Tally {})
-    }
-
-    key: BallotKey = (hunt_id, build, console)
-    (lost, gained) = (@ballots.get(key) else Tally {}, @count_ballot(key))
-    if lost == gained { continue }
-    @move_counts(key, lost, gained)
-    moved.push(key)
-  }
-
-  @recount_votes(moved)
-}
-
-// Moves a console's ballot and its build's tally together. Its vote then needs a recount.
-fn State.move_counts(edit self, key: BallotKey, lost: Tally, gained: Tally) {
-  tally = @tallies.get((key.0, key.1)) else Tally {}
-  @tallies.put((key.0, key.1), tally.replacing(lost, gained))
-  ballot = @ballots.get(key) else Tally {}
-  save_ballot(edit @ballots, key, ballot.replacing(lost, gained))
-}
-
-// A console with no result that counts has no say in the vote, so it has no row.
-fn save_ballot(edit ballots: Ballots, key: BallotKey, ballot: Tally) {
-  if ballot == Tally {} { ballots.remove(key) } else { ballots.put(key, ballot) }
-}
-
-// Sets these ballots to what their trials say, and then brings their builds' votes up to date.
-pub fn State.recount(edit self, keys: [BallotKey]) {
-  claim every key: BallotKey {
-    @ballots.row(key) == (old @ballots).row(key) or keys.has(key)
-  }
-
-  claim every key in keys { @is_vote_current(key.0, key.1) }
-  claim every key in keys { @is_ballot_current(key) and @ballots.row(key) != Tally {} }
-  claim every key: (Text, Int) {
-    @votes.row(key) == (old @votes).row(key) or @is_vote_current(key.0, key.1)
-  }
-
-  for done, key in keys {
-    invariant every i in 0..done { @is_ballot_current(keys[i]) }
-    invariant every i in 0..done { @ballots.row(keys[i]) != Tally {} }
-
-    ballot = @count_ballot(key)
-    save_ballot(edit @ballots, key, ballot)
-  }
-
-  @recount_votes(keys)
-}
-
-// Brings the votes up to date, for the builds of these ballots.
-fn State.recount_votes(edit self, keys: [BallotKey]) {
-  claim every key in keys { @is_vote_current(key.0, key.1) }
-  claim every key: (Text, Int) {
-    @votes.row(key) == (old @votes).row(key) or @is_vote_current(key.0, key.1)
-  }
-
-  for done, (hunt_id, build, _) in keys {
-    invariant every i in 0..done { @is_vote_current(keys[i].0, keys[i].1) }
-
-    @votes.put((hunt_id, build), count_vote(@ballots, hunt_id, build))
-  }
-}
-
-// Counts the console's results for the build that aren't set aside.
-fn State.count_ballot(self, key: BallotKey) -> Tally {
-  if @excludes_console(key.0, key.2) { return Tally {} }
-  Tally {
-    passes: count_results(@trials, key, :pass),
-    crashes: count_results(@trials, key, :crash),
-    unusable: count_results(@trials, key, :unusable),
-  }
-}
-
-fn count_results(trials: Trials, key: BallotKey, outcome: Outcome) -> Size {
-  spec counted = trials.rows_with(it => it.ballot, (key.0, key.1, key.2, outcome.name))
-  claim result == min(counted.size(), 1 << 50)
-  claim every id: Text {
-    (counted.get(id) is not none)
-      == (trials.row(id) is some(trial)
-        and ballot_key(trial) == key
-        and trial.report?.outcome == outcome
-        and not trial.is_excluded)
-  }
-
-  trials.count_by(it => it.ballot, (key.0, key.1, key.2, outcome.name))
-}
-
-fn count_vote(ballots: Ballots, hunt_id: Str, build: Int) -> Vote {
-  Vote {
-    consoles: ballots.count_under((hunt_id, build)),
-    rejections: ballots.count_by(it => it.rejected, (hunt_id, build)),
-  }
-}
-
-fn State.is_ballot_current(self, key: BallotKey) -> Bool {
-  ballot = @count_ballot(key)
-  @ballots.get(key) == if ballot == Tally {} { none } else { some(ballot) }
-}
-
-fn State.is_vote_current(self, hunt_id: Str, build: Int) -> Bool {
-  (@votes.get((hunt_id, build)) else Vote {}) == count_vote(@ballots, hunt_id, build)
-}
-
 // Whether the trial is one of this hunt's, has no result, hasn't expired and isn't set aside.
 pub spec fn State.is_running(self, id: Str, hunt_id: Str, now: Moment) -> Bool {
   @trials.row(id) is some(trial)
@@ -663,215 +480,4 @@ fn State.may_hand_out(self, hunt_id: Str, build: Int, console: Str) -> Bool {
   if @excludes_console(hunt_id, console) { return false }
   vote = @votes.get((hunt_id, build)) else Vote {}
   vote.allows_trials() and not is_rejection(@ballots.get((hunt_id, build, console)) else Tally {})
-}
-
-pub State is saved_state.Stored {
-  fn rules(before: State, after: State, edit tx: Tx) {
-    State { hunts, trials, exclusions, tallies: _, ballots, votes } = after
-
-    hunts_are_fixed = hunts.all_changes(before.hunts, (_, old_hunt, new_hunt) => {
-      was = old_hunt else return true
-      now = new_hunt else return false
-      now == was or Hunt { ..now, closed_at: none } == was
-    })
-
-    kept_hunts = tx.keeps_rule("a hunt only changes by being closed", hunts_are_fixed)
-    proved require kept_hunts
-
-    results_are_final = trials.all_changes(before.trials, (_, old_trial, new_trial) => {
-      was = old_trial else return true
-      now = new_trial else return false
-      unmarked = Trial { ..now, is_excluded: was.is_excluded }
-      unmarked == was or Trial { ..unmarked, report: none } == was
-    })
-
-    kept_results = tx.keeps_rule(
-      "a trial only changes by getting its one result, or its mark",
-      results_are_final,
-    )
-    proved require kept_results
-
-    exclusions_are_kept = exclusions.all_changes(before.exclusions, (_, old_one, new_one) => {
-      was = old_one else return true
-      now = new_one else return false
-      now == was or Exclusion { ..now, lifted_at: none } == was
-    })
-
-    kept_exclusions =
-      tx.keeps_rule("an exclusion only changes by being lifted", exclusions_are_kept)
-    proved require kept_exclusions
-
-    marks_are_wanted = trials.all_changes(before.trials, (id, old_trial, new_trial) => {
-      trial = new_trial else return true
-      trial.is_excluded == (old_trial?.is_excluded else false)
-        or trial.is_excluded == after.excludes_trial(id)
-    })
-
-    targets_are_marked = exclusions.all_changes(before.exclusions, (_, _, exclusion) => {
-      some(:trial(id)) = exclusion?.target else return true
-      trials.get(id)?.is_excluded == after.excludes_trial(id)
-    })
-
-    marks_are_right = marks_are_wanted and targets_are_marked
-    kept_marks =
-      tx.keeps_rule("a trial is marked just while an exclusion names it", marks_are_right)
-    proved require kept_marks
-
-    // This looks at the state after the change, so it allows for a result that came with it.
-    are_worth_trying = trials.all_changes(before.trials, (_, old_trial, new_trial) => {
-      trial = new_trial else return true
-      old_trial is not none or after.may_hand_out(trial.hunt, trial.build, trial.console)
-    })
-
-    kept_builds =
-      tx.keeps_rule("a new trial is of a suspect that its console may run", are_worth_trying)
-    proved require kept_builds
-
-    // Excluding a console or lifting that changes no trial, so it has its own rule for the counts.
-    consoles_are_recounted = exclusions.all_changes(before.exclusions, (_, _, exclusion) => {
-      some(Exclusion { hunt, target: :console(name), .. }) = exclusion else return true
-      is_console_recount(before, after, hunt, name)
-    })
-
-    kept_consoles = tx.keeps_rule(
-      "a console's results count just while it isn't excluded",
-      consoles_are_recounted,
-    )
-    proved require kept_consoles
-
-    changes_one_console = exclusions.all_changes(before.exclusions, (_, _, exclusion) => {
-      some(Exclusion { hunt, target: :console(name), .. }) = exclusion else return true
-      only_changes_console(before, after, hunt, name)
-    })
-
-    kept_others =
-      tx.keeps_rule("a console's exclusion changes no other's counts", changes_one_console)
-    proved require kept_others
-
-    names_console = not exclusions.all_changes(
-      before.exclusions,
-      (_, _, exclusion) => exclusion?.target is not some(:console(_)),
-    )
-
-    // The trials of an excluded console move no counts, whatever happens to them.
-    consoles_count = trials.all_changes(before.trials, (_, _, changed) => {
-      trial = changed else return true
-      not after.excludes_console(trial.hunt, trial.console)
-    })
-
-    counted_once = names_console
-      or is_ignored(before, after)
-      or (consoles_count
-        and counts_match(before, after, :pass, tally => tally.passes)
-        and counts_match(before, after, :crash, tally => tally.crashes)
-        and counts_match(before, after, :unusable, tally => tally.unusable))
-    kept_counts = tx.keeps_rule("each result is counted once, for its own build", counted_once)
-    proved require kept_counts
-
-    cast_once = consoles_count
-      and ballots_match(before, after, :pass, ballot => ballot.passes)
-      and ballots_match(before, after, :crash, ballot => ballot.crashes)
-      and ballots_match(before, after, :unusable, ballot => ballot.unusable)
-
-    // Results that were saved before there were ballots get theirs later (src/upgrade.stet).
-    are_ballots_right =
-      names_console or is_ignored(before, after) or cast_once or is_recount(before, after)
-    kept_ballots =
-      tx.keeps_rule("each result is counted once, for its own console", are_ballots_right)
-    proved require kept_ballots
-
-    votes_are_current = ballots.all_changes(
-      before.ballots,
-      (key, _, ballot) => ballot != Tally {} and after.is_vote_current(key.0, key.1),
-    ) and votes.all_changes(before.votes, (key, _, _) => after.is_vote_current(key.0, key.1))
-    kept_votes = tx.keeps_rule("a build's vote is the count of its ballots", votes_are_current)
-    proved require kept_votes
-  }
-}
-
-// Whether only the trials of excluded consoles have changed, and no count has.
-inline fn is_ignored(before: State, after: State) -> Bool {
-  after.trials.all_changes(before.trials, (_, _, changed) => {
-    changed is some(trial) and after.excludes_console(trial.hunt, trial.console)
-  })
-    and after.tallies.all_changes(before.tallies, (_, _, _) => false)
-    and after.ballots.all_changes(before.ballots, (_, _, _) => false)
-}
-
-// Whether each build's `count` has moved by as much as its number of trials that have this
-// outcome and aren't excluded.
-inline fn counts_match(
-  before: State,
-  after: State,
-  outcome: Outcome,
-  count: fn(Tally) -> Int,
-) -> Bool {
-  after.trials.totals_match(
-    before.trials,
-    key: trial => (copy trial.hunt, Int(trial.build)),
-    amount: trial => if trial.report?.outcome == outcome and not trial.is_excluded { 1 } else { 0 },
-    totals: after.tallies,
-    totals_before: before.tallies,
-    total: count,
-  )
-}
-
-// The same for each console's ballots.
-inline fn ballots_match(
-  before: State,
-  after: State,
-  outcome: Outcome,
-  count: fn(Tally) -> Int,
-) -> Bool {
-  after.trials.totals_match(
-    before.trials,
-    key: trial => ballot_key(trial),
-    amount: trial => if trial.report?.outcome == outcome and not trial.is_excluded { 1 } else { 0 },
-    totals: after.ballots,
-    totals_before: before.ballots,
-    total: count,
-  )
-}
-
-// Whether no trial has changed, and each ballot that has is just what the trials say.
-inline fn is_recount(before: State, after: State) -> Bool {
-  after.trials.all_changes(before.trials, (_, _, _) => false)
-    and after.ballots.all_changes(before.ballots, (key, _, _) => after.is_ballot_current(key))
-}
-
-// Whether the console's ballots are just what its trials say, and the tallies have moved with them.
-inline fn is_console_recount(before: State, after: State, hunt_id: Str, console: Str) -> Bool {
-  settings = after.hunts.get(hunt_id)?.settings else return false
-  every build in settings.first_build..=settings.last_build {
-    key: BallotKey = (hunt_id, build, console)
-    (after.ballots.get(key) else Tally {}) == after.count_ballot(key)
-      and others_results(after.tallies, after.ballots, key)
-        == others_results(before.tallies, before.ballots, key)
-  }
-}
-
-// Whether no trial has changed, and no ballot or tally but those that `is_console_recount` tests.
-inline fn only_changes_console(before: State, after: State, hunt_id: Str, console: Str) -> Bool {
-  settings = after.hunts.get(hunt_id)?.settings else return false
-  (first, last) = (settings.first_build, settings.last_build)
-  after.trials.all_changes(before.trials, (_, _, _) => false)
-    and after.ballots.all_changes(
-      before.ballots,
-      (key, _, _) => key.0 == hunt_id and first <= key.1 <= last and key.2 == console,
-    )
-    and after.tallies.all_changes(
-      before.tallies,
-      (key, _, _) => key.0 == hunt_id and first <= key.1 <= last,
-    )
-}
-
-// The passes, crashes and unusable reports in a build's tally that aren't in this console's ballot.
-fn others_results(
-  tallies: store.Table<(Text, Int), Tally>,
-  ballots: Ballots,
-  key: BallotKey,
-) -> (Int, Int, Int) {
-  tally = tallies.get((key.0, key.1)) else Tally {}
-  own = ballots.get(key) else Tally {}
-  (tally.passes - own.passes, tally.crashes - own.crashes, tally.unusable - own.unusable)
 }

@@ -1,5 +1,5 @@
 // These tests break the rules in `State.rules` on purpose, so that it's noticed if one is weakened.
-import ./trial { Report }
+import /src/trial { Report }
 
 fn trial_with(outcome: Outcome?, build: Int = 1) -> Trial {
   at = Moment.epoch()

@@ -1,0 +1,213 @@
+// The rules that every change to the stored data follows.
+part of state
+
+pub State is saved_state.Stored {
+  fn rules(before: State, after: State, edit tx: Tx) {
+    State { hunts, trials, exclusions, tallies: _, ballots, votes } = after
+
+    hunts_are_fixed = hunts.all_changes(before.hunts, (_, old_hunt, new_hunt) => {
+      was = old_hunt else return true
+      now = new_hunt else return false
+      now == was or Hunt { ..now, closed_at: none } == was
+    })
+
+    kept_hunts = tx.keeps_rule("a hunt only changes by being closed", hunts_are_fixed)
+    proved require kept_hunts
+
+    results_are_final = trials.all_changes(before.trials, (_, old_trial, new_trial) => {
+      was = old_trial else return true
+      now = new_trial else return false
+      unmarked = Trial { ..now, is_excluded: was.is_excluded }
+      unmarked == was or Trial { ..unmarked, report: none } == was
+    })
+
+    kept_results = tx.keeps_rule(
+      "a trial only changes by getting its one result, or its mark",
+      results_are_final,
+    )
+    proved require kept_results
+
+    exclusions_are_kept = exclusions.all_changes(before.exclusions, (_, old_one, new_one) => {
+      was = old_one else return true
+      now = new_one else return false
+      now == was or Exclusion { ..now, lifted_at: none } == was
+    })
+
+    kept_exclusions =
+      tx.keeps_rule("an exclusion only changes by being lifted", exclusions_are_kept)
+    proved require kept_exclusions
+
+    marks_are_wanted = trials.all_changes(before.trials, (id, old_trial, new_trial) => {
+      trial = new_trial else return true
+      trial.is_excluded == (old_trial?.is_excluded else false)
+        or trial.is_excluded == after.excludes_trial(id)
+    })
+
+    targets_are_marked = exclusions.all_changes(before.exclusions, (_, _, exclusion) => {
+      some(:trial(id)) = exclusion?.target else return true
+      trials.get(id)?.is_excluded == after.excludes_trial(id)
+    })
+
+    marks_are_right = marks_are_wanted and targets_are_marked
+    kept_marks =
+      tx.keeps_rule("a trial is marked just while an exclusion names it", marks_are_right)
+    proved require kept_marks
+
+    // This looks at the state after the change, so it allows for a result that came with it.
+    are_worth_trying = trials.all_changes(before.trials, (_, old_trial, new_trial) => {
+      trial = new_trial else return true
+      old_trial is not none or after.may_hand_out(trial.hunt, trial.build, trial.console)
+    })
+
+    kept_builds =
+      tx.keeps_rule("a new trial is of a suspect that its console may run", are_worth_trying)
+    proved require kept_builds
+
+    // Excluding a console or lifting that changes no trial, so it has its own rule for the counts.
+    consoles_are_recounted = exclusions.all_changes(before.exclusions, (_, _, exclusion) => {
+      some(Exclusion { hunt, target: :console(name), .. }) = exclusion else return true
+      is_console_recount(before, after, hunt, name)
+    })
+
+    kept_consoles = tx.keeps_rule(
+      "a console's results count just while it isn't excluded",
+      consoles_are_recounted,
+    )
+    proved require kept_consoles
+
+    changes_one_console = exclusions.all_changes(before.exclusions, (_, _, exclusion) => {
+      some(Exclusion { hunt, target: :console(name), .. }) = exclusion else return true
+      only_changes_console(before, after, hunt, name)
+    })
+
+    kept_others =
+      tx.keeps_rule("a console's exclusion changes no other's counts", changes_one_console)
+    proved require kept_others
+
+    names_console = not exclusions.all_changes(
+      before.exclusions,
+      (_, _, exclusion) => exclusion?.target is not some(:console(_)),
+    )
+
+    // The trials of an excluded console move no counts, whatever happens to them.
+    consoles_count = trials.all_changes(before.trials, (_, _, changed) => {
+      trial = changed else return true
+      not after.excludes_console(trial.hunt, trial.console)
+    })
+
+    counted_once = names_console
+      or is_ignored(before, after)
+      or (consoles_count
+        and counts_match(before, after, :pass, tally => tally.passes)
+        and counts_match(before, after, :crash, tally => tally.crashes)
+        and counts_match(before, after, :unusable, tally => tally.unusable))
+    kept_counts = tx.keeps_rule("each result is counted once, for its own build", counted_once)
+    proved require kept_counts
+
+    cast_once = consoles_count
+      and ballots_match(before, after, :pass, ballot => ballot.passes)
+      and ballots_match(before, after, :crash, ballot => ballot.crashes)
+      and ballots_match(before, after, :unusable, ballot => ballot.unusable)
+
+    // Results that were saved before there were ballots get theirs later (src/upgrade.stet).
+    are_ballots_right =
+      names_console or is_ignored(before, after) or cast_once or is_recount(before, after)
+    kept_ballots =
+      tx.keeps_rule("each result is counted once, for its own console", are_ballots_right)
+    proved require kept_ballots
+
+    votes_are_current = ballots.all_changes(
+      before.ballots,
+      (key, _, ballot) => ballot != Tally {} and after.is_vote_current(key.0, key.1),
+    ) and votes.all_changes(before.votes, (key, _, _) => after.is_vote_current(key.0, key.1))
+    kept_votes = tx.keeps_rule("a build's vote is the count of its ballots", votes_are_current)
+    proved require kept_votes
+  }
+}
+
+// Whether only the trials of excluded consoles have changed, and no count has.
+inline fn is_ignored(before: State, after: State) -> Bool {
+  after.trials.all_changes(before.trials, (_, _, changed) => {
+    changed is some(trial) and after.excludes_console(trial.hunt, trial.console)
+  })
+    and after.tallies.all_changes(before.tallies, (_, _, _) => false)
+    and after.ballots.all_changes(before.ballots, (_, _, _) => false)
+}
+
+// Whether each build's `count` has moved by as much as its number of trials that have this
+// outcome and aren't excluded.
+inline fn counts_match(
+  before: State,
+  after: State,
+  outcome: Outcome,
+  count: fn(Tally) -> Int,
+) -> Bool {
+  after.trials.totals_match(
+    before.trials,
+    key: trial => (copy trial.hunt, Int(trial.build)),
+    amount: trial => if trial.report?.outcome == outcome and not trial.is_excluded { 1 } else { 0 },
+    totals: after.tallies,
+    totals_before: before.tallies,
+    total: count,
+  )
+}
+
+// The same for each console's ballots.
+inline fn ballots_match(
+  before: State,
+  after: State,
+  outcome: Outcome,
+  count: fn(Tally) -> Int,
+) -> Bool {
+  after.trials.totals_match(
+    before.trials,
+    key: trial => ballot_key(trial),
+    amount: trial => if trial.report?.outcome == outcome and not trial.is_excluded { 1 } else { 0 },
+    totals: after.ballots,
+    totals_before: before.ballots,
+    total: count,
+  )
+}
+
+// Whether no trial has changed, and each ballot that has is just what the trials say.
+inline fn is_recount(before: State, after: State) -> Bool {
+  after.trials.all_changes(before.trials, (_, _, _) => false)
+    and after.ballots.all_changes(before.ballots, (key, _, _) => after.is_ballot_current(key))
+}
+
+// Whether the console's ballots are just what its trials say, and the tallies have moved with them.
+inline fn is_console_recount(before: State, after: State, hunt_id: Str, console: Str) -> Bool {
+  settings = after.hunts.get(hunt_id)?.settings else return false
+  every build in settings.first_build..=settings.last_build {
+    key: BallotKey = (hunt_id, build, console)
+    (after.ballots.get(key) else Tally {}) == after.count_ballot(key)
+      and others_results(after.tallies, after.ballots, key)
+        == others_results(before.tallies, before.ballots, key)
+  }
+}
+
+// Whether no trial has changed, and no ballot or tally but those that `is_console_recount` tests.
+inline fn only_changes_console(before: State, after: State, hunt_id: Str, console: Str) -> Bool {
+  settings = after.hunts.get(hunt_id)?.settings else return false
+  (first, last) = (settings.first_build, settings.last_build)
+  after.trials.all_changes(before.trials, (_, _, _) => false)
+    and after.ballots.all_changes(
+      before.ballots,
+      (key, _, _) => key.0 == hunt_id and first <= key.1 <= last and key.2 == console,
+    )
+    and after.tallies.all_changes(
+      before.tallies,
+      (key, _, _) => key.0 == hunt_id and first <= key.1 <= last,
+    )
+}
+
+// The passes, crashes and unusable reports in a build's tally that aren't in this console's ballot.
+fn others_results(
+  tallies: store.Table<(Text, Int), Tally>,
+  ballots: Ballots,
+  key: BallotKey,
+) -> (Int, Int, Int) {
+  tally = tallies.get((key.0, key.1)) else Tally {}
+  own = ballots.get(key) else Tally {}
+  (tally.passes - own.passes, tally.crashes - own.crashes, tally.unusable - own.unusable)
+}
