@@ -1,128 +1,182 @@
 // The rules that every change to the stored data follows.
 part of state
 
+// Each rule is tested on every write, and its `proved require` says that no route can break it.
 pub State is saved_state.Stored {
   fn rules(before: State, after: State, edit tx: Tx) {
-    State { hunts, trials, exclusions, tallies: _, ballots, votes } = after
+    // A new table has to be added here, as a reminder to give it rules.
+    State { hunts: _, trials: _, exclusions: _, tallies: _, ballots: _, votes: _ } = after
 
-    hunts_are_fixed = hunts.all_changes(before.hunts, (_, old_hunt, new_hunt) => {
-      was = old_hunt else return true
-      now = new_hunt else return false
-      now == was or Hunt { ..now, closed_at: none } == was
-    })
-
-    kept_hunts = tx.keeps_rule("a hunt only changes by being closed", hunts_are_fixed)
+    kept_hunts = tx.keeps_rule("a hunt only changes by being closed", hunts_are_kept(before, after))
     proved require kept_hunts
 
-    results_are_final = trials.all_changes(before.trials, (_, old_trial, new_trial) => {
-      was = old_trial else return true
-      now = new_trial else return false
-      unmarked = Trial { ..now, is_excluded: was.is_excluded }
-      unmarked == was or Trial { ..unmarked, report: none } == was
-    })
-
-    kept_results = tx.keeps_rule(
+    kept_trials = tx.keeps_rule(
       "a trial only changes by getting its one result, or its mark",
-      results_are_final,
+      trials_are_kept(before, after),
     )
-    proved require kept_results
-
-    exclusions_are_kept = exclusions.all_changes(before.exclusions, (_, old_one, new_one) => {
-      was = old_one else return true
-      now = new_one else return false
-      now == was or Exclusion { ..now, lifted_at: none } == was
-    })
+    proved require kept_trials
 
     kept_exclusions =
-      tx.keeps_rule("an exclusion only changes by being lifted", exclusions_are_kept)
+      tx.keeps_rule("an exclusion only changes by being lifted", exclusions_are_kept(before, after))
     proved require kept_exclusions
 
-    marks_are_wanted = trials.all_changes(before.trials, (id, old_trial, new_trial) => {
-      trial = new_trial else return true
-      trial.is_excluded == (old_trial?.is_excluded else false)
-        or trial.is_excluded == after.excludes_trial(id)
-    })
-
-    targets_are_marked = exclusions.all_changes(before.exclusions, (_, _, exclusion) => {
-      some(:trial(id)) = exclusion?.target else return true
-      trials.get(id)?.is_excluded == after.excludes_trial(id)
-    })
-
-    marks_are_right = marks_are_wanted and targets_are_marked
-    kept_marks =
-      tx.keeps_rule("a trial is marked just while an exclusion names it", marks_are_right)
+    kept_marks = tx.keeps_rule(
+      "a trial is marked just while an exclusion names it",
+      marks_are_right(before, after),
+    )
     proved require kept_marks
 
-    // This looks at the state after the change, so it allows for a result that came with it.
-    are_worth_trying = trials.all_changes(before.trials, (_, old_trial, new_trial) => {
-      trial = new_trial else return true
-      old_trial is not none or after.may_hand_out(trial.hunt, trial.build, trial.console)
-    })
-
-    kept_builds =
-      tx.keeps_rule("a new trial is of a suspect that its console may run", are_worth_trying)
+    kept_builds = tx.keeps_rule(
+      "a new trial is of a suspect that its console may run",
+      new_trials_are_allowed(before, after),
+    )
     proved require kept_builds
-
-    // Excluding a console or lifting that changes no trial, so it has its own rule for the counts.
-    consoles_are_recounted = exclusions.all_changes(before.exclusions, (_, _, exclusion) => {
-      some(Exclusion { hunt, target: :console(name), .. }) = exclusion else return true
-      is_console_recount(before, after, hunt, name)
-    })
 
     kept_consoles = tx.keeps_rule(
       "a console's results count just while it isn't excluded",
-      consoles_are_recounted,
+      consoles_are_recounted(before, after),
     )
     proved require kept_consoles
 
-    changes_one_console = exclusions.all_changes(before.exclusions, (_, _, exclusion) => {
-      some(Exclusion { hunt, target: :console(name), .. }) = exclusion else return true
-      only_changes_console(before, after, hunt, name)
-    })
-
-    kept_others =
-      tx.keeps_rule("a console's exclusion changes no other's counts", changes_one_console)
+    kept_others = tx.keeps_rule(
+      "a console's exclusion changes no other's counts",
+      other_consoles_are_kept(before, after),
+    )
     proved require kept_others
 
-    names_console = not exclusions.all_changes(
-      before.exclusions,
-      (_, _, exclusion) => exclusion?.target is not some(:console(_)),
+    kind = kind_of_change(before, after)
+    kept_tallies = tx.keeps_rule(
+      "each result is counted once, for its own build",
+      tallies_are_right(kind, before, after),
     )
+    proved require kept_tallies
 
-    // The trials of an excluded console move no counts, whatever happens to them.
-    consoles_count = trials.all_changes(before.trials, (_, _, changed) => {
-      trial = changed else return true
-      not after.excludes_console(trial.hunt, trial.console)
-    })
-
-    counted_once = names_console
-      or is_ignored(before, after)
-      or (consoles_count
-        and counts_match(before, after, :pass, tally => tally.passes)
-        and counts_match(before, after, :crash, tally => tally.crashes)
-        and counts_match(before, after, :unusable, tally => tally.unusable))
-    kept_counts = tx.keeps_rule("each result is counted once, for its own build", counted_once)
-    proved require kept_counts
-
-    cast_once = consoles_count
-      and ballots_match(before, after, :pass, ballot => ballot.passes)
-      and ballots_match(before, after, :crash, ballot => ballot.crashes)
-      and ballots_match(before, after, :unusable, ballot => ballot.unusable)
-
-    // Results that were saved before there were ballots get theirs later (src/upgrade.stet).
-    are_ballots_right =
-      names_console or is_ignored(before, after) or cast_once or is_recount(before, after)
-    kept_ballots =
-      tx.keeps_rule("each result is counted once, for its own console", are_ballots_right)
+    kept_ballots = tx.keeps_rule(
+      "each result is counted once, for its own console",
+      ballots_are_right(kind, before, after),
+    )
     proved require kept_ballots
 
-    votes_are_current = ballots.all_changes(
-      before.ballots,
-      (key, _, ballot) => ballot != Tally {} and after.is_vote_current(key.0, key.1),
-    ) and votes.all_changes(before.votes, (key, _, _) => after.is_vote_current(key.0, key.1))
-    kept_votes = tx.keeps_rule("a build's vote is the count of its ballots", votes_are_current)
+    kept_votes =
+      tx.keeps_rule("a build's vote is the count of its ballots", votes_are_right(before, after))
     proved require kept_votes
   }
+}
+
+inline fn hunts_are_kept(before: State, after: State) -> Bool {
+  after.hunts.all_changes(before.hunts, (_, old_hunt, new_hunt) => {
+    was = old_hunt else return true
+    now = new_hunt else return false
+    now == was or Hunt { ..now, closed_at: none } == was
+  })
+}
+
+inline fn trials_are_kept(before: State, after: State) -> Bool {
+  after.trials.all_changes(before.trials, (_, old_trial, new_trial) => {
+    was = old_trial else return true
+    now = new_trial else return false
+    unmarked = Trial { ..now, is_excluded: was.is_excluded }
+    unmarked == was or Trial { ..unmarked, report: none } == was
+  })
+}
+
+inline fn exclusions_are_kept(before: State, after: State) -> Bool {
+  after.exclusions.all_changes(before.exclusions, (_, old_exclusion, new_exclusion) => {
+    was = old_exclusion else return true
+    now = new_exclusion else return false
+    now == was or Exclusion { ..now, lifted_at: none } == was
+  })
+}
+
+// A trial's mark is its `is_excluded`. Either a trial or an exclusion could put it out of step.
+inline fn marks_are_right(before: State, after: State) -> Bool {
+  marks_are_wanted = after.trials.all_changes(before.trials, (id, old_trial, new_trial) => {
+    trial = new_trial else return true
+    trial.is_excluded == (old_trial?.is_excluded else false)
+      or trial.is_excluded == after.excludes_trial(id)
+  })
+
+  targets_are_marked = after.exclusions.all_changes(before.exclusions, (_, _, exclusion) => {
+    some(:trial(id)) = exclusion?.target else return true
+    after.trials.get(id)?.is_excluded == after.excludes_trial(id)
+  })
+
+  marks_are_wanted and targets_are_marked
+}
+
+// This looks at the state after the change, so it allows for a result that came with it.
+inline fn new_trials_are_allowed(before: State, after: State) -> Bool {
+  after.trials.all_changes(before.trials, (_, old_trial, new_trial) => {
+    trial = new_trial else return true
+    old_trial is not none or after.may_hand_out(trial.hunt, trial.build, trial.console)
+  })
+}
+
+// Every change is of one of these kinds, which decides how it may move the tallies and ballots.
+type ChangeKind =
+  // It excludes a console or lifts that, and so recounts that console and changes no trial.
+  | console_exclusion
+  // It changes a trial of an excluded console, as a late result does, and so moves no count.
+  | trial_of_excluded_console
+  // Any other change moves the counts by just the results that it adds, sets aside or lets back.
+  | ordinary
+
+inline fn kind_of_change(before: State, after: State) -> ChangeKind {
+  if not after.exclusions.all_changes(
+    before.exclusions,
+    (_, _, exclusion) => exclusion?.target is not some(:console(_)),
+  ) {
+    return :console_exclusion
+  }
+
+  is_ordinary = after.trials.all_changes(before.trials, (_, _, changed) => {
+    trial = changed else return true
+    not after.excludes_console(trial.hunt, trial.console)
+  })
+
+  if is_ordinary { :ordinary } else { :trial_of_excluded_console }
+}
+
+inline fn consoles_are_recounted(before: State, after: State) -> Bool {
+  after.exclusions.all_changes(before.exclusions, (_, _, exclusion) => {
+    some(Exclusion { hunt, target: :console(name), .. }) = exclusion else return true
+    is_console_recount(before, after, hunt, name)
+  })
+}
+
+inline fn other_consoles_are_kept(before: State, after: State) -> Bool {
+  after.exclusions.all_changes(before.exclusions, (_, _, exclusion) => {
+    some(Exclusion { hunt, target: :console(name), .. }) = exclusion else return true
+    only_changes_console(before, after, hunt, name)
+  })
+}
+
+inline fn tallies_are_right(kind: ChangeKind, before: State, after: State) -> Bool {
+  match kind {
+    :console_exclusion => true  // The two rules above cover it.
+    :trial_of_excluded_console => is_ignored(before, after)
+    :ordinary => tallies_match(before, after, :pass, tally => tally.passes)
+      and tallies_match(before, after, :crash, tally => tally.crashes)
+      and tallies_match(before, after, :unusable, tally => tally.unusable)
+  }
+}
+
+inline fn ballots_are_right(kind: ChangeKind, before: State, after: State) -> Bool {
+  match kind {
+    :console_exclusion => true  // The same two rules cover it.
+    :trial_of_excluded_console => is_ignored(before, after)
+    :ordinary => (ballots_match(before, after, :pass, ballot => ballot.passes)
+        and ballots_match(before, after, :crash, ballot => ballot.crashes)
+        and ballots_match(before, after, :unusable, ballot => ballot.unusable))
+      or is_backfill(before, after)
+  }
+}
+
+inline fn votes_are_right(before: State, after: State) -> Bool {
+  after.ballots.all_changes(
+    before.ballots,
+    (key, _, ballot) => ballot != Tally {} and after.is_vote_current(key.0, key.1),
+  ) and after.votes.all_changes(before.votes, (key, _, _) => after.is_vote_current(key.0, key.1))
 }
 
 // Whether only the trials of excluded consoles have changed, and no count has.
@@ -136,7 +190,7 @@ inline fn is_ignored(before: State, after: State) -> Bool {
 
 // Whether each build's `count` has moved by as much as its number of trials that have this
 // outcome and aren't excluded.
-inline fn counts_match(
+inline fn tallies_match(
   before: State,
   after: State,
   outcome: Outcome,
@@ -169,8 +223,9 @@ inline fn ballots_match(
   )
 }
 
-// Whether no trial has changed, and each ballot that has is just what the trials say.
-inline fn is_recount(before: State, after: State) -> Bool {
+// Whether no trial has changed, and each ballot that has is just what the trials say. That's how
+// results that were saved before there were ballots get theirs (src/upgrade.stet).
+inline fn is_backfill(before: State, after: State) -> Bool {
   after.trials.all_changes(before.trials, (_, _, _) => false)
     and after.ballots.all_changes(before.ballots, (key, _, _) => after.is_ballot_current(key))
 }

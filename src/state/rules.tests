@@ -253,3 +253,16 @@ test "an excluded console gets no trial, and its late result isn't counted" {
     it.recount_votes([("h", 1, "bench")])
   })
 }
+
+test "an excluded console's late result doesn't let a change move another console's counts" {
+  var state = sample_state()
+  state.exclude(:console("bench"))
+  expect not state.allows(it => {
+    it.trials.put("running", trial_with(:crash))
+    it.trials.insert("new", Trial { ..trial_with(:pass), console: "other" })
+    if each(false, true) {
+      it.move_counts(("h", 1, "other"), Tally {}, Tally { passes: 1 })
+      it.recount_votes([("h", 1, "other")])
+    }
+  })
+}
