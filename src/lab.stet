@@ -218,7 +218,7 @@ pub fn exclude(
 
   exclusion = Exclusion { hunt: hunt_id, target, reason, made_at: now }
   state.exclusions.insert(id, exclusion)
-  state.apply(exclusion)
+  state.apply_exclusion(exclusion)
   exclusion
 }
 
@@ -250,7 +250,7 @@ pub fn lift(edit state: State, id: Str, now: Moment) -> Exclusion {
   if exclusion.stands() {
     exclusion.lifted_at = now
     state.exclusions.put(id, exclusion)
-    state.apply(exclusion)
+    state.apply_exclusion(exclusion)
   }
 
   exclusion

@@ -9,7 +9,8 @@ import ./hunt { Hunt, Settings }
 import ./trial { Trial }
 import ./vote { Vote, is_rejection }
 
-part state/builds, state/consoles, state/counts, state/exclusions, state/rules, state/running
+part state/builds, state/consoles, state/exclusions, state/running
+part state/backfill, state/counts, state/rules
 
 pub type State {
   pub hunts: store.Table<Text, Hunt> = store.Table(),

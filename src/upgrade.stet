@@ -10,7 +10,7 @@ const ballots_per_change = 1000
 // start does the rest.
 pub fn add_missing_ballots() {
   for keys in missing_ballots(database.state()).chunks(ballots_per_change) {
-    database.change(rules.no_caller(), (state, _) => state.recount(keys))
+    database.change(rules.no_caller(), (state, _) => state.backfill_ballots(keys))
   }
 }
 

@@ -91,18 +91,23 @@ pub fn State.rejected_by(self, hunt_id: Str, settings: Settings, console: Str) -
 // or reported.
 pub fn State.trial_count(self, hunt_id: Str, build: Int, console: Str) -> Size {
   if @excludes_console(hunt_id, console) { return 0 }
-  count_attempts(@trials, (hunt_id, build, console))
+  count_attempts(@trials, hunt_id, build, console)
 }
 
-fn count_attempts(trials: Trials, key: BallotKey) -> Size {
-  spec counted = trials.rows_with(it => it.attempt, key)
+// Like `trial_count`, but the console may be excluded.
+fn count_attempts(trials: Trials, hunt_id: Str, build: Int, console: Str) -> Size {
+  spec counted = trials.rows_with(it => it.attempt, (hunt_id, build, console))
   claim result == min(counted.size(), 1 << 50)
   claim every id: Text {
     (counted.get(id) is not none)
-      == (trials.row(id) is some(trial) and ballot_key(trial) == key and not trial.is_excluded)
+      == (trials.row(id) is some(trial)
+        and trial.hunt == hunt_id
+        and trial.build == build
+        and trial.console == console
+        and not trial.is_excluded)
   }
 
-  trials.count_by(it => it.attempt, key)
+  trials.count_by(it => it.attempt, (hunt_id, build, console))
 }
 
 // Whether the hunt is open, the build is in its range, is usable or in doubt and has no crash

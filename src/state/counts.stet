@@ -1,4 +1,8 @@
 // Keeps the tallies, ballots and votes in step with the trials and the exclusions.
+//
+// A ballot counts one console's results for a build, and a tally counts every console's, so
+// `move_counts` changes the two together. A vote is worked out from its build's ballots, so
+// `refresh_votes` has to follow.
 part of state
 
 // Saves a change to a trial, and brings the counts that it's in up to date.
@@ -8,7 +12,7 @@ pub fn State.update_trial(edit self, id: Str, trial: Trial) {
   @trials.put(id, trial)
   if lost == gained { return }
   @move_counts(ballot_key(trial), lost, gained)
-  @recount_votes([ballot_key(trial)])
+  @refresh_votes([ballot_key(trial)])
 }
 
 // What the trial adds to its build's tally, and to its console's ballot.
@@ -17,8 +21,9 @@ fn State.counted(self, trial: Trial) -> Tally {
   if @is_set_aside(trial) { Tally {} } else { Tally {}.with_outcome(report.outcome) }
 }
 
-// Brings what an exclusion names into line with it, once it has been made or lifted.
-pub fn State.apply(edit self, exclusion: Exclusion) {
+// Call this once an exclusion has been made or lifted. It sets aside or lets back the trial or the
+// console that it names, in the tallies, the ballots and the votes.
+pub fn State.apply_exclusion(edit self, exclusion: Exclusion) {
   claim if exclusion.target is :console(name) {
     if is_console_recount(old self, self, exclusion.hunt, name) returns is_right { is_right }
   }
@@ -94,10 +99,10 @@ fn State.recount_console(edit self, hunt_id: Str, first: Int, end: Int, console:
     moved.push(key)
   }
 
-  @recount_votes(moved)
+  @refresh_votes(moved)
 }
 
-// Moves a console's ballot and its build's tally together. Its vote then needs a recount.
+// Moves a console's ballot and its build's tally together. Its vote then needs refreshing.
 fn State.move_counts(edit self, key: BallotKey, lost: Tally, gained: Tally) {
   tally = @tallies.get((key.0, key.1)) else Tally {}
   @tallies.put((key.0, key.1), tally.replacing(lost, gained))
@@ -110,31 +115,8 @@ fn save_ballot(edit ballots: Ballots, key: BallotKey, ballot: Tally) {
   if ballot == Tally {} { ballots.remove(key) } else { ballots.put(key, ballot) }
 }
 
-// Sets these ballots to what their trials say, and then brings their builds' votes up to date.
-pub fn State.recount(edit self, keys: [BallotKey]) {
-  claim every key: BallotKey {
-    @ballots.row(key) == (old @ballots).row(key) or keys.has(key)
-  }
-
-  claim every key in keys { @is_vote_current(key.0, key.1) }
-  claim every key in keys { @is_ballot_current(key) and @ballots.row(key) != Tally {} }
-  claim every key: (Text, Int) {
-    @votes.row(key) == (old @votes).row(key) or @is_vote_current(key.0, key.1)
-  }
-
-  for done, key in keys {
-    invariant every i in 0..done { @is_ballot_current(keys[i]) }
-    invariant every i in 0..done { @ballots.row(keys[i]) != Tally {} }
-
-    ballot = @count_ballot(key)
-    save_ballot(edit @ballots, key, ballot)
-  }
-
-  @recount_votes(keys)
-}
-
-// Brings the votes up to date, for the builds of these ballots.
-fn State.recount_votes(edit self, keys: [BallotKey]) {
+// Brings the votes up to date, for the builds of these ballots. It changes no tally or ballot.
+fn State.refresh_votes(edit self, keys: [BallotKey]) {
   claim every key in keys { @is_vote_current(key.0, key.1) }
   claim every key: (Text, Int) {
     @votes.row(key) == (old @votes).row(key) or @is_vote_current(key.0, key.1)
@@ -176,11 +158,6 @@ fn count_vote(ballots: Ballots, hunt_id: Str, build: Int) -> Vote {
     consoles: ballots.count_under((hunt_id, build)),
     rejections: ballots.count_by(it => it.rejected, (hunt_id, build)),
   }
-}
-
-fn State.is_ballot_current(self, key: BallotKey) -> Bool {
-  ballot = @count_ballot(key)
-  @ballots.get(key) == if ballot == Tally {} { none } else { some(ballot) }
 }
 
 fn State.is_vote_current(self, hunt_id: Str, build: Int) -> Bool {

@@ -9,7 +9,7 @@ fn trial_with(outcome: Outcome?, build: Int = 1) -> Trial {
 
 fn State.put_ballot(edit self, key: BallotKey, ballot: Tally) {
   save_ballot(edit @ballots, key, ballot)
-  @recount_votes([key])
+  @refresh_votes([key])
 }
 
 // Has one hunt, "h", of builds 1 to 4. Build 1 has a trial that passed and one that runs.
@@ -47,7 +47,7 @@ fn allows_result(id: Str, trial: Trial, counted_for: Int, tally: Tally) -> Bool 
   allows(state => {
     state.trials.put(id, trial)
     state.tallies.put(("h", counted_for), tally)
-    state.recount([("h", 1, "bench"), ("h", 2, "bench")])
+    state.backfill_ballots([("h", 1, "bench"), ("h", 2, "bench")])
   })
 }
 
@@ -175,7 +175,7 @@ fn State.add_exclusion(edit self, target: Target) -> Exclusion {
 
 fn State.exclude(edit self, target: Target) {
   exclusion = @add_exclusion(target)
-  @apply(exclusion)
+  @apply_exclusion(exclusion)
 }
 
 test "a trial is marked just when an exclusion names it" {
@@ -207,7 +207,7 @@ test "an excluded result leaves its build's tally, its console's ballot and the 
 
 fn State.set_lifted_at(edit self, lifted_at: Moment?) {
   _ = @exclusions.update("e", exclusion => exclusion.lifted_at = lifted_at)
-  @apply(@exclusions.get("e") else panic("there's an exclusion"))
+  @apply_exclusion(@exclusions.get("e") else panic("there's an exclusion"))
 }
 
 test "an exclusion can be lifted once, and is never changed or removed" {
@@ -250,7 +250,7 @@ test "an excluded console gets no trial, and its late result isn't counted" {
   expect not state.allows(it => {
     it.trials.put("running", trial_with(:crash))
     it.move_counts(("h", 1, "bench"), Tally {}, Tally { crashes: 1 })
-    it.recount_votes([("h", 1, "bench")])
+    it.refresh_votes([("h", 1, "bench")])
   })
 }
 
@@ -262,7 +262,7 @@ test "an excluded console's late result doesn't let a change move another consol
     it.trials.insert("new", Trial { ..trial_with(:pass), console: "other" })
     if each(false, true) {
       it.move_counts(("h", 1, "other"), Tally {}, Tally { passes: 1 })
-      it.recount_votes([("h", 1, "other")])
+      it.refresh_votes([("h", 1, "other")])
     }
   })
 }
