@@ -19,29 +19,31 @@ fn State.has_several_consoles(self, hunt_id: Str) -> Bool {
 
   // No name is empty, so they all come after "".
   prove every id: Text {
-    if @trials.row(id) is some(trial) and trial.hunt == hunt_id and not @is_set_aside(trial) {
-      @is_claim_after(id, hunt_id, "")
-    }
+    if @trials.row(id) is some(trial) { trial.console > "" }
   }
 
-  first = @counted_trial_after(hunt_id, "") else return false
-  @counted_trial_after(hunt_id, first.console) is not none
+  first = @next_counted_console(hunt_id, "") else return false
+  @next_counted_console(hunt_id, first) is not none
 }
 
-// Returns a trial that isn't set aside, from the next console in order of name that has one. It
-// steps over an excluded console's trials all at once.
-fn State.counted_trial_after(self, hunt_id: Str, start: Str) -> Trial? {
-  claim if result is some(found) {
-    not @is_set_aside(found) and any id: Text {
-      @trials.row(id) == found and @is_claim_after(id, hunt_id, start)
+// Returns the first console after `start`, in order of name, that has a trial in the hunt that
+// isn't set aside. It steps over an excluded console's trials all at once.
+fn State.next_counted_console(self, hunt_id: Str, start: Str) -> Text? {
+  claim if result is some(console) {
+    console > start and any id: Text {
+      @trials.row(id) is some(trial)
+        and trial.hunt == hunt_id
+        and trial.console == console
+        and not @is_set_aside(trial)
     }
   }
 
   claim every id: Text {
     if @trials.row(id) is some(trial)
-        and @is_claim_after(id, hunt_id, start)
+        and trial.hunt == hunt_id
+        and trial.console > start
         and not @is_set_aside(trial) {
-      result is some(found) and found.console <= trial.console
+      result is some(console) and console <= trial.console
     }
   }
 
@@ -50,40 +52,24 @@ fn State.counted_trial_after(self, hunt_id: Str, start: Str) -> Trial? {
     invariant passed >= start
     invariant every id: Text {
       if @trials.row(id) is some(trial)
-          and @is_claim_after(id, hunt_id, start)
+          and trial.hunt == hunt_id
+          and trial.console > start
           and not @is_set_aside(trial) {
-        @is_claim_after(id, hunt_id, passed)
+        trial.console > passed
       }
     }
 
-    next = try @claim_after(hunt_id, passed)
-    if not @is_set_aside(next) { return next }
+    id = try step_claimer_index(@trials, hunt_id, passed).first()
+    next = @trials.get(id) else panic("an index only lists rows that exist")
+    if next.hunt != hunt_id { return none }
+    if not @is_set_aside(next) { return next.console }
     passed = next.console
   }
 }
 
-// Like `counted_trial_after`, but the trial may be an excluded console's.
-fn State.claim_after(self, hunt_id: Str, start: Str) -> Trial? {
-  claim if result is some(found) {
-    any id: Text {
-      @trials.row(id) == found and @is_claim_after(id, hunt_id, start)
-    }
-  }
-
-  claim every id: Text {
-    if @trials.row(id) is some(trial) and @is_claim_after(id, hunt_id, start) {
-      result is some(found) and found.console <= trial.console
-    }
-  }
-
-  id = try first_claim_after(@trials, hunt_id, start).first()
-  found = @trials.get(id) else panic("an index only lists rows that exist")
-  if found.hunt == hunt_id { found } else { none }
-}
-
 // Returns the id that comes next in the `claimer` index, which may be of a later hunt. The prover
 // only follows the index's order if the walk isn't narrowed to one hunt.
-fn first_claim_after(trials: Trials, hunt_id: Str, start: Str) -> List<Text> {
+fn step_claimer_index(trials: Trials, hunt_id: Str, start: Str) -> List<Text> {
   claim every id in result {
     trials.row(id) is some(found)
       and not found.is_excluded
@@ -101,14 +87,6 @@ fn first_claim_after(trials: Trials, hunt_id: Str, start: Str) -> List<Text> {
   }
 
   trials.all_by(it => it.claimer).after((hunt_id, start)).limit(1).keys()
-}
-
-// Whether the trial is in the hunt, no exclusion names it, and its console's name is after `start`.
-spec fn State.is_claim_after(self, id: Str, hunt_id: Str, start: Str) -> Bool {
-  @trials.row(id) is some(trial)
-    and trial.hunt == hunt_id
-    and not trial.is_excluded
-    and trial.console > start
 }
 
 // Returns up to `limit` of the consoles that have claimed trials in the hunt, in order of name and
