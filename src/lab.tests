@@ -195,7 +195,7 @@ fn without_excluded(state: State) -> State {
   var alone = new_state()
   for (id, trial) in state.trials.all().to_list() {
     if named.has(:trial(id)) or named.has(:console(trial.console)) { continue }
-    alone.trials.insert(id, Trial { ..trial, report: none, is_excluded: false })
+    alone.trials.insert(id, Trial { ..trial, report: none, has_own_exclusion: false })
     if trial.report is some(report) { _ = record_result(edit alone, id, report.outcome, start) }
   }
 

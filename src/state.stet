@@ -58,10 +58,10 @@ TrialIndexes is store.Indexes<Text, Trial> {
       @outcome.add((trial.hunt, report.outcome.name))
       @console_outcome.add((trial.hunt, trial.console, report.outcome.name))
       if report.outcome is :crash { @crash.add((trial.hunt, trial.console, trial.build)) }
-      if trial.is_excluded { @excluded_result.add((trial.hunt, trial.console)) }
+      if trial.has_own_exclusion { @excluded_result.add((trial.hunt, trial.console)) }
     }
 
-    if trial.is_excluded { return }
+    if trial.has_own_exclusion { return }
     @claimer.add((trial.hunt, trial.console))
     @attempt.add((trial.hunt, trial.build, trial.console))
     match trial.report {

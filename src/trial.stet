@@ -1,4 +1,5 @@
 // One console's try of one build.
+import server/store
 import ./evidence { Outcome }
 import ./hunt { Build }
 
@@ -13,5 +14,11 @@ pub data Trial {
   claimed_at: Moment,
   expires_at: Moment,  // From then on, other trials are no longer planned around this one.
   report: Report? = none,
-  is_excluded: Bool = false,  // Whether a standing exclusion names this trial itself.
+
+  // A copy of `State.has_own_exclusion`, for the indexes. It's false if only the trial's console is
+  // excluded, so ask `State.is_set_aside` whether the trial counts.
+  has_own_exclusion: Bool = false,
 }
+
+// Saved trials have the field under its first name.
+Trial is store.Row { has_own_exclusion as "is_excluded" }

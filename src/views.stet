@@ -28,7 +28,8 @@ pub TrialView is Json { writes_null = true }
 pub fn trial_view(state: State, id: Str, trial: Trial) -> TrialView {
   // A console tries this build, and sends its result under this id.
   claim result.id == id and result.build == trial.build and result.outcome == trial.report?.outcome
-  claim result.set_aside == (trial.is_excluded or state.excludes_console(trial.hunt, trial.console))
+  claim result.set_aside
+    == (trial.has_own_exclusion or state.excludes_console(trial.hunt, trial.console))
 
   TrialView {
     id,

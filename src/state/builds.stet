@@ -104,7 +104,7 @@ fn count_attempts(trials: Trials, hunt_id: Str, build: Int, console: Str) -> Siz
         and trial.hunt == hunt_id
         and trial.build == build
         and trial.console == console
-        and not trial.is_excluded)
+        and not trial.has_own_exclusion)
   }
 
   trials.count_by(it => it.attempt, (hunt_id, build, console))

@@ -72,13 +72,13 @@ fn State.next_counted_console(self, hunt_id: Str, start: Str) -> Text? {
 fn step_claimer_index(trials: Trials, hunt_id: Str, start: Str) -> List<Text> {
   claim every id in result {
     trials.row(id) is some(found)
-      and not found.is_excluded
+      and not found.has_own_exclusion
       and (found.hunt, found.console) > (hunt_id, start)
   }
 
   claim every id: Text {
     if trials.row(id) is some(trial)
-        and not trial.is_excluded
+        and not trial.has_own_exclusion
         and (trial.hunt, trial.console) > (hunt_id, start) {
       result.size == 1
         and trials.row(result[0]) is some(found)

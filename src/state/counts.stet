@@ -31,7 +31,7 @@ pub fn State.apply_exclusion(edit self, exclusion: Exclusion) {
   match exclusion.target {
     :trial(id) => {
       trial = @trials.get(id) else panic("an exclusion names a saved trial")
-      @update_trial(id, Trial { ..trial, is_excluded: @excludes_trial(id) })
+      @update_trial(id, Trial { ..trial, has_own_exclusion: @has_own_exclusion(id) })
     }
     :console(name) => {
       hunt = @hunts.get(exclusion.hunt) else panic("an exclusion is in a saved hunt")
@@ -147,7 +147,7 @@ fn count_results(trials: Trials, key: BallotKey, outcome: Outcome) -> Size {
       == (trials.row(id) is some(trial)
         and ballot_key(trial) == key
         and trial.report?.outcome == outcome
-        and not trial.is_excluded)
+        and not trial.has_own_exclusion)
   }
 
   trials.count_by(it => it.ballot, (key.0, key.1, key.2, outcome.name))

@@ -1,7 +1,8 @@
 // What the standing exclusions set aside.
 part of state
 
-pub fn State.excludes_trial(self, id: Str) -> Bool {
+// Whether a standing exclusion names this trial itself, as opposed to its console.
+pub fn State.has_own_exclusion(self, id: Str) -> Bool {
   claim result == any exclusion_id: Text {
     @exclusions.row(exclusion_id) is some(Exclusion { target: :trial(named), lifted_at: none, .. })
       and named == id
@@ -23,12 +24,13 @@ pub fn State.excludes_console(self, hunt_id: Str, console: Str) -> Bool {
 // Whether an exclusion of just this trial or console stands.
 pub fn State.excludes(self, hunt_id: Str, target: Target) -> Bool {
   match target {
-    :trial(id) => @excludes_trial(id)
+    :trial(id) => @has_own_exclusion(id)
     :console(name) => @excludes_console(hunt_id, name)
   }
 }
 
-// A console's trials aren't marked one by one, since it may have more than one change can write.
+// Whether the trial counts for nothing, for either reason. A console's trials aren't marked one by
+// one, since it may have more than one change can write.
 pub fn State.is_set_aside(self, trial: Trial) -> Bool {
-  trial.is_excluded or @excludes_console(trial.hunt, trial.console)
+  trial.has_own_exclusion or @excludes_console(trial.hunt, trial.console)
 }

@@ -75,7 +75,7 @@ inline fn trials_are_kept(before: State, after: State) -> Bool {
   after.trials.all_changes(before.trials, (_, old_trial, new_trial) => {
     was = old_trial else return true
     now = new_trial else return false
-    unmarked = Trial { ..now, is_excluded: was.is_excluded }
+    unmarked = Trial { ..now, has_own_exclusion: was.has_own_exclusion }
     unmarked == was or Trial { ..unmarked, report: none } == was
   })
 }
@@ -88,17 +88,17 @@ inline fn exclusions_are_kept(before: State, after: State) -> Bool {
   })
 }
 
-// A trial's mark is its `is_excluded`. Either a trial or an exclusion could put it out of step.
+// A trial's mark is its `has_own_exclusion`, which a change to either table could put out of step.
 inline fn marks_are_right(before: State, after: State) -> Bool {
   marks_are_wanted = after.trials.all_changes(before.trials, (id, old_trial, new_trial) => {
     trial = new_trial else return true
-    trial.is_excluded == (old_trial?.is_excluded else false)
-      or trial.is_excluded == after.excludes_trial(id)
+    trial.has_own_exclusion == (old_trial?.has_own_exclusion else false)
+      or trial.has_own_exclusion == after.has_own_exclusion(id)
   })
 
   targets_are_marked = after.exclusions.all_changes(before.exclusions, (_, _, exclusion) => {
     some(:trial(id)) = exclusion?.target else return true
-    after.trials.get(id)?.is_excluded == after.excludes_trial(id)
+    after.trials.get(id)?.has_own_exclusion == after.has_own_exclusion(id)
   })
 
   marks_are_wanted and targets_are_marked
@@ -189,7 +189,7 @@ inline fn is_ignored(before: State, after: State) -> Bool {
 }
 
 // Whether each build's `count` has moved by as much as its number of trials that have this
-// outcome and aren't excluded.
+// outcome and no exclusion of their own.
 inline fn tallies_match(
   before: State,
   after: State,
@@ -199,7 +199,11 @@ inline fn tallies_match(
   after.trials.totals_match(
     before.trials,
     key: trial => (copy trial.hunt, Int(trial.build)),
-    amount: trial => if trial.report?.outcome == outcome and not trial.is_excluded { 1 } else { 0 },
+    amount: trial => if trial.report?.outcome == outcome and not trial.has_own_exclusion {
+      1
+    } else {
+      0
+    },
     totals: after.tallies,
     totals_before: before.tallies,
     total: count,
@@ -216,7 +220,11 @@ inline fn ballots_match(
   after.trials.totals_match(
     before.trials,
     key: trial => ballot_key(trial),
-    amount: trial => if trial.report?.outcome == outcome and not trial.is_excluded { 1 } else { 0 },
+    amount: trial => if trial.report?.outcome == outcome and not trial.has_own_exclusion {
+      1
+    } else {
+      0
+    },
     totals: after.ballots,
     totals_before: before.ballots,
     total: count,

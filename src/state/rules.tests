@@ -179,7 +179,7 @@ fn State.exclude(edit self, target: Target) {
 }
 
 test "a trial is marked just when an exclusion names it" {
-  marked = Trial { ..trial_with(none), is_excluded: true }
+  marked = Trial { ..trial_with(none), has_own_exclusion: true }
   expect allows(state => state.exclude(:trial("running")))
   expect not allows(state => { _ = state.add_exclusion(:trial(each("running", "unknown"))) })
   expect not allows(state => state.trials.put(each("running", "new"), marked))

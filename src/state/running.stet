@@ -48,7 +48,7 @@ spec fn State.is_awaited(self, id: Str, hunt_id: Str, now: Moment) -> Bool {
     and trial.hunt == hunt_id
     and trial.report is none
     and now < trial.expires_at
-    and not trial.is_excluded
+    and not trial.has_own_exclusion
 }
 
 // Returns how many trials are running on each of the hunt's builds, oldest first.
