@@ -68,11 +68,15 @@ pub spec fn has_crash_before(tallies: [Tally], build: Int) -> Bool {
   any earlier in 0..tallies.size { earlier < build and tallies[earlier].crashes > 0 }
 }
 
-// Returns how many builds may still be the origin. They are the first ones in the list.
-pub fn suspect_count(tallies: [Tally]) -> Size {
+// Returns the earliest build that has crashed.
+pub fn earliest_crash(tallies: [Tally]) -> Size? { tallies.find_where(tally => tally.crashes > 0) }
+
+// Returns how many builds remain, which means that they aren't ruled out. They are the first ones
+// in the list.
+pub fn builds_remaining(tallies: [Tally]) -> Size {
   claim result <= tallies.size
   claim every build in 0..tallies.size { (build >= result) == has_crash_before(tallies, build) }
 
-  earliest_crash = tallies.find_where(tally => tally.crashes > 0) else return tallies.size
-  earliest_crash + 1
+  crash = earliest_crash(tallies) else return tallies.size
+  crash + 1
 }

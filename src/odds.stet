@@ -4,7 +4,7 @@
 // Before any trial, each build is as likely as any other. The engineer's rate is only rough, so the
 // true one has a Beta prior around it, and the probabilities average over every rate. A guess that
 // was too high then doesn't make a few passes look conclusive.
-import ./evidence { Tally, has_crash_before, suspect_count, total }
+import ./evidence { Tally, builds_remaining, has_crash_before, total }
 import ./hunt { Chance }
 
 // The engineer's guess weighs as much as having seen this many crashes at that rate.
@@ -20,10 +20,10 @@ pub fn probabilities(guessed_rate: Chance, tallies: [Tally]) -> List<F64> {
     if has_crash_before(tallies, build) { result[build] == 0.0 } else { result[build] > 0.0 }
   }
 
-  suspects = suspect_count(tallies)
+  remaining = builds_remaining(tallies)
   shares = posterior(rates_by_culprit(guessed_rate, tallies))
   List.filled_by(tallies.size, build => {
-    if build >= suspects { return 0.0 }
+    if build >= remaining { return 0.0 }
     if shares[build] > least_probability { shares[build] } else { least_probability }
   })
 }
@@ -52,7 +52,7 @@ pub proof fn unusable_is_ignored(guessed_rate: Chance, a: [Tally], b: [Tally]) {
   }
 
   // These three are all that the rates take from the tallies.
-  prove suspect_count(a) == suspect_count(b)
+  prove builds_remaining(a) == builds_remaining(b)
   prove a.sum(tally => tally.crashes) == b.sum(tally => tally.crashes)
   prove every build in 0..a.size {
     a[build..].sum(tally => tally.passes) == b[build..].sum(tally => tally.passes)
@@ -72,10 +72,10 @@ fn Rate.mean(self) -> F64 { @crashes / (@crashes + @passes) }
 // The log of the chance of seeing these counts, less a term that only depends on the crashes.
 fn Rate.log_likelihood(self) -> F64 { @passes.ln_gamma() - (@crashes + @passes).ln_gamma() }
 
-// Returns, for each suspect, what the trials would say about the rate if it were the culprit. Every
-// crash is then a trial of a bad build, and so is each pass of that build or a later one.
+// Returns, for each remaining build, what the trials would say about the rate if it were the
+// culprit. Every crash is then a trial of a bad build, and so is each pass of it or a later one.
 fn rates_by_culprit(guessed_rate: Chance, tallies: [Tally]) -> List<Rate> {
-  claim result.size == suspect_count(tallies)
+  claim result.size == builds_remaining(tallies)
   claim every culprit, rate in result {
     identical(rate.crashes, guessed_crashes + F64(tallies.sum(tally => tally.crashes)))
       and identical(
@@ -89,7 +89,7 @@ fn rates_by_culprit(guessed_rate: Chance, tallies: [Tally]) -> List<Rate> {
   seen = total(tallies)
   crashes = guessed_crashes + F64(seen.crashes)
   var rates = List<Rate>(), passes_from_here: Int = seen.passes
-  for culprit, tally in tallies[..suspect_count(tallies)] {
+  for culprit, tally in tallies[..builds_remaining(tallies)] {
     invariant rates.size == culprit and passes_from_here == tallies[culprit..].sum(it => it.passes)
     invariant every earlier, rate in rates {
       identical(rate.crashes, crashes)

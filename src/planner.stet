@@ -1,6 +1,6 @@
 // Which build the next console should try.
 import ./detour
-import ./evidence { Tally, builds_in, has_crash_before, suspect_count, total }
+import ./evidence { Tally, builds_in, builds_remaining, earliest_crash, has_crash_before, total }
 import ./findings { Findings }
 import ./hunt { Chance, Settings }
 import ./odds
@@ -18,8 +18,8 @@ pub spec fn would_help(outlook: Outlook, findings: Findings, build: Int) -> Bool
   leader = outlook.suspects.first() else return false
   Findings { tallies, votes, .. } = findings
   if outlook.status is :searching {
-    // The last suspect is bad whichever is the culprit, so it doesn't tell them apart.
-    return build < suspect_count(tallies) - 1
+    // The last remaining build is bad whichever is the culprit, so it doesn't tell them apart.
+    return build < builds_remaining(tallies) - 1
       and (votes[build].is_usable() or votes[build].is_in_doubt())
   }
 
@@ -53,7 +53,7 @@ pub fn choices(
   Findings { tallies, votes, .. } = findings
   if outlook.status is :searching {
     if is_dead_end(outlook, findings, rejected, confidence) { return [] }
-    return builds_in(0, suspect_count(tallies) - 1)
+    return builds_in(0, builds_remaining(tallies) - 1)
       .filter(build => may_take(votes[build], rejected[build]))
   }
 
@@ -73,13 +73,13 @@ fn is_dead_end(outlook: Outlook, findings: Findings, rejected: [Bool], confidenc
 
   // A console is never sent away before a crash, or if it may take the build before the earliest.
   claim if result {
-    newest = suspect_count(findings.tallies) - 1
+    newest = builds_remaining(findings.tallies) - 1
     findings.tallies[newest].crashes > 0
       and newest > 0
       and (rejected[newest - 1] or not findings.votes[newest - 1].allows_trials())
   }
 
-  crash = findings.tallies.find_where(tally => tally.crashes > 0) else return false
+  crash = earliest_crash(findings.tallies) else return false
   var first = crash
   while first > 0 and not may_take(findings.votes[first - 1], rejected[first - 1]) { first -= 1 }
   if first == crash { return false }
@@ -106,7 +106,7 @@ pub fn should_stay(
 
   outlook.status is :searching
     and trial_count < trials_per_install
-    and 0 <= installed < suspect_count(findings.tallies)
+    and 0 <= installed < builds_remaining(findings.tallies)
     and findings.tallies[installed].crashes == 0
     and may_take(findings.votes[installed], rejected[installed])
 }
@@ -131,7 +131,7 @@ pub fn next_build(
       and not has_crash_before(findings.tallies, build)
   }
 
-  // Only a search may leave its choices, for a trial of the newest suspect.
+  // Only a search may leave its choices, for a trial of the last remaining build.
   claim if result is some(build) {
     outlook = suspects.outlook(settings, findings)
     outlook.status is :searching or would_help(outlook, findings, build)
@@ -142,7 +142,7 @@ pub fn next_build(
   is_searching = outlook.status is :searching
   if not is_searching and builds.size <= 1 { return builds.first() }
 
-  count = suspect_count(findings.tallies)
+  count = builds_remaining(findings.tallies)
   rate = odds.estimated_rate(settings.crash_rate, findings.tallies)
   gains = expected_gains(outlook.probabilities[..count], running[..count], rate)
 
@@ -160,7 +160,7 @@ pub fn next_build(
 
 // Passes say little until a few crashes have shown what the rate is, as the crash may just be rarer
 // than was guessed. So until then, a build that is tried again and again shares its trials two to
-// one with the newest suspect that the console may take, which is the likeliest to crash. Returns
+// one with the newest build that the console may take, which is the likeliest to crash. Returns
 // that, if it's due and doesn't seem to be broken.
 fn control_for(build: Size, tallies: [Tally], is_open: [Bool], running: [Size]) -> Size? {
   claim if result is some(control) { control < is_open.size and is_open[control] }
@@ -179,7 +179,7 @@ fn control_for(build: Size, tallies: [Tally], is_open: [Bool], running: [Size]) 
 
 fn may_take(vote: Vote, is_rejected: Bool) -> Bool { vote.allows_trials() and not is_rejected }
 
-// Returns, for each suspect build, how much a trial of it is expected to say about the culprit
+// Returns, for each remaining build, how much a trial of it is expected to say about the culprit
 // beyond what the running trials will say. That's the conditional mutual information, in nats.
 //
 // The running trials can end in very many ways, but all that matters about one is the earliest
@@ -199,7 +199,7 @@ fn expected_gains(probabilities: [F64], running: [Size], rate: F64) -> List<F64>
   noise = entropy(rate)
   var gains = List.filled(probabilities.size, 0.0)
   for bound, reached in bad_unseen {
-    // The last suspect stays the bound whether its own trials crash or not.
+    // The last build stays the bound whether its own trials crash or not.
     case_chance = if bound == gains.size - 1 { reached } else { reached * (1.0 - all_pass[bound]) }
     if case_chance == 0.0 { continue }
 

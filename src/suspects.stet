@@ -1,5 +1,5 @@
 // Who the suspects are, and whether the evidence is enough to name one.
-import ./evidence { Tally, builds_in, has_crash_before, suspect_count }
+import ./evidence { Tally, builds_in, builds_remaining, has_crash_before }
 import ./findings { Findings }
 import ./hunt { Chance, Settings }
 import ./odds
@@ -193,7 +193,7 @@ fn grouped(findings: Findings, probabilities: [F64]) -> List<Suspect> {
   }
 
   Findings { tallies, votes, .. } = findings
-  count = suspect_count(tallies)
+  count = builds_remaining(tallies)
   var suspects = List<Suspect>(), first = 0
   for last in 0..count {
     invariant every build in 0..tallies.size {

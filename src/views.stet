@@ -2,7 +2,7 @@
 import error
 import format { Flat }
 import json { Json }
-import ./evidence { Outcome, Tally, suspect_count, total }
+import ./evidence { Outcome, Tally, builds_remaining, earliest_crash, total }
 import ./exclusion { Exclusion }
 import ./findings { Findings }
 import ./hunt { Hunt, Settings }
@@ -187,9 +187,7 @@ pub fn hunt_report(state: State, id: Str, max_suspects: Size, now: Moment) -> Hu
     results,
     results_set_aside: reported - results.runs() - results.unusable,
     running: state.running_by_build(id, settings, now).sum(),
-    earliest_crash: tallies
-      .find_where(tally => tally.crashes > 0)
-      .map(position => settings.first_build + position),
+    earliest_crash: earliest_crash(tallies).map(position => settings.first_build + position),
     estimated_crash_rate: odds.estimated_rate(settings.crash_rate, tallies),
     suspect_count: ranked.size,
     suspects: ranked.first_items(max_suspects)
@@ -272,7 +270,7 @@ pub fn build_list(state: State, id: Str, now: Moment) -> BuildList {
   Findings { tallies, votes, .. } = state.findings_of(id, settings)
   probabilities = odds.probabilities(settings.crash_rate, tallies)
   running = state.running_by_build(id, settings, now)
-  remaining = suspect_count(tallies)
+  remaining = builds_remaining(tallies)
   builds = List.filled_by(tallies.size, position => BuildView {
     build: settings.first_build + position,
     probability: probabilities[position],
