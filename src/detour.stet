@@ -1,7 +1,7 @@
 // Keeps a search from trying a long run of unusable builds one by one.
 //
 // This only guesses which builds will run, so that the planner can choose. A guess is no evidence.
-// `is_open` says which of the suspect builds the console may be handed.
+// `may_be_handed` has an item for each remaining build, which says whether the console may have it.
 import ./evidence { Tally, builds_in }
 
 // Fewer than this in a row are common where builds just fail here and there.
@@ -10,27 +10,29 @@ const neighbors_in_run = 4
 // A build has passed often enough once a bad one should have crashed this many times.
 const missed_crashes = 5.0
 
-// Returns the builds around this one, up to the nearest on each side that has run and is open, if
-// they seem to be broken. They're from the first number up to, but not including, the second.
-pub fn broken_stretch(build: Size, tallies: [Tally], is_open: [Bool]) -> (Size, Size)? {
-  require build < is_open.size <= tallies.size
+// Returns the builds around this one, if they seem to be broken, up to the nearest on each side
+// that has run and that the console may be handed. They're from the first number up to, but not
+// including, the second.
+pub fn broken_stretch(build: Size, tallies: [Tally], may_be_handed: [Bool]) -> (Size, Size)? {
+  require build < may_be_handed.size <= tallies.size
 
   claim if result is some((first, end)) {
-    first <= build < end <= is_open.size
-      and (first == 0 or is_open[first - 1])
-      and (end == is_open.size or is_open[end])
+    first <= build < end <= may_be_handed.size
+      and (first == 0 or may_be_handed[first - 1])
+      and (end == may_be_handed.size or may_be_handed[end])
   }
 
-  // A console that may be handed every suspect takes no detour.
-  claim if is_open.all(it => it) { result is none }
+  // A console that may be handed every remaining build takes no detour.
+  claim if may_be_handed.all(it => it) { result is none }
 
-  works = List.filled_by(is_open.size, other => is_open[other] and tallies[other].runs() > 0)
+  works =
+    List.filled_by(may_be_handed.size, other => may_be_handed[other] and tallies[other].runs() > 0)
   if works[build] { return none }
   first = works[..build].find_last_where(it => it).map(before => before + 1) else 0
   end = works[build..].find_where(it => it).map(distance => build + distance) else works.size
   var in_a_row = 0
   for other in first..end {
-    in_a_row = if is_open[other] { 0 } else { in_a_row + 1 }
+    in_a_row = if may_be_handed[other] { 0 } else { in_a_row + 1 }
     if in_a_row == neighbors_in_run { return (first, end) }
   }
 
@@ -43,26 +45,26 @@ pub fn broken_stretch(build: Size, tallies: [Tally], is_open: [Bool]) -> (Size, 
 pub fn instead_of(
   wanted: Size,
   tallies: [Tally],
-  is_open: [Bool],
+  may_be_handed: [Bool],
   running: [Size],
   rate: F64,
 ) -> Size? {
-  require wanted < is_open.size <= tallies.size, running.size == tallies.size
+  require wanted < may_be_handed.size <= tallies.size, running.size == tallies.size
 
-  claim if result is some(build) { build < is_open.size and is_open[build] }
-  claim if is_open.all(it => it) { result is none }
+  claim if result is some(build) { build < may_be_handed.size and may_be_handed[build] }
+  claim if may_be_handed.all(it => it) { result is none }
 
-  (first, end) = try broken_stretch(wanted, tallies, is_open)
+  (first, end) = try broken_stretch(wanted, tallies, may_be_handed)
   builds = builds_in(first, end)
-  closed = builds.filter(build => not is_open[build])
-  idle = builds.filter(build => is_open[build] and running[build] == 0)
+  known_run = builds.filter(build => not may_be_handed[build])
+  idle = builds.filter(build => may_be_handed[build] and running[build] == 0)
 
   // Find where the run begins and ends.
-  at_ends = idle.filter(build => not closed[0] <= build <= closed[closed.size - 1])
+  at_ends = idle.filter(build => not known_run[0] <= build <= known_run[known_run.size - 1])
   if middle_of_widest_gap(at_ends) is some(build) { return build }
 
   // The culprit is only inside if the build after the run is bad, and the one before it is good.
-  if end < is_open.size and tallies[end].crashes == 0 { return end }
+  if end < may_be_handed.size and tallies[end].crashes == 0 { return end }
   if first > 0 and F64(tallies[first - 1].passes + running[first - 1]) * rate < missed_crashes {
     return first - 1
   }

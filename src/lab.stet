@@ -52,7 +52,7 @@ pub fn claim_trial(
   // Consoles that are refused keep asking, so they mustn't hold up the other writes by planning.
   claim if fails { planner.next_build never called }
 
-  claim if succeeds { state.is_worth_trying(hunt_id, result.build, console) }
+  claim if succeeds { state.may_be_handed(hunt_id, result.build, console) }
 
   // The build is the installed one if the console stays on it. Otherwise it's the planner's choice,
   // given this hunt's results and its running trials.
@@ -64,7 +64,7 @@ pub fn claim_trial(
         and suspects.outlook(hunt.settings, findings).status is :searching
         and (old state).trial_count(hunt_id, build, console) < 3
         and (old state).stored_tally(hunt_id, build).crashes == 0
-        and (old state).is_worth_trying(hunt_id, build, console) {
+        and (old state).may_be_handed(hunt_id, build, console) {
       result.build == build
     } else {
       planner.next_build(hunt.settings, findings, rejected, running)

@@ -54,7 +54,7 @@ pub fn choices(
   if outlook.status is :searching {
     if is_dead_end(outlook, findings, rejected, confidence) { return [] }
     return builds_in(0, builds_remaining(tallies) - 1)
-      .filter(build => may_take(votes[build], rejected[build]))
+      .filter(build => may_be_handed(votes[build], rejected[build]))
   }
 
   // A second word takes one trial and may split the suspect, so it comes before a crash.
@@ -62,16 +62,20 @@ pub fn choices(
   doubts = leader.doubts(findings).filter(build => not rejected[build])
   if not doubts.is_empty() { return doubts }
   last = leader.last
-  if tallies[last].crashes == 0 and may_take(votes[last], rejected[last]) { [last] } else { [] }
+  if tallies[last].crashes == 0 and may_be_handed(votes[last], rejected[last]) {
+    [last]
+  } else {
+    []
+  }
 }
 
 // Whether the culprit is likely to be among builds that the console can't tell apart, so that no
 // number of passes of the earlier ones would end the search. Those are the earliest that has
-// crashed, and the run just before it that the console may not take.
+// crashed, and the run just before it that the console may not be handed.
 fn is_dead_end(outlook: Outlook, findings: Findings, rejected: [Bool], confidence: Chance) -> Bool {
   require rejected.size == findings.votes.size
 
-  // A console is never sent away before a crash, or if it may take the build before the earliest.
+  // A console is never sent away before a crash, or if it may be handed the build before that.
   claim if result {
     newest = builds_remaining(findings.tallies) - 1
     findings.tallies[newest].crashes > 0
@@ -81,7 +85,10 @@ fn is_dead_end(outlook: Outlook, findings: Findings, rejected: [Bool], confidenc
 
   crash = earliest_crash(findings.tallies) else return false
   var first = crash
-  while first > 0 and not may_take(findings.votes[first - 1], rejected[first - 1]) { first -= 1 }
+  while first > 0 and not may_be_handed(findings.votes[first - 1], rejected[first - 1]) {
+    first -= 1
+  }
+
   if first == crash { return false }
   together = outlook.probabilities[first..crash + 1].sum()
 
@@ -108,7 +115,7 @@ pub fn should_stay(
     and trial_count < trials_per_install
     and 0 <= installed < builds_remaining(findings.tallies)
     and findings.tallies[installed].crashes == 0
-    and may_take(findings.votes[installed], rejected[installed])
+    and may_be_handed(findings.votes[installed], rejected[installed])
 }
 
 // Returns the build that a console should try, or none if it can't help. `rejected` says which
@@ -153,22 +160,23 @@ pub fn next_build(
 
   // Of two builds that tie, this takes the later, which is likelier to crash.
   best = try builds.max_by(build => (gains[build], build))
-  is_open = List.filled_by(count, build => may_take(findings.votes[build], rejected[build]))
-  build = detour.instead_of(best, findings.tallies, is_open, running, rate) else best
-  control_for(build, findings.tallies, is_open, running) else build
+  may_be_handed =
+    List.filled_by(count, build => may_be_handed(findings.votes[build], rejected[build]))
+  build = detour.instead_of(best, findings.tallies, may_be_handed, running, rate) else best
+  control_for(build, findings.tallies, may_be_handed, running) else build
 }
 
 // Passes say little until a few crashes have shown what the rate is, as the crash may just be rarer
 // than was guessed. So until then, a build that is tried again and again shares its trials two to
-// one with the newest build that the console may take, which is the likeliest to crash. Returns
-// that, if it's due and doesn't seem to be broken.
-fn control_for(build: Size, tallies: [Tally], is_open: [Bool], running: [Size]) -> Size? {
-  claim if result is some(control) { control < is_open.size and is_open[control] }
+// one with the newest build that the console may be handed, which is the likeliest to crash.
+// Returns that, if it's due and doesn't seem to be broken.
+fn control_for(build: Size, tallies: [Tally], may_be_handed: [Bool], running: [Size]) -> Size? {
+  claim if result is some(control) { control < may_be_handed.size and may_be_handed[control] }
 
   seen = total(tallies)
   if seen.crashes >= crashes_to_know_rate { return none }
-  control = try is_open.find_last_where(it => it)
-  if detour.broken_stretch(control, tallies, is_open) is not none { return none }
+  control = try may_be_handed.find_last_where(it => it)
+  if detour.broken_stretch(control, tallies, may_be_handed) is not none { return none }
   build_trials = tallies[build].runs() + running[build]
   control_trials = tallies[control].runs() + running[control]
 
@@ -177,7 +185,7 @@ fn control_for(build: Size, tallies: [Tally], is_open: [Bool], running: [Size]) 
   if max(build_trials, passes_elsewhere) >= 2 * (control_trials + 1) { control } else { none }
 }
 
-fn may_take(vote: Vote, is_rejected: Bool) -> Bool { vote.allows_trials() and not is_rejected }
+fn may_be_handed(vote: Vote, is_rejected: Bool) -> Bool { vote.allows_trials() and not is_rejected }
 
 // Returns, for each remaining build, how much a trial of it is expected to say about the culprit
 // beyond what the running trials will say. That's the conditional mutual information, in nats.

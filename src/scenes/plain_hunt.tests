@@ -151,7 +151,7 @@ pub fn PlainHunt.status(self, first: Int, last: Int) -> Str {
 }
 
 // Whether the build may be handed to the console, if it isn't ruled out.
-fn PlainHunt.is_open_to(self, console: Str, build: Int) -> Bool {
+fn PlainHunt.may_be_handed(self, console: Str, build: Int) -> Bool {
   (@is_usable(build) or @is_in_doubt(build)) and not @rejects(console, build)
 }
 
@@ -161,7 +161,7 @@ fn PlainHunt.is_open_to(self, console: Str, build: Int) -> Bool {
 fn PlainHunt.is_dead_end_for(self, console: Str) -> Bool {
   crash = @earliest_crash() else return false
   var start = crash
-  while @builds.has(start - 1) and not @is_open_to(console, start - 1) { start -= 1 }
+  while @builds.has(start - 1) and not @may_be_handed(console, start - 1) { start -= 1 }
   without_earlier = PlainHunt { ..self, builds: @builds.filter(build => build >= start) }
   @meets_confidence(@probability(start, crash))
     and not without_earlier.suspects()
@@ -173,10 +173,10 @@ pub fn PlainHunt.allowed_builds(self, console: Str, first: Int, last: Int) -> Li
   if @status(first, last) == "searching" {
     if @is_dead_end_for(console) { return [] }
     possible = @builds.filter(build => not @is_ruled_out(build))
-    open = possible.filter(build => @is_open_to(console, build))
+    handed = possible.filter(build => @may_be_handed(console, build))
 
     // The newest of them can't tell any suspects apart.
-    return if open.all(build => build == possible.last()) { [] } else { open }
+    return if handed.all(build => build == possible.last()) { [] } else { handed }
   }
 
   var wanted = @unsettled(first, last)
@@ -189,7 +189,7 @@ pub fn PlainHunt.allowed_builds(self, console: Str, first: Int, last: Int) -> Li
 pub fn PlainHunt.stays_on(self, console: Str, build: Int, first: Int, last: Int) -> Bool {
   @builds.has(build)
     and not @is_ruled_out(build)
-    and @is_open_to(console, build)
+    and @may_be_handed(console, build)
     and @status(first, last) == "searching"
     and @trials.count(trial => trial.console == console and trial.build == build) < 3
     and @counts(build, build).crashes == 0

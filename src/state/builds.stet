@@ -110,9 +110,10 @@ fn count_attempts(trials: Trials, hunt_id: Str, build: Int, console: Str) -> Siz
   trials.count_by(it => it.attempt, (hunt_id, build, console))
 }
 
-// Whether the hunt is open, the build is in its range, is usable or in doubt and has no crash
-// before it, and the console doesn't reject it and isn't excluded.
-pub spec fn State.is_worth_trying(self, hunt_id: Str, build: Int, console: Str) -> Bool {
+// Whether the console may be handed the build: the hunt is open, the build is in its range, is
+// usable or in doubt and has no crash before it, and the console doesn't reject it and isn't
+// excluded.
+pub spec fn State.may_be_handed(self, hunt_id: Str, build: Int, console: Str) -> Bool {
   hunt = @hunts.row(hunt_id) else return false
   vote = @stored_vote(hunt_id, build)
   hunt.closed_at is none
@@ -124,8 +125,8 @@ pub spec fn State.is_worth_trying(self, hunt_id: Str, build: Int, console: Str) 
 }
 
 // The same test, for the rules to run on each new trial.
-fn State.may_hand_out(self, hunt_id: Str, build: Int, console: Str) -> Bool {
-  claim result == @is_worth_trying(hunt_id, build, console)
+fn State.allows_new_trial(self, hunt_id: Str, build: Int, console: Str) -> Bool {
+  claim result == @may_be_handed(hunt_id, build, console)
 
   hunt = @hunts.get(hunt_id) else return false
   settings = hunt.settings

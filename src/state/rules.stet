@@ -108,7 +108,7 @@ inline fn marks_are_right(before: State, after: State) -> Bool {
 inline fn new_trials_are_allowed(before: State, after: State) -> Bool {
   after.trials.all_changes(before.trials, (_, old_trial, new_trial) => {
     trial = new_trial else return true
-    old_trial is not none or after.may_hand_out(trial.hunt, trial.build, trial.console)
+    old_trial is not none or after.allows_new_trial(trial.hunt, trial.build, trial.console)
   })
 }
 
