@@ -3,7 +3,7 @@ import error
 import ./evidence { Outcome }
 import ./exclusion { Exclusion, Reason, Target }
 import ./hunt { Build, Hunt }
-import ./planner
+import ./planner { Situation }
 import ./state { State }
 import ./suspects
 import ./trial { ConsoleName, Report, Trial }
@@ -29,8 +29,7 @@ pub fn claim_trial(
       findings = (old state).findings_of(hunt_id, hunt.settings)
       outlook = suspects.outlook(hunt.settings, findings)
       rejected = (old state).rejected_by(hunt_id, hunt.settings, console)
-      can_help =
-        not planner.choices(outlook, findings, rejected, hunt.settings.confidence).is_empty()
+      can_help = not Situation(hunt.settings, findings, rejected).choices().is_empty()
       if hunt.closed_at is not none {
         fails error.Error { status: 409, code: "closed", .. }
       } else if (old state).excludes_console(hunt_id, console) {
@@ -50,7 +49,7 @@ pub fn claim_trial(
   }
 
   // Consoles that are refused keep asking, so they mustn't hold up the other writes by planning.
-  claim if fails { planner.next_build never called }
+  claim if fails { Situation.next_build never called }
 
   claim if succeeds { state.may_be_handed(hunt_id, result.build, console) }
 
@@ -67,8 +66,8 @@ pub fn claim_trial(
         and (old state).may_be_handed(hunt_id, build, console) {
       result.build == build
     } else {
-      planner.next_build(hunt.settings, findings, rejected, running)
-        == result.build - hunt.settings.first_build
+      situation = Situation(hunt.settings, findings, rejected)
+      situation.next_build(situation.choices(), running) == result.build - hunt.settings.first_build
     }
   }
 
@@ -93,14 +92,16 @@ pub fn claim_trial(
   }
 
   settings = hunt.settings
-  findings = state.findings_of(hunt_id, settings)
-  outlook = suspects.outlook(settings, findings)
-  rejected = state.rejected_by(hunt_id, settings, console)
-  can_help = not planner.choices(outlook, findings, rejected, settings.confidence).is_empty()
+  situation = Situation(
+    settings,
+    state.findings_of(hunt_id, settings),
+    state.rejected_by(hunt_id, settings, console),
+  )
+  choices = situation.choices()
 
   // A hunt that one console has ended may still want another's word.
-  if not can_help {
-    match outlook.status {
+  if choices.is_empty() {
+    match situation.outlook.status {
       :found => fail error.conflict("This hunt has found its culprit.", code: "found")
       :stuck => fail error.conflict("This hunt's likeliest builds are all unusable.", code: "stuck")
       :searching | :confirming => {}
@@ -112,23 +113,19 @@ pub fn claim_trial(
     fail error.new(429, "This hunt has all the running trials that it can.", code: "busy")
   }
 
-  if not can_help {
+  if choices.is_empty() {
     fail error.conflict("This console can run no build that would help.", code: "nothing_to_run")
   }
 
   // This comes after every refusal, so that `installed` can only change the build.
   position = if installed is some(build)
-      and planner.should_stay(
-        outlook,
-        findings,
-        rejected,
+      and situation.should_stay(
         build - settings.first_build,
         state.trial_count(hunt_id, build, console),
       ) {
     build - settings.first_build
   } else {
-    planner.next_build(settings, findings, rejected, running)
-      else panic("a console that has choices gets a build")
+    situation.next_build(choices, running) else panic("a console that has choices gets a build")
   }
 
   trial = Trial {

@@ -2,19 +2,21 @@ import random
 import ./evidence { Outcome }
 import ./hunt { Chance, max_builds }
 import ./samples { one_console }
+import ./vote { Vote, is_rejection }
 
 fn settings_for(builds: Size, crash_rate: Chance) -> Settings {
   Settings { title: "Wake", first_build: 1, last_build: builds, crash_rate }
 }
 
+// The next build for a console that rejects these builds.
+fn next_for(settings: Settings, findings: Findings, rejected: [Bool], running: [Size]) -> Size? {
+  situation = Situation(settings, findings, rejected)
+  situation.next_build(situation.choices(), running)
+}
+
 // The next build for the console that had all of these results.
 fn next_alone(settings: Settings, tallies: [Tally], running: [Size]) -> Size? {
-  next_build(
-    settings,
-    one_console(tallies),
-    tallies.map(tally => vote.is_rejection(tally)),
-    running,
-  )
+  next_for(settings, one_console(tallies), tallies.map(tally => is_rejection(tally)), running)
 }
 
 // Returns the builds that some consoles get if they all ask before any has reported.
@@ -90,7 +92,7 @@ test "a console isn't given a usable build that it rejects, even to measure the 
     ([true, true, false], none),
   )
 
-  expect next_build(settings_for(3, 0.1), findings, rejected, [0, 0, 0]) == expected
+  expect next_for(settings_for(3, 0.1), findings, rejected, [0, 0, 0]) == expected
 }
 
 test "a dead end leaves out the part of a suspect that the console could rule out" {
@@ -109,20 +111,20 @@ test "a dead end leaves out the part of a suspect that the console could rule ou
   (confidence, has_trial) = each((0.8, true), (0.7, false))
   settings = Settings { ..settings_for(6, 0.5), confidence }
   expect suspects.outlook(settings, findings).status is :searching
-  expect (next_build(settings, findings, rejected, [0; 6]) is not none) == has_trial
+  expect (next_for(settings, findings, rejected, [0; 6]) is not none) == has_trial
 }
 
 test "a search hands out a build in doubt as it would a usable one" {
   var tallies = List.filled(400, Tally {})
   for build in 199..210 { tallies[build] = Tally { unusable: 1 } }
   (rejected, running) = (List.filled(400, false), List.filled(400, Size(0)))
-  expect next_build(settings_for(400, 0.999999), one_console(tallies), rejected, running) == 199
+  expect next_for(settings_for(400, 0.999999), one_console(tallies), rejected, running) == 199
 }
 
 test "a second word is first asked on the build that best splits the suspect" {
   findings = one_console(List.filled(99, Tally { unusable: 1 }) + [Tally {}])
   (rejected, running) = (List.filled(100, false), List.filled(100, Size(0)))
-  expect next_build(settings_for(100, 0.999999), findings, rejected, running) == 49
+  expect next_for(settings_for(100, 0.999999), findings, rejected, running) == 49
 }
 
 test "a likely suspect is tried until it crashes, and then nothing is" {
