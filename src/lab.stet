@@ -85,18 +85,35 @@ pub fn claim_trial(
   claim state.trials.differs_only_at((old state).trials, id)
   claim identical(state, State { ..old state, trials: state.trials })
 
+  admission = admit(state, hunt_id, console, now)
+  trial = Trial {
+    hunt: hunt_id,
+    build: choose_build(state, admission, hunt_id, console, installed),
+    console,
+    claimed_at: now,
+    expires_at: now + Duration.from_seconds(admission.situation.settings.trial_seconds),
+  }
+
+  state.trials.insert(id, trial)
+  trial
+}
+
+// What was worked out on the way to accepting a claim. Its build is chosen from this.
+type Admission { situation: Situation, choices: List<Size>, running: List<Size> }
+  claim @choices == @situation.choices()
+
+// Fails with the first reason to refuse the claim, if there is one. It isn't told `installed`, so
+// that can only change the build.
+fn admit(state: State, hunt_id: Str, console: Str, now: Moment) -> Admission {
   hunt = error.found(state.hunts.get(hunt_id))
   if hunt.closed_at is not none { fail error.conflict("This hunt is closed.", code: "closed") }
   if state.excludes_console(hunt_id, console) {
     fail error.conflict("This console is excluded from this hunt.", code: "excluded")
   }
 
-  settings = hunt.settings
-  situation = Situation(
-    settings,
-    state.findings_of(hunt_id, settings),
-    state.rejected_by(hunt_id, settings, console),
-  )
+  findings = state.findings_of(hunt_id, hunt.settings)
+  rejected = state.rejected_by(hunt_id, hunt.settings, console)
+  situation = Situation(hunt.settings, findings, rejected)
   choices = situation.choices()
 
   // A hunt that one console has ended may still want another's word.
@@ -108,7 +125,7 @@ pub fn claim_trial(
     }
   }
 
-  running = state.running_by_build(hunt_id, settings, now)
+  running = state.running_by_build(hunt_id, hunt.settings, now)
   if running.sum() >= max_running {
     fail error.new(429, "This hunt has all the running trials that it can.", code: "busy")
   }
@@ -117,27 +134,27 @@ pub fn claim_trial(
     fail error.conflict("This console can run no build that would help.", code: "nothing_to_run")
   }
 
-  // This comes after every refusal, so that `installed` can only change the build.
-  position = if installed is some(build)
-      and situation.should_stay(
-        build - settings.first_build,
-        state.trial_count(hunt_id, build, console),
-      ) {
-    build - settings.first_build
-  } else {
+  Admission { situation, choices, running }
+}
+
+// Returns the installed build if the console should stay on it, and otherwise the planner's choice.
+fn choose_build(
+  state: State,
+  admission: Admission,
+  hunt_id: Str,
+  console: Str,
+  installed: Build?,
+) -> Build {
+  Admission { situation, choices, running } = admission
+  first_build = situation.settings.first_build
+  if installed is some(build)
+      and situation.should_stay(build - first_build, state.trial_count(hunt_id, build, console)) {
+    return build
+  }
+
+  position =
     situation.next_build(choices, running) else panic("a console that has choices gets a build")
-  }
-
-  trial = Trial {
-    hunt: hunt_id,
-    build: settings.first_build + position,
-    console,
-    claimed_at: now,
-    expires_at: now + Duration.from_seconds(settings.trial_seconds),
-  }
-
-  state.trials.insert(id, trial)
-  trial
+  first_build + position
 }
 
 // Saves a trial's result, however late it is, and counts it unless the trial is set aside. Sending
