@@ -78,6 +78,16 @@ pub data HuntView {
 
 pub HuntView is Json { writes_null = true }
 
+fn HuntView.new(id: Str, hunt: Hunt, status: Status) -> HuntView {
+  HuntView {
+    id,
+    settings: Flat(hunt.settings),
+    opened_at: hunt.opened_at,
+    closed_at: hunt.closed_at,
+    status,
+  }
+}
+
 pub fn hunt_view(state: State, id: Str, hunt: Hunt) -> HuntView {
   claim result.id == id
     and result.settings.value == hunt.settings
@@ -85,14 +95,7 @@ pub fn hunt_view(state: State, id: Str, hunt: Hunt) -> HuntView {
   claim result.status
     == suspects.outlook(hunt.settings, state.findings_of(id, hunt.settings)).status
 
-  outlook = suspects.outlook(hunt.settings, state.findings_of(id, hunt.settings))
-  HuntView {
-    id,
-    settings: Flat(hunt.settings),
-    opened_at: hunt.opened_at,
-    closed_at: hunt.closed_at,
-    status: outlook.status,
-  }
+  HuntView(id, hunt, suspects.outlook(hunt.settings, state.findings_of(id, hunt.settings)).status)
 }
 
 pub data HuntReport {
@@ -179,18 +182,18 @@ pub fn hunt_report(state: State, id: Str, max_suspects: Size, now: Moment) -> Hu
   settings = hunt.settings
   findings = state.findings_of(id, settings)
   tallies = findings.tallies
-  ranked = suspects.outlook(settings, findings).suspects
+  outlook = suspects.outlook(settings, findings)
   results = total(tallies)
   reported = Outcome.all.sum(outcome => state.trials.count_by(it => it.outcome, (id, outcome.name)))
   HuntReport {
-    hunt: Flat(hunt_view(state, id, hunt)),
+    hunt: Flat(HuntView(id, hunt, outlook.status)),
     results,
     results_set_aside: reported - results.runs() - results.unusable,
     running: state.running_by_build(id, settings, now).sum(),
     earliest_crash: earliest_crash(tallies).map(position => settings.first_build + position),
     estimated_crash_rate: odds.estimated_rate(settings.crash_rate, tallies),
-    suspect_count: ranked.size,
-    suspects: ranked.first_items(max_suspects)
+    suspect_count: outlook.suspects.size,
+    suspects: outlook.suspects.first_items(max_suspects)
       .map(suspect => suspect_view(settings, findings, suspect)),
   }
 }
