@@ -4,9 +4,7 @@ import ./findings { Findings }
 import ./hunt { Chance, Settings }
 import ./odds
 
-// Whether a probability is at least `level`, or within one part in a billion of it, which rounding
-// may account for.
-pub fn reaches(probability: F64, level: F64) -> Bool { probability > level * (1.0 - 1e-9) }
+part rounding
 
 // One build, or a run of builds that no trial can tell apart. Only a trial of a build itself can
 // tell it from the next one, so every build of a run but the last is unusable.
@@ -73,13 +71,6 @@ spec fn builds_sum(suspect: Suspect, probabilities: [F64]) -> F64 {
   min(probabilities[suspect.first..suspect.last + 1].sum(), 1.0)
 }
 
-// Whether `shown` is `sum`, or under one part in a billion more, and meets the confidence if `sum`
-// is that near to it.
-spec fn allows_for_rounding(shown: F64, sum: F64, confidence: F64) -> Bool {
-  (shown == sum or shown > sum > shown * (1.0 - 1e-9))
-    and if sum > confidence * (1.0 - 1e-9) { shown >= confidence }
-}
-
 // Whether the likeliest come first, and the later of two that tie.
 pub spec fn is_ranked(suspects: [Suspect]) -> Bool {
   every behind in 0..suspects.size {
@@ -141,38 +132,6 @@ pub fn outlook(settings: Settings, findings: Findings) -> Outlook {
     .sorted_by(suspect => (-suspect.probability, -suspect.last))
   status = status_of(suspects[0], findings, settings.confidence)
   Outlook { probabilities, suspects, status }
-}
-
-// Raises each probability that only rounding may keep below another, or below the confidence. Exact
-// comparisons then give the right order and status, and the report agrees with them.
-fn leveled(suspects: [Suspect], confidence: Chance) -> List<Suspect> {
-  proved require every suspect in suspects { 0.0 < suspect.probability <= 1.0 }
-
-  claim result.size == suspects.size
-  claim every at, suspect in result {
-    suspect.first == suspects[at].first
-      and suspect.last == suspects[at].last
-      and allows_for_rounding(suspect.probability, suspects[at].probability, confidence)
-      and 0.0 < suspect.probability <= 1.0
-  }
-
-  claim every build: Int { times_listed(result, build) == times_listed(suspects, build) }
-
-  var levels = suspects.map(suspect => suspect.probability)
-  levels.dedup()  // Most neighbors are equal, and each claim waits for this.
-  levels.sort_by(level => level)
-  suspects.map(suspect => {
-    own = suspect.probability
-    highest_tie = levels[levels.partition_point(level => reaches(own, level)) - 1]
-    Suspect { ..suspect, probability: raised(own, highest_tie, confidence) }
-  })
-}
-
-fn raised(own: F64, tie: F64, confidence: Chance) -> F64 {
-  claim if own > 0.0 { allows_for_rounding(result, own, confidence) }
-
-  highest = if tie > own and reaches(own, tie) { tie } else { own }
-  if confidence > highest and reaches(own, confidence) { confidence } else { highest }
 }
 
 // Returns the suspects in the order of their builds.
