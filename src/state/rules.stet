@@ -112,14 +112,16 @@ inline fn new_trials_are_allowed(before: State, after: State) -> Bool {
   })
 }
 
-// Every change is of one of these kinds, which decides how it may move the tallies and ballots.
+// A change's kind is the first of these that fits, and decides how it may move the counts.
 type ChangeKind =
-  // It excludes a console or lifts that, and so recounts that console and changes no trial.
+  // It excludes a console or lifts that, and so has to recount that console and change no trial.
   | console_exclusion
-  // It changes a trial of an excluded console, as a late result does, and so moves no count.
-  | trial_of_excluded_console
-  // Any other change moves the counts by just the results that it adds, sets aside or lets back.
+  // It moves no count, and only changes trials of excluded consoles, as their late results do.
+  | uncounted
+  // It changes no such trial. The counts move by the results that it adds, sets aside or lets back.
   | ordinary
+  // It changes such a trial, and also a count or another console's trial. That's never allowed.
+  | mixed
 
 inline fn kind_of_change(before: State, after: State) -> ChangeKind {
   if not after.exclusions.all_changes(
@@ -129,12 +131,21 @@ inline fn kind_of_change(before: State, after: State) -> ChangeKind {
     return :console_exclusion
   }
 
+  if is_uncounted(before, after) { return :uncounted }
   is_ordinary = after.trials.all_changes(before.trials, (_, _, changed) => {
     trial = changed else return true
     not after.excludes_console(trial.hunt, trial.console)
   })
 
-  if is_ordinary { :ordinary } else { :trial_of_excluded_console }
+  if is_ordinary { :ordinary } else { :mixed }
+}
+
+inline fn is_uncounted(before: State, after: State) -> Bool {
+  after.trials.all_changes(before.trials, (_, _, changed) => {
+    changed is some(trial) and after.excludes_console(trial.hunt, trial.console)
+  })
+    and after.tallies.all_changes(before.tallies, (_, _, _) => false)
+    and after.ballots.all_changes(before.ballots, (_, _, _) => false)
 }
 
 inline fn consoles_are_recounted(before: State, after: State) -> Bool {
@@ -154,7 +165,8 @@ inline fn other_consoles_are_kept(before: State, after: State) -> Bool {
 inline fn tallies_are_right(kind: ChangeKind, before: State, after: State) -> Bool {
   match kind {
     :console_exclusion => true  // The two rules above cover it.
-    :trial_of_excluded_console => is_ignored(before, after)
+    :uncounted => true
+    :mixed => false
     :ordinary => tallies_match(before, after, :pass, tally => tally.passes)
       and tallies_match(before, after, :crash, tally => tally.crashes)
       and tallies_match(before, after, :unusable, tally => tally.unusable)
@@ -164,7 +176,8 @@ inline fn tallies_are_right(kind: ChangeKind, before: State, after: State) -> Bo
 inline fn ballots_are_right(kind: ChangeKind, before: State, after: State) -> Bool {
   match kind {
     :console_exclusion => true  // The same two rules cover it.
-    :trial_of_excluded_console => is_ignored(before, after)
+    :uncounted => true
+    :mixed => false
     :ordinary => (ballots_match(before, after, :pass, ballot => ballot.passes)
         and ballots_match(before, after, :crash, ballot => ballot.crashes)
         and ballots_match(before, after, :unusable, ballot => ballot.unusable))
@@ -177,15 +190,6 @@ inline fn votes_are_right(before: State, after: State) -> Bool {
     before.ballots,
     (key, _, ballot) => ballot != Tally {} and after.is_vote_current(key.0, key.1),
   ) and after.votes.all_changes(before.votes, (key, _, _) => after.is_vote_current(key.0, key.1))
-}
-
-// Whether only the trials of excluded consoles have changed, and no count has.
-inline fn is_ignored(before: State, after: State) -> Bool {
-  after.trials.all_changes(before.trials, (_, _, changed) => {
-    changed is some(trial) and after.excludes_console(trial.hunt, trial.console)
-  })
-    and after.tallies.all_changes(before.tallies, (_, _, _) => false)
-    and after.ballots.all_changes(before.ballots, (_, _, _) => false)
 }
 
 // Whether each build's `count` has moved by as much as its number of trials that have this
