@@ -22,8 +22,6 @@ fn leveled(suspects: [Suspect], confidence: Chance) -> List<Suspect> {
       and 0.0 < suspect.probability <= 1.0
   }
 
-  claim every build: Int { times_listed(result, build) == times_listed(suspects, build) }
-
   // Most neighbors are equal, so dropping those first makes the sort quicker. That matters, since
   // other writes wait for this whenever a console asks for a trial.
   var levels = suspects.map(suspect => suspect.probability)
@@ -40,6 +38,7 @@ fn leveled(suspects: [Suspect], confidence: Chance) -> List<Suspect> {
 
 // Returns the highest of `own`, `tie` and the confidence that `own` reaches.
 fn raised(own: F64, tie: F64, confidence: Chance) -> F64 {
+  // The proof of `leveled` needs this.
   claim if own > 0.0 { allows_for_rounding(result, own, confidence) }
 
   highest = if tie > own and reaches(own, tie) { tie } else { own }

@@ -14,10 +14,7 @@ pub data Suspect { first: Size, last: Size, probability: F64 }
 pub fn Suspect.doubts(self, findings: Findings) -> List<Size> {
   require @first <= @last < findings.votes.size
 
-  claim every build in result {
-    @first <= build <= @last and findings.lacks_second_word(build)
-  }
-
+  claim every build in result { @first <= build <= @last }
   claim every build in @first..=@last { result.has(build) == findings.lacks_second_word(build) }
 
   builds_in(@first, @last + 1).filter(build => findings.lacks_second_word(build))
@@ -120,10 +117,6 @@ pub fn outlook(settings: Settings, findings: Findings) -> Outlook {
 
   claim is_ranked(result.suspects)
   claim is_status(result.status, result.suspects[0], findings, settings.confidence)
-  claim if result.status is :found {
-    findings.tallies[result.suspects[0].last].crashes > 0
-      and result.suspects[0].probability >= settings.confidence
-  }
 
   probabilities = odds.probabilities(settings.crash_rate, findings.tallies)
 

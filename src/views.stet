@@ -215,6 +215,9 @@ spec fn SuspectView.shows(self, suspect: Suspect, settings: Settings, findings: 
 
 fn suspect_view(settings: Settings, findings: Findings, suspect: Suspect) -> SuspectView {
   claim if suspect.first <= suspect.last { result.shows(suspect, settings, findings) }
+
+  // This follows from the claim above. But without it, the proof in `hunt_report` that a culprit
+  // shows a crash takes a long search.
   claim if suspect.first <= suspect.last < findings.tallies.size {
     result.evidence.own_builds.crashes >= findings.tallies[suspect.last].crashes
   }

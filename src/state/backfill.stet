@@ -10,6 +10,8 @@ pub fn State.backfill_ballots(edit self, keys: [BallotKey]) {
   }
 
   claim every key in keys { @is_vote_current(key.0, key.1) }
+
+  // A current ballot is never empty, but the proof of `votes_are_right` needs that spelled out.
   claim every key in keys { @is_ballot_current(key) and @ballots.row(key) != Tally {} }
   claim every key: (Text, Int) {
     @votes.row(key) == (old @votes).row(key) or @is_vote_current(key.0, key.1)
