@@ -40,8 +40,8 @@ These are the ones that neither SPEC.md nor README.md gives. The owner has decid
 - `crash_rate` and `confidence` are from 0.000001 to 0.999999. A rate of 1 is refused, since a pass
   would then rule builds out.
 - Every claim is a new trial, even from a console that has one running.
-- After `trial_seconds` (at most 30 days), a trial no longer counts as running, and its build may be
-  handed out again. Its result still counts whenever it comes, even if the hunt is found or closed.
+- After `trial_seconds`, a trial no longer counts as running, and its build may be handed out again.
+  Its result still counts whenever it comes, even if the hunt is found or closed.
 - The status follows the evidence, so a late result can take a hunt from `found` back to
   `searching`. Closing sets `closed_at` without changing the status.
 - A hunt whose crash never shows up goes on until it's closed, unless it gets stuck.

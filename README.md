@@ -1,10 +1,16 @@
 # Crash hunt
 
-An HTTP service that sends test consoles to the builds most likely to show where an occasional
-crash began. An engineer opens a hunt, consoles claim trials and report how they ended, and the
-service ranks the suspects.
+This HTTP service finds the build that introduced a crash, when the crash only happens now and then.
+Ordinary bisection fails on such a crash, because a bad build often passes.
 
-## Running it
+An engineer opens a *hunt* over a range of numbered builds, with a rough guess at how often a bad
+build crashes. Each test console claims a *trial*, tries the build that it's handed and reports
+`pass`, `crash`, or `unusable` if it couldn't run the build. The service ranks the *suspects*, and
+hands out the trials that should say the most, until one is likely enough to name as the culprit.
+
+## Running a hunt
+
+Build the service and start it:
 
     stet build
     tmp/main
@@ -12,15 +18,53 @@ service ranks the suspects.
 It listens on `HOST:PORT` (127.0.0.1:8080) and keeps its data in the folder `DATA` (data/). If it's
 called by a name, list that in `HOSTS`. **Nobody signs in,** so keep it on a network that you trust.
 
-    hunt=$(curl -s 127.0.0.1:8080/hunts --json '{"title": "Crash on waking",
-      "first_build": 1200, "last_build": 1599, "crash_rate": 0.2}' | cut -d'"' -f4)
-    trial=$(curl -s 127.0.0.1:8080/hunts/$hunt/trials --json '{"console": "bench-1"}' | cut -d'"' -f4)
-    curl -X PUT 127.0.0.1:8080/trials/$trial/result --json '{"outcome": "crash"}'
-    curl "127.0.0.1:8080/hunts/$hunt?suspects=1"
+Then run this in another shell, with curl and jq installed. It opens a hunt of builds 1 to 20, and
+plays a pretend console on which builds from 13 on crash in every second trial. The console claims
+and reports until it's refused.
 
-Data from before consoles voted is upgraded at the first start, and its hunts then follow the rules
-below, so one that had ended may go on again. Data from before exclusions opens as it is, with none.
-Take a backup first, since an earlier release can't open the data once this one has used it.
+```sh
+url=http://127.0.0.1:8080
+hunt=$(curl -s $url/hunts --json '{"title": "Crash on waking",
+  "first_build": 1, "last_build": 20, "crash_rate": 0.5}' | jq -r .id)
+
+count=0
+while trial=$(curl -sf $url/hunts/$hunt/trials --json '{"console": "bench-1"}'); do
+  id=$(echo "$trial" | jq -r .id)
+  build=$(echo "$trial" | jq .build)
+  count=$((count + 1))
+  outcome=pass
+  if [ $build -ge 13 ] && [ $((count % 2)) -eq 0 ]; then outcome=crash; fi
+  curl -s -o /dev/null -X PUT $url/trials/$id/result --json "{\"outcome\": \"$outcome\"}"
+  echo "Trial $count, build $build: $outcome"
+done
+
+curl -s "$url/hunts/$hunt?suspects=1" | jq '{status, suspects}'
+```
+
+After 20 trials, it prints the verdict, which is shortened here:
+
+```json
+{"status": "found", "suspects": [{
+  "first_build": 13, "last_build": 13, "probability": 0.955, "builds_in_doubt": 0,
+  "evidence": {
+    "previous_build": {"passes": 8, "crashes": 0, "unusable": 0},
+    "own_builds": {"passes": 2, "crashes": 2, "unusable": 0},
+    "later_builds": {"passes": 1, "crashes": 2, "unusable": 0}}}]}
+```
+
+### Reading the verdict
+
+`found` means that the first suspect has crashed, and that its `probability` meets the hunt's
+confidence, which is 0.95 by default. Here that suspect is just build 13. If unusable builds leave
+several indistinguishable, they're one suspect, from `first_build` to `last_build`.
+
+The `evidence` says why. Build 13 crashed (`own_builds`), so the crash began no later. Build 12
+passed eight times (`previous_build`), so it probably began no earlier. The `later_builds` show how
+often a bad build crashes.
+
+A verdict can still be wrong. A high guess at the rate makes it too sure (see "How it chooses"), and
+one false crash misleads it (see "Setting bad evidence aside"). If a hunt names the first build of
+its range, the crash may have begun earlier still.
 
 ## Routes
 
@@ -44,6 +88,12 @@ The lists of hunts, trials, consoles and exclusions take `limit` (up to 100) and
 the last page's `next`. A hunt can have 5,000 builds and 500 running trials. Lifting an exclusion
 may take it past 500, and it's then `busy` until it's back under that.
 
+A title has 1 to 200 characters, and a console's name 1 to 100. A build's number is from 0 to
+999,999,999,999,999, `trial_seconds` is from 1 to 2,592,000 (30 days), and `suspects` is from 1 to
+5,000. Anything else gets 400.
+
+## Retrying a request
+
 To retry a `POST` safely within a day, send it with an `idempotency-key` header. Keys belong to the
 address that sends them, which consoles may share, so use a random one, such as a UUID. None of
 these answers means that the hunt is over:
@@ -60,10 +110,9 @@ is null. A result needs no key, since it's safe to send again from anywhere.
 After 100,000 keys in a day, an address gets 429 `too_many` for each new key, in every hunt, until
 older ones expire. Its repeats, and its requests with no key, still work.
 
-A suspect is one build, or a run from `first_build` to `last_build` that unusable builds make
-indistinguishable. Its `evidence` counts the results of its `own_builds`, of the `previous_build`
-and of all `later_builds`, and `builds_in_doubt` counts those of its builds that are in doubt. A
-hunt's `status` is one of these:
+## A hunt's status
+
+A hunt's `status` is one of these:
 
 - `searching`: no suspect has reached the hunt's `confidence`.
 - `confirming`: the first suspect has, but it has yet to crash, so consoles are sent to it.
@@ -78,13 +127,11 @@ or below another suspect's, is raised to it. So an exact confidence is met, and 
 tie, the later is listed first. The arithmetic may be off by more than that with a `crash_rate` of
 about 0.00001 or less, or after some 100,000 results.
 
-If a hunt names the first build of its range, the crash may have begun earlier still.
-
 ## Staying on an installed build
 
 Installing a build takes time, so a claim may say which one is on the console now:
 
-    curl 127.0.0.1:8080/hunts/$hunt/trials --json '{"console": "bench-1", "installed": 1300}'
+    curl $url/hunts/$hunt/trials --json '{"console": "bench-1", "installed": 13}'
 
 While the hunt is `searching`, the console is handed that build, until it has had three trials of it
 or the build has crashed on any console. All of its trials of that build in this hunt count, whether
@@ -93,7 +140,7 @@ they're running, expired or reported, and however they were handed out, unless t
 Otherwise the claim is answered as if it had no `installed`, so always read the reply's `build`. The
 same goes if the installed build is out of range, ruled out, rejected by that console, or unusable
 and not in doubt (see below). `installed` never changes whether a claim is refused, or why. It's a
-whole number from 0 to 999,999,999,999,999, or null for none, and anything else gets 400.
+build's number, or null for none, and anything else gets 400.
 
 **A lab may then need more trials, in exchange for fewer installs.** In 200 simulated hunts of 400
 builds, with eight consoles and a rate of 0.2, a hunt took about 149 trials instead of 141, and 61
@@ -105,11 +152,14 @@ A console's name identifies it within a hunt, and names are compared exactly. A 
 build while over half of its own results for it are `unusable`, and it's never handed a build that
 it rejects. A build is *unusable* while over half of the consoles with a result for it reject it.
 
-An unusable build that only one console rejects is *in doubt*. While a hunt is `searching`, other
-consoles are handed it as readily as a usable build. A first suspect that meets the confidence
-*needs a second word* while it holds a build in doubt that hasn't crashed. A console that doesn't
-reject all of those builds then gets one of them, even if the hunt says `found` or `stuck`. It only
-says that while a single console has claimed trials, so that a lab with one console still finishes.
+An unusable build that only one console rejects is *in doubt*, and a suspect's `builds_in_doubt`
+counts those. While a hunt is `searching`, other consoles are handed such a build as readily as a
+usable one.
+
+A first suspect that meets the confidence *needs a second word* while it holds a build in doubt that
+hasn't crashed. A console that doesn't reject all of those builds then gets one of them, even if the
+hunt says `found` or `stuck`. It only says that while a single console has claimed trials, so that a
+lab with one console still finishes.
 
 If a hunt is `searching` or `confirming`, and a console rejects every build that would help, its
 claim gets 409 `nothing_to_run`. It may ask again later. `closed`, `excluded` and `busy` come first.
@@ -163,22 +213,22 @@ twice the trials that it would without this rule.
 One false crash rules out every later build, the real culprit included. So before you trust a
 verdict, see whose crashes it rests on:
 
-    curl 127.0.0.1:8080/hunts/$hunt/consoles
+    curl $url/hunts/$hunt/consoles
 
 Suspect a console whose `earliest_crash` is well before every other's, or that has many more crashes
 or `unusable` results than the rest. Look at its crashes, and at what other consoles saw on the
 earliest of those builds. If they've passed it many times and never crashed, exclude the console:
 
-    curl "127.0.0.1:8080/hunts/$hunt/trials?console=bench-1&outcome=crash"
-    curl "127.0.0.1:8080/hunts/$hunt/trials?build=1300"
-    exclusion=$(curl -s 127.0.0.1:8080/hunts/$hunt/exclusions \
-      --json '{"console": "bench-1", "reason": "Crashes where others pass"}' | cut -d'"' -f4)
+    curl "$url/hunts/$hunt/trials?console=bench-1&outcome=crash"
+    curl "$url/hunts/$hunt/trials?build=13"
+    exclusion=$(curl -s $url/hunts/$hunt/exclusions \
+      --json '{"console": "bench-1", "reason": "Crashes where others pass"}' | jq -r .id)
 
 **Excluding a true crash misleads the hunt.** The passes stay, so it blames a later build than the
 culprit, and it may do so with confidence. The crash is intermittent, so a few passes on other
 consoles don't show that one was false. If you were wrong, lift the exclusion:
 
-    curl -X POST 127.0.0.1:8080/exclusions/$exclusion/lift
+    curl -X POST $url/exclusions/$exclusion/lift
 
 To drop just one result, send `trial` in place of `console`. That's also how to have a repaired
 build tried again: exclude each trial in `trials?build=N&outcome=unusable`.
@@ -197,8 +247,8 @@ and `earliest_crash`. There alone, `results` and `earliest_crash` include what's
 ## How it chooses
 
 Every build starts equally likely. Builds before the culprit are taken never to crash, and the rest
-to crash at one rate. The engineer's rate weighs as one crash in 1/`crash_rate` trials, however slowly
-a poor guess then wears off, and the probabilities allow for its being wrong (src/odds.stet).
+to crash at one rate. The engineer's rate weighs as one crash in 1/`crash_rate` trials, however
+slowly a poor guess then wears off, and the probabilities allow for its being wrong (src/odds.stet).
 
 A console that doesn't stay on its installed build gets the one whose result should say the most
 beyond what the running trials will say, except that some early trials go to the newest suspect to
@@ -338,3 +388,11 @@ Only tested:
 
 Results that are set aside don't slow a claim or a report. Each excluded console may add about 3 µs,
 and each of its trials that would still be running about 1 µs.
+
+## Upgrading
+
+Take a backup first, since an earlier release may be unable to open data that this one has used.
+
+Data from before consoles voted on unusable builds is upgraded at the first start. Its hunts then
+follow the rules above, so one that had ended may go on again. Data from before exclusions opens as
+it is, with none.
