@@ -57,4 +57,3 @@ These are the ones that neither SPEC.md nor README.md gives. The owner has decid
 - A console that can't help a `found` or `stuck` hunt is told that, even if the hunt is busy.
 - The probabilities in the list of builds aren't raised to allow for rounding, as a suspect's is.
 - A probability that is too small for a float is shown as 1e-300, since 0 means ruled out.
-- Hunts and trials are kept for good.

@@ -66,6 +66,70 @@ A verdict can still be wrong. A high guess at the rate makes it too sure (see "H
 one false crash misleads it (see "Setting bad evidence aside"). If a hunt names the first build of
 its range, the crash may have begun earlier still.
 
+## What's proved, and what's only tested
+
+`stet prove` checks the proofs, which hold for every input, and `stet test --scripts` runs the
+tests. The numbers below are those of the rules in NOTES.md, and the later sections define the
+terms. Counts and votes leave out the trials that are set aside. **No proof says that a probability,
+the estimated rate or the choice of a build is a good one.**
+
+These are proved of every route, including any that's added later, and also checked on every write:
+
+- No route changes a result, removes a trial, a hunt or an exclusion, changes a hunt's settings or
+  reopens it. An exclusion only changes by being lifted once (3, 8).
+- When a result arrives, or one trial is set aside or let back, the counts of its build and its
+  console move by just that result. Excluding a console, or lifting that, recounts it and no other.
+  A build's vote is recounted whenever a console's counts for it change (3, 4).
+- No trial is added in a closed hunt or for an excluded console, or of a build that is out of range,
+  ruled out, rejected by its console, or unusable and not in doubt (5).
+
+These are proved of the reports, given the saved counts and votes:
+
+- A build's probability is 0 just when an earlier build has crashed (1). Unusable results move
+  neither it nor the estimated rate (2).
+- Rejected, unusable and in doubt mean what "Unusable builds" says, so one console alone can't keep
+  the others from a build.
+- Each build that isn't ruled out is in exactly one suspect, which it shares with the next just when
+  it's unusable (2). A suspect's probability is the sum of its builds', allowing for rounding, and
+  the likeliest is first.
+- The status is as defined below. A `found` hunt's first suspect has crashed and meets the
+  confidence (6). Once two consoles have trials that count, a hunt isn't `found` or `stuck` while
+  that suspect needs a second word (7).
+- The report and the list of builds show those suspects, probabilities and counts under the right
+  build numbers.
+
+These are proved of the other requests:
+
+- A claim is accepted unless its hunt is unknown, closed or busy, its console is excluded or is
+  found to be at a dead end, or it may be handed no build that would help. No refusal depends on
+  `installed` (9), or does the slow work of planning.
+- A claim saves the trial that it returns, and changes nothing else. The console stays on its build
+  when "Staying on an installed build" says so, and otherwise gets the planner's choice. Once a
+  suspect meets the confidence, only that suspect's builds are handed out.
+- A trial's first result is accepted however late it is, and so is a repeat. Any hunt can be closed,
+  and any exclusion lifted. An exclusion is saved unless what it names is unknown, or the same one
+  is found to stand already.
+
+The proofs cover calls that return, and take the store's word for its tables. So a request can still
+fail if it can't be saved, or if the code panics. The last two lists are proved of the functions
+that the routes call, and it's only tested that a route passes on what was sent and writes the JSON.
+
+These are only tested, many of them against a plain model of a hunt (src/scenes/plain_hunt.tests):
+
+- **Some of the counting,** whose answers the proofs take on trust: recounting a console's results,
+  counting a build's vote, counting a console's trials toward its three, finding that an exclusion
+  already stands, and counting each running trial once. So it isn't proved that an excluded
+  console's results stop counting.
+- The values of the probabilities, the estimated rate and the planner's gains, that exact ties show
+  as ties, that a lone suspect meets any confidence, and how often a hunt names the right build.
+- That the whole report is what the trials that aren't set aside would give alone, in any order (4).
+- How a dead end weighs the probabilities, that few builds of a long unusable run are tried, and
+  that a console with a bad disk doesn't widen the final suspect.
+- The other lists, `results_set_aside`, the checks on input and idempotency keys. The limit on keys
+  is the server library's, and was only tried by hand.
+- Callers that act at the same time, recovery from crashes and disk faults (3), upgrading old data,
+  that the checks on every write refuse a bad one, and the largest hunt.
+
 ## Routes
 
 | Route | What it does |
@@ -121,6 +185,9 @@ A hunt's `status` is one of these:
 
 Once two consoles have claimed trials, a hunt is also `confirming`, instead of `stuck` or `found`,
 while its first suspect needs a second word (see below).
+
+Once the first suspect meets the confidence, consoles are only handed its builds that are in doubt,
+and its last if that is usable, and never one that has crashed.
 
 **Rounding:** a suspect's probability that is less than one part in a billion below the confidence,
 or below another suspect's, is raised to it. So an exact confidence is met, and of two suspects that
@@ -251,9 +318,9 @@ to crash at one rate. The engineer's rate weighs as one crash in 1/`crash_rate` 
 slowly a poor guess then wears off, and the probabilities allow for its being wrong (src/odds.stet).
 
 A console that doesn't stay on its installed build gets the one whose result should say the most
-beyond what the running trials will say, except that some early trials go to the newest suspect to
-measure the rate (src/planner.stet), and that it avoids long runs of unusable builds
-(src/detour.stet).
+beyond what the running trials will say, except that some early trials go to the newest build that
+isn't ruled out, to measure the rate (src/planner.stet), and that it avoids long runs of unusable
+builds (src/detour.stet).
 
 Each cell below is from 1,000 simulated hunts of 100 builds at the default confidence, and says how
 many named the right build, and how many trials they took on average. All of them said `found`.
@@ -275,119 +342,17 @@ A low guess costs trials instead of accuracy. With a true rate of 0.3, four cons
 trials for a guess of 0.1, 145 for 0.03, 280 for 0.01 and 1,800 for 0.001. So if in doubt, guess a
 little low, but don't give a tiny rate to mean that you don't know.
 
-## What's proved, and what's only tested
+## Speed
 
-The numbers are those of the rules in NOTES.md. Counts, votes, running trials and "two consoles"
-leave out the trials that are set aside. "Where the proofs stop" limits all three lists of proofs.
+In a hunt of 5,000 builds, a claim took up to 40 ms, or about 1 ms if the console stayed on its
+build. If 500 consoles are staying, each on another of the newest builds, a claim that needs
+planning can take twice as long as it otherwise would. A refusal took about 2 ms, or 7 ms for a
+console that rejects every build (slow/bad_disk.stet, which is run by hand).
 
-Proved for every route, including any that's added later, and also checked on every write:
-- No route adds a trial of a build that is out of range, ruled out, rejected by its console, or
-  unusable and not in doubt, or for a hunt that is closed or doesn't exist (5). Nor does any add one
-  for an excluded console (5).
-- No route changes a result, removes a trial or an exclusion, or changes an exclusion except by
-  lifting it once (3).
-- When a result arrives, or one trial is excluded or let back, its build's counts move by just that
-  result, and so do its console's own counts for that build (3, 4).
-- When a console is excluded or let back, its results are recounted, the builds' counts move to
-  match, and no other console's counts change (4).
-- A build's vote, which says whether it's unusable or in doubt, is recounted whenever a console's
-  counts for it change.
-- No route removes a hunt, changes its settings or reopens it (8).
-
-Proved of the reasoning:
-- A build's probability is 0 if an earlier build has crashed, and otherwise it's above 0 (1).
-- Unusable reports move no build's probability, and don't move the estimated rate (2). They can
-  still change the status, by joining builds into one suspect.
-- Given the counts and the votes, rejected, unusable and in doubt mean just what "Unusable builds"
-  says. One console can't make a build unusable if another has a result for it and doesn't reject
-  it. A pass or a crash never makes a console reject a build.
-- Each build that isn't ruled out is in exactly one suspect. Neighbors share a suspect just when the
-  earlier one is unusable (2).
-- A suspect's probability is the sum of its builds', capped at 1, or under one part in a billion
-  more. It meets the confidence if the sum is that near to it. The likeliest suspect is first, and
-  the later of two that show the same probability.
-- The status is the one that "Routes" defines. So a hunt is only `found` if its first suspect has
-  crashed and meets the confidence (6).
-- Once the first suspect meets the confidence, only that suspect's builds are handed out: those in
-  doubt, and the last if it's usable, but never one that has crashed.
-- Given that a console may be handed every build that isn't ruled out, no stretch is taken to be
-  broken. Passing that fact on to src/detour.stet is only tested.
-- Two results give a build the same counts in either order (4).
-
-Proved of the requests:
-- A claim is accepted unless its hunt is unknown, closed or busy, its console is excluded or is
-  found to be at a dead end, or no build would help, apart from any that the console rejects. While
-  the hunt is `searching`, a build helps if it's usable or in doubt, and earlier than the newest
-  that isn't ruled out. In any other status, the first suspect's builds that may be handed out
-  (above) are the ones that help.
-- A console is only at a dead end if a build has crashed, and it may not be handed the build just
-  before the earliest. The rest of that rule, which weighs the probabilities, is only tested.
-- A claim saves the trial that it returns, and changes nothing else.
-- Whether a claim is refused, and with which status and code, doesn't depend on `installed` (9).
-- The trial's build is the installed one if the hunt is `searching`, the console has had under three
-  trials of it, the build hasn't crashed, and rule 5 allows it. Otherwise it's the build that would
-  be chosen with no `installed`, from the results, the running trials and what the console rejects.
-- A claim that is refused does no planning, which is the slow part that other writes wait for.
-- A trial's first result is accepted however late it is, and so is a repeat of it. Any hunt can be
-  closed.
-- An exclusion is saved as it was asked for, unless its hunt is unknown, has no such trial or
-  console, or the same exclusion is found to stand already. Any exclusion can be lifted, and keeps
-  the time of its first lift.
-- A trial counts as running just when it has no result, hasn't expired and isn't set aside.
-- `GET /hunts/:id` and `GET /hunts/:id/builds` give the status, suspects, evidence, probabilities,
-  estimated rate, doubts, `results` and `running` that follow from the saved counts, votes and
-  trials, under the right build numbers.
-- A `found` report's first suspect shows a crash of its own, and meets the confidence (6).
-- Once two consoles have claimed trials, a report never says `found` or `stuck` while its first
-  suspect needs a second word (7).
-
-Where the proofs stop:
-- **Some of the counting is only tested,** and the rules above take its answers on trust:
-  - recounting a console's results, when it's excluded or let back or old data is upgraded. So it
-    isn't proved that an excluded console's results stop counting.
-  - counting a build's vote: how many consoles have a result for it, and how many reject it.
-  - counting a console's trials of its installed build, toward the three.
-  - finding that the same exclusion already stands.
-- The proofs cover calls that return, and take the store's word for its tables. So a request can
-  still fail if it can't be saved, or if the code panics.
-- The rules on requests are proved of the functions that the routes call (src/lab.stet and
-  src/views.stet). It's only tested that a route passes on what was sent, such as `installed` or an
-  outcome, and writes the answer as JSON.
-- No proof says that a probability, the estimated rate or the choice of a build is a good one.
-
-Only tested:
-- The values of the probabilities, of the estimated rate and of the planner's gains, against plain
-  models, and that the probabilities add up to 1.
-- That suspects that tie exactly show the same probability, against exact arithmetic on small hunts.
-- How often a hunt names the right build, roughly, for one console and for four.
-- That a lone suspect meets any confidence. If it didn't, a claim would get `nothing_to_run`.
-- That a console with a bad disk doesn't widen the suspect that a hunt ends with.
-- That few builds of a long unusable run are tried unless the culprit is among them, wherever it is,
-  and that no build then counts as unusable without a result (2).
-- That a console that is left alone is freed, at just the claim at which a plain model finds a dead
-  end.
-- That no running trial is counted twice.
-- The JSON, the error codes and the routes that write, against a plain model of a hunt
-  (src/scenes/plain_hunt.tests). The model also checks `results_set_aside` and the list of consoles.
-  Paging, the filters on trials and the checks on input have examples.
-- That the whole report is the same for any order of the results (4), and that it and the list of
-  builds are what the trials that aren't set aside would give alone (4).
-- What a used idempotency key gets, from the same address and from another. The limit on keys is the
-  server library's, and was only tried by hand.
-- That the rules on the saved data refuse bad changes.
-- Consoles and engineers that act at the same time, and recovery from crashes and disk faults (3).
-  That covers an exclusion or a lift taking effect whole or not at all.
-- That an earlier release's results get their votes, even if the first start is cut short.
-- The largest hunt, on the built program. A claim took up to 40 ms there, and a refusal about 2 ms,
-  or 7 ms for a console that rejects all 5,000 builds (slow/bad_disk.stet, which is run by hand).
-  Excluding that console or lifting that takes about 0.2 s, and other writes wait for it. The time
-  depends on the builds, and not on how many results there are.
-- Consoles that stay on their builds in the largest hunt. Such a claim took about 1 ms. If 500 of
-  those trials are running, each on another of the newest builds, a claim that needs planning can
-  take twice as long as it otherwise would.
-
-Results that are set aside don't slow a claim or a report. Each excluded console may add about 3 µs,
-and each of its trials that would still be running about 1 µs.
+Excluding that console, or lifting that, takes about 0.2 s, and other writes wait for it. The time
+depends on the builds, and not on how many results there are. Results that are set aside don't slow
+a claim or a report. Each excluded console may add about 3 µs, and each of its trials that would
+still be running about 1 µs.
 
 ## Upgrading
 
