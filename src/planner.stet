@@ -28,6 +28,10 @@ pub fn Situation.new(
 ) -> Situation {
   require rejected.size == findings.votes.size
 
+  // The claims on `lab.claim_trial` call this too, so they wouldn't notice a slip in it.
+  claim result.settings == settings and result.findings == findings and result.rejected == rejected
+  claim identical(result.outlook, suspects.outlook(settings, findings))
+
   outlook = suspects.outlook(settings, findings)
   Situation { settings, findings, outlook, rejected }
 }
