@@ -86,6 +86,17 @@ pub fn claim_trial(
   claim identical(state, State { ..old state, trials: state.trials })
 
   admission = admit(state, hunt_id, console, now)
+
+  // The store names a build by its number, and the planner by its position. Without this step, the
+  // proof that a console stays on its build takes a long search.
+  spec known = admission.situation
+  prove if installed is some(build) and state.may_be_handed(hunt_id, build, console) {
+    every position in 0..build - known.settings.first_build {
+      state.stored_tally(hunt_id, known.settings.first_build + position).crashes == 0
+        and known.findings.tallies[position].crashes == 0
+    }
+  }
+
   trial = Trial {
     hunt: hunt_id,
     build: choose_build(state, admission, hunt_id, console, installed),
