@@ -73,15 +73,15 @@ pub fn State.rejected_by(self, hunt_id: Str, settings: Settings, console: Str) -
     result[build - settings.first_build] == @is_rejected(hunt_id, build, console)
   }
 
+  // Listing the keys is quicker than walking the rows, and a console may reject every build.
+  keys = @ballots.all_with_key(it => it.rejecter, (hunt_id, console)).keys()
   var rejected = List.filled(settings.build_count(), false)
-  for row in @ballots.all_with_key(it => it.rejecter, (hunt_id, console)) {
+  for done, key in keys {
     invariant every build in settings.first_build..=settings.last_build {
-      rejected[build - settings.first_build]
-        == (@is_rejected(hunt_id, build, console)
-          and _rest.rows_left().get((hunt_id, build, console)) is none)
+      rejected[build - settings.first_build] == keys[..done].has((hunt_id, build, console))
     }
 
-    rejected[row.key().1 - settings.first_build] = true
+    rejected[key.1 - settings.first_build] = true
   }
 
   rejected
